@@ -1,0 +1,68 @@
+// A letter's pixels, and the shifts that carry them across tile boundaries.
+
+pub const tile_size = 8
+pub const max_glyph_size = 16
+
+// The 8 by 8 pixels of one tile. The top row is the highest byte, and the leftmost pixel of a row
+// is its highest bit, so the big-endian bytes are a console's usual one-bit tile format.
+pub type Pattern = u64
+
+pub type Width = Int where 1 <= it <= max_glyph_size
+pub type Offset = Int where 0 <= it < tile_size
+
+// A letter of up to 16 by 16 pixels, as four tiles: top left, top right, bottom left, bottom right.
+pub data Glyph { width: Width, quarters: [Pattern; 4] }
+
+// A shifted glyph covers up to three tiles across and two down. They're listed a row at a time.
+pub const stamp_columns = 3
+pub const stamp_size = 6
+pub type Stamp = [Pattern; stamp_size]
+
+// Each row has its leftmost pixel in the highest bit.
+pub fn Glyph.from_rows(width: Width, rows: [u16]) -> Glyph {
+  require rows.size <= max_glyph_size
+
+  var quarters = [u64(0); 4]
+  for y, row in rows {
+    shift = 56 - y % tile_size * 8
+    quarters[y / tile_size * 2] |= u64(row >> 8) << shift
+    quarters[y / tile_size * 2 + 1] |= u64(row & 0xff) << shift
+  }
+
+  Glyph { width, quarters }
+}
+
+// Returns the tiles that the glyph covers when it starts `offset` pixels into the first one.
+pub fn Glyph.stamp(self, offset: Offset) -> Stamp {
+  [top_left, top_right, bottom_left, bottom_right] = @quarters
+  [
+    slide(0, top_left, offset),
+    slide(top_left, top_right, offset),
+    slide(top_right, 0, offset),
+    slide(0, bottom_left, offset),
+    slide(bottom_left, bottom_right, offset),
+    slide(bottom_right, 0, offset),
+  ]
+}
+
+// Moves two neighboring tiles to the right, and returns the second, which takes in the pixels that
+// leave the first. All eight rows move at once, and a mask keeps them from running into each other.
+fn slide(left: Pattern, right: Pattern, offset: Offset) -> Pattern {
+  claim every y in 0..8 {
+    every x in 0..8 {
+      has_pixel(result, x, y)
+        == if x >= offset {
+          has_pixel(right, x - offset, y)
+        } else {
+          has_pixel(left, x + 8 - offset, y)
+        }
+    }
+  } by bits
+
+  staying = (u64(0xff) >> offset) * 0x0101_0101_0101_0101
+  ((right >> offset) & staying) | ((left <<% (tile_size - offset)) & ~staying)
+}
+
+pub fn has_pixel(pattern: Pattern, x: Offset, y: Offset) -> Bool {
+  (pattern >> (63 - y * 8 - x)) & 1 == 1
+}
