@@ -1,0 +1,238 @@
+// A script, as the writer gave it: the cast, and scenes made of pages. README.md has the format.
+
+import ./markup { Piece }
+
+// The pitch of a speaker's blips, in hertz.
+pub type Pitch = Int where 20 <= it <= 10_000
+
+pub data Speaker { id: Text, title: List<Piece>, pitch: Pitch?, line: Int }
+
+// Who is speaking, as a position in the cast, and the face that they start with.
+pub data Turn { speaker: Size, mood: Text }
+
+// A paragraph. It starts in an empty window, and scrolls if it has to.
+pub data Page { turn: Turn?, starts_turn: Bool, pieces: List<Piece> }
+
+// The scene that an option or a @goto leads to, or `end`.
+pub data Link { target: Text, line: Int }
+pub data Option { label: List<Piece>, link: Link }
+pub type Ending = stop | goto(Link) | choice(List<Option>)
+
+pub data Scene {
+  name: Text,
+  line: Int,
+  max_frames: Size? = none,
+  max_pages: Size? = none,
+  pages: List<Page> = [],
+  ending: Ending = :stop,
+}
+
+pub type Script {
+  pub readonly cast: List<Speaker> = [],
+  pub readonly scenes: List<Scene> = [],
+  pub readonly scene_numbers: Map<Text, Size> = Map(),
+}
+
+pub data ScriptError { line: Int, problem: ScriptProblem }
+
+pub type ScriptProblem =
+  | unknown_command(Text)
+  | usage(Text)
+  | unknown_speaker(Text)
+  | unknown_scene(Text)
+  | name_taken(Text)
+  | outside_scene
+  | after_ending
+  | bad_tag(Text)
+  | unclosed_tag
+  | lone_backslash
+  | tag_in_label
+
+pub ScriptError is Shown {
+  fn text(self) -> Text {
+    message: Text = match @problem {
+      :unknown_command(name) => "there's no command @{name}"
+      :usage(form) => "expected `{form}`"
+      :unknown_speaker(id) => "no @cast line above this one introduces `{id}`"
+      :unknown_scene(name) => "there's no scene `{name}`"
+      :name_taken(name) => "the name `{name}` is taken"
+      :outside_scene => "this has to come after a @scene line"
+      :after_ending => "the scene has already ended, with a @goto or its options"
+      :bad_tag(tag) => "[{tag}] isn't one of [name ID], [cue ID], [mood ID], [pause 0-65535], [speed 0-255] and [br]"
+      :unclosed_tag => "a [ isn't closed. Write \\[ to show one"
+      :lone_backslash => "the line ends with a \\. Write \\\\ to show one"
+      :tag_in_label => "an option or a title can have no tags but [name ID]"
+    }
+
+    "line {@line}: {message}"
+  }
+}
+
+// The target that closes the window in place of starting another scene.
+const end_target = "end"
+
+pub fn Script.parse(source: Str) -> Script fails ScriptError {
+  var reader = Reader {}
+  for index, line in source.trim_prefix("\u{feff}").lines() {
+    reader.line = index + 1
+    reader.read(line.trim()) catch problem { fail ScriptError { line: index + 1, problem } }
+  }
+
+  for scene in reader.script.scenes {
+    match scene.ending {
+      :stop => {}
+      :goto(link) => reader.script.check_link(link)
+      :choice(options) => for option in options { reader.script.check_link(option.link) }
+    }
+  }
+
+  reader.script
+}
+
+// Returns the number of the scene that a link leads to, or none if it ends the dialogue.
+pub fn Script.follow(self, link: Link) -> Size? { @scene_numbers.get(link.target) }
+
+fn Script.check_link(self, link: Link) fails ScriptError {
+  if link.target != end_target and @follow(link) is none {
+    fail ScriptError { line: link.line, problem: :unknown_scene(link.target) }
+  }
+}
+
+type Reader {
+  script: Script = Script {},
+  speaker_numbers: Map<Text, Size> = Map(),
+  line: Int = 0,
+  turn: Turn? = none,
+  starts_turn: Bool = true,  // Whether the next page is the first since a @scene, @say or @narrate.
+  is_in_page: Bool = false,
+}
+
+fn Reader.read(edit self, line: Str) fails ScriptProblem {
+  if line.starts_with("//") { return }
+  if line.is_empty() {
+    @is_in_page = false
+  } else if line.strip_prefix("@") is some(command) {
+    @is_in_page = false
+    @read_command(command)
+  } else {
+    @read_text(line)
+  }
+}
+
+fn Reader.read_text(edit self, line: Str) fails ScriptProblem {
+  edit scene = @script.open_scene()
+  if not @is_in_page {
+    scene.pages.push(Page { turn: @turn, starts_turn: @starts_turn, pieces: [] })
+    @starts_turn = false
+    @is_in_page = true
+  }
+
+  edit pieces = scene.pages[scene.pages.size - 1].pieces
+  markup.parse(line, @line, edit pieces)
+  pieces.push(Piece { line: @line, item: :text(" ") })
+}
+
+fn Reader.read_command(edit self, command: Str) fails ScriptProblem {
+  (name, rest) = first_word(command)
+  match name {
+    "cast" => @read_cast(rest)
+    "scene" => @read_scene(rest)
+    "say" => match rest.words().list() {
+      [id] => @say(id, "")
+      [id, mood] => @say(id, mood)
+      else => fail :usage("@say SPEAKER [MOOD]")
+    }
+    "narrate" => {
+      if not rest.is_empty() { fail :usage("@narrate") }
+      @start_turn(none)
+    }
+    "goto" => {
+      [target] = rest.words().list() else fail :usage("@goto SCENE")
+      @script.open_scene().ending = :goto(Link { target, line: @line })
+    }
+    "option" => @read_option(rest)
+    else => fail :unknown_command(name)
+  }
+}
+
+fn Reader.read_cast(edit self, arguments: Str) fails ScriptProblem {
+  (id, rest) = first_word(arguments)
+  (voice, title) = first_word(rest)
+  pitch = if voice.to_int() is some(hertz) { Pitch.of(hertz) } else { none }
+  if pitch is none and voice != "silent" { fail :usage("@cast ID 20-10000|silent [TITLE]") }
+  if @speaker_numbers.has(id) { fail :name_taken(id) }
+  @speaker_numbers[id] = @script.cast.size
+  @script.cast.push(Speaker { id, title: markup.parse_label(title, @line), pitch, line: @line })
+}
+
+fn Reader.read_scene(edit self, arguments: Str) fails ScriptProblem {
+  scene = parse_scene(arguments, @line) else fail :usage("@scene NAME [frames N] [pages N]")
+  if scene.name == end_target or @script.scene_numbers.has(scene.name) {
+    fail :name_taken(scene.name)
+  }
+
+  @script.scene_numbers[scene.name] = @script.scenes.size
+  @script.scenes.push(scene)
+  @start_turn(none)
+}
+
+fn parse_scene(arguments: Str, line: Int) -> Scene? {
+  words = arguments.words().list()
+  var scene = Scene { name: try words.first(), line }
+  for pair in words[1..].chunks(2) {
+    match pair {
+      ["frames", count] if scene.max_frames is none =>
+        scene.max_frames = try Size.of(try count.to_int())
+      ["pages", count] if scene.max_pages is none =>
+        scene.max_pages = try Size.of(try count.to_int())
+      else => return none
+    }
+  }
+
+  scene
+}
+
+fn Reader.say(edit self, id: Str, mood: Str) fails ScriptProblem {
+  speaker = @speaker_numbers.get(id) else fail :unknown_speaker(id)
+  @start_turn(Turn { speaker, mood })
+}
+
+fn Reader.start_turn(edit self, take turn: Turn?) fails ScriptProblem {
+  _ = @script.open_scene()
+  @turn = turn
+  @starts_turn = true
+}
+
+fn Reader.read_option(edit self, arguments: Str) fails ScriptProblem {
+  (target, text) = first_word(arguments)
+  if text.is_empty() { fail :usage("@option SCENE TEXT") }
+  option = Option { label: markup.parse_label(text, @line), link: Link { target, line: @line } }
+
+  edit scene = @script.scenes.last() else fail :outside_scene
+  if edit scene.ending is :choice(options) {
+    options.push(option)
+    return
+  }
+
+  if scene.ending is :goto(_) { fail :after_ending }
+
+  // The options go below the last page. If whoever offers them has said nothing, it's an empty one.
+  if @starts_turn {
+    scene.pages.push(Page { turn: @turn, starts_turn: true, pieces: [] })
+  }
+
+  scene.ending = :choice([option])
+}
+
+// Returns the scene that's being read, if more can still be added to it.
+fn Script.open_scene(self) -> edit Scene fails ScriptProblem {
+  if @scenes.is_empty() { fail :outside_scene }
+  edit scene = @scenes[@scenes.size - 1]
+  if scene.ending is not :stop { fail :after_ending }
+  scene
+}
+
+fn first_word(text: Str) -> (Str, Str) {
+  (word, rest) = text.cut_in(markup.blanks)
+  (word, (rest else "").trim())
+}
