@@ -1,0 +1,130 @@
+// Turns a paragraph into lines of letters, with its pauses and cues in place among them.
+
+import ./font { Font }
+import ./glyph { Width }
+import ./markup { Piece }
+import ./tape { LayoutError, Letter, Op }
+import ./wrap { LineWidth, Ruler, Spot }
+
+// A line is the ops up to `end`. Any that follow the last line have no letters.
+pub data Line { end: Size, width: Size }
+pub data Paragraph { ops: List<Op> = [], lines: List<Line> = [] }
+
+// A word that was wider than a line, and the line of the script that it's on.
+pub data SplitWord { line: Int, word: Text }
+
+pub type Typesetter {
+  font: read Font,
+  names: read Map<Text, Text>,
+  pub labels: List<Text> = [],  // The names of cues and moods, which ops refer to by position.
+  pub split_words: List<SplitWord> = [],
+  word: Word = Word {},
+}
+
+// The word that's being collected. A tag doesn't end a word, so it has ops besides its letters.
+type Word {
+  line: Int = 0,
+  spelling: Text = "",
+  ops: List<Op> = [],
+  widths: List<Width> = [],
+  spots: List<Spot> = [],
+}
+
+// A paragraph that's being set. `x` is the right edge of the last letter on its unfinished line.
+type Galley { ruler: Ruler, frames: u8, x: Size = 0, paragraph: Paragraph = Paragraph {} }
+
+pub fn Typesetter.new(font: Font, names: Map<Text, Text>) -> Typesetter {
+  Typesetter { font, names }
+}
+
+// Each letter takes `frames` frames, until a [speed] tag says otherwise.
+pub fn Typesetter.set(edit self, pieces: [Piece], width: LineWidth, frames: u8) -> Paragraph
+    fails LayoutError {
+  var galley = Galley { ruler: Ruler { width, gap: @font.gap, space: @font.space }, frames }
+  for piece in pieces {
+    match piece.item {
+      :text(text) => @add_text(text, piece.line, edit galley)
+      :name(id) => {
+        name = @names.get(id) else fail :missing_name(piece.line, id)
+        @add_text(name, piece.line, edit galley)
+      }
+      :cue(name) => {
+        label = @add_label(name)
+        @word.ops.push(:cue(label))
+      }
+      :mood(name) => {
+        label = @add_label(name)
+        @word.ops.push(:mood(label))
+      }
+      :pause(length) => if length > 0 { @word.ops.push(:pause(length)) }
+      :speed(length) => galley.frames = length
+      :line_break => {
+        @end_word(edit galley)
+        galley.end_line()
+      }
+    }
+  }
+
+  @end_word(edit galley)
+  if galley.x > 0 { galley.end_line() }
+  galley.paragraph
+}
+
+pub fn Typesetter.add_label(edit self, name: Str) -> u32 {
+  @labels.push(name)
+  u32(@labels.size - 1)
+}
+
+fn Typesetter.add_text(edit self, text: Str, line: Int, edit galley: Galley) fails LayoutError {
+  for char in text.chars {
+    if char is ' ' | '\t' {
+      @end_word(edit galley)
+      continue
+    }
+
+    glyph = @font.find(char) else fail :missing_glyph(line, char)
+    @word.line = line
+    @word.spelling.push_char(char)
+    @word.widths.push(@font.glyphs[glyph].width)
+    @word.ops.push(:letter(Letter { glyph, frames: galley.frames }))
+  }
+}
+
+// Moves the word into the paragraph. A tag goes on the same line as the word's next letter, so a
+// cue at the start of a word waits for any scrolling that the word needs.
+fn Typesetter.end_word(edit self, edit galley: Galley) {
+  edit word = @word
+  word.spots.clear()
+  if not word.widths.is_empty() {
+    pen = Spot { line: galley.paragraph.lines.size, x: galley.x }
+    wrap.place_word(galley.ruler, pen, word.widths, edit word.spots)
+    if word.spots[0].line != word.spots[word.spots.size - 1].line {
+      @split_words.push(SplitWord { line: word.line, word: word.spelling })
+    }
+  }
+
+  var placed = 0
+  for op in word.ops {
+    if word.spots.get(placed) is some(next) and next.line > galley.paragraph.lines.size {
+      galley.end_line()
+    }
+
+    if op is :letter(letter) {
+      x = word.spots[placed].x
+      galley.paragraph.ops.push(:letter(Letter { ..letter, x: u16(x) }))
+      galley.x = x + word.widths[placed]
+      placed += 1
+    } else {
+      galley.paragraph.ops.push(op)
+    }
+  }
+
+  word.spelling.clear()
+  word.ops.clear()
+  word.widths.clear()
+}
+
+fn Galley.end_line(edit self) {
+  @paragraph.lines.push(Line { end: @paragraph.ops.size, width: @x })
+  @x = 0
+}
