@@ -12,7 +12,7 @@ pub type Font {
   pub readonly height: Height,
   pub readonly gap: Spacing,  // The blank pixels between two letters.
   pub readonly space: Width,  // The width of a space, which has a gap on each side like a letter.
-  pub readonly glyphs: List<Glyph>,
+  internal glyphs: List<Glyph>,
   positions: Map<Char, u32>,
 }
 
@@ -74,10 +74,10 @@ pub fn Font.add(edit self, letter: Char, width: Width, rows: [u16]) fails GlyphE
 }
 
 // Returns the letter's position in `glyphs`.
-pub fn Font.find(self, letter: Char) -> u32? { @positions.get(letter) }
+internal fn Font.find(self, letter: Char) -> u32? { @positions.get(letter) }
 
 // How many tiles high a line of text is.
-pub fn Font.tile_rows(self) -> Int {
+internal fn Font.tile_rows(self) -> Int {
   claim 1 <= result <= 2
 
   @height.ceil_div(tile_size)

@@ -28,9 +28,9 @@ pub data Scene {
 }
 
 pub type Script {
-  pub readonly cast: List<Speaker> = [],
-  pub readonly scenes: List<Scene> = [],
-  pub readonly scene_numbers: Map<Text, Size> = Map(),
+  internal cast: List<Speaker> = [],
+  internal scenes: List<Scene> = [],
+  internal scene_numbers: Map<Text, Size> = Map(),
 }
 
 pub data ScriptError { line: Int, problem: ScriptProblem }
@@ -90,7 +90,7 @@ pub fn Script.parse(source: Str) -> Script fails ScriptError {
 }
 
 // Returns the number of the scene that a link leads to, or none if it ends the dialogue.
-pub fn Script.follow(self, link: Link) -> Size? { @scene_numbers.get(link.target) }
+internal fn Script.follow(self, link: Link) -> Size? { @scene_numbers.get(link.target) }
 
 fn Script.check_link(self, link: Link) fails ScriptError {
   if link.target != end_target and @follow(link) is none {

@@ -1,0 +1,119 @@
+import ./src/helpers { block_font }
+
+// A line holds six ordinary letters.
+const small = Window { columns: 3, lines: 2 }
+
+fn playing(scene: Str, window: Window = small) -> Unit {
+  source = "@cast al 400 al\n@cast sign silent\n@scene first\n{scene}"
+  var unit = Unit.new(Script.parse(source), block_font(), window)
+  unit.start("first")
+  unit
+}
+
+// Runs some frames, and gives each a letter: the first of its status, or u if it uploads a tile.
+fn run(edit unit: Unit, frames: Int, buttons: Buttons = Buttons {}) -> Text {
+  var out = ""
+  for _ in 0..frames {
+    unit.step(buttons)
+    shown = unit.frame()
+    out.add(shown.cue else if shown.uploads.is_empty() { shown.status.name[..1] } else { "u" })
+  }
+
+  out
+}
+
+test "a unit is idle until it's given a scene that it has" {
+  var unit = Unit.new(Script.parse("@scene a\nhi"), block_font())
+  expect unit.start("b") fails UnknownScene { name: "b" }
+  expect run(edit unit, 2, Buttons { skip: true }) == "dd"
+}
+
+test "letters come at their speed, and pauses and cues in their places" {
+  var unit = playing("ab[pause 3]c[cue !][speed 4]d[speed 0]ef")
+  expect run(edit unit, 18) == "tututtttut!utttupp"
+}
+
+test "a narrow letter shares a tile, and a wide one is split between two" {
+  var unit = playing("[speed 0]im")
+  unit.step()
+  unit.step()
+  shown = unit.frame()
+  expect shown.map_row(1) == [1, 2, 0] and shown.uploads == [1, 2]
+  expect shown.pattern(1) == [0b1011_1111; 8] and shown.pattern(2) == [0b1000_0000; 8]
+}
+
+test "a page waits for a new press, and then scrolls and recycles its tiles" {
+  var unit = playing("[speed 0]aaaaaa bbbbbb cccccc", Window { ..small, tiles: 6, uploads: 3 })
+  expect run(edit unit, 6, Buttons { confirm: true }) == "tuuppp"
+  expect run(edit unit, 1) + run(edit unit, 1, Buttons { confirm: true }) == "ps"
+  for scroll in [2, 4, 6] {
+    unit.step()
+    shown = unit.frame()
+    expect shown.scroll == scroll and shown.map_row(1) == [1, 2, 3]
+  }
+
+  unit.step()
+  moved = unit.frame()
+  expect moved.scroll == 0 and moved.map_row(1) == [4, 5, 6] and moved.map_row(2) == [0, 0, 0]
+  unit.step()
+  expect unit.frame().map_row(2) == [1, 2, 3]
+}
+
+test "hurrying stops at a prompt, and skipping doesn't" {
+  var unit = playing("a[pause 600]b[cue x][cue y]c")
+  expect run(edit unit, 7, Buttons { hurry: true }) == "txyuppp"
+  expect run(edit unit, 4, Buttons { skip: true }) == "ttdd"
+}
+
+test "a press that cuts a pause short doesn't also turn the page" {
+  var unit = playing("a[pause 600]")
+  _ = run(edit unit, 9)
+  expect run(edit unit, 3, Buttons { hurry: true, confirm: true }) == "ppp"
+}
+
+const fork = "@option left l\n@option end r\n@scene left\n[cue <]"
+
+test "tapping confirm while skipping doesn't answer a choice" {
+  var unit = playing("q?\n{fork}")
+  for tap in 0..100 {
+    unit.step(Buttons { skip: true, hurry: true, confirm: tap % 2 == 0 })
+  }
+
+  unit.step()
+  shown = unit.frame()
+  expect shown.status == :choosing and shown.cursor_row is none
+}
+
+test "the cursor moves once for each press, wraps around, and leads to its option's scene" {
+  var unit = playing(fork)
+  expect run(edit unit, 3) == "tuc"
+  unit.step(Buttons { up: true })
+  expect unit.frame().cursor_row == 2
+  unit.step(Buttons { up: true })
+  expect unit.frame().cursor_row == 2
+  unit.step(Buttons { down: true })
+  expect unit.frame().cursor_row == 1
+  var other = copy unit
+  unit.step(Buttons { confirm: true })
+  expect unit.frame().answer == 0
+  expect run(edit unit, 5) == "t<tdd"
+
+  other.step(Buttons { up: true })
+  expect other.frame().cursor_row == 2
+  other.step(Buttons { confirm: true })
+  expect other.frame().answer == 1
+  other.step()
+  closed = other.frame()
+  expect closed.status == :done and closed.answer is none and closed.map_row(1) == [0, 0, 0]
+}
+
+test "a scene can be started in the middle of a scroll" {
+  var unit = playing("aaaa bbbb cccc")
+  while unit.frame().status != :scrolling { unit.step(Buttons { skip: true }) }
+  unit.step()
+  expect unit.frame().scroll == 2
+  unit.start("first")
+  unit.step()
+  shown = unit.frame()
+  expect shown.scroll == 0 and shown.uploads.is_empty() and shown.map_row(2) == [0, 0, 0]
+}

@@ -1,0 +1,157 @@
+// Plays a tape, a frame at a time. Its state is a plain value of a fixed size.
+
+import ./canvas { Canvas, max_columns, max_rows }
+import ./glyph { tile_size }
+import ./tape { Answer, Letter, Tape, closing_at, stopped_at }
+
+// In pixels for each frame.
+const scroll_speed = 2
+const hurried_scroll_speed = 8
+
+// The buttons that are down during a frame. The unit works out for itself when one is first
+// pressed.
+pub data Buttons {
+  confirm: Bool = false,  // Turns the page, or takes the option at the cursor.
+  up: Bool = false,
+  down: Bool = false,
+  hurry: Bool = false,  // Types as fast as uploads allow, and leaves out pauses.
+  skip: Bool = false,   // Hurries, and turns pages too.
+}
+
+pub type Status = typing | scrolling | prompting | choosing | done
+
+pub type Player {
+  pub readonly canvas: Canvas,
+  pub readonly at: Size = stopped_at,  // The next op.
+  pub readonly wait: Size = 0,         // The frames that have to pass before it.
+  pub readonly scroll: Size = 0,
+  pub readonly cursor: Size? = none,
+  pub readonly speaker: u32? = none,
+  pub readonly mood: u32 = 0,
+  held: Buttons = Buttons {},
+
+  // These last for one frame.
+  pub readonly cue: u32? = none,
+  pub readonly answer: Size? = none,
+}
+
+pub fn Player.new(tape: Tape) -> Player {
+  Player { canvas: Canvas.new(tape.window.tiles, tape.window.uploads) }
+}
+
+// Drops whatever was playing. The scene's first ops empty the window.
+pub fn Player.start(edit self, tape: Tape, scene: u32?) {
+  @at = if scene is some(number) { tape.tracks[number].start } else { closing_at }
+  @wait = 0
+  @cursor = none
+}
+
+pub fn Player.status(self, tape: Tape) -> Status {
+  if @wait > 0 { return :typing }
+  match tape.ops[@at] {
+    :scroll => :scrolling
+    :prompt => :prompting
+    :choice(_) => :choosing
+    :stop => :done
+    :letter(_) | :pause(_) | :cue(_) | :mood(_) | :turn(_, _) | :clear | :goto(_) => :typing
+  }
+}
+
+// A frame either draws or takes text away, and never both. So however hard the player hurries, each
+// letter is on the screen for a frame, and a tile is off the screen for a frame before it's reused.
+pub fn Player.step(edit self, tape: Tape, buttons: Buttons) {
+  pressed = newly_pressed(@held, buttons)
+  is_hurried = buttons.hurry or buttons.skip
+  @held = buttons
+  @cue = none
+  @answer = none
+  @canvas.begin_frame()
+
+  // Cutting a wait short takes a frame too, so that the same press can't also pass a prompt.
+  if @wait > 0 {
+    @wait = if is_hurried { 0 } else { @wait - 1 }
+    return
+  }
+
+  tile_rows = tape.font.tile_rows()
+  match tape.ops[@at] {
+    :letter(_) | :pause(_) | :cue(_) | :mood(_) => @type_text(tape, is_hurried)
+    :turn(speaker, mood) => {
+      @speaker = speaker
+      @mood = mood
+      @remove_rows(0, max_rows)
+    }
+    :clear => @remove_rows(tile_rows, max_rows - tile_rows)
+    :scroll => {
+      @scroll += if is_hurried { hurried_scroll_speed } else { scroll_speed }
+      if @scroll >= tile_rows * tile_size { @remove_rows(tile_rows, tile_rows) }
+    }
+    :prompt => if pressed.confirm or buttons.skip { @at += 1 }
+    :choice(number) => @choose(tape, tape.choices[number], pressed)
+    :goto(scene) => @start(tape, scene)
+    :stop => {}
+  }
+}
+
+fn newly_pressed(before: Buttons, now: Buttons) -> Buttons {
+  Buttons {
+    confirm: now.confirm and not before.confirm,
+    up: now.up and not before.up,
+    down: now.down and not before.down,
+  }
+}
+
+// Plays ops until one takes time, or needs a frame of its own, or there are too few uploads left.
+fn Player.type_text(edit self, tape: Tape, is_hurried: Bool) {
+  loop {
+    decreases tape.ops.size - @at
+
+    var frames: Size = 0
+    match tape.ops[@at] {
+      :letter(letter) => {
+        if not @draw(tape, letter) { return }
+        frames = letter.frames
+      }
+      :pause(length) => frames = length
+      :mood(mood) => @mood = mood
+      // A cue ends its frame, so it fires with the same letters showing at any speed.
+      :cue(label) => {
+        @cue = label
+        @at += 1
+        return
+      }
+      :turn(_, _) | :clear | :scroll | :prompt | :choice(_) | :goto(_) | :stop => return
+    }
+
+    @at += 1
+    if frames > 0 and not is_hurried {
+      @wait = frames - 1
+      return
+    }
+  }
+}
+
+fn Player.draw(edit self, tape: Tape, letter: Letter) -> Bool {
+  stamp = tape.font.glyphs[letter.glyph].stamp(Int(letter.x) % tile_size)
+  @canvas.draw(Int(letter.row) * max_columns + Int(letter.x) / tile_size, stamp)
+}
+
+// Finishes an op that takes text away.
+fn Player.remove_rows(edit self, first: Size, count: Size) {
+  @canvas.remove_rows(first, count)
+  @scroll = 0
+  @at += 1
+}
+
+// A choice opens with the cursor on nothing, so that someone who is tapping the confirm button to
+// get through the text can't answer it by accident.
+fn Player.choose(edit self, tape: Tape, answers: [Answer], pressed: Buttons) {
+  if pressed.confirm and @cursor is some(chosen) {
+    @answer = chosen
+    @start(tape, answers[chosen].scene)
+  } else if pressed.down {
+    @cursor = if @cursor is some(option) { (option + 1) % answers.size } else { 0 }
+  } else if pressed.up {
+    @cursor = ((@cursor else 0) + answers.size - 1) % answers.size
+  }
+}
