@@ -6,6 +6,7 @@
 
 pub module
 
+import ./src/actor
 import ./src/canvas
 import ./src/font
 import ./src/frame
@@ -37,6 +38,10 @@ pub type LayoutError = tape.LayoutError
 pub type Buttons = player.Buttons
 pub type Status = player.Status
 pub type Frame = frame.Frame
+pub type Portrait = frame.Portrait
+pub type Tone = actor.Tone
+pub type Hertz = actor.Hertz
+pub type Volume = actor.Volume
 
 pub data UnknownScene { name: Text }
 

@@ -117,3 +117,62 @@ test "a scene can be started in the middle of a scroll" {
   shown = unit.frame()
   expect shown.scroll == 0 and shown.uploads.is_empty() and shown.map_row(2) == [0, 0, 0]
 }
+
+// Runs some frames, and gives each the volume of its blip in hex, or a dot if it's quiet.
+fn listen(edit unit: Unit, frames: Int, buttons: Buttons = Buttons {}) -> Text {
+  var out = ""
+  for _ in 0..frames {
+    unit.step(buttons)
+    shown = unit.frame()
+    expect (shown.portrait?.is_mouth_open else false) == (shown.tone is not none)
+    out.add(if shown.tone is some(tone) { tone.volume.hex(1) } else { "." })
+  }
+
+  out
+}
+
+test "a blip starts with a spoken letter, and the mouth moves with it" {
+  var unit = playing("@say al\nabcd[pause 6]!?e")
+  expect listen(edit unit, 25) == ".c84...c84.........c84..."
+}
+
+test "hurried blips are no closer together" {
+  var unit = playing("@say al\n{"m".repeat(40)}", Window { uploads: 2 })
+  expect listen(edit unit, 14, Buttons { hurry: true }) == ".c84...c84...c"
+}
+
+test "narration, silent speakers, titles and options make no sound" {
+  var unit = playing(each("abc", "@say sign\nabc", "@say al\n@option end abc"))
+  expect listen(edit unit, 9) == "........."
+}
+
+test "a blip's pitch comes from the speaker and the letter" {
+  var unit = playing("@say al\n[speed 6]defgh"), tune = List<Int>()
+  for _ in 0..40 {
+    unit.step()
+    if unit.frame().tone is some(tone) and tone.volume == 12 { tune.push(tone.hertz) }
+  }
+
+  expect tune == [400, 450, 500, 600, 666]
+}
+
+test "the portrait follows the speaker and the mood, and leaves with the window" {
+  var unit = playing("@say al glad\na[cue x][mood sad]b\n@say sign\nc"), faces = List<Text>()
+  for _ in 0..20 {
+    unit.step(Buttons { skip: true })
+    faces.push(if unit.frame().portrait is some(face) { "{face.speaker}/{face.mood}" } else { "-" })
+  }
+
+  faces.dedup()
+  expect faces == ["al/glad", "al/sad", "sign/", "-"]
+}
+
+test "the portrait blinks while it waits" {
+  var unit = playing("@say al\na"), blinking = List<Int>()
+  for number in 0..200 {
+    unit.step()
+    if (try unit.frame().portrait).is_blinking { blinking.push(number) }
+  }
+
+  expect blinking == [144, 145, 146, 147, 148, 149]
+}

@@ -1,8 +1,12 @@
 // What a game gets from the unit for each frame.
 
+import ./actor { Actor, Tone }
 import ./canvas { Canvas, max_columns }
 import ./player { Player, Status }
 import ./tape { Tape }
+
+// `speaker` is an ID from the cast. `mood` is empty if the script has given none.
+pub data Portrait { speaker: Str, mood: Str, is_mouth_open: Bool, is_blinking: Bool }
 
 // A frame borrows from its unit, so it lasts until the unit's next step.
 pub type Frame {
@@ -16,6 +20,8 @@ pub type Frame {
   pub readonly title_rows: Size,
   pub readonly scroll: Size,
 
+  pub readonly portrait: Portrait?,
+  pub readonly tone: Tone?,
   pub readonly cue: Str?,
   pub readonly cursor_row: Size?,  // Where to draw a choice's cursor, in the map's first column.
   pub readonly answer: Size?,      // The option that was taken in this frame, counting from 0.
@@ -30,10 +36,21 @@ pub fn of_player(player: Player, tape: Tape) -> Frame {
     rows: (1 + tape.window.lines) * tape.font.tile_rows(),
     title_rows: tape.font.tile_rows(),
     scroll: player.scroll,
+    portrait: portrait(player.actor, tape),
+    tone: player.actor.tone(),
     cue: if player.cue is some(label) { tape.labels[label][..] } else { none },
     cursor_row: cursor_row(player, tape),
     answer: player.answer,
     canvas: player.canvas,
+  }
+}
+
+fn portrait(actor: Actor, tape: Tape) -> Portrait? {
+  Portrait {
+    speaker: tape.voices[try actor.speaker].speaker,
+    mood: tape.labels[actor.mood],
+    is_mouth_open: actor.tone() is not none,
+    is_blinking: actor.is_blinking(),
   }
 }
 

@@ -5,10 +5,13 @@ import ./font { Font }
 import ./glyph { tile_size }
 import ./script { Link, Option, Page, Scene, Script, Speaker }
 import ./tape { Answer, LayoutError, Letter, Op, Tape, Track, Voice, Window }
-import ./typeset { Paragraph, Typesetter }
+import ./typeset { Delivery, Paragraph, Typesetter }
 
 // An option starts one tile in, to leave room for the cursor.
 const option_indent = tile_size
+
+// Titles and options are labels, which nobody says.
+const at_once = Delivery { frames: 0, is_spoken: false }
 
 type Layout {
   script: read Script,
@@ -56,7 +59,7 @@ pub fn lay_out(script: Script, font: Font, window: Window, names: Map<Text, Text
 fn Layout.set_titles(edit self) fails LayoutError {
   var most_tiles = 0
   for speaker in @script.cast {
-    title = @typesetter.set(speaker.title, @line_width(), 0)
+    title = @typesetter.set(speaker.title, @line_width(), at_once)
     if title.lines.size > 1 { fail :title_too_wide(speaker.line) }
     most_tiles = max(most_tiles, @tiles_of(title))
     @titles.push(title)
@@ -105,7 +108,8 @@ fn Layout.add_page(edit self, page: Page) fails LayoutError {
     @title_tiles = 0
   }
 
-  paragraph = @typesetter.set(page.pieces, @line_width(), @window.letter_frames)
+  delivery = Delivery { frames: @window.letter_frames, is_spoken: true }
+  paragraph = @typesetter.set(page.pieces, @line_width(), delivery)
   @add_paragraph(paragraph, 0)
 }
 
@@ -113,7 +117,7 @@ fn Layout.add_page(edit self, page: Page) fails LayoutError {
 fn Layout.add_choice(edit self, options: [Option]) fails LayoutError {
   var labels = List<Paragraph>(), lines = 0, tiles = 0
   for option in options {
-    var label = @typesetter.set(option.label, @line_width() - option_indent, 0)
+    var label = @typesetter.set(option.label, @line_width() - option_indent, at_once)
     if label.lines.is_empty() { label.lines.push(typeset.Line { end: 0, width: 0 }) }
     lines += label.lines.size
     tiles += @tiles_of(label)

@@ -1,5 +1,6 @@
 // Plays a tape, a frame at a time. Its state is a plain value of a fixed size.
 
+import ./actor { Actor }
 import ./canvas { Canvas, max_columns, max_rows }
 import ./glyph { tile_size }
 import ./tape { Answer, Letter, Tape, closing_at, stopped_at }
@@ -26,8 +27,7 @@ pub type Player {
   pub readonly wait: Size = 0,         // The frames that have to pass before it.
   pub readonly scroll: Size = 0,
   pub readonly cursor: Size? = none,
-  pub readonly speaker: u32? = none,
-  pub readonly mood: u32 = 0,
+  pub readonly actor: Actor = Actor.new(),
   held: Buttons = Buttons {},
 
   // These last for one frame.
@@ -66,6 +66,7 @@ pub fn Player.step(edit self, tape: Tape, buttons: Buttons) {
   @cue = none
   @answer = none
   @canvas.begin_frame()
+  @actor.begin_frame()
 
   // Cutting a wait short takes a frame too, so that the same press can't also pass a prompt.
   if @wait > 0 {
@@ -77,8 +78,7 @@ pub fn Player.step(edit self, tape: Tape, buttons: Buttons) {
   match tape.ops[@at] {
     :letter(_) | :pause(_) | :cue(_) | :mood(_) => @type_text(tape, is_hurried)
     :turn(speaker, mood) => {
-      @speaker = speaker
-      @mood = mood
+      @actor = Actor.new(speaker, mood)
       @remove_rows(0, max_rows)
     }
     :clear => @remove_rows(tile_rows, max_rows - tile_rows)
@@ -110,10 +110,11 @@ fn Player.type_text(edit self, tape: Tape, is_hurried: Bool) {
     match tape.ops[@at] {
       :letter(letter) => {
         if not @draw(tape, letter) { return }
+        @speak(tape, letter)
         frames = letter.frames
       }
       :pause(length) => frames = length
-      :mood(mood) => @mood = mood
+      :mood(mood) => @actor.mood = mood
       // A cue ends its frame, so it fires with the same letters showing at any speed.
       :cue(label) => {
         @cue = label
@@ -134,6 +135,13 @@ fn Player.type_text(edit self, tape: Tape, is_hurried: Bool) {
 fn Player.draw(edit self, tape: Tape, letter: Letter) -> Bool {
   stamp = tape.font.glyphs[letter.glyph].stamp(Int(letter.x) % tile_size)
   @canvas.draw(Int(letter.row) * max_columns + Int(letter.x) / tile_size, stamp)
+}
+
+fn Player.speak(edit self, tape: Tape, letter: Letter) {
+  speaker = @actor.speaker else return
+  if tape.voices[speaker].pitch is some(pitch) and letter.note is some(note) {
+    @actor.say(pitch, note)
+  }
 }
 
 // Finishes an op that takes text away.

@@ -1,6 +1,7 @@
 // A tape is a script that has been laid out for one font and one window: a flat list of ops, with
 // every line break, scroll and prompt already decided. So how fast it's played can't change them.
 
+import ./actor { Note }
 import ./canvas { TileCount, UploadCount, max_columns }
 import ./font { Font }
 import ./script { Pitch }
@@ -19,8 +20,9 @@ pub data Window {
   letter_frames: u8 = 2,  // How long a letter takes. With 0, letters come as fast as uploads allow.
 }
 
-// `x` is in pixels from the window's left edge, and `row` is in tiles from its top.
-pub data Letter { glyph: u32, frames: u8, x: u16 = 0, row: u8 = 0 }
+// `x` is in pixels from the window's left edge, and `row` is in tiles from its top. A letter
+// with no note is silent.
+pub data Letter { glyph: u32, frames: u8, note: Note?, x: u16 = 0, row: u8 = 0 }
 
 pub type Op =
   | letter(Letter)

@@ -1,5 +1,6 @@
 // Turns a paragraph into lines of letters, with its pauses and cues in place among them.
 
+import ./actor
 import ./font { Font }
 import ./glyph { Width }
 import ./markup { Piece }
@@ -30,17 +31,19 @@ type Word {
   spots: List<Spot> = [],
 }
 
+// How letters appear. Each takes `frames` frames, until a [speed] tag says otherwise.
+pub data Delivery { frames: u8, is_spoken: Bool }
+
 // A paragraph that's being set. `x` is the right edge of the last letter on its unfinished line.
-type Galley { ruler: Ruler, frames: u8, x: Size = 0, paragraph: Paragraph = Paragraph {} }
+type Galley { ruler: Ruler, delivery: Delivery, x: Size = 0, paragraph: Paragraph = Paragraph {} }
 
 pub fn Typesetter.new(font: Font, names: Map<Text, Text>) -> Typesetter {
   Typesetter { font, names }
 }
 
-// Each letter takes `frames` frames, until a [speed] tag says otherwise.
-pub fn Typesetter.set(edit self, pieces: [Piece], width: LineWidth, frames: u8) -> Paragraph
+pub fn Typesetter.set(edit self, pieces: [Piece], width: LineWidth, delivery: Delivery) -> Paragraph
     fails LayoutError {
-  var galley = Galley { ruler: Ruler { width, gap: @font.gap, space: @font.space }, frames }
+  var galley = Galley { ruler: Ruler { width, gap: @font.gap, space: @font.space }, delivery }
   for piece in pieces {
     match piece.item {
       :text(text) => @add_text(text, piece.line, edit galley)
@@ -57,7 +60,7 @@ pub fn Typesetter.set(edit self, pieces: [Piece], width: LineWidth, frames: u8) 
         @word.ops.push(:mood(label))
       }
       :pause(length) => if length > 0 { @word.ops.push(:pause(length)) }
-      :speed(length) => galley.frames = length
+      :speed(length) => galley.delivery.frames = length
       :line_break => {
         @end_word(edit galley)
         galley.end_line()
@@ -86,7 +89,8 @@ fn Typesetter.add_text(edit self, text: Str, line: Int, edit galley: Galley) fai
     @word.line = line
     @word.spelling.push_char(char)
     @word.widths.push(@font.glyphs[glyph].width)
-    @word.ops.push(:letter(Letter { glyph, frames: galley.frames }))
+    note = if galley.delivery.is_spoken { actor.note_of(char) } else { none }
+    @word.ops.push(:letter(Letter { glyph, frames: galley.delivery.frames, note }))
   }
 }
 

@@ -9,7 +9,10 @@ fn outline(text: Str) -> Text {
   font = block_font()
   names = Map<Text, Text>.of_pairs([("hero", "al bo"), ("tricky", "[br]"), ("nobody", "")])
   var typesetter = Typesetter.new(font, names)
-  paragraph = typesetter.set(pieces, 23, 2) catch error { return "{error}" }
+  paragraph = typesetter.set(pieces, 23, Delivery { frames: 2, is_spoken: true }) catch error {
+    return "{error}"
+  }
+
   var out = ""
   for at in 0..=paragraph.ops.size {
     for line in paragraph.lines {
@@ -49,7 +52,7 @@ test "each letter has its own place and speed" {
   font = block_font()
   names = Map<Text, Text>()
   var typesetter = Typesetter.new(font, names)
-  paragraph = typesetter.set(pieces, 23, 2)
+  paragraph = typesetter.set(pieces, 23, Delivery { frames: 2, is_spoken: true })
   expect paragraph.ops.filter_map(op => if op is :letter(it) { (it.x, it.frames) } else { none })
     == [(0, 2), (8, 2), (14, 0)]
   expect paragraph.lines == [Line { end: 3, width: 17 }]
