@@ -7,6 +7,7 @@
 pub module
 
 import ./src/actor
+import ./src/audit
 import ./src/canvas
 import ./src/font
 import ./src/frame
@@ -43,6 +44,12 @@ pub type Tone = actor.Tone
 pub type Hertz = actor.Hertz
 pub type Volume = actor.Volume
 
+pub type Limits = audit.Limits
+pub type Length = audit.Length
+pub type Warning = audit.Warning
+pub type Concern = audit.Concern
+pub type Overrun = audit.Overrun
+
 pub data UnknownScene { name: Text }
 
 pub UnknownScene is Shown {
@@ -63,10 +70,20 @@ pub fn Unit.new(
   Unit { player: Player.new(laid_out), tape: laid_out }
 }
 
+// Lists the scenes that run too long and the words that had to be split.
+pub fn Unit.warnings(self, limits: Limits = Limits {}) -> List<Warning> {
+  audit.warnings(@tape, limits)
+}
+
+pub fn Unit.measure(self, scene: Str) -> Length fails UnknownScene {
+  audit.measure(@tape, @find(scene))
+}
+
 // Plays a scene from its beginning, in place of anything that was playing.
-pub fn Unit.start(edit self, scene: Str) fails UnknownScene {
-  number = @tape.track_numbers.get(scene) else fail UnknownScene { name: scene }
-  @player.start(@tape, u32(number))
+pub fn Unit.start(edit self, scene: Str) fails UnknownScene { @player.start(@tape, @find(scene)) }
+
+fn Unit.find(self, scene: Str) -> u32 fails UnknownScene {
+  u32(@tape.track_numbers.get(scene) else fail UnknownScene { name: scene })
 }
 
 // Runs one frame, which `frame` then returns.

@@ -176,3 +176,43 @@ test "the portrait blinks while it waits" {
 
   expect blinking == [144, 145, 146, 147, 148, 149]
 }
+
+fn length_of(scene: Str) -> (Int, Int) {
+  length = playing(scene).measure("first")
+  (length.frames, length.pages)
+}
+
+// A page takes a frame to open and one to turn, and a scroll takes four.
+test length_of {
+  ""                   => (0, 0)
+  "abc"                => (8, 1)
+  "abc[pause 65535]"   => (65543, 1)
+  "aaaa bbbb cccc"     => (31, 2)
+  "a\n@goto first"     => (4, 1)
+  "a\n@option first b" => (4, 1)
+}
+
+fn warnings_of(scene: Str, limits: Limits = Limits {}) -> List<Text> {
+  playing(scene).warnings(limits).map(warning => "{warning}")
+}
+
+test "a scene may reach its limits, but not pass them" {
+  expect warnings_of("abc", Limits { frames: 8, pages: 1 }).is_empty()
+  expect warnings_of("abc", Limits { frames: 7, pages: 0 }) == [
+    "line 3: scene `first` takes 8 frames, and its limit is 7",
+    "line 3: scene `first` takes 1 page, and its limit is 0",
+  ]
+}
+
+test "a scene's own limits come first" {
+  scenes = "@scene long frames 9000\na[pause 5000]\n@scene short pages 1\na\n\nb"
+  expect warnings_of(scenes) == ["line 6: scene `short` takes 2 pages, and its limit is 1"]
+}
+
+test "a split word is reported at its line, in order with the other warnings" {
+  expect warnings_of("a\nb abc[pause 1800]defg\n@option end abcde", Limits { pages: 9 }) == [
+    "line 3: scene `first` takes 1,834 frames, and its limit is 1,800",
+    "line 5: `abcdefg` is wider than a line, so it's split",
+    "line 6: `abcde` is wider than a line, so it's split",
+  ]
+}

@@ -93,6 +93,9 @@ pub fn Player.step(edit self, tape: Tape, buttons: Buttons) {
   }
 }
 
+// Ends the wait at once and returns its length, so that a scene with long pauses is quick to time.
+pub fn Player.drop_wait(edit self) -> Size { replace(edit @wait, 0) }
+
 fn newly_pressed(before: Buttons, now: Buttons) -> Buttons {
   Buttons {
     confirm: now.confirm and not before.confirm,
