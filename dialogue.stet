@@ -14,6 +14,7 @@ import ./src/frame
 import ./src/glyph
 import ./src/layout
 import ./src/player { Player }
+import ./src/preview
 import ./src/script
 import ./src/tape { Tape }
 
@@ -49,6 +50,10 @@ pub type Length = audit.Length
 pub type Warning = audit.Warning
 pub type Concern = audit.Concern
 pub type Overrun = audit.Overrun
+
+pub type Screen = preview.Screen
+pub type Beeper = preview.Beeper
+pub type SampleRate = preview.SampleRate
 
 pub data UnknownScene { name: Text }
 
