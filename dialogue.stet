@@ -55,6 +55,14 @@ pub type Screen = preview.Screen
 pub type Beeper = preview.Beeper
 pub type SampleRate = preview.SampleRate
 
+const pocket_sheet: Str = embed "fonts/pocket.txt"
+
+// A font to start with. It's 12 pixels high, and covers English, French, German, Italian,
+// Portuguese and Spanish.
+pub fn pocket_font() -> Font {
+  Font.parse(pocket_sheet) catch error { panic("{error}") }
+}
+
 pub data UnknownScene { name: Text }
 
 pub UnknownScene is Shown {

@@ -216,3 +216,9 @@ test "a split word is reported at its line, in order with the other warnings" {
     "line 6: `abcde` is wider than a line, so it's split",
   ]
 }
+
+test "the pocket font sets accented text in the default window" {
+  line = each(`« Où est l’œuf, Éloïse\ ? »`, "„Grüße, Jäger!“", "¿Mañana? ¡Sí!", "Não, coração…")
+  unit = Unit.new(Script.parse("@scene a\n{line}"), pocket_font())
+  expect unit.warnings().is_empty() and unit.measure("a").pages == 1
+}

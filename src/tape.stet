@@ -15,7 +15,7 @@ pub type Lines = Int where 1 <= it <= 8
 pub data Window {
   columns: Columns = 18,  // Its width in tiles.
   lines: Lines = 3,
-  tiles: TileCount = 64,  // The unit uses the tiles from 1 to this.
+  tiles: TileCount = 128,  // The unit uses the tiles from 1 to this.
   uploads: UploadCount = 4,  // The most tiles that one frame may upload.
   letter_frames: u8 = 2,  // How long a letter takes. With 0, letters come as fast as uploads allow.
 }
