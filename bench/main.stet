@@ -1,0 +1,47 @@
+// Times each stage on scripts of several megabytes, which is more than the longest games have.
+// The counts go to standard output, and the times to standard error.
+
+import dialogue { Buttons, Script, Unit, Window }
+
+const speech = """
+  The last ferry left an hour ago,[pause 10] and the fog is thick tonight.[cue bell] Did you hear
+  that, [name hero]? Nobody has rung the bell on the far shore since my grandmother’s day.
+  """
+
+fn main() {
+  var game = "@cast mira 520 Old Mira\n"
+  for scene in 0..20_000 {
+    next = if scene < 19_999 { "s{scene + 1}" } else { "end" }
+    game.add("@scene s{scene}\n@say mira\n{speech}\n\n{speech}\n@goto {next}\n")
+  }
+
+  time("20,000 scenes", game)
+  time("one page", "@scene s0\n" + "{speech}\n".repeat(40_000))
+  time("one word", "@scene s0\n" + "Mi".repeat(2_500_000))
+}
+
+fn time(title: Str, source: Str) {
+  started = Clock.monotonic()
+  script = Script.parse(source)
+  parsed = Clock.monotonic()
+  names = Map<Text, Text>.of_pairs([("hero", "Zoé")])
+  var unit = Unit.new(script, dialogue.pocket_font(), Window {}, names)
+  laid_out = Clock.monotonic()
+  warnings = unit.warnings()
+  audited = Clock.monotonic()
+
+  var frames = 0, cues = 0, most_uploads = 0
+  unit.start("s0")
+  while unit.frame().status is not :done {
+    unit.step(Buttons { skip: true })
+    frame = unit.frame()
+    frames += 1
+    cues += Int(frame.cue is not none)
+    most_uploads = max(most_uploads, frame.uploads.size)
+  }
+
+  per_frame = (Clock.monotonic() - audited).micros() * 1000 / frames
+  Console.print("{title}: {cues} cues, {warnings.size} warnings, at most {most_uploads} uploads")
+  Log.line("{source.size} bytes: parsing {parsed - started}, layout {laid_out - parsed}")
+  Log.line("warnings {audited - laid_out}, skipping {frames} frames at {per_frame} ns each")
+}
