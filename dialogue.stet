@@ -70,6 +70,8 @@ pub UnknownScene is Shown {
 }
 
 pub type Unit { tape: Tape, player: Player }
+  claim @player.canvas.capacity == @tape.window.tiles
+    and @player.canvas.budget == @tape.window.uploads
 
 // Lays out the whole script, so anything that can't be shown fails here and not during play.
 // `names` has the text for each [name ID]. The unit is idle until a scene is started.
@@ -79,6 +81,8 @@ pub fn Unit.new(
   window: Window = Window {},
   names: Map<Text, Text> = Map(),
 ) -> Unit fails LayoutError {
+  claim if succeeds { result.tape.window == window }
+
   laid_out = layout.lay_out(script, font, window, names)
   Unit { player: Player.new(laid_out), tape: laid_out }
 }
@@ -109,6 +113,8 @@ pub fn Unit.step(edit self, buttons: Buttons = Buttons {}) {
 // Apply the uploads of every frame, even one that you don't show, since none is sent again.
 pub fn Unit.frame(self) -> Frame {
   claim never allocates
+  claim result.uploads.size <= @tape.window.uploads
+  claim every tile in result.uploads { 1 <= tile <= @tape.window.tiles }
 
   frame.of_player(@player, @tape)
 }

@@ -27,7 +27,17 @@ pub type Canvas {
   last_taken: u8 = blank,
   queue: [u8; max_uploads] = [blank; max_uploads],
   pub readonly queued: Size = 0,
-} where queued <= budget
+}
+  claim @queued <= @budget
+
+  // The map and the uploads keep to the pool, and no tile shows in two places.
+  claim every place in 0..map_size { @map[place] <= @capacity }
+  claim every slot in 0..@queued { 1 <= @queue[slot] <= @capacity }
+  claim every a in 0..map_size {
+    every b in 0..map_size { a == b or @map[a] == blank or @map[a] != @map[b] }
+  }
+
+  claim every place in 0..map_size { @map[place] == blank or @in_use[@map[place]] }
 
 pub fn Canvas.new(capacity: TileCount, budget: UploadCount) -> Canvas {
   Canvas { capacity, budget }
@@ -41,13 +51,22 @@ pub fn Canvas.begin_frame(edit self) { @queued = 0 }
 // Draws the whole stamp with its top left tile at `corner`. If this frame has too few uploads left
 // for that, it draws nothing and returns false, so a letter never appears in part.
 pub fn Canvas.draw(edit self, corner: Place, stamp: Stamp) -> Bool {
+  claim @adds_to(old self)
+  claim if result { @shows(corner, stamp) } else { identical(self, old self) }
+
   var needed = 0
   for part in 0..stamp_size {
+    invariant needed == @uploads_needed(corner, stamp, part)
+
     if stamp[part] != 0 and not @uploads().has(@map[place_of(corner, part)]) { needed += 1 }
   }
 
   if @queued + needed > @budget { return false }
   for part in 0..stamp_size {
+    invariant @adds_to(old self)
+    invariant @queued <= old @queued + (old self).uploads_needed(corner, stamp, part)
+    invariant every done in 0..part { @has_ink(place_of(corner, done), stamp[done]) }
+
     if stamp[part] != 0 { @paint(place_of(corner, part), stamp[part]) }
   }
 
@@ -59,6 +78,11 @@ fn place_of(corner: Place, part: Int) -> Int {
 }
 
 fn Canvas.paint(edit self, place: Place, ink: Pattern) {
+  proved require @queued < @budget or @uploads().has(@map[place])
+
+  claim @adds_to(old self) and @has_ink(place, ink)
+  claim @queued <= old @queued + Int(not (old self).uploads().has(old @map[place]))
+
   if @map[place] == blank {
     fresh = @free_tile() else panic("the layout leaves enough tiles free for each line")
     @in_use[fresh] = true
@@ -78,6 +102,8 @@ fn Canvas.paint(edit self, place: Place, ink: Pattern) {
 // Searches round the pool from the last tile that was taken. Lines leave in the order that they
 // came, so the first tile that it tries is nearly always free.
 fn Canvas.free_tile(self) -> u8? {
+  claim if result is some(tile) { 1 <= tile <= @capacity and not @in_use[tile] }
+
   for tile in Int(@last_taken) + 1..@capacity + 1 {
     if not @in_use[tile] { return u8(tile) }
   }
@@ -95,9 +121,84 @@ fn Canvas.free_tile(self) -> u8? {
 pub fn Canvas.remove_rows(edit self, first: Size, count: Size) {
   require first + count <= max_rows
 
+  claim @queued == old @queued and @only_removes_from(old self)
+
   start = first * max_columns
   removed = count * max_columns
-  for place in start..start + removed { @in_use[@map[place]] = false }
-  for place in start..map_size - removed { @map[place] = @map[place + removed] }
+  for place in start..start + removed {
+    invariant every other in 0..map_size {
+      start <= other < place or @map[other] == blank or @in_use[@map[other]]
+    }
+
+    @in_use[@map[place]] = false
+  }
+
+  for place in start..map_size - removed {
+    invariant every other in 0..map_size {
+      @map[other] == (old @map)[if start <= other < place { other + removed } else { other }]
+    }
+
+    @map[place] = @map[place + removed]
+  }
+
   for place in map_size - removed..map_size { @map[place] = blank }
+}
+
+// The two things that a frame may do to the one before it. Neither reuses a tile that's showing.
+pub spec fn Canvas.safely_follows(self, before: Canvas) -> Bool {
+  @draws_over(before) or (@queued == 0 and @only_removes_from(before))
+}
+
+// Every tile that was showing is still in its place, with all the ink that it had. Every place that
+// looks different has its tile in the uploads.
+spec fn Canvas.draws_over(self, before: Canvas) -> Bool {
+  @has_limits_of(before) and every place in 0..map_size {
+    tile = @map[place]
+    was = before.map[place]
+    (was == blank or (tile == was and covers(@patterns[tile], before.patterns[tile])))
+      and (@uploads().has(tile) or (tile == was and @patterns[tile] == before.patterns[tile]))
+  }
+}
+
+// No pattern has changed, and no tile has appeared.
+spec fn Canvas.only_removes_from(self, before: Canvas) -> Bool {
+  @has_limits_of(before)
+    and @patterns == before.patterns
+    and every place in 0..map_size { @map[place] == blank or before.map.has(@map[place]) }
+}
+
+// More has been drawn within the same frame.
+pub spec fn Canvas.adds_to(self, before: Canvas) -> Bool {
+  @draws_over(before)
+    and @queued >= before.queued
+    and every slot in 0..before.queued { @queue[slot] == before.queue[slot] }
+}
+
+spec fn Canvas.has_limits_of(self, before: Canvas) -> Bool {
+  @capacity == before.capacity and @budget == before.budget
+}
+
+// All of a stamp's ink is in the window, at this corner.
+pub spec fn Canvas.shows(self, corner: Int, stamp: Stamp) -> Bool {
+  every part in 0..stamp_size {
+    @has_ink(corner + part / 3 * max_columns + part % 3, stamp[part])
+  }
+}
+
+spec fn Canvas.has_ink(self, place: Int, ink: Pattern) -> Bool {
+  ink == 0
+    or (0 <= place < map_size and @map[place] != blank and covers(@patterns[@map[place]], ink))
+}
+
+spec fn covers(pattern: Pattern, ink: Pattern) -> Bool { pattern & ink == ink }
+
+// How many more uploads the first `parts` parts of a stamp would take.
+spec fn Canvas.uploads_needed(self, corner: Int, stamp: Stamp, parts: Int) -> Int {
+  range_list(0, parts).count(part => {
+    place = corner + part / 3 * max_columns + part % 3
+    0 <= part < stamp_size
+      and stamp[part] != 0
+      and 0 <= place < map_size
+      and not @uploads().has(@map[place])
+  })
 }

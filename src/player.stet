@@ -60,6 +60,35 @@ pub fn Player.status(self, tape: Tape) -> Status {
 // A frame either draws or takes text away, and never both. So however hard the player hurries, each
 // letter is on the screen for a frame, and a tile is off the screen for a frame before it's reused.
 pub fn Player.step(edit self, tape: Tape, buttons: Buttons) {
+  require @at < tape.ops.size
+
+  spec first = tape.ops[old @at]
+
+  // No tile is reused while it's visible.
+  claim @canvas.safely_follows(old @canvas)
+
+  // Whatever the buttons, the tape runs forward, and no op is passed without having its effect.
+  claim first is :goto(_) | :choice(_)
+    or (old @at <= @at <= tape.ops.size
+      and every at in old @at..@at { @has_played(tape, at, buttons.confirm or buttons.skip) })
+
+  // A cue only fires in the frame that passes it.
+  claim if @cue is some(label) {
+    old @at < @at <= tape.ops.size and tape.ops[@at - 1] == :cue(label)
+  }
+
+  // It takes a new press of confirm to answer a choice, and up or down to put the cursor on one.
+  claim if first is :choice(_) and @answer is none { @at == old @at }
+  claim @answer
+    == if first is :choice(_) and old @wait == 0 and buttons.confirm and not old @held.confirm {
+      old @cursor
+    } else {
+      none
+    }
+
+  claim buttons.up or buttons.down or @cursor is none or @cursor == old @cursor
+  claim @answer is none or @cursor is none
+
   pressed = newly_pressed(@held, buttons)
   is_hurried = buttons.hurry or buttons.skip
   @held = buttons
@@ -106,7 +135,17 @@ fn newly_pressed(before: Buttons, now: Buttons) -> Buttons {
 
 // Plays ops until one takes time, or needs a frame of its own, or there are too few uploads left.
 fn Player.type_text(edit self, tape: Tape, is_hurried: Bool) {
+  require @at <= tape.ops.size, @cue is none
+
+  claim @canvas.adds_to(old @canvas)
+  claim old @at <= @at <= tape.ops.size
+  claim every at in old @at..@at { @has_played(tape, at, false) }
+  claim if @cue is some(label) { old @at < @at and tape.ops[@at - 1] == :cue(label) }
+
   loop {
+    invariant @canvas.adds_to(old @canvas) and @cue is none
+    invariant old @at <= @at <= tape.ops.size
+    invariant every at in old @at..@at { @has_played(tape, at, false) }
     decreases tape.ops.size - @at
 
     var frames: Size = 0
@@ -136,9 +175,10 @@ fn Player.type_text(edit self, tape: Tape, is_hurried: Bool) {
 }
 
 fn Player.draw(edit self, tape: Tape, letter: Letter) -> Bool {
-  stamp = tape.font.glyphs[letter.glyph].stamp(Int(letter.x) % tile_size)
-  @canvas.draw(Int(letter.row) * max_columns + Int(letter.x) / tile_size, stamp)
+  @canvas.draw(corner_of(letter), tape.font.glyphs[letter.glyph].stamp(Int(letter.x) % tile_size))
 }
+
+fn corner_of(letter: Letter) -> Int { Int(letter.row) * max_columns + Int(letter.x) / tile_size }
 
 fn Player.speak(edit self, tape: Tape, letter: Letter) {
   speaker = @actor.speaker else return
@@ -164,5 +204,20 @@ fn Player.choose(edit self, tape: Tape, answers: [Answer], pressed: Buttons) {
     @cursor = if @cursor is some(option) { (option + 1) % answers.size } else { 0 }
   } else if pressed.up {
     @cursor = ((@cursor else 0) + answers.size - 1) % answers.size
+  }
+}
+
+// Whether this frame shows the effect of the op at `at`, which it has passed.
+spec fn Player.has_played(self, tape: Tape, at: Int, may_turn_page: Bool) -> Bool {
+  0 <= at < tape.ops.size and match tape.ops[at] {
+    :letter(letter) => letter.glyph < tape.font.glyphs.size
+      and @canvas.shows(
+        corner_of(letter),
+        tape.font.glyphs[letter.glyph].stamp(Int(letter.x) % tile_size),
+      )
+    :cue(label) => @cue == label and at == @at - 1
+    :prompt => may_turn_page
+    :choice(_) | :goto(_) | :stop => false
+    :pause(_) | :mood(_) | :turn(_, _) | :clear | :scroll => true
   }
 }
