@@ -126,6 +126,7 @@ pub fn Canvas.remove_rows(edit self, first: Size, count: Size) {
   start = first * max_columns
   removed = count * max_columns
   for place in start..start + removed {
+    // No tile is in two places, so freeing these frees none that will still be showing.
     invariant every other in 0..map_size {
       start <= other < place or @map[other] == blank or @in_use[@map[other]]
     }

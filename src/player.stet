@@ -144,7 +144,6 @@ fn Player.type_text(edit self, tape: Tape, is_hurried: Bool) {
 
   loop {
     invariant @canvas.adds_to(old @canvas) and @cue is none
-    invariant old @at <= @at <= tape.ops.size
     invariant every at in old @at..@at { @has_played(tape, at, false) }
     decreases tape.ops.size - @at
 

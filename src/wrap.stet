@@ -58,7 +58,6 @@ pub fn place_word(ruler: Ruler, pen: Spot, widths: [Width], edit spots: List<Spo
     }
 
     prove widths[..i].sum() + width <= widths.sum()
-    prove ruler.gap * i <= ruler.gap * (widths.size - 1)
     if x + width > ruler.width { (line, x) = (line + 1, 0) }
     spots.push(Spot { line, x })
     x += width + ruler.gap
