@@ -60,7 +60,7 @@ pub fn Font.new(height: Height, gap: Spacing, space: Width) -> Font {
     gap,
     space,
     glyphs: [Glyph.from_rows(space, [])],
-    positions: Map.of_pairs([(no_break_space, u32(0))]),
+    positions: Map.of_pairs([(' ', u32(0)), (no_break_space, u32(0))]),
   }
 }
 

@@ -66,3 +66,9 @@ test tiles_per_letter {
   8, 9   => 4
   16, 16 => 6
 }
+
+test "a drawing of a space is refused, since it would never be shown" {
+  space: Char = each(' ', no_break_space)
+  var font = Font.new(1, 1, 2)
+  expect font.add(space, 5, [0]) fails :drawn_twice(_)
+}
