@@ -17,3 +17,21 @@
 5. Hurrying never answers a choice.
 6. Unless I skip, no line leaves the window before I've pressed a button to say that I've read it.
 7. I'm warned of exactly the scenes that run too long.
+
+## Other rules
+- A scene is timed by itself, for a player who never hurries and turns each page at once. A choice
+  counts as a page, and the scenes that it leads to aren't counted.
+- Lines break only at spaces and tabs, and not at hyphens. A run of spaces counts as one, and takes no
+  time to type.
+- A word that's wider than a line starts a new line, and is split with no hyphen.
+- An option's lines are one tile narrower, for the cursor, so a word has to fit that width.
+- A choice whose options don't fit in the window together is refused, as is a title that's wider
+  than a line. As much of the question stays above the options as there's room for.
+- The cursor wraps around. From no selection, `down` goes to the first option and `up` to the last.
+- A name is plain text, so tags in it do nothing. It's fixed when the unit is made: to change it, make
+  a new unit.
+- Text isn't normalized, so an accent that's typed as a separate character needs its own glyph.
+- A page with no letters doesn't wait for the player.
+- A cue ends its frame, so a frame has at most one.
+- Only letters and digits blip, at most once in 6 frames. Titles, options and narration are silent.
+- `start` drops the scene that was playing, with any cues that it hadn't reached.

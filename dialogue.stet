@@ -57,8 +57,8 @@ pub type SampleRate = preview.SampleRate
 
 const pocket_sheet: Str = embed "fonts/pocket.txt"
 
-// A font to start with. It's 12 pixels high, and covers English, French, German, Italian,
-// Portuguese and Spanish.
+// A font to start with. It's 12 pixels high, and has the usual letters and punctuation of English,
+// French, German, Italian, Portuguese and Spanish.
 pub fn pocket_font() -> Font {
   Font.parse(pocket_sheet) catch error { panic("{error}") }
 }
