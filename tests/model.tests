@@ -10,24 +10,37 @@ pub type Ink = List<(Int, Int)>
 // What a playthrough shows. Each cue comes with the number of pixels that were drawn before it.
 pub data Transcript { lines: List<Ink> = [], cues: List<(Text, Int)> = [] }
 
-type Token = letter(Int) | cue(Text) | tag(Text)
-type Word = List<Token>
+type Token = letter(Int) | blank(Text) | line_break | name(Int) | cue(Text) | tag(Text)
+type Phrase = List<Token>
 data Shape { width: Int, ink: Ink }
+
+// A line's letters, with -1 for a space between two words.
+type Line = List<Int>
+
+// A phrase that has been broken into lines, and the words that were too wide for one.
+data Setting { lines: List<Line> = [], split_words: List<Text> = [] }
 
 pub type Story {
   pub window: Window = Window {},
   pub source: Text = "",
   pub expected: Transcript = Transcript {},
-  pub options: Int = 0,
+  pub options: List<Ink> = [],  // The first line of each.
+  pub split_words: List<Text> = [],
   font: Font,
   shapes: List<Shape> = [],
+  names: List<Phrase> = [],
+  titles: List<Line> = [],
   drawn: Int = 0,
 }
 
-const alphabet = "abcdé語"
+// The last is the unbreakable space, which every font has.
+const alphabet = "abcdé語\u{a0}".char_list()
+const no_break = 6
 
 pub fn Story.unit(self) -> Unit {
-  var unit = Unit.new(Script.parse(@source), @font, @window)
+  var names = Map<Text, Text>()
+  for number, name in @names { names["n{number}"] = spelling(name, is_script: false) }
+  var unit = Unit.new(Script.parse(@source), @font, @window, names)
   unit.start("only")
   unit
 }
@@ -35,43 +48,25 @@ pub fn Story.unit(self) -> Unit {
 pub fn Story.new(edit rng: Rng) -> Story {
   var story = Story { font: Font.new(1 + rng.below(16), rng.below(3), 1 + rng.below(4)) }
   story.draw_font(edit rng)
+  story.window.columns = if rng.below(8) == 0 { 40 } else { 3 + rng.below(8) }
+  story.window.lines = 1 + rng.below(8)
+  story.window.letter_frames = u8(rng.below(3))
+  for _ in 0..3 { story.names.push(random_name(edit rng)) }
+  for _ in 0..2 { story.write_speaker(edit rng) }
 
-  // Often there are only just enough uploads, and just enough tiles for a title, which may be two
-  // tiles wide, above either a full line or two options of that width.
-  tile_rows = if story.font.height > 8 { 2 } else { 1 }
-  columns = if rng.below(8) == 0 { 40 } else { 3 + rng.below(8) }
+  // Often there are only just enough uploads, and just enough tiles for a title above a full line.
   spare = if rng.below(2) == 0 { 0 } else { rng.below(90) }
-  story.window = Window {
-    columns,
-    lines: 1 + rng.below(8),
-    tiles: (2 + max(columns, 4)) * tile_rows + spare,
-    uploads: story.font.tiles_per_letter() + spare % 27,
-    letter_frames: u8(rng.below(3)),
-  }
+  widest_title = story.titles.map(title => story.tiles_of(title)).max() else 0
+  story.window.tiles = widest_title + story.window.columns * story.tile_rows() + spare
+  story.window.uploads = story.font.tiles_per_letter() + spare % 27
 
-  story.source = "@cast al 300 a\n@scene only\n"
-  var has_title = false
-  for turn in 0..1 + rng.below(3) {
-    if has_title { story.expected.lines.push(story.shapes[0].ink) }
-    has_title = (turn + spare) % 2 == 0
-    story.source.add(if has_title { "@say al\n" } else { "@narrate\n" })
-    if has_title { story.drawn += story.shapes[0].ink.size }
-    for _ in 0..1 + rng.below(2) { story.write_page(edit rng) }
-  }
-
-  story.options = rng.below(min(story.window.lines, 2) + 1)
-  for _ in 0..story.options {
-    story.source.add("@option end b\n")
-    story.expected.lines.push(story.shapes[1].ink.map(((y, x)) => (y, x + 8)))
-  }
-
-  if has_title { story.expected.lines.push(story.shapes[0].ink) }
+  story.write_scene(edit rng)
   story
 }
 
 fn Story.draw_font(edit self, edit rng: Rng) {
   widest = 1 + rng.below(16)
-  for letter in alphabet.chars {
+  for letter in alphabet[..no_break] {
     var shape = Shape { width: 1 + rng.below(widest), ink: [] }, rows = List<u16>()
     for y in 0..@font.height {
       var row = u16(0)
@@ -87,84 +82,197 @@ fn Story.draw_font(edit self, edit rng: Rng) {
     @font.add(letter, shape.width, rows)
     @shapes.push(shape)
   }
+
+  @shapes.push(Shape { width: @font.space, ink: [] })
 }
 
-fn random_word(edit rng: Rng) -> Word {
-  var word = List<Token>()
-  for _ in 0..1 + rng.below(if rng.below(5) == 0 { 24 } else { 5 }) {
-    word.push(match rng.below(16) {
-      0 => :cue("c{rng.below(1000)}")
-      1 => :tag("[pause {rng.below(5)}]")
-      2 => :tag("[speed {rng.below(3)}]")
-      3 => :tag("[mood m]")
-      else => :letter(rng.below(alphabet.char_count()))
+// A name may be empty, or have spaces anywhere in it.
+fn random_name(edit rng: Rng) -> Phrase {
+  var name = List<Token>()
+  for _ in 0..rng.below(7) {
+    name.push(if rng.below(5) == 0 { :blank(" ") } else { :letter(rng.below(alphabet.size)) })
+  }
+
+  name
+}
+
+// A title or an option, which can have no tags but names.
+fn random_label(edit rng: Rng) -> Phrase {
+  var label = List<Token>()
+  for word in 0..1 + rng.below(3) {
+    if word > 0 { label.push(:blank(" ")) }
+    for _ in 0..1 + rng.below(4) {
+      label.push(
+        if rng.below(6) == 0 { :name(rng.below(3)) } else { :letter(rng.below(alphabet.size)) }
+      )
+    }
+  }
+
+  label
+}
+
+fn random_page(edit rng: Rng) -> Phrase {
+  var page = List<Token>()
+  for _ in 0..1 + rng.below(12) {
+    for _ in 0..1 + rng.below(if rng.below(5) == 0 { 24 } else { 5 }) {
+      page.push(match rng.below(40) {
+        0 | 1 => :cue("c{rng.below(1000)}")
+        2 | 3 => :tag("[pause {rng.below(5)}]")
+        4 | 5 => :tag("[speed {rng.below(3)}]")
+        6 | 7 => :tag("[mood m]")
+        8 | 9 => :name(rng.below(3))
+        10 => :line_break
+        else => :letter(rng.below(alphabet.size))
+      })
+    }
+
+    page.push(match rng.below(12) {
+      0 | 1 => :blank("\n")
+      2 => :blank(" \t ")
+      3 => :line_break
+      else => :blank(" ")
     })
   }
 
-  word
+  page
 }
 
-fn Story.write_page(edit self, edit rng: Rng) {
-  var line = List<Int>()  // The letters so far, with -1 for a space.
-  for _ in 0..1 + rng.below(12) {
-    if rng.below(10) == 0 {
-      @source.add("[br]")
-      @finish_line(edit line)
+// A script can escape a space to make it unbreakable, but not at the end of one of its lines.
+fn spelling(phrase: Phrase, is_script: Bool = true) -> Text {
+  var out = ""
+  for at, token in phrase {
+    match token {
+      :letter(letter) => if is_script
+          and letter == no_break
+          and phrase.get(at + 1) is some(:letter(_)) {
+        out.add("\\ ")
+      } else {
+        out.push_char(alphabet[letter])
+      }
+      :blank(text) | :tag(text) => out.add(text)
+      :line_break => out.add("[br]")
+      :name(number) => out.add("[name n{number}]")
+      :cue(name) => out.add("[cue {name}]")
+    }
+  }
+
+  out
+}
+
+fn Story.write_speaker(edit self, edit rng: Rng) {
+  var title = random_label(edit rng)
+  while @set(title, indent: 0).lines.size > 1 { _ = title.pop() }
+  @source.add("@cast p{@titles.size} 300 {spelling(title)}\n")
+  @titles.push(@set(title, indent: 0).lines.first() else [])
+}
+
+fn Story.write_scene(edit self, edit rng: Rng) {
+  @source.add("@scene only\n")
+  var title = List<Int>()
+  for _ in 0..1 + rng.below(3) {
+    @expect_line(title, indent: 0)
+    speaker = rng.below(3)
+    @source.add(if speaker < 2 { "@say p{speaker}\n" } else { "@narrate\n" })
+    title = @titles.get(speaker) else []
+    @drawn += @ink_of(title, indent: 0).size
+    for _ in 0..1 + rng.below(2) {
+      page = random_page(edit rng)
+      @source.add("{spelling(page)}\n\n")
+      @expect_phrase(page, indent: 0)
+    }
+  }
+
+  @write_options(title, edit rng)
+  @expect_line(title, indent: 0)
+}
+
+// Leaves out any option that wouldn't fit in the window with those above it.
+fn Story.write_options(edit self, title: Line, edit rng: Rng) {
+  var lines = 0, tiles = @tiles_of(title)
+  for _ in 0..rng.below(5) {
+    label = random_label(edit rng)
+    setting = @set(label, indent: 8)
+    with_lines = lines + max(setting.lines.size, 1)
+    with_tiles = tiles + setting.lines.sum(line => @tiles_of(line))
+    if with_lines > @window.lines or with_tiles > @window.tiles { continue }
+    (lines, tiles) = (with_lines, with_tiles)
+    @source.add("@option end {spelling(label)}\n")
+    @options.push(@ink_of(setting.lines.first() else [], indent: 8))
+    @expect_phrase(label, indent: 8)
+  }
+}
+
+fn Story.expect_phrase(edit self, phrase: Phrase, indent: Int) {
+  for token in @with_names(phrase) {
+    if token is :letter(letter) { @drawn += @shapes[letter].ink.size }
+    if token is :cue(name) { @expected.cues.push((name, @drawn)) }
+  }
+
+  setting = @set(phrase, indent)
+  for line in setting.lines { @expect_line(line, indent) }
+  @split_words.extend(setting.split_words)
+}
+
+fn Story.expect_line(edit self, line: Line, indent: Int) {
+  ink = @ink_of(line, indent)
+  if not ink.is_empty() { @expected.lines.push(ink) }
+}
+
+fn Story.with_names(self, phrase: Phrase) -> Phrase {
+  phrase.flat_map(token => if token is :name(number) { @names[number] } else { [token] })
+}
+
+fn Story.set(self, phrase: Phrase, indent: Int) -> Setting {
+  room = @window.columns * 8 - indent
+  var setting = Setting {}, line = List<Int>(), word = List<Int>()
+  for token in @with_names(phrase) + [:blank(" ")] {
+    if token is :letter(letter) { word.push(letter) }
+    if token is not (:blank(_) | :line_break) { continue }
+
+    if @width_of(word) > room {
+      setting.split_words.push(word.map(letter => "{alphabet[letter]}").join(""))
     }
 
-    word = random_word(edit rng)
-    @write_word(word)
-    letters = word.filter_map(token => if token is :letter(letter) { letter } else { none })
-    if not letters.is_empty() and not line.is_empty() {
-      if @fits(line + [-1] + letters) { line.push(-1) } else { @finish_line(edit line) }
+    if not word.is_empty() and not line.is_empty() {
+      if @width_of(line + [-1] + word) <= room {
+        line.push(-1)
+      } else {
+        setting.lines.push(replace(edit line, []))
+      }
     }
 
-    for letter in letters {
-      if not @fits(line + [letter]) { @finish_line(edit line) }
+    for letter in replace(edit word, []) {
+      if @width_of(line + [letter]) > room { setting.lines.push(replace(edit line, [])) }
       line.push(letter)
     }
 
-    @source.add(if rng.below(6) == 0 { "\n" } else { " " })
+    if token is :line_break { setting.lines.push(replace(edit line, [])) }
   }
 
-  @finish_line(edit line)
-  @source.add("\n\n")
+  if not line.is_empty() { setting.lines.push(line) }
+  setting
 }
 
-fn Story.write_word(edit self, word: Word) {
-  for token in word {
-    match token {
-      :letter(letter) => {
-        @source.push_char(alphabet.char_list()[letter])
-        @drawn += @shapes[letter].ink.size
-      }
-      :cue(name) => {
-        @source.add("[cue {name}]")
-        @expected.cues.push((name, @drawn))
-      }
-      :tag(tag) => @source.add(tag)
-    }
-  }
+fn Story.width_of(self, line: [Int]) -> Int {
+  widths = line.sum(letter => if letter < 0 { @font.space } else { @shapes[letter].width })
+  widths + @font.gap * max(line.size - 1, 0)
 }
 
-fn Story.width_of(self, letter: Int) -> Int {
-  if letter < 0 { @font.space } else { @shapes[letter].width }
+fn Story.tile_rows(self) -> Int {
+  if @font.height > 8 { 2 } else { 1 }
 }
 
-fn Story.fits(self, line: [Int]) -> Bool {
-  line.sum(letter => @width_of(letter) + @font.gap) - @font.gap <= @window.columns * 8
-}
+fn Story.tiles_of(self, line: Line) -> Int { (@width_of(line) + 7) / 8 * @tile_rows() }
 
-fn Story.finish_line(edit self, edit line: List<Int>) {
-  var ink = List<(Int, Int)>(), left = 0
+fn Story.ink_of(self, line: Line, indent: Int) -> Ink {
+  var ink = List<(Int, Int)>(), left = indent
   for letter in line {
     if letter >= 0 {
       ink.append(@shapes[letter].ink.map(((y, x)) => (y, left + x)))
     }
 
-    left += @width_of(letter) + @font.gap
+    left += @width_of([letter]) + @font.gap
   }
 
-  if not ink.is_empty() { @expected.lines.push(ink.sorted()) }
-  line.clear()
+  ink.sorted()
 }

@@ -2,7 +2,7 @@
 
 import dialogue { Buttons, Frame, Window }
 import random { Rng }
-import ./model { Story, Transcript }
+import ./model { Ink, Story, Transcript }
 
 // It knows only what frames have told it, and its tile memory starts full of rubbish.
 type StrictConsole {
@@ -57,15 +57,33 @@ fn StrictConsole.record_leaving_lines(edit self, frame: Frame, places: Map<u8, (
     line = row / frame.title_rows
     expect line == 0 or @read_tiles.get(tile) == @memory[tile]
     _ = @read_tiles.swap_remove(tile)
-    for bit in 0..64 {
-      if (@memory[tile] >> (63 - bit)) & 1 == 0 { continue }
-      lines[line].push((row % frame.title_rows * 8 + bit / 8, column * 8 + bit % 8))
-    }
+    lines[line].append(@ink_of(tile, row % frame.title_rows, column))
   }
 
   for ink in lines[1..] + lines[..1] {
     if not ink.is_empty() { @seen.lines.push(ink.sorted()) }
   }
+}
+
+fn StrictConsole.ink_of(self, tile: u8, row: Int, column: Int) -> Ink {
+  var ink = List<(Int, Int)>()
+  for bit in 0..64 {
+    if (@memory[tile] >> (63 - bit)) & 1 == 1 {
+      ink.push((row * 8 + bit / 8, column * 8 + bit % 8))
+    }
+  }
+
+  ink
+}
+
+// The line that starts on this row of tiles.
+fn StrictConsole.line_at(self, frame: Frame, top: Int) -> Ink {
+  var ink = List<(Int, Int)>()
+  for tile, (row, column) in @places {
+    if top <= row < top + frame.title_rows { ink.append(@ink_of(tile, row - top, column)) }
+  }
+
+  ink.sorted()
 }
 
 fn StrictConsole.mark_read(edit self) {
@@ -84,28 +102,40 @@ fn Habit.buttons(self, edit rng: Rng) -> Buttons {
   }
 }
 
+fn moved(cursor: Int?, options: Int, held: Buttons, buttons: Buttons) -> Int? {
+  if buttons.down and not held.down { return ((cursor else -1) + 1) % options }
+  if buttons.up and not held.up { return ((cursor else 0) - 1).floor_mod(options) }
+  cursor
+}
+
 fn play(story: Story, habit: Habit, edit rng: Rng) -> Transcript {
   var unit = story.unit(), console = StrictConsole { window: story.window }
-  var held = Buttons {}, answers = 0
+  var held = Buttons {}, answers = 0, cursor: Int? = none
   while unit.frame().status is not :done {
     status = unit.frame().status
-    has_cursor = unit.frame().cursor_row is not none
     buttons = habit.buttons(edit rng)
     is_pressed = buttons.confirm and not held.confirm
-    is_answered = status is :choosing and has_cursor and is_pressed
+    is_answered = status is :choosing and cursor is not none and is_pressed
     if is_answered or (status is :prompting and (is_pressed or buttons.skip)) {
       console.mark_read()
     }
 
     unit.step(buttons)
     console.show(unit.frame())
-    expect (unit.frame().answer is not none) == is_answered
+    expect unit.frame().answer == if is_answered { cursor } else { none }
     if status is :choosing { expect (unit.frame().status is :choosing) == not is_answered }
+    if status is :choosing {
+      cursor = if is_answered { none } else { moved(cursor, story.options.size, held, buttons) }
+    }
+
+    expect unit.frame().cursor_row.map(row => console.line_at(unit.frame(), row))
+      == cursor.map(option => story.options[option])
+
     answers += Int(is_answered)
     held = buttons
   }
 
-  expect answers == min(story.options, 1) and console.places.is_empty()
+  expect answers == min(story.options.size, 1) and console.places.is_empty()
   console.seen
 }
 
@@ -131,5 +161,16 @@ test "a scene's measured length is the time that it takes to play" (seed: u64) {
   // Closing the window takes two more frames, which aren't part of the scene.
   length = unit.measure("only")
   expect (length.frames, length.pages)
-    == if story.options > 0 { (frames, pages + 1) } else { (frames - 2, pages) }
+    == if story.options.size > 0 { (frames, pages + 1) } else { (frames - 2, pages) }
+}
+
+test "exactly the words that are wider than their line are reported as split" (seed: u64) {
+  set_time_limit(120s)
+  var rng = random.new(seed)
+  story = Story.new(edit rng)
+  reported = story.unit().warnings().filter_map(warning => {
+    if warning.concern is :word_split(word) { copy word } else { none }
+  })
+
+  expect reported == story.split_words
 }
