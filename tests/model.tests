@@ -1,4 +1,4 @@
-// Makes up a font, a window and a scene, and works out the slow way what a player should see. It
+// Makes up a font, a window and a script, and works out the slow way what a player should see. It
 // sets one pixel at a time, and uses nothing of the package's but its public types.
 
 import dialogue { Font, Script, Unit, Window }
@@ -8,7 +8,16 @@ import random { Rng }
 pub type Ink = List<(Int, Int)>
 
 // What a playthrough shows. Each cue comes with the number of pixels that were drawn before it.
-pub data Transcript { lines: List<Ink> = [], cues: List<(Text, Int)> = [] }
+pub data Transcript { lines: List<Ink> = [], cues: List<(Text, Int)> = [], drawn: Int = 0 }
+
+// `target` and `goto` are the numbers of scenes, or none for the end. Scene 2 is called s2.
+pub data Option { first_line: Ink, target: Int? }
+
+pub data Scene {
+  expected: Transcript = Transcript {},
+  options: List<Option> = [],
+  goto: Int? = none,
+}
 
 type Token = letter(Int) | blank(Text) | line_break | name(Int) | cue(Text) | tag(Text)
 type Phrase = List<Token>
@@ -23,14 +32,12 @@ data Setting { lines: List<Line> = [], split_words: List<Text> = [] }
 pub type Story {
   pub window: Window = Window {},
   pub source: Text = "",
-  pub expected: Transcript = Transcript {},
-  pub options: List<Ink> = [],  // The first line of each.
+  pub scenes: List<Scene> = [],
   pub split_words: List<Text> = [],
   font: Font,
   shapes: List<Shape> = [],
   names: List<Phrase> = [],
   titles: List<Line> = [],
-  drawn: Int = 0,
 }
 
 // The last is the unbreakable space, which every font has.
@@ -40,9 +47,24 @@ const no_break = 6
 pub fn Story.unit(self) -> Unit {
   var names = Map<Text, Text>()
   for number, name in @names { names["n{number}"] = spelling(name, is_script: false) }
-  var unit = Unit.new(Script.parse(@source), @font, @window, names)
-  unit.start("only")
-  unit
+  Unit.new(Script.parse(@source), @font, @window, names)
+}
+
+// The scenes that play from this one, until the window closes or there's a choice.
+pub fn Story.route(self, first: Int?) -> List<Scene> {
+  var scenes = List<Scene>(), next = first
+  while next is some(number) {
+    scenes.push(@scenes[number])
+    next = @scenes[number].goto
+  }
+
+  scenes
+}
+
+pub fn Transcript.add(edit self, more: Transcript) {
+  @lines.extend(more.lines)
+  @cues.append(more.cues.map(((name, drawn)) => (copy name, @drawn + drawn)))
+  @drawn += more.drawn
 }
 
 pub fn Story.new(edit rng: Rng) -> Story {
@@ -60,7 +82,15 @@ pub fn Story.new(edit rng: Rng) -> Story {
   story.window.tiles = widest_title + story.window.columns * story.tile_rows() + spare
   story.window.uploads = story.font.tiles_per_letter() + spare % 27
 
-  story.write_scene(edit rng)
+  // A @goto only leads to a lower number, so that none loops. They're written in any order.
+  var numbers = List.filled_by(1 + rng.below(4), number => Int(number))
+  rng.shuffle(edit numbers)
+  story.scenes = List.filled(numbers.size, Scene {})
+  for number in numbers {
+    scene = story.write_scene(number, edit rng)
+    story.scenes[number] = scene
+  }
+
   story
 }
 
@@ -166,56 +196,88 @@ fn Story.write_speaker(edit self, edit rng: Rng) {
   @titles.push(@set(title, indent: 0).lines.first() else [])
 }
 
-fn Story.write_scene(edit self, edit rng: Rng) {
-  @source.add("@scene only\n")
-  var title = List<Int>()
-  for _ in 0..1 + rng.below(3) {
-    @expect_line(title, indent: 0)
-    speaker = rng.below(3)
-    @source.add(if speaker < 2 { "@say p{speaker}\n" } else { "@narrate\n" })
-    title = @titles.get(speaker) else []
-    @drawn += @ink_of(title, indent: 0).size
-    for _ in 0..1 + rng.below(2) {
-      page = random_page(edit rng)
-      @source.add("{spelling(page)}\n\n")
-      @expect_phrase(page, indent: 0)
+// A scene may have no pages, and so may a speaker's turn.
+fn Story.write_scene(edit self, number: Int, edit rng: Rng) -> Scene {
+  @source.add("@scene s{number}\n")
+  var scene = Scene {}, title = List<Int>(), next_title: Line? = List<Int>()
+  for _ in 0..rng.below(5) {
+    if rng.below(3) > 0 {
+      speaker = rng.below(3)
+      @source.add(if speaker < 2 { "@say p{speaker}\n" } else { "@narrate\n" })
+      next_title = copy (@titles.get(speaker) else [])
     }
+
+    if rng.below(6) == 0 { continue }
+    @change_title(edit title, next_title.take(), edit scene.expected)
+    page = random_page(edit rng)
+    @source.add("{spelling(page)}\n\n")
+    @expect_phrase(page, 0, edit scene.expected)
   }
 
-  @write_options(title, edit rng)
-  @expect_line(title, indent: 0)
+  labels = @options_that_fit(next_title else title, edit rng)
+  if not labels.is_empty() { @change_title(edit title, next_title, edit scene.expected) }
+  for label in labels {
+    target = random_target(@scenes.size, edit rng)
+    @source.add("@option {name_of(target)} {spelling(label)}\n")
+    first_line = @ink_of(@set(label, indent: 8).lines.first() else [], indent: 8)
+    scene.options.push(Option { first_line, target })
+    @expect_phrase(label, 8, edit scene.expected)
+  }
+
+  if labels.is_empty() and rng.below(4) > 0 {
+    scene.goto = random_target(number, edit rng)
+    @source.add("@goto {name_of(scene.goto)}\n")
+  }
+
+  @expect_line(title, 0, edit scene.expected)
+  scene
 }
 
-// Leaves out any option that wouldn't fit in the window with those above it.
-fn Story.write_options(edit self, title: Line, edit rng: Rng) {
-  var lines = 0, tiles = @tiles_of(title)
-  for _ in 0..rng.below(5) {
+fn random_target(scenes: Int, edit rng: Rng) -> Int? {
+  if scenes > 0 and rng.below(4) > 0 { rng.below(scenes) } else { none }
+}
+
+fn name_of(target: Int?) -> Text {
+  if target is some(number) { "s{number}" } else { "end" }
+}
+
+fn Story.options_that_fit(self, title: Line, edit rng: Rng) -> List<Phrase> {
+  var labels = List<Phrase>(), lines = 0, tiles = @tiles_of(title)
+  for _ in 0..rng.below(2) * (1 + rng.below(5)) {
     label = random_label(edit rng)
     setting = @set(label, indent: 8)
     with_lines = lines + max(setting.lines.size, 1)
     with_tiles = tiles + setting.lines.sum(line => @tiles_of(line))
     if with_lines > @window.lines or with_tiles > @window.tiles { continue }
     (lines, tiles) = (with_lines, with_tiles)
-    @source.add("@option end {spelling(label)}\n")
-    @options.push(@ink_of(setting.lines.first() else [], indent: 8))
-    @expect_phrase(label, indent: 8)
+    labels.push(label)
   }
+
+  labels
 }
 
-fn Story.expect_phrase(edit self, phrase: Phrase, indent: Int) {
+// A title is drawn before its turn's lines, and leaves after them.
+fn Story.change_title(self, edit title: Line, next: Line?, edit expected: Transcript) {
+  new_title = next else return
+  @expect_line(title, 0, edit expected)
+  title = new_title
+  expected.drawn += @ink_of(title, indent: 0).size
+}
+
+fn Story.expect_phrase(edit self, phrase: Phrase, indent: Int, edit expected: Transcript) {
   for token in @with_names(phrase) {
-    if token is :letter(letter) { @drawn += @shapes[letter].ink.size }
-    if token is :cue(name) { @expected.cues.push((name, @drawn)) }
+    if token is :letter(letter) { expected.drawn += @shapes[letter].ink.size }
+    if token is :cue(name) { expected.cues.push((name, expected.drawn)) }
   }
 
   setting = @set(phrase, indent)
-  for line in setting.lines { @expect_line(line, indent) }
+  for line in setting.lines { @expect_line(line, indent, edit expected) }
   @split_words.extend(setting.split_words)
 }
 
-fn Story.expect_line(edit self, line: Line, indent: Int) {
+fn Story.expect_line(self, line: Line, indent: Int, edit expected: Transcript) {
   ink = @ink_of(line, indent)
-  if not ink.is_empty() { @expected.lines.push(ink) }
+  if not ink.is_empty() { expected.lines.push(ink) }
 }
 
 fn Story.with_names(self, phrase: Phrase) -> Phrase {

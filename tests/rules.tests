@@ -1,8 +1,8 @@
 // Plays made-up scenes on a strict console, which checks the rules of NOTES.md at every frame.
 
-import dialogue { Buttons, Frame, Window }
+import dialogue { Buttons, Frame, Limits, Unit, Window }
 import random { Rng }
-import ./model { Ink, Story, Transcript }
+import ./model { Ink, Option, Story, Transcript }
 
 // It knows only what frames have told it, and its tile memory starts full of rubbish.
 type StrictConsole {
@@ -10,7 +10,7 @@ type StrictConsole {
   memory: [u64; 256] = [0xdead_beef; 256],
   places: Map<u8, (Int, Int)> = Map(),  // The row and column of each tile that's showing.
   read_tiles: Map<u8, u64> = Map(),     // What was showing when the player last turned a page.
-  drawn: Int = 0,
+  dropped: Set<u8> = Set(),             // The tiles of a scene that the game has cut short.
   seen: Transcript = Transcript {},
 }
 
@@ -27,20 +27,28 @@ fn StrictConsole.show(edit self, frame: Frame) {
 
   @record_leaving_lines(frame, places)
   expect frame.uploads.size <= @window.uploads
+  expect frame.uploads.is_empty() or @dropped.is_empty()
   for tile in frame.uploads {
     pattern = frame.pattern(tile).load_be64(0)
     expect places.has(tile)
     if @places.has(tile) {
       // A tile that's showing stays where it is, and only gains ink.
       expect places.get(tile) == @places.get(tile) and pattern & @memory[tile] == @memory[tile]
-      @drawn -= @memory[tile].count_ones()
+      @seen.drawn -= @memory[tile].count_ones()
     }
 
-    @drawn += pattern.count_ones()
+    @seen.drawn += pattern.count_ones()
     @memory[tile] = pattern
   }
 
-  if frame.cue is some(cue) { @seen.cues.push((cue, @drawn)) }
+  // The top line starts to go out of sight before its tiles leave the map.
+  if frame.scroll > 0 {
+    for tile, (row, _) in places {
+      expect row / frame.title_rows != 1 or @read_tiles.get(tile) == @memory[tile]
+    }
+  }
+
+  if frame.cue is some(cue) { @seen.cues.push((cue, @seen.drawn)) }
   @places = places
 }
 
@@ -55,8 +63,9 @@ fn StrictConsole.record_leaving_lines(edit self, frame: Frame, places: Map<u8, (
     }
 
     line = row / frame.title_rows
-    expect line == 0 or @read_tiles.get(tile) == @memory[tile]
-    _ = @read_tiles.swap_remove(tile)
+    was_read = @read_tiles.swap_remove(tile) == @memory[tile]
+    if @dropped.swap_remove(tile) { continue }
+    expect line == 0 or was_read
     lines[line].append(@ink_of(tile, row % frame.title_rows, column))
   }
 
@@ -108,49 +117,113 @@ fn moved(cursor: Int?, options: Int, held: Buttons, buttons: Buttons) -> Int? {
   cursor
 }
 
-fn play(story: Story, habit: Habit, edit rng: Rng) -> Transcript {
-  var unit = story.unit(), console = StrictConsole { window: story.window }
-  var held = Buttons {}, answers = 0, cursor: Int? = none
-  while unit.frame().status is not :done {
-    status = unit.frame().status
-    buttons = habit.buttons(edit rng)
-    is_pressed = buttons.confirm and not held.confirm
-    is_answered = status is :choosing and cursor is not none and is_pressed
-    if is_answered or (status is :prompting and (is_pressed or buttons.skip)) {
-      console.mark_read()
+// Someone at the console. The buttons that they hold carry over when the game starts a scene.
+type Session { unit: Unit, console: StrictConsole, habit: Habit, held: Buttons = Buttons {} }
+
+// Starts a scene and follows it wherever it leads, but gives up after a few choices, or after
+// `frames` frames.
+fn Session.play(edit self, story: Story, scene: Int, frames: Int, edit rng: Rng) {
+  @unit.start("s{scene}")
+  @console.dropped = Set.of(@console.places.keys())
+  @console.seen = Transcript {}
+
+  var expected = Transcript {}, answers = 0, cursor: Int? = none
+  var options = follow(story, scene, edit expected)
+  for _ in 0..frames {
+    if @unit.frame().status is :done or answers > 3 { break }
+    if @step(options, edit cursor, edit rng) is some(answer) {
+      options = follow(story, options[answer].target, edit expected)
+      answers += 1
     }
-
-    unit.step(buttons)
-    console.show(unit.frame())
-    expect unit.frame().answer == if is_answered { cursor } else { none }
-    if status is :choosing { expect (unit.frame().status is :choosing) == not is_answered }
-    if status is :choosing {
-      cursor = if is_answered { none } else { moved(cursor, story.options.size, held, buttons) }
-    }
-
-    expect unit.frame().cursor_row.map(row => console.line_at(unit.frame(), row))
-      == cursor.map(option => story.options[option])
-
-    answers += Int(is_answered)
-    held = buttons
   }
 
-  expect answers == min(story.options.size, 1) and console.places.is_empty()
-  console.seen
+  seen = @console.seen
+  if @unit.frame().status is :done {
+    expect seen == expected and options.is_empty() and @console.places.is_empty()
+  } else {
+    expect answers > 3 or frames < enough_frames
+    expect seen.lines == expected.lines.first_items(seen.lines.size)
+    expect seen.cues == expected.cues.first_items(seen.cues.size)
+    expect expected.cues[seen.cues.size..].all(((_, drawn)) => seen.drawn <= drawn)
+  }
 }
+
+// Adds what plays from this scene on, and returns the options that it then stops at.
+fn follow(story: Story, scene: Int?, edit expected: Transcript) -> List<Option> {
+  var options = List<Option>()
+  for played in story.route(scene) {
+    expected.add(played.expected)
+    options = played.options
+  }
+
+  options
+}
+
+// Runs a frame, and returns the option that was taken in it.
+fn Session.step(edit self, options: [Option], edit cursor: Int?, edit rng: Rng) -> Int? {
+  status = @unit.frame().status
+  buttons = @habit.buttons(edit rng)
+  is_pressed = buttons.confirm and not @held.confirm
+  answer = if is_pressed { cursor } else { none }
+  if answer is not none or (status is :prompting and (is_pressed or buttons.skip)) {
+    @console.mark_read()
+  }
+
+  if status is :choosing {
+    cursor = if answer is none { moved(cursor, options.size, @held, buttons) } else { none }
+  }
+
+  @unit.step(buttons)
+  @held = buttons
+  frame = @unit.frame()
+  @console.show(frame)
+  expect frame.answer == answer
+  if status is :choosing { expect (frame.status is :choosing) == (answer is none) }
+  expect frame.cursor_row.map(row => @console.line_at(frame, row))
+    == cursor.map(option => options[option].first_line)
+
+  answer
+}
+
+const enough_frames = 1_000_000
 
 test "at any pace, the player sees the model's lines and cues, and no rule is broken" (seed: u64) {
   set_time_limit(120s)
   var rng = random.new(seed)
   story = Story.new(edit rng)
-  for habit in Habit.all { expect play(story, habit, edit rng) == story.expected }
+  for habit in Habit.all {
+    var session = Session {
+      unit: story.unit(),
+      console: StrictConsole { window: story.window },
+      habit,
+    }
+
+    session.play(story, story.scenes.size - 1, enough_frames, edit rng)
+  }
 }
 
-test "a scene's measured length is the time that it takes to play" (seed: u64) {
+test "a scene that's started during another plays as it would by itself" (seed: u64) {
   set_time_limit(120s)
   var rng = random.new(seed)
   story = Story.new(edit rng)
+  var session = Session {
+    unit: story.unit(),
+    console: StrictConsole { window: story.window },
+    habit: :mashing,
+  }
+
+  for _ in 0..12 {
+    session.habit = Habit.all[rng.below(Habit.all.size)]
+    frames = if rng.below(6) == 0 { enough_frames } else { rng.below(1 << rng.below(9)) }
+    session.play(story, rng.below(story.scenes.size), frames, edit rng)
+  }
+}
+
+// Plays a scene patiently, and returns the frames and pages that it takes by itself. Each scene's
+// @goto takes one more frame, and so does closing the window.
+fn timed(story: Story, scene: Int) -> (Int, Int) {
   var unit = story.unit(), frames = 0, pages = 0
+  unit.start("s{scene}")
   while unit.frame().status is not (:done | :choosing) {
     is_prompting = unit.frame().status is :prompting
     unit.step(Buttons { confirm: is_prompting })
@@ -158,10 +231,53 @@ test "a scene's measured length is the time that it takes to play" (seed: u64) {
     pages += Int(is_prompting)
   }
 
-  // Closing the window takes two more frames, which aren't part of the scene.
-  length = unit.measure("only")
-  expect (length.frames, length.pages)
-    == if story.options.size > 0 { (frames, pages + 1) } else { (frames - 2, pages) }
+  if unit.frame().status is :choosing { pages += 1 } else { frames -= 2 }
+  frames -= story.route(scene).size - 1
+  for number in story.route(scene).filter_map(played => played.goto) {
+    (later_frames, later_pages) = timed(story, number)
+    (frames, pages) = (frames - later_frames, pages - later_pages)
+  }
+
+  (frames, pages)
+}
+
+test "a scene's measured length is the time that it takes to play" (seed: u64) {
+  set_time_limit(120s)
+  var rng = random.new(seed)
+  story = Story.new(edit rng)
+  for scene in 0..story.scenes.size {
+    length = story.unit().measure("s{scene}")
+    expect (length.frames, length.pages) == timed(story, scene)
+  }
+}
+
+test "exactly the scenes that take too long to play are warned of" (seed: u64) {
+  set_time_limit(120s)
+  var rng = random.new(seed)
+  story = Story.new(edit rng)
+  lengths = List.filled_by(story.scenes.size, scene => timed(story, scene))
+
+  // Each limit is some scene's length, or one less.
+  limits = Limits {
+    frames: max(lengths[rng.below(lengths.size)].0 - rng.below(2), 0),
+    pages: max(lengths[rng.below(lengths.size)].1 - rng.below(2), 0),
+  }
+
+  var expected = List<Text>(), reported = List<Text>()
+  for scene, (frames, pages) in lengths {
+    if frames > limits.frames { expected.push("s{scene}: {frames} frames") }
+    if pages > limits.pages { expected.push("s{scene}: {pages} pages") }
+  }
+
+  for warning in story.unit().warnings(limits) {
+    match warning.concern {
+      :too_many_frames(overrun) => reported.push("{overrun.scene}: {overrun.actual} frames")
+      :too_many_pages(overrun) => reported.push("{overrun.scene}: {overrun.actual} pages")
+      :word_split(_) => {}
+    }
+  }
+
+  expect reported.sorted() == expected.sorted()
 }
 
 test "exactly the words that are wider than their line are reported as split" (seed: u64) {
