@@ -1,6 +1,6 @@
 // A proportional bitmap font, and the text format that one can be drawn in.
 
-import ./glyph { Glyph, Width, max_glyph_size, tile_size }
+import ./glyph { Glyph, Width, max_glyph_size, stamp_is_within, tile_size, tiles_touched }
 
 pub type Height = Int where 1 <= it <= max_glyph_size
 pub type Spacing = Int where 0 <= it <= max_glyph_size
@@ -12,9 +12,13 @@ pub type Font {
   pub readonly height: Height,
   pub readonly gap: Spacing,  // The blank pixels between two letters.
   pub readonly space: Width,  // The width of a space, which has a gap on each side like a letter.
-  internal glyphs: List<Glyph>,
+  internal readonly glyphs: List<Glyph>,
   positions: Map<Char, u32>,
 }
+  claim @glyphs.size > 0 and @glyphs[0].quarters == [0; 4]
+  claim every glyph in @glyphs {
+    glyph.is_within(if @height > tile_size { 2 } else { 1 })
+  }
 
 pub data FontError { line: Int, problem: FontProblem }
 
@@ -78,15 +82,29 @@ internal fn Font.find(self, letter: Char) -> u32? { @positions.get(letter) }
 
 // How many tiles high a line of text is.
 internal fn Font.tile_rows(self) -> Int {
-  claim 1 <= result <= 2
+  claim result == if @height > tile_size { 2 } else { 1 }
 
   @height.ceil_div(tile_size)
 }
 
 // The most tiles that one letter can touch, wherever in a tile it starts.
 pub fn Font.tiles_per_letter(self) -> Int {
+  claim every glyph in @glyphs {
+    every offset in 0..tile_size { tiles_touched(glyph.stamp(offset)) <= result }
+  }
+
   var widest = 1
   for glyph in @glyphs[1..] { widest = max(widest, glyph.width) }
+  prove every at in 1..@glyphs.size { @glyphs[at].width <= widest }
+  prove every glyph in @glyphs {
+    every offset in 0..tile_size {
+      tiles_touched(glyph.stamp(offset))
+        <= (widest + tile_size - 1).ceil_div(tile_size) * @tile_rows()
+    }
+  } by {
+    stamp_is_within(glyph, @tile_rows(), offset)
+  }
+
   (widest + tile_size - 1).ceil_div(tile_size) * @tile_rows()
 }
 

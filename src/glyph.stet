@@ -22,8 +22,17 @@ pub type Stamp = [Pattern; stamp_size]
 pub fn Glyph.from_rows(width: Width, rows: [u16]) -> Glyph {
   require rows.size <= max_glyph_size
 
+  claim result.width == width
+  claim if every row in rows { u32(row) & (u32(0xffff) >> width) == 0 } {
+    result.is_within(if rows.size > tile_size { 2 } else { 1 })
+  }
+
   var quarters = [u64(0); 4]
   for y, row in rows {
+    invariant if every done in rows[..y] { u32(done) & (u32(0xffff) >> width) == 0 } {
+      Glyph { width, quarters }.is_within(if y > tile_size { 2 } else { 1 })
+    }
+
     shift = 56 - y % tile_size * 8
     quarters[y / tile_size * 2] |= u64(row >> 8) << shift
     quarters[y / tile_size * 2 + 1] |= u64(row & 0xff) << shift
@@ -34,6 +43,14 @@ pub fn Glyph.from_rows(width: Width, rows: [u16]) -> Glyph {
 
 // Returns the tiles that the glyph covers when it starts `offset` pixels into the first one.
 pub fn Glyph.stamp(self, offset: Offset) -> Stamp {
+  claim every y in 0..16 {
+    every x in 0..24 {
+      has_pixel(result[y / 8 * 3 + x / 8], x % 8, y % 8)
+        == (offset <= x < offset + 16
+          and has_pixel(@quarters[y / 8 * 2 + (x - offset) / 8], (x - offset) % 8, y % 8))
+    }
+  }
+
   [top_left, top_right, bottom_left, bottom_right] = @quarters
   [
     slide(0, top_left, offset),
@@ -65,4 +82,39 @@ fn slide(left: Pattern, right: Pattern, offset: Offset) -> Pattern {
 
 pub fn has_pixel(pattern: Pattern, x: Offset, y: Offset) -> Bool {
   (pattern >> (63 - y * 8 - x)) & 1 == 1
+}
+
+// The glyph has no ink past its width, or below this many rows of tiles.
+pub spec fn Glyph.is_within(self, tile_rows: Int) -> Bool {
+  has_ink_only_in(@quarters[0], @width)
+    and has_ink_only_in(@quarters[1], @width - tile_size)
+    and has_ink_only_in(@quarters[2], @width)
+    and has_ink_only_in(@quarters[3], @width - tile_size)
+    and (tile_rows >= 2 or (@quarters[2] == 0 and @quarters[3] == 0))
+}
+
+// All of a pattern's ink is in its leftmost columns.
+pub spec fn has_ink_only_in(pattern: Pattern, columns: Int) -> Bool {
+  if columns <= 0 { return pattern == 0 }
+  columns >= tile_size or pattern & ((u64(0xff) >> columns) * 0x0101_0101_0101_0101) == 0
+}
+
+// How many tiles a stamp has ink for.
+pub spec fn tiles_touched(stamp: Stamp) -> Int {
+  Int(stamp[0] != 0)
+    + Int(stamp[1] != 0)
+    + Int(stamp[2] != 0)
+    + Int(stamp[3] != 0)
+    + Int(stamp[4] != 0)
+    + Int(stamp[5] != 0)
+}
+
+// A letter only touches the tiles that its width and height reach.
+pub proof fn stamp_is_within(glyph: Glyph, tile_rows: Int, offset: Offset) {
+  require 1 <= tile_rows <= 2, glyph.is_within(tile_rows)
+
+  spec stamp = glyph.stamp(offset)
+  claim offset + glyph.width > tile_size or (stamp[1] == 0 and stamp[4] == 0)
+  claim offset + glyph.width > 2 * tile_size or (stamp[2] == 0 and stamp[5] == 0)
+  claim tile_rows == 2 or (stamp[3] == 0 and stamp[4] == 0 and stamp[5] == 0)
 }
