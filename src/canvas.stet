@@ -2,12 +2,12 @@
 //
 // A place in the map gets a tile only when some ink lands on it, so blank space costs nothing.
 
-import ./glyph { Pattern, Stamp, stamp_columns, stamp_size }
+import ./glyph { Pattern, Stamp, stamp_columns, stamp_size, tiles_touched }
 
 pub const max_columns = 40
 pub const max_rows = 18
 pub const max_uploads = 32
-const map_size = max_columns * max_rows
+pub const map_size = max_columns * max_rows
 
 // Every empty place shows this tile, which is never uploaded.
 pub const blank: u8 = 0
@@ -39,6 +39,11 @@ pub type Canvas {
 
   claim every place in 0..map_size { @map[place] == blank or @in_use[@map[place]] }
 
+  // No tile is lost from the pool, or spent on a place with no ink.
+  claim every tile in 1..256 { not @in_use[tile] or @map.has(u8(tile)) }
+  claim every place in 0..map_size { (@map[place] == blank) == (@patterns[@map[place]] == 0) }
+  claim @patterns[blank] == 0
+
 pub fn Canvas.new(capacity: TileCount, budget: UploadCount) -> Canvas {
   Canvas { capacity, budget }
 }
@@ -53,10 +58,18 @@ pub fn Canvas.begin_frame(edit self) { @queued = 0 }
 pub fn Canvas.draw(edit self, corner: Place, stamp: Stamp) -> Bool {
   claim @adds_to(old self)
   claim if result { @shows(corner, stamp) } else { identical(self, old self) }
+  claim if result {
+    every place in 0..map_size {
+      @ink(place) == (old self).ink(place) | stamp_ink(stamp, corner, place)
+    }
+  }
+
+  claim if old @queued + tiles_touched(stamp) <= @budget { result }
 
   var needed = 0
   for part in 0..stamp_size {
     invariant needed == @uploads_needed(corner, stamp, part)
+    invariant needed <= stamp[..part].count(ink => ink != 0)
 
     if stamp[part] != 0 and not @uploads().has(@map[place_of(corner, part)]) { needed += 1 }
   }
@@ -66,6 +79,14 @@ pub fn Canvas.draw(edit self, corner: Place, stamp: Stamp) -> Bool {
     invariant @adds_to(old self)
     invariant @queued <= old @queued + (old self).uploads_needed(corner, stamp, part)
     invariant every done in 0..part { @has_ink(place_of(corner, done), stamp[done]) }
+    invariant every place in 0..map_size {
+      @ink(place)
+        == if place < place_of(corner, part) {
+          (old self).ink(place) | stamp_ink(stamp, corner, place)
+        } else {
+          (old self).ink(place)
+        }
+    }
 
     if stamp[part] != 0 { @paint(place_of(corner, part), stamp[part]) }
   }
@@ -78,9 +99,12 @@ fn place_of(corner: Place, part: Int) -> Int {
 }
 
 fn Canvas.paint(edit self, place: Place, ink: Pattern) {
+  proved require ink != 0
   proved require @queued < @budget or @uploads().has(@map[place])
 
   claim @adds_to(old self) and @has_ink(place, ink)
+  claim @ink(place) == (old self).ink(place) | ink
+  claim every other in 0..map_size { other == place or @ink(other) == (old self).ink(other) }
   claim @queued <= old @queued + Int(not (old self).uploads().has(old @map[place]))
 
   if @map[place] == blank {
@@ -103,6 +127,7 @@ fn Canvas.paint(edit self, place: Place, ink: Pattern) {
 // came, so the first tile that it tries is nearly always free.
 fn Canvas.free_tile(self) -> u8? {
   claim if result is some(tile) { 1 <= tile <= @capacity and not @in_use[tile] }
+  claim if @inked_places() < @capacity { result is not none }
 
   for tile in Int(@last_taken) + 1..@capacity + 1 {
     if not @in_use[tile] { return u8(tile) }
@@ -112,6 +137,11 @@ fn Canvas.free_tile(self) -> u8? {
     if not @in_use[tile] { return u8(tile) }
   }
 
+  // Each of the pool's tiles is in the map, so the map has at least that many.
+  spec inked = range_list(0, map_size).filter(place => @ink(place) != 0)
+  spec showing = inked.map(place => Int(@map[place]))
+  prove every place in 0..map_size { @map[place] == blank or showing.has(Int(@map[place])) }
+  proof has_at_least(showing, @capacity)
   none
 }
 
@@ -122,6 +152,10 @@ pub fn Canvas.remove_rows(edit self, first: Size, count: Size) {
   require first + count <= max_rows
 
   claim @queued == old @queued and @only_removes_from(old self)
+  claim every place in 0..map_size {
+    from = if place < first * max_columns { place } else { place + count * max_columns }
+    @map[place] == if from < map_size { (old @map)[from] } else { blank }
+  }
 
   start = first * max_columns
   removed = count * max_columns
@@ -143,6 +177,22 @@ pub fn Canvas.remove_rows(edit self, first: Size, count: Size) {
   }
 
   for place in map_size - removed..map_size { @map[place] = blank }
+}
+
+// What the console shows at a place.
+pub spec fn Canvas.ink(self, place: Int) -> Pattern {
+  if 0 <= place < map_size { @patterns[@map[place]] } else { 0 }
+}
+
+pub spec fn Canvas.inked_places(self) -> Int {
+  range_list(0, map_size).count(place => @ink(place) != 0)
+}
+
+// The part of a stamp that lands on a place, if its top left tile is at `corner`.
+pub spec fn stamp_ink(stamp: Stamp, corner: Int, place: Int) -> Pattern {
+  if corner <= place < corner + 3 { return stamp[place - corner] }
+  below = corner + max_columns
+  if below <= place < below + 3 { stamp[3 + place - below] } else { 0 }
 }
 
 // The two things that a frame may do to the one before it. Neither reuses a tile that's showing.
@@ -202,4 +252,14 @@ spec fn Canvas.uploads_needed(self, corner: Int, stamp: Stamp, parts: Int) -> In
       and 0 <= place < map_size
       and not @uploads().has(@map[place])
   })
+}
+
+proof fn has_at_least(tiles: [Int], count: Size) {
+  require every tile in 1..count + 1 { tiles.has(tile) }
+
+  claim tiles.size >= count
+
+  spec pool = range_list(1, count + 1)
+  prove every at, tile in pool { tile == at + 1 }
+  pigeonhole(pool, tile => tile, tiles)
 }
