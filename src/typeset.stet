@@ -15,12 +15,13 @@ pub data Paragraph { ops: List<Op> = [], lines: List<Line> = [] }
 pub data SplitWord { line: Int, word: Text }
 
 pub type Typesetter {
-  font: read Font,
+  pub readonly font: read Font,
   names: read Map<Text, Text>,
   pub labels: List<Text> = [],  // The names of cues and moods, which ops refer to by position.
   pub split_words: List<SplitWord> = [],
   word: Word = Word {},
 }
+  claim @word.is_measured(@font)
 
 // The word that's being collected. A tag doesn't end a word, so it has ops besides its letters.
 type Word {
@@ -43,8 +44,13 @@ pub fn Typesetter.new(font: Font, names: Map<Text, Text>) -> Typesetter {
 
 pub fn Typesetter.set(edit self, pieces: [Piece], width: LineWidth, delivery: Delivery) -> Paragraph
     fails LayoutError {
+  claim identical(@font, old @font)
+  claim if succeeds { result.fits(@font, width, 0) }
+
   var galley = Galley { ruler: Ruler { width, gap: @font.gap, space: @font.space }, delivery }
   for piece in pieces {
+    invariant identical(@font, old @font) and galley.ruler.width == width and galley.fits(@font)
+
     match piece.item {
       :text(text) => @add_text(text, piece.line, edit galley)
       :name(id) => {
@@ -79,7 +85,15 @@ pub fn Typesetter.add_label(edit self, name: Str) -> u32 {
 }
 
 fn Typesetter.add_text(edit self, text: Str, line: Int, edit galley: Galley) fails LayoutError {
+  proved require galley.fits(@font)
+
+  claim identical(@font, old @font) and galley.ruler == old galley.ruler and galley.fits(@font)
+
   for char in text.chars {
+    invariant identical(@font, old @font)
+      and galley.ruler == old galley.ruler
+      and galley.fits(@font)
+
     if char is ' ' | '\t' {
       @end_word(edit galley)
       continue
@@ -97,6 +111,10 @@ fn Typesetter.add_text(edit self, text: Str, line: Int, edit galley: Galley) fai
 // Moves the word into the paragraph. A tag goes on the same line as the word's next letter, so a
 // cue at the start of a word waits for any scrolling that the word needs.
 fn Typesetter.end_word(edit self, edit galley: Galley) {
+  proved require galley.fits(@font)
+
+  claim identical(@font, old @font) and galley.ruler == old galley.ruler and galley.fits(@font)
+
   edit word = @word
   word.spots.clear()
   if not word.widths.is_empty() {
@@ -108,7 +126,13 @@ fn Typesetter.end_word(edit self, edit galley: Galley) {
   }
 
   var placed = 0
-  for op in word.ops {
+  for at, op in word.ops {
+    invariant placed == letter_count(word.ops[..at])
+    invariant galley.ruler == old galley.ruler and galley.fits(@font)
+    invariant if word.spots.get(placed) is some(next) {
+      wrap.is_after(next, galley.paragraph.lines.size, galley.x)
+    }
+
     if word.spots.get(placed) is some(next) and next.line > galley.paragraph.lines.size {
       galley.end_line()
     }
@@ -132,3 +156,48 @@ fn Galley.end_line(edit self) {
   @paragraph.lines.push(Line { end: @paragraph.ops.size, width: @x })
   @x = 0
 }
+
+// No letter goes past the width of its line, and no line is wider than `width`. The ops after the
+// last line keep within `unfinished`.
+pub spec fn Paragraph.fits(self, font: Font, width: Int, unfinished: Int) -> Bool {
+  (every number, line in @lines {
+    @start_of(number) <= line.end <= @ops.size
+      and line.width <= width
+      and every at in @start_of(number)..line.end { ends_by(font, @ops[at], line.width) }
+  }) and every at in @start_of(@lines.size)..@ops.size { ends_by(font, @ops[at], unfinished) }
+}
+
+pub spec fn Paragraph.start_of(self, line: Int) -> Int {
+  if 0 < line <= @lines.size { @lines[line - 1].end } else { 0 }
+}
+
+// The op is a tag, or a letter that's left of `right` and hasn't been given a row.
+pub spec fn ends_by(font: Font, op: Op, right: Int) -> Bool {
+  if op is :letter(letter) {
+    letter.glyph < font.glyphs.size
+      and letter.x + font.glyphs[letter.glyph].width <= right
+      and letter.row == 0
+  } else {
+    op is :pause(_) | :cue(_) | :mood(_)
+  }
+}
+
+spec fn Galley.fits(self, font: Font) -> Bool {
+  @x <= @ruler.width and @paragraph.fits(font, @ruler.width, @x)
+}
+
+// `widths` has the width of each letter in `ops`.
+spec fn Word.is_measured(self, font: Font) -> Bool {
+  @widths.size == letter_count(@ops) and every at, op in @ops {
+    if op is :letter(letter) {
+      @widths.get(letter_count(@ops[..at])) is some(width)
+        and letter.glyph < font.glyphs.size
+        and font.glyphs[letter.glyph].width == width
+        and letter.row == 0
+    } else {
+      op is :pause(_) | :cue(_) | :mood(_)
+    }
+  }
+}
+
+spec fn letter_count(ops: [Op]) -> Int { ops.count(op => op is :letter(_)) }

@@ -68,6 +68,6 @@ pub fn place_word(ruler: Ruler, pen: Spot, widths: [Width], edit spots: List<Spo
 spec fn span(widths: [Width], gap: Int) -> Int { widths.sum() + gap * (widths.size - 1) }
 
 // Whether a spot is further along the same line, or at the start of the next.
-spec fn is_after(spot: Spot, line: Int, x: Int) -> Bool {
+pub spec fn is_after(spot: Spot, line: Int, x: Int) -> Bool {
   (spot.line == line and spot.x >= x) or (spot.line == line + 1 and spot.x == 0)
 }
