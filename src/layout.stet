@@ -1,11 +1,14 @@
 // Makes a tape from a script. It follows what the window will hold, so that it can scroll a line
 // away before the window runs out of lines or tiles, and ask the player before it does.
 
+import ./canvas { map_size }
 import ./font { Font }
 import ./glyph { tile_size }
-import ./script { Link, Option, Page, Scene, Script, Speaker }
+import ./picture { is_read, keeps_rules }
+import ./plan { Plan }
+import ./script { Link, Option, Page, Scene, Script, Turn }
 import ./tape { Answer, LayoutError, Letter, Op, Tape, Track, Voice, Window }
-import ./typeset { Delivery, Paragraph, Typesetter }
+import ./typeset { Delivery, Paragraph, Typesetter, ends_by }
 
 // An option starts one tile in, to leave room for the cursor.
 const option_indent = tile_size
@@ -15,33 +18,40 @@ const at_once = Delivery { frames: 0, is_spoken: false }
 
 type Layout {
   script: read Script,
+  font: read Font,
   window: Window,
-  tile_rows: Int,
   typesetter: Typesetter,
   titles: List<Paragraph> = [],
   ops: List<Op> = [:turn(none, 0), :stop],
   choices: List<List<Answer>> = [],
   title_tiles: Int = 0,
   line_tiles: List<Int> = [],  // The tiles set aside for each line in the window, from the top.
+  indents: ProofOnly<List<Int>> = proof_only([]),  // The column that each line's tiles start at.
   unread: Int = 0,  // How many of those lines, from the bottom, have come since the last prompt.
 }
 
 pub fn lay_out(script: Script, font: Font, window: Window, names: Map<Text, Text>) -> Tape
     fails LayoutError {
+  claim if succeeds { identical(result.font, font) and result.window == window }
+  claim if succeeds { keeps_rules(font, window, result.ops) }
+
   if window.uploads < font.tiles_per_letter() { fail :too_few_uploads(font.tiles_per_letter()) }
 
-  var layout = Layout {
-    script,
-    window,
-    tile_rows: font.tile_rows(),
-    typesetter: Typesetter.new(font, names),
-  }
-
+  var layout = Layout { script, font, window, typesetter: Typesetter.new(font, names) }
   layout.set_titles()
+  proof plan.after_turn(layout.plan(), font, window, [], :turn(none, 0))
+  proof plan.after_leaving(layout.plan(), font, window, [:turn(none, 0)], :stop)
+  prove layout.ops == [Op.turn(none, 0)] + [Op.stop]
 
   var tracks = List<Track>()
-  for scene in script.scenes { tracks.push(layout.add_scene(scene)) }
+  for scene in script.scenes {
+    invariant layout.is_sound() and layout.is_all_read()
+    invariant identical(layout.font, font) and layout.window == window
 
+    tracks.push(layout.add_scene(scene))
+  }
+
+  proof plan.consequences(layout.plan(), font, window, layout.ops)
   Tape {
     font,
     window,
@@ -57,8 +67,14 @@ pub fn lay_out(script: Script, font: Font, window: Window, names: Map<Text, Text
 
 // Sets each speaker's title, and checks that a full line of text can be shown below any of them.
 fn Layout.set_titles(edit self) fails LayoutError {
+  proved require @titles.is_empty(), identical(@typesetter.font, @font)
+
+  claim if succeeds { @is_ready() }
+
   var most_tiles = 0
   for speaker in @script.cast {
+    invariant identical(@typesetter.font, @font) and @has_titles() and most_tiles >= 0
+
     title = @typesetter.set(speaker.title, @line_width(), at_once)
     if title.lines.size > 1 { fail :title_too_wide(speaker.line) }
     most_tiles = max(most_tiles, @tiles_of(title))
@@ -70,16 +86,24 @@ fn Layout.set_titles(edit self) fails LayoutError {
 }
 
 fn Layout.add_scene(edit self, scene: Scene) -> Track fails LayoutError {
+  proved require @is_sound(), @is_all_read()
+
+  claim if succeeds { @is_sound() and @is_all_read() }
+
   start = @ops.size
   for number, page in scene.pages {
+    invariant @is_sound()
+    invariant (number == scene.pages.size and scene.ending is :choice(_)) or @is_all_read()
+
     @add_page(page)
     has_options = number == scene.pages.size - 1 and scene.ending is :choice(_)
     if not has_options and @unread > 0 { @add_prompt() }
+    proof plan.consequences(@plan(), @font, @window, @ops)
   }
 
   match scene.ending {
-    :stop => @ops.push(:goto(none))
-    :goto(link) => @ops.push(:goto(@target(link)))
+    :stop => @add_goto(none)
+    :goto(link) => @add_goto(@target(link))
     :choice(options) => @add_choice(options)
   }
 
@@ -94,29 +118,75 @@ fn Layout.add_scene(edit self, scene: Scene) -> Track fails LayoutError {
 }
 
 fn Layout.add_page(edit self, page: Page) fails LayoutError {
-  @line_tiles.clear()
-  @unread = 0
-  if not page.starts_turn {
-    @ops.push(:clear)
-  } else if page.turn is some(turn) {
-    mood = @typesetter.add_label(turn.mood)
-    @ops.push(:turn(u32(turn.speaker), mood))
-    @ops.extend(@titles[turn.speaker].ops)
-    @title_tiles = @tiles_of(@titles[turn.speaker])
-  } else {
-    @ops.push(:turn(none, 0))
-    @title_tiles = 0
-  }
+  proved require @is_sound(), @is_all_read()
 
+  claim if succeeds { @is_sound() }
+
+  if page.starts_turn { @add_turn(page.turn) } else { @add_clear() }
   delivery = Delivery { frames: @window.letter_frames, is_spoken: true }
   paragraph = @typesetter.set(page.pieces, @line_width(), delivery)
   @add_paragraph(paragraph, 0)
 }
 
+fn Layout.add_turn(edit self, turn: Turn?) {
+  proved require @is_sound(), @is_all_read()
+
+  claim @is_sound()
+
+  proof plan.consequences(@plan(), @font, @window, @ops)
+  @forget_lines()
+  Turn { speaker, mood } = turn else {
+    @title_tiles = 0
+    proof plan.after_turn(@plan(), @font, @window, @ops, :turn(none, 0))
+    @ops.push(:turn(none, 0))
+    return
+  }
+
+  op = Op.turn(u32(speaker), @typesetter.add_label(mood))
+  @title_tiles = @tiles_of(@titles[speaker])
+  proof plan.after_turn(@plan(), @font, @window, @ops, op)
+  @ops.push(op)
+  proof plan.after_text(@plan(), @font, @window, @ops, @titles[speaker].ops)
+  @ops.extend(@titles[speaker].ops)
+}
+
+fn Layout.add_clear(edit self) {
+  proved require @is_sound(), @is_all_read()
+
+  claim @is_sound()
+
+  proof plan.consequences(@plan(), @font, @window, @ops)
+  @forget_lines()
+  proof plan.after_clear((old self).plan(), @plan(), @font, @window, @ops)
+  @ops.push(:clear)
+}
+
+fn Layout.forget_lines(edit self) {
+  @line_tiles.clear()
+  @indents = proof_only([])
+  @unread = 0
+}
+
+fn Layout.add_goto(edit self, scene: u32?) {
+  proved require @is_sound(), @is_all_read()
+
+  claim @is_sound() and @is_all_read()
+
+  proof plan.after_leaving(@plan(), @font, @window, @ops, :goto(scene))
+  @ops.push(:goto(scene))
+}
+
 // The options have to be in the window together. As much of the question stays as there's room for.
 fn Layout.add_choice(edit self, options: [Option]) fails LayoutError {
+  proved require @is_sound()
+
+  claim if succeeds { @is_sound() and @is_all_read() }
+
   var labels = List<Paragraph>(), lines = 0, tiles = 0
   for option in options {
+    invariant @is_sound()
+    invariant every label in labels { label.fits(@font, @line_width() - option_indent, 0) }
+
     var label = @typesetter.set(option.label, @line_width() - option_indent, at_once)
     if label.lines.is_empty() { label.lines.push(typeset.Line { end: 0, width: 0 }) }
     lines += label.lines.size
@@ -131,64 +201,136 @@ fn Layout.add_choice(edit self, options: [Option]) fails LayoutError {
   @make_room(lines, tiles)
   var answers = List<Answer>()
   for number, label in labels {
+    invariant @is_sound()
+
     answers.push(Answer { row: @next_row(), scene: @target(options[number].link) })
     @add_paragraph(label, option_indent)
   }
 
-  @ops.push(:choice(u32(@choices.size)))
+  op = Op.choice(u32(@choices.size))
+  proof plan.consequences(@plan(), @font, @window, @ops)
+  proof plan.after_reading(@plan(), @plan(), @font, @window, @ops, op)
+  @ops.push(op)
   @choices.push(answers)
 }
 
 // `indent` is a whole number of tiles, in pixels.
 fn Layout.add_paragraph(edit self, paragraph: Paragraph, indent: u16) {
+  proved require @is_sound(), indent % tile_size == 0
+  proved require paragraph.fits(@font, @line_width() - indent, 0)
+
+  claim @is_sound()
+
   var start = 0
-  for line in paragraph.lines {
-    tiles = @tiles_across(line.width)
-    @make_room(1, tiles)
-    row = @next_row()
-    for op in paragraph.ops[start..line.end] {
-      @ops.push(
-        if op is :letter(letter) {
-          :letter(Letter { ..letter, x: letter.x + indent, row })
-        } else {
-          op
-        }
-      )
-    }
+  for number, line in paragraph.lines {
+    invariant @is_sound() and start == paragraph.start_of(number)
 
-    @line_tiles.push(tiles)
-
-    // An empty line has nothing to read, but it counts once it's below a line that has.
-    if tiles > 0 or @unread > 0 { @unread += 1 }
+    @add_line(paragraph.ops[start..line.end], line.width, indent)
     start = line.end
   }
 
+  proof plan.after_text(@plan(), @font, @window, @ops, paragraph.ops[start..])
   @ops.extend(paragraph.ops[start..])
 }
 
+fn Layout.add_line(edit self, ops: [Op], width: Size, indent: u16) {
+  proved require @is_sound(), indent % tile_size == 0, indent + width <= @line_width()
+  proved require every op in ops { ends_by(@font, op, width) }
+
+  claim @is_sound()
+
+  tiles = @tiles_across(width)
+  @make_room(1, tiles)
+  row = @next_row()
+
+  spec before = @plan()
+  proof plan.consequences(before, @font, @window, @ops)
+  @line_tiles.push(tiles)
+  @indents = proof_only(@indents + [Int(indent) / tile_size])
+
+  // An empty line has nothing to read, but it counts once it's below a line that has.
+  if tiles > 0 or @unread > 0 { @unread += 1 }
+  proof plan.after_new_line(before, @plan(), @font, @window, @ops, tiles, Int(indent) / tile_size)
+
+  for op in ops {
+    invariant @is_sound()
+
+    placed: Op = if op is :letter(letter) {
+      :letter(Letter { ..letter, x: letter.x + indent, row })
+    } else {
+      op
+    }
+
+    proof plan.after_op(@plan(), @font, @window, @ops, placed)
+    @ops.push(placed)
+  }
+}
+
 fn Layout.make_room(edit self, lines: Int, tiles: Int) {
+  proved require @is_sound()
+
+  claim @is_sound()
+  claim @line_tiles.size + lines <= @window.lines
+  claim @title_tiles + @line_tiles.sum() + tiles <= @window.tiles
+
   while @line_tiles.size + lines > @window.lines
       or @title_tiles + @line_tiles.sum() + tiles > @window.tiles {
+    invariant @is_sound()
     decreases @line_tiles.size
 
     if @unread == @line_tiles.size { @add_prompt() }
-    @ops.push(:scroll)
+    spec before = @plan()
+    proof plan.consequences(before, @font, @window, @ops)
     @line_tiles.remove(0)
+    @indents = proof_only(@indents[1..])
+    proof plan.after_scroll(before, @plan(), @font, @window, @ops)
+    @ops.push(:scroll)
   }
 }
 
 fn Layout.add_prompt(edit self) {
-  @ops.push(:prompt)
+  proved require @is_sound()
+
+  claim @is_sound() and @unread == 0
+
+  proof plan.consequences(@plan(), @font, @window, @ops)
   @unread = 0
+  proof plan.after_reading((old self).plan(), @plan(), @font, @window, @ops, :prompt)
+  @ops.push(:prompt)
 }
 
 fn Layout.target(self, link: Link) -> u32? { @script.follow(link).map(scene => u32(scene)) }
 fn Layout.line_width(self) -> Int { @window.columns * tile_size }
-fn Layout.next_row(self) -> u8 { u8((1 + @line_tiles.size) * @tile_rows) }
+fn Layout.next_row(self) -> u8 { u8((1 + @line_tiles.size) * @font.tile_rows()) }
 
 // The most tiles that a line of this many pixels can need.
-fn Layout.tiles_across(self, width: Int) -> Int { width.ceil_div(tile_size) * @tile_rows }
+fn Layout.tiles_across(self, width: Int) -> Int { width.ceil_div(tile_size) * @font.tile_rows() }
 
 fn Layout.tiles_of(self, paragraph: Paragraph) -> Int {
   paragraph.lines.sum(line => @tiles_across(line.width))
+}
+
+// The tape so far keeps its rules, and the layout's counts are true of the window that it leaves.
+spec fn Layout.is_sound(self) -> Bool { @is_ready() and @plan().describes(@font, @window, @ops) }
+
+spec fn Layout.is_ready(self) -> Bool {
+  identical(@typesetter.font, @font)
+    and @has_titles()
+    and plan.row_of(@font, @window.columns) <= @window.tiles
+}
+
+spec fn Layout.has_titles(self) -> Bool {
+  every title in @titles {
+    title.lines.size <= 1 and title.fits(@font, @line_width(), 0)
+  }
+}
+
+spec fn Layout.is_all_read(self) -> Bool { is_read(@font, @ops, map_size) }
+
+spec fn Layout.plan(self) -> Plan {
+  Plan {
+    tiles: [@title_tiles] + @line_tiles,
+    indents: [0] + @indents,
+    first_unread: 1 + @line_tiles.size - @unread,
+  }
 }
