@@ -28,10 +28,14 @@ pub data Scene {
 }
 
 pub type Script {
-  internal cast: List<Speaker> = [],
-  internal scenes: List<Scene> = [],
-  internal scene_numbers: Map<Text, Size> = Map(),
+  internal readonly cast: List<Speaker>,
+  internal readonly scenes: List<Scene>,
+  internal readonly scene_numbers: Map<Text, Size>,
 }
+  claim is_index(@scene_numbers, @scenes)
+  claim every scene in @scenes {
+    scene.is_complete() and scene.ending.leads_within(@scene_numbers)
+  }
 
 pub data ScriptError { line: Int, problem: ScriptProblem }
 
@@ -69,37 +73,32 @@ pub ScriptError is Shown {
 }
 
 // The target that closes the window in place of starting another scene.
-const end_target = "end"
+pub const end_target = "end"
 
 pub fn Script.parse(source: Str) -> Script fails ScriptError {
   var reader = Reader {}
   for index, line in source.trim_prefix("\u{feff}").lines() {
+    invariant reader.is_sound()
+
     reader.line = index + 1
     reader.read(line.trim()) catch problem { fail ScriptError { line: index + 1, problem } }
   }
 
-  for scene in reader.script.scenes {
-    match scene.ending {
-      :stop => {}
-      :goto(link) => reader.script.check_link(link)
-      :choice(options) => for option in options { reader.script.check_link(option.link) }
-    }
+  for scene in reader.scenes { reader.check_links(scene.ending) }
+  Script {
+    cast: take reader.cast,
+    scenes: take reader.scenes,
+    scene_numbers: take reader.scene_numbers,
   }
-
-  reader.script
 }
 
 // Returns the number of the scene that a link leads to, or none if it ends the dialogue.
 internal fn Script.follow(self, link: Link) -> Size? { @scene_numbers.get(link.target) }
 
-fn Script.check_link(self, link: Link) fails ScriptError {
-  if link.target != end_target and @follow(link) is none {
-    fail ScriptError { line: link.line, problem: :unknown_scene(link.target) }
-  }
-}
-
 type Reader {
-  script: Script = Script {},
+  cast: List<Speaker> = [],
+  scenes: List<Scene> = [],
+  scene_numbers: Map<Text, Size> = Map(),
   speaker_numbers: Map<Text, Size> = Map(),
   line: Int = 0,
   turn: Turn? = none,
@@ -107,7 +106,25 @@ type Reader {
   is_in_page: Bool = false,
 }
 
+fn Reader.check_links(self, ending: Ending) fails ScriptError {
+  claim succeeds == ending.leads_within(@scene_numbers)
+
+  match ending {
+    :stop => {}
+    :goto(link) => @check_link(link)
+    :choice(options) => for option in options { @check_link(option.link) }
+  }
+}
+
+fn Reader.check_link(self, link: Link) fails ScriptError {
+  if link.target != end_target and not @scene_numbers.has(link.target) {
+    fail ScriptError { line: link.line, problem: :unknown_scene(link.target) }
+  }
+}
+
 fn Reader.read(edit self, line: Str) fails ScriptProblem {
+  claim if succeeds and (old self).is_sound() { @is_sound() }
+
   if line.starts_with("//") { return }
   if line.is_empty() {
     @is_in_page = false
@@ -120,7 +137,9 @@ fn Reader.read(edit self, line: Str) fails ScriptProblem {
 }
 
 fn Reader.read_text(edit self, line: Str) fails ScriptProblem {
-  edit scene = @script.open_scene()
+  claim if succeeds and (old self).is_sound() { @is_sound() }
+
+  edit scene = @open_scene()
   if not @is_in_page {
     scene.pages.push(Page { turn: @turn, starts_turn: @starts_turn, pieces: [] })
     @starts_turn = false
@@ -148,7 +167,7 @@ fn Reader.read_command(edit self, command: Str) fails ScriptProblem {
     }
     "goto" => {
       [target] = rest.words().list() else fail :usage("@goto SCENE")
-      @script.open_scene().ending = :goto(Link { target, line: @line })
+      @open_scene().ending = :goto(Link { target, line: @line })
     }
     "option" => @read_option(rest)
     else => fail :unknown_command(name)
@@ -161,18 +180,18 @@ fn Reader.read_cast(edit self, arguments: Str) fails ScriptProblem {
   pitch = if voice.to_int() is some(hertz) { Pitch.of(hertz) } else { none }
   if pitch is none and voice != "silent" { fail :usage("@cast ID 20-10000|silent [TITLE]") }
   if @speaker_numbers.has(id) { fail :name_taken(id) }
-  @speaker_numbers[id] = @script.cast.size
-  @script.cast.push(Speaker { id, title: markup.parse_label(title, @line), pitch, line: @line })
+  @speaker_numbers[id] = @cast.size
+  @cast.push(Speaker { id, title: markup.parse_label(title, @line), pitch, line: @line })
 }
 
 fn Reader.read_scene(edit self, arguments: Str) fails ScriptProblem {
-  scene = parse_scene(arguments, @line) else fail :usage("@scene NAME [frames N] [pages N]")
-  if scene.name == end_target or @script.scene_numbers.has(scene.name) {
-    fail :name_taken(scene.name)
-  }
+  claim if succeeds and (old self).is_sound() { @is_sound() }
 
-  @script.scene_numbers[scene.name] = @script.scenes.size
-  @script.scenes.push(scene)
+  scene = parse_scene(arguments, @line) else fail :usage("@scene NAME [frames N] [pages N]")
+  if scene.name == end_target or @scene_numbers.has(scene.name) { fail :name_taken(scene.name) }
+
+  @scene_numbers[scene.name] = @scenes.size
+  @scenes.push(scene)
   @start_turn(none)
 }
 
@@ -198,17 +217,19 @@ fn Reader.say(edit self, id: Str, mood: Str) fails ScriptProblem {
 }
 
 fn Reader.start_turn(edit self, take turn: Turn?) fails ScriptProblem {
-  _ = @script.open_scene()
+  _ = @open_scene()
   @turn = turn
   @starts_turn = true
 }
 
 fn Reader.read_option(edit self, arguments: Str) fails ScriptProblem {
+  claim if succeeds and (old self).is_sound() { @is_sound() }
+
   (target, text) = first_word(arguments)
   if text.is_empty() { fail :usage("@option SCENE TEXT") }
   option = Option { label: markup.parse_label(text, @line), link: Link { target, line: @line } }
 
-  edit scene = @script.scenes.last() else fail :outside_scene
+  edit scene = @scenes.last() else fail :outside_scene
   if edit scene.ending is :choice(options) {
     options.push(option)
     return
@@ -225,7 +246,7 @@ fn Reader.read_option(edit self, arguments: Str) fails ScriptProblem {
 }
 
 // Returns the scene that's being read, if more can still be added to it.
-fn Script.open_scene(self) -> edit Scene fails ScriptProblem {
+fn Reader.open_scene(self) -> edit Scene fails ScriptProblem {
   if @scenes.is_empty() { fail :outside_scene }
   edit scene = @scenes[@scenes.size - 1]
   if scene.ending is not :stop { fail :after_ending }
@@ -235,4 +256,33 @@ fn Script.open_scene(self) -> edit Scene fails ScriptProblem {
 fn first_word(text: Str) -> (Str, Str) {
   (word, rest) = text.cut_in(markup.blanks)
   (word, (rest else "").trim())
+}
+
+// Each scene has its own name, which isn't `end`, and the map gives its number.
+spec fn is_index(numbers: Map<Text, Size>, scenes: [Scene]) -> Bool {
+  not numbers.has(end_target)
+    and (every name, number in numbers { number < scenes.size and scenes[number].name == name })
+    and every number, scene in scenes { numbers.get(scene.name) == number }
+}
+
+// A scene's first page starts a turn, which empties the window. A choice has a page, and options.
+pub spec fn Scene.is_complete(self) -> Bool {
+  (@pages.is_empty() or @pages[0].starts_turn)
+    and if @ending is :choice(options) { not @pages.is_empty() and not options.is_empty() }
+}
+
+pub spec fn Ending.leads_within(self, numbers: Map<Text, Size>) -> Bool {
+  match self {
+    :stop => true
+    :goto(link) => link.target == end_target or numbers.has(link.target)
+    :choice(options) => every option in options {
+      option.link.target == end_target or numbers.has(option.link.target)
+    }
+  }
+}
+
+spec fn Reader.is_sound(self) -> Bool {
+  is_index(@scene_numbers, @scenes)
+    and (every scene in @scenes { scene.is_complete() })
+    and if @scenes.last() is some(scene) { @starts_turn or not scene.pages.is_empty() }
 }
