@@ -4,10 +4,13 @@
 import ./canvas { map_size }
 import ./font { Font }
 import ./glyph { tile_size }
-import ./picture { is_read, keeps_rules }
+import ./picture { is_read }
 import ./plan { Plan }
 import ./script { Link, Option, Page, Scene, Script, Turn }
-import ./tape { Answer, LayoutError, Letter, Op, Tape, Track, Voice, Window }
+import ./tape {
+  Answer, LayoutError, Letter, Op, Tape, Track, Voice, Window, are_labeled, are_linked, ends_as,
+  is_closed, is_ending, leads_to,
+}
 import ./typeset { Delivery, Paragraph, Typesetter, ends_by }
 
 // An option starts one tile in, to leave room for the cursor.
@@ -33,7 +36,7 @@ type Layout {
 pub fn lay_out(script: Script, font: Font, window: Window, names: Map<Text, Text>) -> Tape
     fails LayoutError {
   claim if succeeds { identical(result.font, font) and result.window == window }
-  claim if succeeds { keeps_rules(font, window, result.ops) }
+  claim if succeeds { result.is_playable() and result.has_scenes_of(script) }
 
   if window.uploads < font.tiles_per_letter() { fail :too_few_uploads(font.tiles_per_letter()) }
 
@@ -44,9 +47,13 @@ pub fn lay_out(script: Script, font: Font, window: Window, names: Map<Text, Text
   prove layout.ops == [Op.turn(none, 0)] + [Op.stop]
 
   var tracks = List<Track>()
-  for scene in script.scenes {
+  for number, scene in script.scenes {
     invariant layout.is_sound() and layout.is_all_read()
     invariant identical(layout.font, font) and layout.window == window
+    invariant identical(layout.script, script) and is_closed(layout.ops) and tracks.size == number
+    invariant every done, track in tracks {
+      track.is_on(layout.ops) and track.is_of(script, done, layout.ops, layout.choices)
+    }
 
     tracks.push(layout.add_scene(scene))
   }
@@ -67,12 +74,13 @@ pub fn lay_out(script: Script, font: Font, window: Window, names: Map<Text, Text
 
 // Sets each speaker's title, and checks that a full line of text can be shown below any of them.
 fn Layout.set_titles(edit self) fails LayoutError {
-  proved require @titles.is_empty(), identical(@typesetter.font, @font)
+  proved require @titles.is_empty(), identical(@typesetter.font, @font), @typesetter.is_idle()
 
   claim if succeeds { @is_ready() }
 
   var most_tiles = 0
-  for speaker in @script.cast {
+  for number, speaker in @script.cast {
+    invariant @typesetter.is_idle() and @titles.size == number
     invariant identical(@typesetter.font, @font) and @has_titles() and most_tiles >= 0
 
     title = @typesetter.set(speaker.title, @line_width(), at_once)
@@ -88,11 +96,24 @@ fn Layout.set_titles(edit self) fails LayoutError {
 fn Layout.add_scene(edit self, scene: Scene) -> Track fails LayoutError {
   proved require @is_sound(), @is_all_read()
 
+  proved require scene.is_complete(), scene.ending.leads_within(@script.scene_numbers)
+
   claim if succeeds { @is_sound() and @is_all_read() }
+  claim if succeeds {
+    (old @ops).is_prefix_of(@ops) and (old @choices).is_prefix_of(@choices)
+  }
+
+  claim if succeeds { result.is_on(@ops) and result.last == @ops.size - 1 }
+  claim if succeeds { ends_as(@script, scene.ending, @ops[result.last], @choices) }
+  claim if succeeds {
+    (result.name, result.line, result.max_frames, result.max_pages)
+      == (scene.name, scene.line, scene.max_frames, scene.max_pages)
+  }
 
   start = @ops.size
   for number, page in scene.pages {
-    invariant @is_sound()
+    invariant @is_sound() and @continues(old self)
+    invariant if number == 0 { @ops.size == start } else { @ops.get(start) is some(:turn(_, _)) }
     invariant (number == scene.pages.size and scene.ending is :choice(_)) or @is_all_read()
 
     @add_page(page)
@@ -120,7 +141,8 @@ fn Layout.add_scene(edit self, scene: Scene) -> Track fails LayoutError {
 fn Layout.add_page(edit self, page: Page) fails LayoutError {
   proved require @is_sound(), @is_all_read()
 
-  claim if succeeds { @is_sound() }
+  claim if succeeds { @is_sound() and @continues(old self) }
+  claim if succeeds and page.starts_turn { @ops.get(old @ops.size) is some(:turn(_, _)) }
 
   if page.starts_turn { @add_turn(page.turn) } else { @add_clear() }
   delivery = Delivery { frames: @window.letter_frames, is_spoken: true }
@@ -131,7 +153,7 @@ fn Layout.add_page(edit self, page: Page) fails LayoutError {
 fn Layout.add_turn(edit self, turn: Turn?) {
   proved require @is_sound(), @is_all_read()
 
-  claim @is_sound()
+  claim @is_sound() and @continues(old self) and @ops.get(old @ops.size) is some(:turn(_, _))
 
   proof plan.consequences(@plan(), @font, @window, @ops)
   @forget_lines()
@@ -153,7 +175,7 @@ fn Layout.add_turn(edit self, turn: Turn?) {
 fn Layout.add_clear(edit self) {
   proved require @is_sound(), @is_all_read()
 
-  claim @is_sound()
+  claim @is_sound() and @continues(old self)
 
   proof plan.consequences(@plan(), @font, @window, @ops)
   @forget_lines()
@@ -169,8 +191,9 @@ fn Layout.forget_lines(edit self) {
 
 fn Layout.add_goto(edit self, scene: u32?) {
   proved require @is_sound(), @is_all_read()
+  proved require if scene is some(number) { number < @script.scenes.size }
 
-  claim @is_sound() and @is_all_read()
+  claim @is_sound() and @is_all_read() and @ops == old @ops + [:goto(scene)]
 
   proof plan.after_leaving(@plan(), @font, @window, @ops, :goto(scene))
   @ops.push(:goto(scene))
@@ -178,13 +201,28 @@ fn Layout.add_goto(edit self, scene: u32?) {
 
 // The options have to be in the window together. As much of the question stays as there's room for.
 fn Layout.add_choice(edit self, options: [Option]) fails LayoutError {
-  proved require @is_sound()
+  proved require @is_sound(), not options.is_empty()
+  proved require every option in options { option.link.leads_within(@script.scene_numbers) }
 
   claim if succeeds { @is_sound() and @is_all_read() }
+  claim if succeeds {
+    @ops.size > old @ops.size
+      and continues(@ops[..@ops.size - 1], old @ops)
+      and @ops[@ops.size - 1] is :choice(number)
+      and number == old @choices.size
+  }
+
+  claim if succeeds {
+    @choices.last() is some(answers)
+      and @choices == old @choices + [answers]
+      and answers.size == options.size
+      and every at, option in options { leads_to(@script, option.link, answers[at].scene) }
+  }
 
   var labels = List<Paragraph>(), lines = 0, tiles = 0
-  for option in options {
-    invariant @is_sound()
+  for number, option in options {
+    invariant @is_sound() and labels.size == number
+    invariant every label in labels { are_labeled(label.ops, @typesetter.labels.size) }
     invariant every label in labels { label.fits(@font, @line_width() - option_indent, 0) }
 
     var label = @typesetter.set(option.label, @line_width() - option_indent, at_once)
@@ -201,7 +239,8 @@ fn Layout.add_choice(edit self, options: [Option]) fails LayoutError {
   @make_room(lines, tiles)
   var answers = List<Answer>()
   for number, label in labels {
-    invariant @is_sound()
+    invariant @is_sound() and @continues(old self) and answers.size == number
+    invariant every at, answer in answers { leads_to(@script, options[at].link, answer.scene) }
 
     answers.push(Answer { row: @next_row(), scene: @target(options[number].link) })
     @add_paragraph(label, option_indent)
@@ -218,12 +257,13 @@ fn Layout.add_choice(edit self, options: [Option]) fails LayoutError {
 fn Layout.add_paragraph(edit self, paragraph: Paragraph, indent: u16) {
   proved require @is_sound(), indent % tile_size == 0
   proved require paragraph.fits(@font, @line_width() - indent, 0)
+  proved require are_labeled(paragraph.ops, @typesetter.labels.size)
 
-  claim @is_sound()
+  claim @is_sound() and @continues(old self)
 
   var start = 0
   for number, line in paragraph.lines {
-    invariant @is_sound() and start == paragraph.start_of(number)
+    invariant @is_sound() and @continues(old self) and start == paragraph.start_of(number)
 
     @add_line(paragraph.ops[start..line.end], line.width, indent)
     start = line.end
@@ -236,8 +276,9 @@ fn Layout.add_paragraph(edit self, paragraph: Paragraph, indent: u16) {
 fn Layout.add_line(edit self, ops: [Op], width: Size, indent: u16) {
   proved require @is_sound(), indent % tile_size == 0, indent + width <= @line_width()
   proved require every op in ops { ends_by(@font, op, width) }
+  proved require are_labeled(ops, @typesetter.labels.size)
 
-  claim @is_sound()
+  claim @is_sound() and @continues(old self)
 
   tiles = @tiles_across(width)
   @make_room(1, tiles)
@@ -253,7 +294,7 @@ fn Layout.add_line(edit self, ops: [Op], width: Size, indent: u16) {
   proof plan.after_new_line(before, @plan(), @font, @window, @ops, tiles, Int(indent) / tile_size)
 
   for op in ops {
-    invariant @is_sound()
+    invariant @is_sound() and @continues(old self)
 
     placed: Op = if op is :letter(letter) {
       :letter(Letter { ..letter, x: letter.x + indent, row })
@@ -269,13 +310,13 @@ fn Layout.add_line(edit self, ops: [Op], width: Size, indent: u16) {
 fn Layout.make_room(edit self, lines: Int, tiles: Int) {
   proved require @is_sound()
 
-  claim @is_sound()
+  claim @is_sound() and @continues(old self)
   claim @line_tiles.size + lines <= @window.lines
   claim @title_tiles + @line_tiles.sum() + tiles <= @window.tiles
 
   while @line_tiles.size + lines > @window.lines
       or @title_tiles + @line_tiles.sum() + tiles > @window.tiles {
-    invariant @is_sound()
+    invariant @is_sound() and @continues(old self)
     decreases @line_tiles.size
 
     if @unread == @line_tiles.size { @add_prompt() }
@@ -291,7 +332,7 @@ fn Layout.make_room(edit self, lines: Int, tiles: Int) {
 fn Layout.add_prompt(edit self) {
   proved require @is_sound()
 
-  claim @is_sound() and @unread == 0
+  claim @is_sound() and @continues(old self) and @unread == 0
 
   proof plan.consequences(@plan(), @font, @window, @ops)
   @unread = 0
@@ -311,17 +352,35 @@ fn Layout.tiles_of(self, paragraph: Paragraph) -> Int {
 }
 
 // The tape so far keeps its rules, and the layout's counts are true of the window that it leaves.
-spec fn Layout.is_sound(self) -> Bool { @is_ready() and @plan().describes(@font, @window, @ops) }
+spec fn Layout.is_sound(self) -> Bool {
+  @is_ready()
+    and @plan().describes(@font, @window, @ops)
+    and are_labeled(@ops, @typesetter.labels.size)
+    and are_linked(@ops, @choices, @script.cast.size, @script.scenes.size)
+}
+
+// More has been added to the same scene.
+spec fn Layout.continues(self, before: Layout) -> Bool {
+  identical(@choices, before.choices) and continues(@ops, before.ops)
+}
+
+spec fn continues(ops: [Op], before: [Op]) -> Bool {
+  before.is_prefix_of(ops) and every at in before.size..ops.size { not is_ending(ops[at]) }
+}
 
 spec fn Layout.is_ready(self) -> Bool {
   identical(@typesetter.font, @font)
+    and @typesetter.is_idle()
+    and @titles.size == @script.cast.size
     and @has_titles()
     and plan.row_of(@font, @window.columns) <= @window.tiles
 }
 
 spec fn Layout.has_titles(self) -> Bool {
   every title in @titles {
-    title.lines.size <= 1 and title.fits(@font, @line_width(), 0)
+    title.lines.size <= 1
+      and title.fits(@font, @line_width(), 0)
+      and are_labeled(title.ops, @typesetter.labels.size)
   }
 }
 

@@ -274,11 +274,13 @@ pub spec fn Scene.is_complete(self) -> Bool {
 pub spec fn Ending.leads_within(self, numbers: Map<Text, Size>) -> Bool {
   match self {
     :stop => true
-    :goto(link) => link.target == end_target or numbers.has(link.target)
-    :choice(options) => every option in options {
-      option.link.target == end_target or numbers.has(option.link.target)
-    }
+    :goto(link) => link.leads_within(numbers)
+    :choice(options) => every option in options { option.link.leads_within(numbers) }
   }
+}
+
+pub spec fn Link.leads_within(self, numbers: Map<Text, Size>) -> Bool {
+  @target == end_target or numbers.has(@target)
 }
 
 spec fn Reader.is_sound(self) -> Bool {

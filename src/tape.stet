@@ -4,7 +4,9 @@
 import ./actor { Note }
 import ./canvas { TileCount, UploadCount, max_columns }
 import ./font { Font }
-import ./script { Pitch }
+import ./glyph { tile_size, tiles_touched }
+import ./picture { keeps_rules }
+import ./script { Ending, Link, Pitch, Script, end_target }
 import ./typeset { SplitWord }
 
 // The narrowest window holds the widest letter beside a choice's cursor.
@@ -90,4 +92,106 @@ pub LayoutError is Shown {
         "line {line}: the window has too few lines or tiles to show these options together"
     }
   }
+}
+
+// All that the player relies on. The layout is proved to make no other kind of tape.
+pub spec fn Tape.is_playable(self) -> Bool {
+  keeps_rules(@font, @window, @ops)
+    and @has_uploads_for_any_letter()
+    and are_labeled(@ops, @labels.size)
+    and are_linked(@ops, @choices, @voices.size, @tracks.size)
+    and is_closed(@ops)
+    and (every track in @tracks { track.is_on(@ops) })
+    and every name, number in @track_numbers {
+      number < @tracks.size and @tracks[number].name == name
+    }
+}
+
+spec fn Tape.has_uploads_for_any_letter(self) -> Bool {
+  every glyph in @font.glyphs {
+    every offset in 0..tile_size { tiles_touched(glyph.stamp(offset)) <= @window.uploads }
+  }
+}
+
+pub spec fn are_labeled(ops: [Op], labels: Int) -> Bool {
+  every op in ops {
+    match op {
+      :cue(label) | :mood(label) | :turn(some(_), label) => label < labels
+      else => true
+    }
+  }
+}
+
+// Each speaker, choice and scene that's referred to exists, and each choice has an option.
+pub spec fn are_linked(ops: [Op], choices: [List<Answer>], speakers: Int, scenes: Int) -> Bool {
+  (every op in ops {
+    match op {
+      :turn(some(speaker), _) => speaker < speakers
+      :choice(number) => number < choices.size
+      :goto(some(scene)) => scene < scenes
+      else => true
+    }
+  })
+    and every answers in choices {
+      not answers.is_empty() and every answer in answers {
+        if answer.scene is some(scene) { scene < scenes }
+      }
+    }
+}
+
+// The tape can close the window, and can't be played past its end.
+pub spec fn is_closed(ops: [Op]) -> Bool {
+  ops.size > stopped_at
+    and ops[closing_at] is :turn(none, _)
+    and ops[stopped_at] is :stop
+    and is_ending(ops[ops.size - 1])
+}
+
+pub spec fn is_ending(op: Op) -> Bool { op is :goto(_) | :choice(_) | :stop }
+
+// A scene starts by emptying the window, unless it goes straight on to another.
+pub spec fn Track.is_on(self, ops: [Op]) -> Bool {
+  @start <= @last < ops.size
+    and ops[@start] is :turn(_, _) | :goto(_)
+    and ops[@last] is :goto(_) | :choice(_)
+    and every at in @start..@last { not is_ending(ops[at]) }
+}
+
+// Each scene is a track with its name and limits, which leads where the script says.
+pub spec fn Tape.has_scenes_of(self, script: Script) -> Bool {
+  identical(@track_numbers, script.scene_numbers)
+    and @tracks.size == script.scenes.size
+    and every number, track in @tracks { track.is_of(script, number, @ops, @choices) }
+}
+
+pub spec fn Track.is_of(
+  self,
+  script: Script,
+  number: Int,
+  ops: [Op],
+  choices: [List<Answer>],
+) -> Bool {
+  scene = script.scenes.get(number) else return false
+  @name == scene.name
+    and @line == scene.line
+    and @max_frames == scene.max_frames
+    and @max_pages == scene.max_pages
+    and @last < ops.size
+    and ends_as(script, scene.ending, ops[@last], choices)
+}
+
+pub spec fn ends_as(script: Script, ending: Ending, op: Op, choices: [List<Answer>]) -> Bool {
+  match ending {
+    :stop => op is :goto(none)
+    :goto(link) => op is :goto(scene) and leads_to(script, link, scene)
+    :choice(options) => op is :choice(number)
+      and number < choices.size
+      and choices[number].size == options.size
+      and every at, option in options { leads_to(script, option.link, choices[number][at].scene) }
+  }
+}
+
+pub spec fn leads_to(script: Script, link: Link, scene: u32?) -> Bool {
+  number = scene else return link.target == end_target
+  number < script.scenes.size and script.scenes[number].name == link.target
 }

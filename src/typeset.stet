@@ -4,7 +4,7 @@ import ./actor
 import ./font { Font }
 import ./glyph { Width }
 import ./markup { Piece }
-import ./tape { LayoutError, Letter, Op }
+import ./tape { LayoutError, Letter, Op, are_labeled }
 import ./wrap { LineWidth, Ruler, Spot }
 
 // A line is the ops up to `end`. Any that follow the last line have no letters.
@@ -44,12 +44,17 @@ pub fn Typesetter.new(font: Font, names: Map<Text, Text>) -> Typesetter {
 
 pub fn Typesetter.set(edit self, pieces: [Piece], width: LineWidth, delivery: Delivery) -> Paragraph
     fails LayoutError {
-  claim identical(@font, old @font)
-  claim if succeeds { result.fits(@font, width, 0) }
+  proved require @is_idle()
+
+  claim identical(@font, old @font) and (old @labels).is_prefix_of(@labels)
+  claim if succeeds {
+    @is_idle() and result.fits(@font, width, 0) and are_labeled(result.ops, @labels.size)
+  }
 
   var galley = Galley { ruler: Ruler { width, gap: @font.gap, space: @font.space }, delivery }
   for piece in pieces {
     invariant identical(@font, old @font) and galley.ruler.width == width and galley.fits(@font)
+    invariant (old @labels).is_prefix_of(@labels) and @has_labels_of(galley)
 
     match piece.item {
       :text(text) => @add_text(text, piece.line, edit galley)
@@ -85,14 +90,17 @@ pub fn Typesetter.add_label(edit self, name: Str) -> u32 {
 }
 
 fn Typesetter.add_text(edit self, text: Str, line: Int, edit galley: Galley) fails LayoutError {
-  proved require galley.fits(@font)
+  proved require galley.fits(@font), @has_labels_of(galley)
 
   claim identical(@font, old @font) and galley.ruler == old galley.ruler and galley.fits(@font)
+  claim @has_labels_of(galley)
 
   for char in text.chars {
     invariant identical(@font, old @font)
       and galley.ruler == old galley.ruler
       and galley.fits(@font)
+
+    invariant @has_labels_of(galley)
 
     if char is ' ' | '\t' {
       @end_word(edit galley)
@@ -111,9 +119,10 @@ fn Typesetter.add_text(edit self, text: Str, line: Int, edit galley: Galley) fai
 // Moves the word into the paragraph. A tag goes on the same line as the word's next letter, so a
 // cue at the start of a word waits for any scrolling that the word needs.
 fn Typesetter.end_word(edit self, edit galley: Galley) {
-  proved require galley.fits(@font)
+  proved require galley.fits(@font), @has_labels_of(galley)
 
   claim identical(@font, old @font) and galley.ruler == old galley.ruler and galley.fits(@font)
+  claim @has_labels_of(galley) and @is_idle()
 
   edit word = @word
   word.spots.clear()
@@ -127,6 +136,7 @@ fn Typesetter.end_word(edit self, edit galley: Galley) {
 
   var placed = 0
   for at, op in word.ops {
+    invariant are_labeled(galley.paragraph.ops, @labels.size)
     invariant placed == letter_count(word.ops[..at])
     invariant galley.ruler == old galley.ruler and galley.fits(@font)
     invariant if word.spots.get(placed) is some(next) {
@@ -180,6 +190,13 @@ pub spec fn ends_by(font: Font, op: Op, right: Int) -> Bool {
   } else {
     op is :pause(_) | :cue(_) | :mood(_)
   }
+}
+
+// No word is part way through.
+pub spec fn Typesetter.is_idle(self) -> Bool { @word.ops.is_empty() }
+
+spec fn Typesetter.has_labels_of(self, galley: Galley) -> Bool {
+  are_labeled(galley.paragraph.ops, @labels.size) and are_labeled(@word.ops, @labels.size)
 }
 
 spec fn Galley.fits(self, font: Font) -> Bool {
