@@ -70,8 +70,7 @@ pub UnknownScene is Shown {
 }
 
 pub type Unit { tape: Tape, player: Player }
-  claim @player.canvas.capacity == @tape.window.tiles
-    and @player.canvas.budget == @tape.window.uploads
+  claim @tape.is_playable() and @player.is_on(@tape)
 
 // Lays out the whole script, so anything that can't be shown fails here and not during play.
 // `names` has the text for each [name ID]. The unit is idle until a scene is started.
@@ -106,6 +105,7 @@ fn Unit.find(self, scene: Str) -> u32 fails UnknownScene {
 // Runs one frame, which `frame` then returns.
 pub fn Unit.step(edit self, buttons: Buttons = Buttons {}) {
   claim never allocates
+  claim never panics
 
   @player.step(@tape, buttons)
 }
@@ -113,6 +113,7 @@ pub fn Unit.step(edit self, buttons: Buttons = Buttons {}) {
 // Apply the uploads of every frame, even one that you don't show, since none is sent again.
 pub fn Unit.frame(self) -> Frame {
   claim never allocates
+  claim never panics
   claim result.uploads.size <= @tape.window.uploads
   claim every tile in result.uploads { 1 <= tile <= @tape.window.tiles }
 

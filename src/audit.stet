@@ -36,6 +36,8 @@ fn Overrun.describe(self, unit: Str) -> Text {
 
 // They're in the order of the script's lines.
 pub fn warnings(tape: Tape, limits: Limits) -> List<Warning> {
+  proved require tape.is_playable()
+
   var found =
     tape.split_words.map(split => Warning { line: split.line, concern: :word_split(split.word) })
   for number, track in tape.tracks {
@@ -58,10 +60,14 @@ fn overrun(scene: Str, actual: Size, limit: Size) -> Overrun? {
 }
 
 pub fn measure(tape: Tape, scene: u32) -> Length {
+  proved require tape.is_playable(), scene < tape.tracks.size
+
   last = tape.tracks[scene].last
   var player = Player.new(tape), frames = 0, pages = Int(tape.ops[last] is :choice(_))
   player.start(tape, scene)
   while player.at < last {
+    invariant player.is_on(tape)
+
     is_prompting = player.status(tape) is :prompting
     player.step(tape, Buttons { confirm: is_prompting })
     frames += 1 + player.drop_wait()

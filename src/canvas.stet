@@ -56,6 +56,9 @@ pub fn Canvas.begin_frame(edit self) { @queued = 0 }
 // Draws the whole stamp with its top left tile at `corner`. If this frame has too few uploads left
 // for that, it draws nothing and returns false, so a letter never appears in part.
 pub fn Canvas.draw(edit self, corner: Place, stamp: Stamp) -> Bool {
+  proved require @has_room_for(corner, stamp)
+
+  claim never panics
   claim @adds_to(old self)
   claim if result { @shows(corner, stamp) } else { identical(self, old self) }
   claim if result {
@@ -88,7 +91,10 @@ pub fn Canvas.draw(edit self, corner: Place, stamp: Stamp) -> Bool {
         }
     }
 
-    if stamp[part] != 0 { @paint(place_of(corner, part), stamp[part]) }
+    if stamp[part] != 0 {
+      proof has_free_tile(self, old self, corner, stamp, place_of(corner, part))
+      @paint(place_of(corner, part), stamp[part])
+    }
   }
 
   true
@@ -99,16 +105,17 @@ fn place_of(corner: Place, part: Int) -> Int {
 }
 
 fn Canvas.paint(edit self, place: Place, ink: Pattern) {
-  proved require ink != 0
+  proved require ink != 0, @map[place] != blank or @inked_places() < @capacity
   proved require @queued < @budget or @uploads().has(@map[place])
 
+  claim never panics
   claim @adds_to(old self) and @has_ink(place, ink)
   claim @ink(place) == (old self).ink(place) | ink
   claim every other in 0..map_size { other == place or @ink(other) == (old self).ink(other) }
   claim @queued <= old @queued + Int(not (old self).uploads().has(old @map[place]))
 
   if @map[place] == blank {
-    fresh = @free_tile() else panic("the layout leaves enough tiles free for each line")
+    fresh = @free_tile() else panic("the layout is proved to leave a tile free")
     @in_use[fresh] = true
     @last_taken = fresh
     @patterns[fresh] = 0
@@ -188,6 +195,16 @@ pub spec fn Canvas.inked_places(self) -> Int {
   range_list(0, map_size).count(place => @ink(place) != 0)
 }
 
+// The stamp's ink is all inside the map, and the pool has a tile for each place that would have
+// ink.
+pub spec fn Canvas.has_room_for(self, corner: Int, stamp: Stamp) -> Bool {
+  (every part in 0..stamp_size {
+    stamp[part] == 0 or corner + part / 3 * max_columns + part % 3 < map_size
+  })
+    and range_list(0, map_size).count(place => @ink(place) | stamp_ink(stamp, corner, place) != 0)
+      <= @capacity
+}
+
 // The part of a stamp that lands on a place, if its top left tile is at `corner`.
 pub spec fn stamp_ink(stamp: Stamp, corner: Int, place: Int) -> Pattern {
   if corner <= place < corner + 3 { return stamp[place - corner] }
@@ -252,6 +269,18 @@ spec fn Canvas.uploads_needed(self, corner: Int, stamp: Stamp, parts: Int) -> In
       and 0 <= place < map_size
       and not @uploads().has(@map[place])
   })
+}
+
+// Part way through a stamp, a place that's about to get its first ink can have a tile.
+proof fn has_free_tile(now: Canvas, before: Canvas, corner: Int, stamp: Stamp, next: Int) {
+  require before.has_room_for(corner, stamp),
+    0 <= next < map_size,
+    stamp_ink(stamp, corner, next) != 0
+  require every place in 0..map_size {
+    now.ink(place) == 0 or before.ink(place) | stamp_ink(stamp, corner, place) != 0
+  }
+
+  claim now.ink(next) != 0 or now.inked_places() < before.capacity
 }
 
 proof fn has_at_least(tiles: [Int], count: Size) {

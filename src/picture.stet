@@ -86,3 +86,13 @@ pub spec fn can_show(font: Font, window: Window, ops: [Op]) -> Bool {
 pub spec fn is_in_window(font: Font, window: Window, place: Int) -> Bool {
   place % max_columns < window.columns and place < (1 + window.lines) * line_size(font)
 }
+
+// The rules hold at each op along the way.
+pub proof fn rules_at(font: Font, window: Window, ops: [Op], at: Int) {
+  require keeps_rules(font, window, ops), 0 <= at < ops.size
+  decreases ops.size
+
+  claim may_follow(font, window, ops[..at], ops[at]) and can_show(font, window, ops[..at + 1])
+
+  if at < ops.size - 1 { rules_at(font, window, ops[..ops.size - 1], at) }
+}

@@ -1,8 +1,9 @@
 // Plays a tape, a frame at a time. Its state is a plain value of a fixed size.
 
 import ./actor { Actor }
-import ./canvas { Canvas, max_columns, max_rows }
-import ./glyph { tile_size }
+import ./canvas { Canvas, map_size, max_columns, max_rows, stamp_ink }
+import ./glyph { stamp_is_within, tile_size }
+import ./picture { ink_after, is_in_window, is_read, line_size, rules_at }
 import ./tape { Answer, Letter, Tape, closing_at, stopped_at }
 
 // In pixels for each frame.
@@ -28,7 +29,7 @@ pub type Player {
   pub readonly scroll: Size = 0,
   pub readonly cursor: Size? = none,
   pub readonly actor: Actor = Actor.new(),
-  held: Buttons = Buttons {},
+  pub readonly held: Buttons = Buttons {},
 
   // These last for one frame.
   pub readonly cue: u32? = none,
@@ -36,11 +37,20 @@ pub type Player {
 }
 
 pub fn Player.new(tape: Tape) -> Player {
+  proved require tape.is_playable()
+
+  claim result.is_on(tape) and result.at == stopped_at and result.shows_tape(tape)
+
   Player { canvas: Canvas.new(tape.window.tiles, tape.window.uploads) }
 }
 
 // Drops whatever was playing. The scene's first ops empty the window.
 pub fn Player.start(edit self, tape: Tape, scene: u32?) {
+  proved require if scene is some(number) { number < tape.tracks.size }
+
+  claim @at == tape.start_of(scene)
+  claim if tape.is_playable() and (old self).is_on(tape) { @is_on(tape) }
+
   @at = if scene is some(number) { tape.tracks[number].start } else { closing_at }
   @wait = 0
   @cursor = none
@@ -61,16 +71,41 @@ pub fn Player.status(self, tape: Tape) -> Status {
 // letter is on the screen for a frame, and a tile is off the screen for a frame before it's reused.
 pub fn Player.step(edit self, tape: Tape, buttons: Buttons) {
   require @at < tape.ops.size
+  proved require tape.is_playable(), @is_on(tape)
 
   spec first = tape.ops[old @at]
+  spec is_pressed = buttons.confirm and not old @held.confirm
+  spec has_jumped = (old self).will_jump(tape, buttons)
+
+  claim never panics
+  claim @is_on(tape) and @held == buttons
 
   // No tile is reused while it's visible.
   claim @canvas.safely_follows(old @canvas)
 
   // Whatever the buttons, the tape runs forward, and no op is passed without having its effect.
-  claim first is :goto(_) | :choice(_)
-    or (old @at <= @at <= tape.ops.size
-      and every at in old @at..@at { @has_played(tape, at, buttons.confirm or buttons.skip) })
+  claim has_jumped
+    or (old @at <= @at
+      and every at in old @at..@at { @has_played(tape, at, is_pressed or buttons.skip) })
+
+  // The window shows just what the ops that it has passed put there. A jump leaves it as it was.
+  claim if has_jumped {
+    @canvas.map == old @canvas.map and @canvas.patterns == old @canvas.patterns and @cue is none
+  } else {
+    @shows_tape(tape)
+  }
+
+  claim if has_jumped and first is :goto(scene) { @at == tape.start_of(scene) }
+  claim if first is :choice(number) and @answer is some(option) {
+    @at == tape.start_of(tape.choices[number][option].scene)
+  }
+
+  // It only stands still when it's waiting for the player, or has finished.
+  claim match (old self).status(tape) {
+    :typing | :scrolling => has_jumped or @is_ahead_of(old self)
+    :prompting => @at == old @at + Int(is_pressed or buttons.skip)
+    :choosing | :done => has_jumped or @at == old @at
+  }
 
   // A cue only fires in the frame that passes it.
   claim if @cue is some(label) {
@@ -78,14 +113,8 @@ pub fn Player.step(edit self, tape: Tape, buttons: Buttons) {
   }
 
   // It takes a new press of confirm to answer a choice, and up or down to put the cursor on one.
-  claim if first is :choice(_) and @answer is none { @at == old @at }
   claim @answer
-    == if first is :choice(_) and old @wait == 0 and buttons.confirm and not old @held.confirm {
-      old @cursor
-    } else {
-      none
-    }
-
+    == if first is :choice(_) and old @wait == 0 and is_pressed { old @cursor } else { none }
   claim buttons.up or buttons.down or @cursor is none or @cursor == old @cursor
   claim @answer is none or @cursor is none
 
@@ -103,6 +132,7 @@ pub fn Player.step(edit self, tape: Tape, buttons: Buttons) {
     return
   }
 
+  proof rules_at(tape.font, tape.window, tape.ops, @at)
   tile_rows = tape.font.tile_rows()
   match tape.ops[@at] {
     :letter(_) | :pause(_) | :cue(_) | :mood(_) => @type_text(tape, is_hurried)
@@ -136,6 +166,15 @@ fn newly_pressed(before: Buttons, now: Buttons) -> Buttons {
 // Plays ops until one takes time, or needs a frame of its own, or there are too few uploads left.
 fn Player.type_text(edit self, tape: Tape, is_hurried: Bool) {
   require @at <= tape.ops.size, @cue is none
+  proved require tape.is_playable(), @is_on(tape), @shows_tape(tape), @cursor is none, @scroll == 0
+
+  claim never panics
+  claim terminates
+  claim @is_on(tape) and @shows_tape(tape)
+  claim if old @canvas.queued == 0
+      and tape.ops[old @at] is :letter(_) | :pause(_) | :cue(_) | :mood(_) {
+    @at > old @at
+  }
 
   claim @canvas.adds_to(old @canvas)
   claim old @at <= @at <= tape.ops.size
@@ -145,6 +184,8 @@ fn Player.type_text(edit self, tape: Tape, is_hurried: Bool) {
   loop {
     invariant @canvas.adds_to(old @canvas) and @cue is none
     invariant every at in old @at..@at { @has_played(tape, at, false) }
+    invariant @is_on(tape) and @shows_tape(tape)
+    invariant @at > old @at or (@at == old @at and @canvas.queued == old @canvas.queued)
     decreases tape.ops.size - @at
 
     var frames: Size = 0
@@ -174,12 +215,45 @@ fn Player.type_text(edit self, tape: Tape, is_hurried: Bool) {
 }
 
 fn Player.draw(edit self, tape: Tape, letter: Letter) -> Bool {
+  proved require tape.is_playable(),
+    @is_on(tape),
+    @shows_tape(tape),
+    tape.ops[@at] == :letter(letter)
+
+  claim never panics
+  claim @canvas.adds_to(old @canvas) and stays_in_window(@canvas, tape)
+  claim if old @canvas.queued == 0 { result }
+  claim if result {
+    shows(@canvas, tape, @at + 1) and @has_played(tape, @at, false)
+  } else {
+    identical(@canvas, old @canvas)
+  }
+
+  proof rules_at(tape.font, tape.window, tape.ops, @at)
+  proof stamp_is_within(
+    tape.font.glyphs[letter.glyph],
+    tape.font.tile_rows(),
+    Int(letter.x) % tile_size,
+  )
+  spec stamp = tape.font.glyphs[letter.glyph].stamp(Int(letter.x) % tile_size)
+  prove every place in 0..map_size {
+    ink_after(tape.font, tape.ops[..@at + 1], place)
+      == @canvas.ink(place) | stamp_ink(stamp, corner_of(letter), place)
+  }
+
+  proof count_same(
+    range_list(0, map_size),
+    place => ink_after(tape.font, tape.ops[..@at + 1], place) != 0,
+    place => @canvas.ink(place) | stamp_ink(stamp, corner_of(letter), place) != 0,
+  )
   @canvas.draw(corner_of(letter), tape.font.glyphs[letter.glyph].stamp(Int(letter.x) % tile_size))
 }
 
 fn corner_of(letter: Letter) -> Int { Int(letter.row) * max_columns + Int(letter.x) / tile_size }
 
 fn Player.speak(edit self, tape: Tape, letter: Letter) {
+  proved require if @actor.speaker is some(speaker) { speaker < tape.voices.size }
+
   speaker = @actor.speaker else return
   if tape.voices[speaker].pitch is some(pitch) and letter.note is some(note) {
     @actor.say(pitch, note)
@@ -188,6 +262,8 @@ fn Player.speak(edit self, tape: Tape, letter: Letter) {
 
 // Finishes an op that takes text away.
 fn Player.remove_rows(edit self, first: Size, count: Size) {
+  proved require first + count <= max_rows, @at < 1 << 48
+
   @canvas.remove_rows(first, count)
   @scroll = 0
   @at += 1
@@ -196,6 +272,11 @@ fn Player.remove_rows(edit self, first: Size, count: Size) {
 // A choice opens with the cursor on nothing, so that someone who is tapping the confirm button to
 // get through the text can't answer it by accident.
 fn Player.choose(edit self, tape: Tape, answers: [Answer], pressed: Buttons) {
+  proved require not answers.is_empty(), (@cursor else 0) < answers.size
+  proved require every answer in answers {
+    if answer.scene is some(scene) { scene < tape.tracks.size }
+  }
+
   if pressed.confirm and @cursor is some(chosen) {
     @answer = chosen
     @start(tape, answers[chosen].scene)
@@ -204,6 +285,55 @@ fn Player.choose(edit self, tape: Tape, answers: [Answer], pressed: Buttons) {
   } else if pressed.up {
     @cursor = ((@cursor else 0) + answers.size - 1) % answers.size
   }
+}
+
+// What holds between frames. Only after a jump can the window differ from the tape's picture, and
+// then it's emptied before anything is drawn.
+pub spec fn Player.is_on(self, tape: Tape) -> Bool {
+  op = tape.ops.get(@at) else return false
+  @canvas.capacity == tape.window.tiles
+    and @canvas.budget == tape.window.uploads
+    and stays_in_window(@canvas, tape)
+    and (@shows_tape(tape) or (op is :turn(_, _) | :goto(_) and @wait == 0))
+    and @scroll < tape.font.tile_rows() * tile_size
+    and (@scroll == 0 or (op is :scroll | :turn(_, _) | :goto(_) and @wait == 0))
+    and (if @cursor is some(option) {
+      op is :choice(number)
+        and number < tape.choices.size
+        and option < tape.choices[number].size
+        and @wait == 0
+    })
+    and (if @actor.speaker is some(speaker) {
+      speaker < tape.voices.size and @actor.mood < tape.labels.size
+    })
+    and if @cue is some(label) { label < tape.labels.size }
+}
+
+pub spec fn Player.shows_tape(self, tape: Tape) -> Bool { shows(@canvas, tape, @at) }
+
+spec fn shows(canvas: Canvas, tape: Tape, at: Int) -> Bool {
+  0 <= at <= tape.ops.size and every place in 0..map_size {
+    canvas.ink(place) == ink_after(tape.font, tape.ops[..at], place)
+  }
+}
+
+spec fn stays_in_window(canvas: Canvas, tape: Tape) -> Bool {
+  every place in 0..map_size {
+    canvas.ink(place) == 0 or is_in_window(tape.font, tape.window, place)
+  }
+}
+
+// The next frame takes a :goto, or answers a choice.
+pub spec fn Player.will_jump(self, tape: Tape, buttons: Buttons) -> Bool {
+  (tape.ops.get(@at) is some(:goto(_)) and @wait == 0)
+    or (@cursor is not none and buttons.confirm and not @held.confirm)
+}
+
+// It's at a later op, or nearer to the end of a wait or a scroll, which can't go on for ever.
+pub spec fn Player.is_ahead_of(self, before: Player) -> Bool {
+  @at > before.at
+    or (@at == before.at
+      and (@wait < before.wait or (@wait == before.wait and @scroll > before.scroll)))
 }
 
 // Whether this frame shows the effect of the op at `at`, which it has passed.

@@ -113,6 +113,11 @@ spec fn Tape.has_uploads_for_any_letter(self) -> Bool {
   }
 }
 
+// Where a scene starts, or where the window closes if there's none.
+pub spec fn Tape.start_of(self, scene: u32?) -> Int {
+  if scene is some(number) and number < @tracks.size { @tracks[number].start } else { closing_at }
+}
+
 pub spec fn are_labeled(ops: [Op], labels: Int) -> Bool {
   every op in ops {
     match op {
