@@ -13,6 +13,7 @@ import ./src/font
 import ./src/frame
 import ./src/glyph
 import ./src/layout
+import ./src/picture
 import ./src/player { Player }
 import ./src/preview
 import ./src/script
@@ -81,6 +82,9 @@ pub fn Unit.new(
   names: Map<Text, Text> = Map(),
 ) -> Unit fails LayoutError {
   claim if succeeds { result.tape.window == window }
+  claim if succeeds {
+    result.tape.has_scenes_of(script) and result.frame().status is :done
+  }
 
   laid_out = layout.lay_out(script, font, window, names)
   Unit { player: Player.new(laid_out), tape: laid_out }
@@ -96,7 +100,16 @@ pub fn Unit.measure(self, scene: Str) -> Length fails UnknownScene {
 }
 
 // Plays a scene from its beginning, in place of anything that was playing.
-pub fn Unit.start(edit self, scene: Str) fails UnknownScene { @player.start(@tape, @find(scene)) }
+pub fn Unit.start(edit self, scene: Str) fails UnknownScene {
+  claim succeeds == @tape.track_numbers.has(scene)
+  claim if succeeds {
+    any track in @tape.tracks { track.name == scene and @player.at == track.start }
+  }
+
+  claim identical(@tape, old @tape) and identical(@player.canvas, old @player.canvas)
+
+  @player.start(@tape, @find(scene))
+}
 
 fn Unit.find(self, scene: Str) -> u32 fails UnknownScene {
   u32(@tape.track_numbers.get(scene) else fail UnknownScene { name: scene })
@@ -104,9 +117,86 @@ fn Unit.find(self, scene: Str) -> u32 fails UnknownScene {
 
 // Runs one frame, which `frame` then returns.
 pub fn Unit.step(edit self, buttons: Buttons = Buttons {}) {
+  spec before = (old self).frame()
+  spec ops = old @tape.ops
+  spec from = old @player.at
+  spec has_jumped = (old @player).will_jump(old @tape, buttons)
+  spec is_pressed = buttons.confirm and not old @player.held.confirm
+
   claim never allocates
   claim never panics
+  claim terminates
+  claim identical(@tape, old @tape) and @player.held == buttons
 
+  // No tile is reused while it's visible.
+  claim @frame().reuses_no_tile_of(before) and @frame().uploads_all_that_changed_since(before)
+
+  // What's in the window depends only on how far the scene has got, and not on the buttons.
+  claim every row in 0..canvas.max_rows {
+    every column in 0..canvas.max_columns {
+      @frame().ink_at(row, column)
+        == if has_jumped {
+          before.ink_at(row, column)
+        } else {
+          picture.ink_after(@tape.font, ops[..@player.at], row * canvas.max_columns + column)
+        }
+    }
+  }
+
+  // A scene only runs forward, and each letter is on the screen in the frame that passes it.
+  claim has_jumped
+    or (from <= @player.at and every at in from..@player.at {
+      @player.has_played(@tape, at, is_pressed or buttons.skip)
+    })
+
+  // A frame has a cue just if it passed one, and it never passes two.
+  claim @frame().cue
+    == if not has_jumped and from < @player.at and ops[@player.at - 1] is :cue(label) {
+      @tape.labels[label][..]
+    } else {
+      none
+    }
+
+  claim has_jumped or every at in from..@player.at - 1 { ops[at] is not :cue(_) }
+
+  // Only a new press of confirm answers a choice, with the option that the cursor was shown on.
+  // Only up and down move the cursor.
+  claim (@frame().answer is not none) == (is_pressed and before.cursor_row is not none)
+  claim if @frame().answer is some(option) {
+    ops[from] is :choice(number)
+      and before.cursor_row == Int(@tape.choices[number][option].row)
+      and @player.at == @tape.start_of(@tape.choices[number][option].scene)
+      and @frame().cursor_row is none
+  }
+
+  claim if @frame().answer is none and not buttons.up and not buttons.down {
+    @frame().cursor_row == before.cursor_row
+  }
+
+  claim if has_jumped and ops[from] is :goto(scene) { @player.at == @tape.start_of(scene) }
+
+  // It only stands still when it's waiting for the player, or has finished.
+  claim match before.status {
+    :typing | :scrolling => has_jumped or @player.is_ahead_of(old @player)
+    :prompting => @player.at == from + Int(is_pressed or buttons.skip)
+    :choosing => @frame().answer is not none or @player.at == from
+    :done => @player.at == from
+  }
+
+  // Ink that has come since the last prompt stays in the window, though it may move up a line.
+  claim every row in before.title_rows..before.rows {
+    every column in 0..before.columns {
+      ink = before.ink_at(row, column)
+      above = row - before.title_rows
+      if picture.is_unread(@tape.font, ops[..from], row * canvas.max_columns + column) {
+        (canvas.covers(@frame().ink_at(row, column), ink)
+            and (@frame().scroll == 0 or above >= before.title_rows))
+          or (above >= before.title_rows and @frame().ink_at(above, column) == ink)
+      }
+    }
+  }
+
+  proof picture.rules_at(@tape.font, @tape.window, ops, from)
   @player.step(@tape, buttons)
 }
 
@@ -114,6 +204,8 @@ pub fn Unit.step(edit self, buttons: Buttons = Buttons {}) {
 pub fn Unit.frame(self) -> Frame {
   claim never allocates
   claim never panics
+  claim (result.status is :done) == (@tape.ops[@player.at] is :stop and @player.wait == 0)
+  claim (result.status is :choosing) == (@tape.ops[@player.at] is :choice(_) and @player.wait == 0)
   claim result.uploads.size <= @tape.window.uploads
   claim every tile in result.uploads { 1 <= tile <= @tape.window.tiles }
 

@@ -258,7 +258,7 @@ spec fn Canvas.has_ink(self, place: Int, ink: Pattern) -> Bool {
     or (0 <= place < map_size and @map[place] != blank and covers(@patterns[@map[place]], ink))
 }
 
-spec fn covers(pattern: Pattern, ink: Pattern) -> Bool { pattern & ink == ink }
+pub spec fn covers(pattern: Pattern, ink: Pattern) -> Bool { pattern & ink == ink }
 
 // How many more uploads the first `parts` parts of a stamp would take.
 spec fn Canvas.uploads_needed(self, corner: Int, stamp: Stamp, parts: Int) -> Int {

@@ -337,7 +337,7 @@ pub spec fn Player.is_ahead_of(self, before: Player) -> Bool {
 }
 
 // Whether this frame shows the effect of the op at `at`, which it has passed.
-spec fn Player.has_played(self, tape: Tape, at: Int, may_turn_page: Bool) -> Bool {
+pub spec fn Player.has_played(self, tape: Tape, at: Int, may_turn_page: Bool) -> Bool {
   0 <= at < tape.ops.size and match tape.ops[at] {
     :letter(letter) => letter.glyph < tape.font.glyphs.size
       and @canvas.shows(
