@@ -24,7 +24,14 @@ pub data Window {
 
 // `x` is in pixels from the window's left edge, and `row` is in tiles from its top. A letter
 // with no note is silent.
-pub data Letter { glyph: u32, frames: u8, note: Note?, x: u16 = 0, row: u8 = 0 }
+pub data Letter {
+  glyph: u32,
+  frames: u8,
+  note: Note?,
+  x: u16 = 0,
+  row: u8 = 0,
+  is_tied: ProofOnly<Bool> = proof_only(false),  // It continues a word that fits on a line.
+}
 
 pub type Op =
   | letter(Letter)

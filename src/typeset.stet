@@ -5,6 +5,9 @@ import ./font { Font }
 import ./glyph { Width }
 import ./markup { Piece }
 import ./tape { LayoutError, Letter, Op, are_labeled }
+import ./wording {
+  Mark, last_word, marks, pen_after, spelled, text_of, tied, ties_hold, whole_words,
+}
 import ./wrap { LineWidth, Ruler, Spot }
 
 // A line is the ops up to `end`. Any that follow the last line have no letters.
@@ -16,7 +19,7 @@ pub data SplitWord { line: Int, word: Text }
 
 pub type Typesetter {
   pub readonly font: read Font,
-  names: read Map<Text, Text>,
+  pub readonly names: read Map<Text, Text>,
   pub labels: List<Text> = [],  // The names of cues and moods, which ops refer to by position.
   pub split_words: List<SplitWord> = [],
   word: Word = Word {},
@@ -36,7 +39,13 @@ type Word {
 pub data Delivery { frames: u8, is_spoken: Bool }
 
 // A paragraph that's being set. `x` is the right edge of the last letter on its unfinished line.
-type Galley { ruler: Ruler, delivery: Delivery, x: Size = 0, paragraph: Paragraph = Paragraph {} }
+type Galley {
+  ruler: Ruler,
+  delivery: Delivery,
+  x: Size = 0,
+  paragraph: Paragraph = Paragraph {},
+  text: ProofOnly<List<Mark>> = proof_only([]),  // All that it has been given.
+}
 
 pub fn Typesetter.new(font: Font, names: Map<Text, Text>) -> Typesetter {
   Typesetter { font, names }
@@ -46,13 +55,22 @@ pub fn Typesetter.set(edit self, pieces: [Piece], width: LineWidth, delivery: De
     fails LayoutError {
   proved require @is_idle()
 
-  claim identical(@font, old @font) and (old @labels).is_prefix_of(@labels)
+  claim identical(@font, old @font)
+    and identical(@names, old @names)
+    and (old @labels).is_prefix_of(@labels)
   claim if succeeds {
     @is_idle() and result.fits(@font, width, 0) and are_labeled(result.ops, @labels.size)
   }
 
+  // It has the pieces' letters and cues, and a word that fits on a line is never split.
+  claim if succeeds {
+    marks(@labels, result.ops) == wording.of_paragraph(@font, @names, pieces, width)
+  }
+
   var galley = Galley { ruler: Ruler { width, gap: @font.gap, space: @font.space }, delivery }
-  for piece in pieces {
+  for at, piece in pieces {
+    invariant identical(@names, old @names) and galley.text == text_of(@font, @names, pieces[..at])
+    invariant @has_text_of(galley)
     invariant identical(@font, old @font) and galley.ruler.width == width and galley.fits(@font)
     invariant (old @labels).is_prefix_of(@labels) and @has_labels_of(galley)
 
@@ -65,6 +83,7 @@ pub fn Typesetter.set(edit self, pieces: [Piece], width: LineWidth, delivery: De
       :cue(name) => {
         label = @add_label(name)
         @word.ops.push(:cue(label))
+        galley.text = proof_only(galley.text + [:cue(name)])
       }
       :mood(name) => {
         label = @add_label(name)
@@ -90,12 +109,18 @@ pub fn Typesetter.add_label(edit self, name: Str) -> u32 {
 }
 
 fn Typesetter.add_text(edit self, text: Str, line: Int, edit galley: Galley) fails LayoutError {
-  proved require galley.fits(@font), @has_labels_of(galley)
+  proved require galley.fits(@font), @has_labels_of(galley), @has_text_of(galley)
 
   claim identical(@font, old @font) and galley.ruler == old galley.ruler and galley.fits(@font)
-  claim @has_labels_of(galley)
+  claim @has_labels_of(galley) and @has_text_of(galley) and identical(@names, old @names)
+  claim if succeeds {
+    galley.text == old galley.text + spelled(@font, text.chars.remaining())
+  }
 
   for char in text.chars {
+    invariant @has_text_of(galley) and identical(@names, old @names)
+    invariant galley.text + spelled(@font, _rest.chars.remaining())
+      == old galley.text + spelled(@font, text.chars.remaining())
     invariant identical(@font, old @font)
       and galley.ruler == old galley.ruler
       and galley.fits(@font)
@@ -113,16 +138,18 @@ fn Typesetter.add_text(edit self, text: Str, line: Int, edit galley: Galley) fai
     @word.widths.push(@font.glyphs[glyph].width)
     note = if galley.delivery.is_spoken { actor.note_of(char) } else { none }
     @word.ops.push(:letter(Letter { glyph, frames: galley.delivery.frames, note }))
+    galley.text = proof_only(galley.text + [:letter(glyph, false)])
   }
 }
 
 // Moves the word into the paragraph. A tag goes on the same line as the word's next letter, so a
 // cue at the start of a word waits for any scrolling that the word needs.
 fn Typesetter.end_word(edit self, edit galley: Galley) {
-  proved require galley.fits(@font), @has_labels_of(galley)
+  proved require galley.fits(@font), @has_labels_of(galley), @has_text_of(galley)
 
   claim identical(@font, old @font) and galley.ruler == old galley.ruler and galley.fits(@font)
-  claim @has_labels_of(galley) and @is_idle()
+  claim @has_labels_of(galley) and @is_idle() and identical(@names, old @names)
+  claim @has_text_of(galley) and galley.text == old galley.text + [:blank]
 
   edit word = @word
   word.spots.clear()
@@ -134,9 +161,19 @@ fn Typesetter.end_word(edit self, edit galley: Galley) {
     }
   }
 
+  spec fits = wrap.span(word.widths, @font.gap) <= galley.ruler.width
   var placed = 0
   for at, op in word.ops {
     invariant are_labeled(galley.paragraph.ops, @labels.size)
+    invariant marks(@labels, galley.paragraph.ops)
+      == marks(@labels, old galley.paragraph.ops) + tied(marks(@labels, word.ops[..at]), fits)
+    invariant if fits and 0 < placed < word.spots.size {
+      word.spots[placed].line == galley.paragraph.lines.size
+        and pen_after(@font, galley.paragraph.last_line()) is some(pen)
+        and pen.row == 0
+        and pen.x == word.spots[placed].x
+    }
+
     invariant placed == letter_count(word.ops[..at])
     invariant galley.ruler == old galley.ruler and galley.fits(@font)
     invariant if word.spots.get(placed) is some(next) {
@@ -149,7 +186,13 @@ fn Typesetter.end_word(edit self, edit galley: Galley) {
 
     if op is :letter(letter) {
       x = word.spots[placed].x
-      galley.paragraph.ops.push(:letter(Letter { ..letter, x: u16(x) }))
+      spec is_tied = fits and placed > 0
+      galley.paragraph.ops.push(:letter(Letter {
+        ..letter,
+        x: u16(x),
+        is_tied: proof_only(is_tied),
+      }))
+
       galley.x = x + word.widths[placed]
       placed += 1
     } else {
@@ -157,6 +200,7 @@ fn Typesetter.end_word(edit self, edit galley: Galley) {
     }
   }
 
+  galley.text = proof_only(galley.text + [:blank])
   word.spelling.clear()
   word.ops.clear()
   word.widths.clear()
@@ -173,13 +217,19 @@ pub spec fn Paragraph.fits(self, font: Font, width: Int, unfinished: Int) -> Boo
   (every number, line in @lines {
     @start_of(number) <= line.end <= @ops.size
       and line.width <= width
+      and ties_hold(font, @ops[@start_of(number)..line.end])
       and every at in @start_of(number)..line.end { ends_by(font, @ops[at], line.width) }
-  }) and every at in @start_of(@lines.size)..@ops.size { ends_by(font, @ops[at], unfinished) }
+  })
+    and ties_hold(font, @last_line())
+    and every at in @start_of(@lines.size)..@ops.size { ends_by(font, @ops[at], unfinished) }
 }
 
 pub spec fn Paragraph.start_of(self, line: Int) -> Int {
   if 0 < line <= @lines.size { @lines[line - 1].end } else { 0 }
 }
+
+// The ops after the last line that has ended.
+pub spec fn Paragraph.last_line(self) -> [Op] { @ops[min(@start_of(@lines.size), @ops.size)..] }
 
 // The op is a tag, or a letter that's left of `right` and hasn't been given a row.
 pub spec fn ends_by(font: Font, op: Op, right: Int) -> Bool {
@@ -199,8 +249,15 @@ spec fn Typesetter.has_labels_of(self, galley: Galley) -> Bool {
   are_labeled(galley.paragraph.ops, @labels.size) and are_labeled(@word.ops, @labels.size)
 }
 
+// The galley's text is in its paragraph, but for the word that's still being collected.
+spec fn Typesetter.has_text_of(self, galley: Galley) -> Bool {
+  marks(@labels, galley.paragraph.ops) == whole_words(@font, galley.text, galley.ruler.width)
+    and marks(@labels, @word.ops) == last_word(galley.text)
+    and @word.widths.sum() == last_word(galley.text).sum(mark => wording.width_of(@font, mark))
+}
+
 spec fn Galley.fits(self, font: Font) -> Bool {
-  @x <= @ruler.width and @paragraph.fits(font, @ruler.width, @x)
+  @ruler.gap == font.gap and @x <= @ruler.width and @paragraph.fits(font, @ruler.width, @x)
 }
 
 // `widths` has the width of each letter in `ops`.

@@ -21,7 +21,8 @@ pub fn place_word(ruler: Ruler, pen: Spot, widths: [Width], edit spots: List<Spo
 
   // A word that fits on a line is never split.
   claim if span(widths, ruler.gap) <= ruler.width {
-    every spot in spots { spot.line == spots[0].line }
+    (every spot in spots { spot.line == spots[0].line })
+      and every i in 1..spots.size { spots[i].x == spots[i - 1].x + widths[i - 1] + ruler.gap }
   }
 
   // No letter sticks out of the line, or touches the one before it.
@@ -57,6 +58,11 @@ pub fn place_word(ruler: Ruler, pen: Spot, widths: [Width], edit spots: List<Spo
         and every spot in spots { spot.line == first_line }
     }
 
+    invariant i == 0 or x == spots[i - 1].x + widths[i - 1] + ruler.gap
+    invariant if word_width <= ruler.width {
+      every j in 1..i { spots[j].x == spots[j - 1].x + widths[j - 1] + ruler.gap }
+    }
+
     prove widths[..i].sum() + width <= widths.sum()
     if x + width > ruler.width { (line, x) = (line + 1, 0) }
     spots.push(Spot { line, x })
@@ -65,7 +71,7 @@ pub fn place_word(ruler: Ruler, pen: Spot, widths: [Width], edit spots: List<Spo
 }
 
 // The distance from a word's first pixel to its last.
-spec fn span(widths: [Width], gap: Int) -> Int { widths.sum() + gap * (widths.size - 1) }
+pub spec fn span(widths: [Width], gap: Int) -> Int { widths.sum() + gap * (widths.size - 1) }
 
 // Whether a spot is further along the same line, or at the start of the next.
 pub spec fn is_after(spot: Spot, line: Int, x: Int) -> Bool {

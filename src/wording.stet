@@ -1,0 +1,143 @@
+// What a script says, and what a list of ops says, as marks that can be compared. Only claims use
+// this.
+//
+// A word that fits on a line is never split because of two facts. The script's marks tie each of
+// its letters to the one before, and on a tape a tied letter is always right beside the one before.
+
+import ./font { Font }
+import ./markup { Piece }
+import ./tape { Op, are_labeled }
+
+pub spec type Mark = letter(glyph: u32, is_tied: Bool) | cue(Text) | blank
+
+// A paragraph's letters and cues, for lines of this width.
+pub spec fn of_paragraph(
+  font: Font,
+  names: Map<Text, Text>,
+  pieces: [Piece],
+  width: Int,
+) -> [Mark] {
+  whole_words(font, text_of(font, names, pieces) + [:blank], width)
+}
+
+// A name is part of the text, and a tag doesn't end a word.
+pub spec fn text_of(font: Font, names: Map<Text, Text>, pieces: [Piece]) -> [Mark] {
+  pieces.flat_map(piece => match piece.item {
+    :text(text) => spelled(font, text.chars.remaining())
+    :name(id) => if names.get(id) is some(name) {
+      spelled(font, name.chars.remaining())
+    } else {
+      []
+    }
+    :cue(name) => [:cue(name)]
+    :line_break => [:blank]
+    :mood(_) | :pause(_) | :speed(_) => []
+  })
+}
+
+pub spec fn spelled(font: Font, chars: [Char]) -> [Mark] { chars.map(char => mark_of(font, char)) }
+
+pub spec fn mark_of(font: Font, char: Char) -> Mark {
+  if char is not (' ' | '\t') and font.find(char) is some(glyph) {
+    :letter(glyph, false)
+  } else {
+    :blank
+  }
+}
+
+// The words that a blank has ended, without the blanks. Those that fit on a line are tied.
+pub spec fn whole_words(font: Font, text: [Mark], width: Int) -> [Mark] {
+  mark = text.last() else return []
+  before = text[..text.size - 1]
+  if mark is not :blank { return whole_words(font, before, width) }
+  word = last_word(before)
+  whole_words(font, before, width) + tied(word, span(font, word) <= width)
+}
+
+// All that follows the last blank.
+pub spec fn last_word(text: [Mark]) -> [Mark] {
+  mark = text.last() else return []
+  if mark is :blank { [] } else { last_word(text[..text.size - 1]) + [mark] }
+}
+
+// The distance from a word's first pixel to its last.
+pub spec fn span(font: Font, word: [Mark]) -> Int {
+  word.sum(mark => width_of(font, mark)) + font.gap * (letter_count(word) - 1)
+}
+
+pub spec fn width_of(font: Font, mark: Mark) -> Int {
+  if mark is :letter(glyph, _) and glyph < font.glyphs.size { font.glyphs[glyph].width } else { 0 }
+}
+
+pub spec fn letter_count(word: [Mark]) -> Int { word.count(mark => mark is :letter(_, _)) }
+
+// If the word fits, each of its letters but the first is tied.
+pub spec fn tied(word: [Mark], fits: Bool) -> [Mark] {
+  mark = word.last() else return []
+  before = word[..word.size - 1]
+  tied(before, fits) + [
+    if mark is :letter(glyph, _) {
+      :letter(glyph, fits and letter_count(before) > 0)
+    } else {
+      mark
+    },
+  ]
+}
+
+// The letters and cues among some ops.
+pub spec fn marks(labels: [Text], ops: [Op]) -> [Mark] {
+  claim letter_count(result) == ops.count(op => op is :letter(_))
+
+  op = ops.last() else return []
+  marks(labels, ops[..ops.size - 1]) + match op {
+    :letter(letter) => [:letter(letter.glyph, letter.is_tied)]
+    :cue(label) => if label < labels.size { [:cue(labels[label])] } else { [] }
+    else => []
+  }
+}
+
+// Each tied letter is just a gap to the right of the letter before it, on the same row. Only tags
+// come between them, and no scroll or prompt.
+pub spec fn ties_hold(font: Font, ops: [Op]) -> Bool {
+  op = ops.last() else return true
+  before = ops[..ops.size - 1]
+  ties_hold(font, before)
+    and if op is :letter(letter) and letter.is_tied {
+      pen_after(font, before) is some(pen) and pen.row == letter.row and pen.x == letter.x
+    }
+}
+
+pub spec data Pen { row: Int, x: Int }
+
+// Where the next letter of the same word would go.
+pub spec fn pen_after(font: Font, ops: [Op]) -> Pen? {
+  match try ops.last() {
+    :letter(letter) => Pen {
+      row: letter.row,
+      x: letter.x + (try font.glyphs.get(letter.glyph)).width + font.gap,
+    }
+    :pause(_) | :cue(_) | :mood(_) => pen_after(font, ops[..ops.size - 1])
+    :turn(_, _) | :clear | :scroll | :prompt | :choice(_) | :goto(_) | :stop => none
+  }
+}
+
+// Adding labels doesn't change those that are in use.
+pub proof fn more_labels(labels: [Text], more: [Text], ops: [Op]) {
+  about marks(labels, ops), marks(more, ops)
+  claim if labels.is_prefix_of(more) and are_labeled(ops, labels.size) {
+    marks(more, ops) == marks(labels, ops)
+  }
+
+  if ops.size > 0 { more_labels(labels, more, ops[..ops.size - 1]) }
+}
+
+pub proof fn joined(font: Font, labels: [Text], first: [Op], second: [Op]) {
+  claim marks(labels, first + second) == marks(labels, first) + marks(labels, second)
+  claim if pen_after(font, second) is not none {
+    pen_after(font, first + second) == pen_after(font, second)
+  }
+
+  claim if ties_hold(font, first) and ties_hold(font, second) { ties_hold(font, first + second) }
+
+  if second.size > 0 { joined(font, labels, first, second[..second.size - 1]) }
+}
