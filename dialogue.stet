@@ -83,7 +83,11 @@ pub fn Unit.new(
 ) -> Unit fails LayoutError {
   claim if succeeds { result.tape.window == window }
   claim if succeeds {
-    result.tape.has_scenes_of(script) and result.frame().status is :done
+    identical(result.tape.font, font) and result.frame().status is :done
+  }
+
+  claim if succeeds {
+    result.tape.has_scenes_of(script) and result.tape.has_wording_of(script, names)
   }
 
   laid_out = layout.lay_out(script, font, window, names)

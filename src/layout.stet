@@ -12,6 +12,7 @@ import ./tape {
   is_closed, is_ending, leads_to,
 }
 import ./typeset { Delivery, Paragraph, Typesetter, ends_by }
+import ./wording { Mark, marks, pen_after, ties_hold }
 
 // An option starts one tile in, to leave room for the cursor.
 const option_indent = tile_size
@@ -37,6 +38,7 @@ pub fn lay_out(script: Script, font: Font, window: Window, names: Map<Text, Text
     fails LayoutError {
   claim if succeeds { identical(result.font, font) and result.window == window }
   claim if succeeds { result.is_playable() and result.has_scenes_of(script) }
+  claim if succeeds { result.has_wording_of(script, names) }
 
   if window.uploads < font.tiles_per_letter() { fail :too_few_uploads(font.tiles_per_letter()) }
 
@@ -51,6 +53,11 @@ pub fn lay_out(script: Script, font: Font, window: Window, names: Map<Text, Text
     invariant layout.is_sound() and layout.is_all_read()
     invariant identical(layout.font, font) and layout.window == window
     invariant identical(layout.script, script) and is_closed(layout.ops) and tracks.size == number
+    invariant identical(layout.typesetter.names, names)
+    invariant every done, track in tracks {
+      track.is_on(layout.ops) and layout.has_wording(track, script.scenes[done])
+    }
+
     invariant every done, track in tracks {
       track.is_on(layout.ops) and track.is_of(script, done, layout.ops, layout.choices)
     }
@@ -76,16 +83,18 @@ pub fn lay_out(script: Script, font: Font, window: Window, names: Map<Text, Text
 fn Layout.set_titles(edit self) fails LayoutError {
   proved require @titles.is_empty(), identical(@typesetter.font, @font), @typesetter.is_idle()
 
-  claim if succeeds { @is_ready() }
+  claim if succeeds { @is_ready() and @has_names_of(old self) }
 
   var most_tiles = 0
   for number, speaker in @script.cast {
-    invariant @typesetter.is_idle() and @titles.size == number
+    invariant @typesetter.is_idle() and @titles.size == number and @has_names_of(old self)
     invariant identical(@typesetter.font, @font) and @has_titles() and most_tiles >= 0
 
     title = @typesetter.set(speaker.title, @line_width(), at_once)
     if title.lines.size > 1 { fail :title_too_wide(speaker.line) }
     most_tiles = max(most_tiles, @tiles_of(title))
+    proof wording.joined(@font, [], title.ops[..title.start_of(1)], title.last_line())
+    prove title.ops == title.ops[..title.start_of(1)] + title.last_line()
     @titles.push(title)
   }
 
@@ -103,6 +112,7 @@ fn Layout.add_scene(edit self, scene: Scene) -> Track fails LayoutError {
     (old @ops).is_prefix_of(@ops) and (old @choices).is_prefix_of(@choices)
   }
 
+  claim if succeeds { @has_names_of(old self) and @has_wording(result, scene) }
   claim if succeeds { result.is_on(@ops) and result.last == @ops.size - 1 }
   claim if succeeds { ends_as(@script, scene.ending, @ops[result.last], @choices) }
   claim if succeeds {
@@ -113,6 +123,10 @@ fn Layout.add_scene(edit self, scene: Scene) -> Track fails LayoutError {
   start = @ops.size
   for number, page in scene.pages {
     invariant @is_sound() and @continues(old self)
+    invariant @said()
+      == (old self).said() + scene.pages[..number].flat_map(
+        done => wording.of_page(@font, @typesetter.names, @script, done, @line_width())
+      )
     invariant if number == 0 { @ops.size == start } else { @ops.get(start) is some(:turn(_, _)) }
     invariant (number == scene.pages.size and scene.ending is :choice(_)) or @is_all_read()
 
@@ -128,6 +142,8 @@ fn Layout.add_scene(edit self, scene: Scene) -> Track fails LayoutError {
     :choice(options) => @add_choice(options)
   }
 
+  proof wording.joined(@font, @typesetter.labels, old @ops, @ops[start..@ops.size - 1])
+  prove old @ops + @ops[start..@ops.size - 1] == @ops[..@ops.size - 1]
   Track {
     name: scene.name,
     line: scene.line,
@@ -142,6 +158,11 @@ fn Layout.add_page(edit self, page: Page) fails LayoutError {
   proved require @is_sound(), @is_all_read()
 
   claim if succeeds { @is_sound() and @continues(old self) }
+  claim if succeeds {
+    @said()
+      == (old self).said() + wording.of_page(@font, @typesetter.names, @script, page, @line_width())
+  }
+
   claim if succeeds and page.starts_turn { @ops.get(old @ops.size) is some(:turn(_, _)) }
 
   if page.starts_turn { @add_turn(page.turn) } else { @add_clear() }
@@ -154,6 +175,12 @@ fn Layout.add_turn(edit self, turn: Turn?) {
   proved require @is_sound(), @is_all_read()
 
   claim @is_sound() and @continues(old self) and @ops.get(old @ops.size) is some(:turn(_, _))
+  claim if turn is some(who) {
+    who.speaker < @titles.size
+      and @said() == (old self).said() + marks(@typesetter.labels, @titles[who.speaker].ops)
+  } else {
+    @said() == (old self).said()
+  }
 
   proof plan.consequences(@plan(), @font, @window, @ops)
   @forget_lines()
@@ -169,13 +196,14 @@ fn Layout.add_turn(edit self, turn: Turn?) {
   proof plan.after_turn(@plan(), @font, @window, @ops, op)
   @ops.push(op)
   proof plan.after_text(@plan(), @font, @window, @ops, @titles[speaker].ops)
+  proof wording.joined(@font, @typesetter.labels, @ops, @titles[speaker].ops)
   @ops.extend(@titles[speaker].ops)
 }
 
 fn Layout.add_clear(edit self) {
   proved require @is_sound(), @is_all_read()
 
-  claim @is_sound() and @continues(old self)
+  claim @is_sound() and @continues(old self) and @said() == (old self).said()
 
   proof plan.consequences(@plan(), @font, @window, @ops)
   @forget_lines()
@@ -205,6 +233,12 @@ fn Layout.add_choice(edit self, options: [Option]) fails LayoutError {
   proved require every option in options { option.link.leads_within(@script.scene_numbers) }
 
   claim if succeeds { @is_sound() and @is_all_read() }
+  claim if succeeds { @has_names_of(old self) }
+  claim if succeeds {
+    @said()
+      == (old self).said() + wording.of_options(@font, @typesetter.names, options, @line_width())
+  }
+
   claim if succeeds {
     @ops.size > old @ops.size
       and continues(@ops[..@ops.size - 1], old @ops)
@@ -221,7 +255,16 @@ fn Layout.add_choice(edit self, options: [Option]) fails LayoutError {
 
   var labels = List<Paragraph>(), lines = 0, tiles = 0
   for number, option in options {
-    invariant @is_sound() and labels.size == number
+    invariant @is_sound() and labels.size == number and @has_names_of(old self)
+    invariant every at, label in labels {
+      marks(@typesetter.labels, label.ops) == wording.of_paragraph(
+        @font,
+        @typesetter.names,
+        options[at].label,
+        @line_width() - option_indent,
+      )
+    }
+
     invariant every label in labels { are_labeled(label.ops, @typesetter.labels.size) }
     invariant every label in labels { label.fits(@font, @line_width() - option_indent, 0) }
 
@@ -240,6 +283,9 @@ fn Layout.add_choice(edit self, options: [Option]) fails LayoutError {
   var answers = List<Answer>()
   for number, label in labels {
     invariant @is_sound() and @continues(old self) and answers.size == number
+    invariant @said()
+      == (old self).said()
+        + wording.of_options(@font, @typesetter.names, options[..number], @line_width())
     invariant every at, answer in answers { leads_to(@script, options[at].link, answer.scene) }
 
     answers.push(Answer { row: @next_row(), scene: @target(options[number].link) })
@@ -260,25 +306,36 @@ fn Layout.add_paragraph(edit self, paragraph: Paragraph, indent: u16) {
   proved require are_labeled(paragraph.ops, @typesetter.labels.size)
 
   claim @is_sound() and @continues(old self)
+  claim @said() == (old self).said() + marks(@typesetter.labels, paragraph.ops)
 
   var start = 0
   for number, line in paragraph.lines {
     invariant @is_sound() and @continues(old self) and start == paragraph.start_of(number)
+    invariant @said() == (old self).said() + marks(@typesetter.labels, paragraph.ops[..start])
 
+    proof wording.joined(
+      @font,
+      @typesetter.labels,
+      paragraph.ops[..start],
+      paragraph.ops[start..line.end],
+    )
     @add_line(paragraph.ops[start..line.end], line.width, indent)
     start = line.end
   }
 
   proof plan.after_text(@plan(), @font, @window, @ops, paragraph.ops[start..])
+  proof wording.joined(@font, @typesetter.labels, paragraph.ops[..start], paragraph.ops[start..])
+  proof wording.joined(@font, @typesetter.labels, @ops, paragraph.ops[start..])
   @ops.extend(paragraph.ops[start..])
 }
 
 fn Layout.add_line(edit self, ops: [Op], width: Size, indent: u16) {
   proved require @is_sound(), indent % tile_size == 0, indent + width <= @line_width()
   proved require every op in ops { ends_by(@font, op, width) }
-  proved require are_labeled(ops, @typesetter.labels.size)
+  proved require are_labeled(ops, @typesetter.labels.size), ties_hold(@font, ops)
 
   claim @is_sound() and @continues(old self)
+  claim @said() == (old self).said() + marks(@typesetter.labels, ops)
 
   tiles = @tiles_across(width)
   @make_room(1, tiles)
@@ -293,9 +350,14 @@ fn Layout.add_line(edit self, ops: [Op], width: Size, indent: u16) {
   if tiles > 0 or @unread > 0 { @unread += 1 }
   proof plan.after_new_line(before, @plan(), @font, @window, @ops, tiles, Int(indent) / tile_size)
 
-  for op in ops {
+  for at, op in ops {
     invariant @is_sound() and @continues(old self)
+    invariant @said() == (old self).said() + marks(@typesetter.labels, ops[..at])
+    invariant if pen_after(@font, ops[..at]) is some(pen) {
+      pen_after(@font, @ops) is some(moved) and moved.row == row and moved.x == pen.x + indent
+    }
 
+    proof wording.ties_hold_up_to(@font, ops, at + 1)
     placed: Op = if op is :letter(letter) {
       :letter(Letter { ..letter, x: letter.x + indent, row })
     } else {
@@ -310,13 +372,13 @@ fn Layout.add_line(edit self, ops: [Op], width: Size, indent: u16) {
 fn Layout.make_room(edit self, lines: Int, tiles: Int) {
   proved require @is_sound()
 
-  claim @is_sound() and @continues(old self)
+  claim @is_sound() and @continues(old self) and @said() == (old self).said()
   claim @line_tiles.size + lines <= @window.lines
   claim @title_tiles + @line_tiles.sum() + tiles <= @window.tiles
 
   while @line_tiles.size + lines > @window.lines
       or @title_tiles + @line_tiles.sum() + tiles > @window.tiles {
-    invariant @is_sound() and @continues(old self)
+    invariant @is_sound() and @continues(old self) and @said() == (old self).said()
     decreases @line_tiles.size
 
     if @unread == @line_tiles.size { @add_prompt() }
@@ -332,7 +394,7 @@ fn Layout.make_room(edit self, lines: Int, tiles: Int) {
 fn Layout.add_prompt(edit self) {
   proved require @is_sound()
 
-  claim @is_sound() and @continues(old self) and @unread == 0
+  claim @is_sound() and @continues(old self) and @said() == (old self).said() and @unread == 0
 
   proof plan.consequences(@plan(), @font, @window, @ops)
   @unread = 0
@@ -355,13 +417,27 @@ fn Layout.tiles_of(self, paragraph: Paragraph) -> Int {
 spec fn Layout.is_sound(self) -> Bool {
   @is_ready()
     and @plan().describes(@font, @window, @ops)
+    and ties_hold(@font, @ops)
     and are_labeled(@ops, @typesetter.labels.size)
     and are_linked(@ops, @choices, @script.cast.size, @script.scenes.size)
 }
 
 // More has been added to the same scene.
 spec fn Layout.continues(self, before: Layout) -> Bool {
-  identical(@choices, before.choices) and continues(@ops, before.ops)
+  identical(@choices, before.choices) and continues(@ops, before.ops) and @has_names_of(before)
+}
+
+spec fn Layout.has_names_of(self, before: Layout) -> Bool {
+  identical(@typesetter.names, before.typesetter.names)
+    and before.typesetter.labels.is_prefix_of(@typesetter.labels)
+}
+
+spec fn Layout.said(self) -> [Mark] { marks(@typesetter.labels, @ops) }
+
+spec fn Layout.has_wording(self, track: Track, scene: Scene) -> Bool {
+  track.start <= track.last <= @ops.size
+    and marks(@typesetter.labels, @ops[track.start..track.last])
+      == wording.of_scene(@font, @typesetter.names, @script, scene, @line_width())
 }
 
 spec fn continues(ops: [Op], before: [Op]) -> Bool {
@@ -377,8 +453,16 @@ spec fn Layout.is_ready(self) -> Bool {
 }
 
 spec fn Layout.has_titles(self) -> Bool {
-  every title in @titles {
-    title.lines.size <= 1
+  every speaker, title in @titles {
+    speaker < @script.cast.size
+      and ties_hold(@font, title.ops)
+      and marks(@typesetter.labels, title.ops) == wording.of_paragraph(
+        @font,
+        @typesetter.names,
+        @script.cast[speaker].title,
+        @line_width(),
+      )
+      and title.lines.size <= 1
       and title.fits(@font, @line_width(), 0)
       and are_labeled(title.ops, @typesetter.labels.size)
   }

@@ -7,6 +7,7 @@ import ./font { Font }
 import ./glyph { tile_size, tiles_touched }
 import ./picture { keeps_rules }
 import ./script { Ending, Link, Pitch, Script, end_target }
+import ./wording { marks, ties_hold }
 import ./typeset { SplitWord }
 
 // The narrowest window holds the widest letter beside a choice's cursor.
@@ -174,6 +175,21 @@ pub spec fn Tape.has_scenes_of(self, script: Script) -> Bool {
   identical(@track_numbers, script.scene_numbers)
     and @tracks.size == script.scenes.size
     and every number, track in @tracks { track.is_of(script, number, @ops, @choices) }
+}
+
+// Each track has its scene's letters and cues in order, and splits no word that fits on a line.
+pub spec fn Tape.has_wording_of(self, script: Script, names: Map<Text, Text>) -> Bool {
+  ties_hold(@font, @ops) and every number, track in @tracks {
+    track.start <= track.last <= @ops.size
+      and number < script.scenes.size
+      and marks(@labels, @ops[track.start..track.last]) == wording.of_scene(
+        @font,
+        names,
+        script,
+        script.scenes[number],
+        @window.columns * tile_size,
+      )
+  }
 }
 
 pub spec fn Track.is_of(

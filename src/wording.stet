@@ -5,10 +5,49 @@
 // its letters to the one before, and on a tape a tied letter is always right beside the one before.
 
 import ./font { Font }
+import ./glyph { tile_size }
 import ./markup { Piece }
+import ./script { Option, Page, Scene, Script }
 import ./tape { Op, are_labeled }
 
 pub spec type Mark = letter(glyph: u32, is_tied: Bool) | cue(Text) | blank
+
+// A scene's letters and cues: each page's, after its speaker's title, and then the options'.
+pub spec fn of_scene(
+  font: Font,
+  names: Map<Text, Text>,
+  script: Script,
+  scene: Scene,
+  width: Int,
+) -> [Mark] {
+  scene.pages.flat_map(page => of_page(font, names, script, page, width))
+    + if scene.ending is :choice(options) { of_options(font, names, options, width) } else { [] }
+}
+
+pub spec fn of_page(
+  font: Font,
+  names: Map<Text, Text>,
+  script: Script,
+  page: Page,
+  width: Int,
+) -> [Mark] {
+  text = of_paragraph(font, names, page.pieces, width)
+  if page.starts_turn and page.turn is some(turn) and turn.speaker < script.cast.size {
+    of_paragraph(font, names, script.cast[turn.speaker].title, width) + text
+  } else {
+    text
+  }
+}
+
+// The cursor takes a tile of an option's line.
+pub spec fn of_options(
+  font: Font,
+  names: Map<Text, Text>,
+  options: [Option],
+  width: Int,
+) -> [Mark] {
+  options.flat_map(option => of_paragraph(font, names, option.label, width - tile_size))
+}
 
 // A paragraph's letters and cues, for lines of this width.
 pub spec fn of_paragraph(
@@ -140,4 +179,13 @@ pub proof fn joined(font: Font, labels: [Text], first: [Op], second: [Op]) {
   claim if ties_hold(font, first) and ties_hold(font, second) { ties_hold(font, first + second) }
 
   if second.size > 0 { joined(font, labels, first, second[..second.size - 1]) }
+}
+
+pub proof fn ties_hold_up_to(font: Font, ops: [Op], end: Int) {
+  require ties_hold(font, ops), 0 <= end <= ops.size
+  decreases ops.size
+
+  claim ties_hold(font, ops[..end])
+
+  if end < ops.size { ties_hold_up_to(font, ops[..ops.size - 1], end) }
 }
