@@ -35,9 +35,9 @@ pub fn note_of(char: Char) -> Note? {
 
 pub fn Actor.new(speaker: u32? = none, mood: u32 = 0) -> Actor { Actor { speaker, mood } }
 
-pub fn Actor.begin_frame(edit self) {
-  if @since_blip < blip_period { @since_blip += 1 }
-  @since_blink = (@since_blink + 1) % blink_period
+pub fn Actor.pass_time(edit self, frames: Size) {
+  @since_blip = min(@since_blip + frames, blip_period)
+  @since_blink = (@since_blink + frames) % blink_period
 }
 
 pub fn Actor.say(edit self, pitch: Pitch, note: Note) {

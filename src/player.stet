@@ -4,7 +4,7 @@ import ./actor { Actor }
 import ./canvas { Canvas, map_size, max_columns, max_rows, stamp_ink }
 import ./glyph { stamp_is_within, tile_size }
 import ./picture { ink_after, is_in_window, is_read, line_size, rules_at }
-import ./tape { Answer, Letter, Tape, closing_at, stopped_at }
+import ./tape { Answer, Letter, Tape, Track, closing_at, stopped_at }
 
 // In pixels for each frame.
 const scroll_speed = 2
@@ -103,9 +103,11 @@ pub fn Player.step(edit self, tape: Tape, buttons: Buttons) {
   // It only stands still when it's waiting for the player, or has finished.
   claim match (old self).status(tape) {
     :typing | :scrolling => has_jumped or @is_ahead_of(old self)
-    :prompting => @at == old @at + Int(is_pressed or buttons.skip)
+    :prompting => @at == old @at + Int(is_pressed or buttons.skip) and @wait == 0
     :choosing | :done => has_jumped or @at == old @at
   }
+
+  claim if old @wait > 0 and buttons == Buttons {} { identical(self, (old self).after_waiting(1)) }
 
   // A cue only fires in the frame that passes it.
   claim if @cue is some(label) {
@@ -120,11 +122,7 @@ pub fn Player.step(edit self, tape: Tape, buttons: Buttons) {
 
   pressed = newly_pressed(@held, buttons)
   is_hurried = buttons.hurry or buttons.skip
-  @held = buttons
-  @cue = none
-  @answer = none
-  @canvas.begin_frame()
-  @actor.begin_frame()
+  @begin_frames(1, buttons)
 
   // Cutting a wait short takes a frame too, so that the same press can't also pass a prompt.
   if @wait > 0 {
@@ -152,8 +150,22 @@ pub fn Player.step(edit self, tape: Tape, buttons: Buttons) {
   }
 }
 
-// Ends the wait at once and returns its length, so that a scene with long pauses is quick to time.
-pub fn Player.drop_wait(edit self) -> Size { replace(edit @wait, 0) }
+fn Player.begin_frames(edit self, frames: Size, buttons: Buttons) {
+  @held = buttons
+  @cue = none
+  @answer = none
+  @canvas.begin_frame()
+  @actor.pass_time(frames)
+}
+
+// Runs all of a wait's frames at once and returns how many there were, so that a scene with long
+// pauses is quick to time.
+pub fn Player.sit_out_wait(edit self) -> Size {
+  claim result == old @wait and identical(self, (old self).after_waiting(result))
+
+  if @wait > 0 { @begin_frames(@wait, Buttons {}) }
+  replace(edit @wait, 0)
+}
 
 fn newly_pressed(before: Buttons, now: Buttons) -> Buttons {
   Buttons {
@@ -321,6 +333,33 @@ spec fn stays_in_window(canvas: Canvas, tape: Tape) -> Bool {
   every place in 0..map_size {
     canvas.ink(place) == 0 or is_in_window(tape.font, tape.window, place)
   }
+}
+
+pub spec fn Player.is_within(self, tape: Tape, track: Track) -> Bool {
+  tape.is_playable() and @is_on(tape) and track.is_on(tape.ops) and track.start <= @at <= track.last
+}
+
+// The player after one more frame, for claims to use.
+pub fn Player.after_step(self, tape: Tape, buttons: Buttons) -> Player {
+  proved require tape.is_playable(), @is_on(tape)
+
+  claim never panics
+  claim terminates
+
+  var later = copy self
+  later.step(tape, buttons)
+  later
+}
+
+// The player after some frames of its wait, with no button down.
+pub fn Player.after_waiting(self, frames: Size) -> Player {
+  var later = copy self
+  if 0 < frames <= @wait {
+    later.begin_frames(frames, Buttons {})
+    later.wait -= frames
+  }
+
+  later
 }
 
 // The next frame takes a :goto, or answers a choice.
