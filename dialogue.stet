@@ -96,10 +96,18 @@ pub fn Unit.new(
 
 // Lists the scenes that run too long and the words that had to be split.
 pub fn Unit.warnings(self, limits: Limits = Limits {}) -> List<Warning> {
+  claim audit.are_exact(@tape, limits, @tape.tracks.size, result)
+
   audit.warnings(@tape, limits)
 }
 
 pub fn Unit.measure(self, scene: Str) -> Length fails UnknownScene {
+  claim succeeds == @tape.track_numbers.has(scene)
+  claim if succeeds and @tape.track_numbers.get(scene) is some(number) {
+    result.frames == audit.time_of(@tape, number).frames
+      and result.pages == audit.time_of(@tape, number).pages
+  }
+
   audit.measure(@tape, @find(scene))
 }
 

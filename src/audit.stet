@@ -38,9 +38,13 @@ fn Overrun.describe(self, unit: Str) -> Text {
 pub fn warnings(tape: Tape, limits: Limits) -> List<Warning> {
   proved require tape.is_playable()
 
+  claim are_exact(tape, limits, tape.tracks.size, result)
+
   var found =
     tape.split_words.map(split => Warning { line: split.line, concern: :word_split(split.word) })
   for number, track in tape.tracks {
+    invariant are_exact(tape, limits, number, found)
+
     length = measure(tape, u32(number))
     if overrun(track.name, length.frames, track.max_frames else limits.frames) is some(frames) {
       found.push(Warning { line: track.line, concern: :too_many_frames(frames) })
@@ -98,6 +102,41 @@ fn patient_buttons(tape: Tape, player: Player) -> Buttons {
   claim never panics
 
   Buttons { confirm: player.status(tape) is :prompting and not player.held.confirm }
+}
+
+// Of the first `scenes` scenes, each that's over a limit is warned of, and no other is. A scene's
+// own limits come first.
+pub spec fn are_exact(tape: Tape, limits: Limits, scenes: Int, warnings: [Warning]) -> Bool {
+  0 <= scenes <= tape.tracks.size
+    and (every scene in 0..scenes {
+      track = tape.tracks[scene]
+      time = time_of(tape, scene)
+      (time.frames <= (track.max_frames else limits.frames) or any warning in warnings {
+        warning.concern is :too_many_frames(_) and warning.is_true_of(track, time, limits)
+      })
+        and (time.pages <= (track.max_pages else limits.pages) or any warning in warnings {
+          warning.concern is :too_many_pages(_) and warning.is_true_of(track, time, limits)
+        })
+    })
+    and every warning in warnings {
+      warning.concern is :word_split(_) or any scene in 0..scenes {
+        warning.is_true_of(tape.tracks[scene], time_of(tape, scene), limits)
+      }
+    }
+}
+
+spec fn Warning.is_true_of(self, track: Track, time: Time, limits: Limits) -> Bool {
+  @line == track.line and match @concern {
+    :too_many_frames(over) => over.scene == track.name
+      and over.actual == time.frames
+      and over.limit == (track.max_frames else limits.frames)
+      and over.actual > over.limit
+    :too_many_pages(over) => over.scene == track.name
+      and over.actual == time.pages
+      and over.limit == (track.max_pages else limits.pages)
+      and over.actual > over.limit
+    :word_split(_) => false
+  }
 }
 
 pub spec data Time { frames: Int, pages: Int }
