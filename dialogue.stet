@@ -218,6 +218,10 @@ pub fn Unit.frame(self) -> Frame {
   claim never panics
   claim (result.status is :done) == (@tape.ops[@player.at] is :stop and @player.wait == 0)
   claim (result.status is :choosing) == (@tape.ops[@player.at] is :choice(_) and @player.wait == 0)
+  claim result.columns == @tape.window.columns
+    and result.title_rows == @tape.font.height.ceil_div(8)
+  claim result.rows == (1 + @tape.window.lines) * result.title_rows
+    and result.scroll == @player.scroll
   claim result.uploads.size <= @tape.window.uploads
   claim every tile in result.uploads { 1 <= tile <= @tape.window.tiles }
 

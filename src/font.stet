@@ -15,6 +15,7 @@ pub type Font {
   internal readonly glyphs: List<Glyph>,
   positions: Map<Char, u32>,
 }
+  claim every _, position in @positions { position < @glyphs.size }
   claim @glyphs.size > 0 and @glyphs[0].quarters == [0; 4]
   claim every glyph in @glyphs {
     glyph.is_within(if @height > tile_size { 2 } else { 1 })
@@ -70,6 +71,15 @@ pub fn Font.new(height: Height, gap: Spacing, space: Width) -> Font {
 
 // Adds a letter. Its rows go from the top down, and each has its leftmost pixel in the highest bit.
 pub fn Font.add(edit self, letter: Char, width: Width, rows: [u16]) fails GlyphError {
+  claim if fails { identical(self, old self) }
+  claim if succeeds {
+    @glyph_of(letter) is some(glyph) and glyph.width == width and glyph.has_rows(rows)
+  }
+
+  claim every other: Char {
+    other == letter or @glyph_of(other) == (old self).glyph_of(other)
+  }
+
   if @positions.has(letter) { fail :drawn_twice(letter) }
   if rows.size != @height { fail :wrong_height(letter) }
   if rows.any(row => u32(row) & (u32(0xffff) >> width) != 0) { fail :ink_past_width(letter) }
@@ -79,6 +89,8 @@ pub fn Font.add(edit self, letter: Char, width: Width, rows: [u16]) fails GlyphE
 
 // Returns the letter's position in `glyphs`.
 internal fn Font.find(self, letter: Char) -> u32? { @positions.get(letter) }
+
+spec fn Font.glyph_of(self, letter: Char) -> Glyph? { @glyphs[try @find(letter)] }
 
 // How many tiles high a line of text is.
 internal fn Font.tile_rows(self) -> Int {

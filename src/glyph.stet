@@ -22,17 +22,13 @@ pub type Stamp = [Pattern; stamp_size]
 pub fn Glyph.from_rows(width: Width, rows: [u16]) -> Glyph {
   require rows.size <= max_glyph_size
 
-  claim result.width == width
+  claim result.width == width and result.has_rows(rows)
   claim if every row in rows { u32(row) & (u32(0xffff) >> width) == 0 } {
     result.is_within(if rows.size > tile_size { 2 } else { 1 })
   }
 
   var quarters = [u64(0); 4]
   for y, row in rows {
-    invariant if every done in rows[..y] { u32(done) & (u32(0xffff) >> width) == 0 } {
-      Glyph { width, quarters }.is_within(if y > tile_size { 2 } else { 1 })
-    }
-
     shift = 56 - y % tile_size * 8
     quarters[y / tile_size * 2] |= u64(row >> 8) << shift
     quarters[y / tile_size * 2 + 1] |= u64(row & 0xff) << shift
@@ -83,6 +79,17 @@ fn slide(left: Pattern, right: Pattern, offset: Offset) -> Pattern {
 pub fn has_pixel(pattern: Pattern, x: Offset, y: Offset) -> Bool {
   (pattern >> (63 - y * 8 - x)) & 1 == 1
 }
+
+// The glyph's pixels are these rows, and blank below them.
+pub spec fn Glyph.has_rows(self, rows: [u16]) -> Bool {
+  every y in 0..16 {
+    row = rows.get(y) else 0
+    row_of(@quarters[y / 8 * 2], y % 8) == u64(row >> 8)
+      and row_of(@quarters[y / 8 * 2 + 1], y % 8) == u64(row & 0xff)
+  }
+}
+
+spec fn row_of(pattern: Pattern, y: Offset) -> u64 { (pattern >> (56 - y * 8)) & 0xff }
 
 // The glyph has no ink past its width, or below this many rows of tiles.
 pub spec fn Glyph.is_within(self, tile_rows: Int) -> Bool {
