@@ -176,6 +176,7 @@ pub fn Canvas.remove_rows(edit self, first: Size, count: Size) {
   }
 
   for place in start..map_size - removed {
+    // Going forward, each place is read before it's overwritten.
     invariant every other in 0..map_size {
       @map[other] == (old @map)[if start <= other < place { other + removed } else { other }]
     }
@@ -289,6 +290,5 @@ proof fn has_at_least(tiles: [Int], count: Size) {
   claim tiles.size >= count
 
   spec pool = range_list(1, count + 1)
-  prove every at, tile in pool { tile == at + 1 }
   pigeonhole(pool, tile => tile, tiles)
 }

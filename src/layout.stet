@@ -55,11 +55,9 @@ pub fn lay_out(script: Script, font: Font, window: Window, names: Map<Text, Text
     invariant identical(layout.script, script) and is_closed(layout.ops) and tracks.size == number
     invariant identical(layout.typesetter.names, names)
     invariant every done, track in tracks {
-      track.is_on(layout.ops) and layout.has_wording(track, script.scenes[done])
-    }
-
-    invariant every done, track in tracks {
-      track.is_on(layout.ops) and track.is_of(script, done, layout.ops, layout.choices)
+      track.is_on(layout.ops)
+        and track.is_of(script, done, layout.ops, layout.choices)
+        and layout.has_wording(track, script.scenes[done])
     }
 
     tracks.push(layout.add_scene(scene))
@@ -94,7 +92,6 @@ fn Layout.set_titles(edit self) fails LayoutError {
     if title.lines.size > 1 { fail :title_too_wide(speaker.line) }
     most_tiles = max(most_tiles, @tiles_of(title))
     proof wording.joined(@font, [], title.ops[..title.start_of(1)], title.last_line())
-    prove title.ops == title.ops[..title.start_of(1)] + title.last_line()
     @titles.push(title)
   }
 
@@ -104,7 +101,6 @@ fn Layout.set_titles(edit self) fails LayoutError {
 
 fn Layout.add_scene(edit self, scene: Scene) -> Track fails LayoutError {
   proved require @is_sound(), @is_all_read()
-
   proved require scene.is_complete(), scene.ending.leads_within(@script.scene_numbers)
 
   claim if succeeds { @is_sound() and @is_all_read() }
@@ -182,10 +178,11 @@ fn Layout.add_turn(edit self, turn: Turn?) {
     @said() == (old self).said()
   }
 
-  proof plan.consequences(@plan(), @font, @window, @ops)
   @forget_lines()
   Turn { speaker, mood } = turn else {
     @title_tiles = 0
+
+    // Narration empties the window as a speaker's turn does, but has no title to follow.
     proof plan.after_turn(@plan(), @font, @window, @ops, :turn(none, 0))
     @ops.push(:turn(none, 0))
     return
@@ -205,7 +202,6 @@ fn Layout.add_clear(edit self) {
 
   claim @is_sound() and @continues(old self) and @said() == (old self).said()
 
-  proof plan.consequences(@plan(), @font, @window, @ops)
   @forget_lines()
   proof plan.after_clear((old self).plan(), @plan(), @font, @window, @ops)
   @ops.push(:clear)
@@ -396,7 +392,6 @@ fn Layout.add_prompt(edit self) {
 
   claim @is_sound() and @continues(old self) and @said() == (old self).said() and @unread == 0
 
-  proof plan.consequences(@plan(), @font, @window, @ops)
   @unread = 0
   proof plan.after_reading((old self).plan(), @plan(), @font, @window, @ops, :prompt)
   @ops.push(:prompt)
@@ -427,11 +422,13 @@ spec fn Layout.continues(self, before: Layout) -> Bool {
   identical(@choices, before.choices) and continues(@ops, before.ops) and @has_names_of(before)
 }
 
+// The game's names are the same, and no label has changed.
 spec fn Layout.has_names_of(self, before: Layout) -> Bool {
   identical(@typesetter.names, before.typesetter.names)
     and before.typesetter.labels.is_prefix_of(@typesetter.labels)
 }
 
+// The letters and cues of the tape so far.
 spec fn Layout.said(self) -> [Mark] { marks(@typesetter.labels, @ops) }
 
 spec fn Layout.has_wording(self, track: Track, scene: Scene) -> Bool {
@@ -444,6 +441,7 @@ spec fn continues(ops: [Op], before: [Op]) -> Bool {
   before.is_prefix_of(ops) and every at in before.size..ops.size { not is_ending(ops[at]) }
 }
 
+// The titles have been set, and the pool has the tiles for any one of them.
 spec fn Layout.is_ready(self) -> Bool {
   identical(@typesetter.font, @font)
     and @typesetter.is_idle()

@@ -79,7 +79,6 @@ pub proof fn after_text(plan: Plan, font: Font, window: Window, ops: [Op], text:
   before = ops + text[..text.size - 1]
   after_text(plan, font, window, ops, text[..text.size - 1])
   after_op(plan, font, window, before, op)
-  prove ops + text == before + [op]
 }
 
 pub proof fn after_op(plan: Plan, font: Font, window: Window, ops: [Op], op: Op) {
@@ -151,7 +150,6 @@ pub proof fn after_scroll(plan: Plan, next: Plan, font: Font, window: Window, op
 
   claim next.describes(font, window, ops + [:scroll])
 
-  prove next.fits(window)
   prove every place in line_size(font)..map_size {
     line_of(font, place + line_size(font)) == line_of(font, place) + 1
       and (place + line_size(font)) % max_columns == place % max_columns
@@ -208,7 +206,6 @@ proof fn extend(next: Plan, font: Font, window: Window, ops: [Op], op: Op) {
     0,
     place => ink_after(font, ops + [op], place) != 0,
   )
-  prove can_show(font, window, ops + [op])
 }
 
 // The first `lines` lines have no more places with ink than tiles set aside for them.

@@ -125,8 +125,6 @@ fn Typesetter.add_text(edit self, text: Str, line: Int, edit galley: Galley) fai
       and galley.ruler == old galley.ruler
       and galley.fits(@font)
 
-    invariant @has_labels_of(galley)
-
     if char is ' ' | '\t' {
       @end_word(edit galley)
       continue

@@ -59,11 +59,7 @@ pub fn place_word(ruler: Ruler, pen: Spot, widths: [Width], edit spots: List<Spo
     }
 
     invariant i == 0 or x == spots[i - 1].x + widths[i - 1] + ruler.gap
-    invariant if word_width <= ruler.width {
-      every j in 1..i { spots[j].x == spots[j - 1].x + widths[j - 1] + ruler.gap }
-    }
 
-    prove widths[..i].sum() + width <= widths.sum()
     if x + width > ruler.width { (line, x) = (line + 1, 0) }
     spots.push(Spot { line, x })
     x += width + ruler.gap
