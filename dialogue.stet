@@ -119,6 +119,7 @@ pub fn Unit.start(edit self, scene: Str) fails UnknownScene {
   }
 
   claim identical(@tape, old @tape) and identical(@player.canvas, old @player.canvas)
+  claim identical(@player.held, old @player.held) and (fails or @frame().cursor_row is none)
 
   @player.start(@tape, @find(scene))
 }
@@ -133,7 +134,8 @@ pub fn Unit.step(edit self, buttons: Buttons = Buttons {}) {
   spec ops = old @tape.ops
   spec from = old @player.at
   spec has_jumped = (old @player).will_jump(old @tape, buttons)
-  spec is_pressed = buttons.confirm and not old @player.held.confirm
+  spec held = old @player.held
+  spec is_pressed = buttons.confirm and not held.confirm
 
   claim never allocates
   claim never panics
@@ -183,6 +185,13 @@ pub fn Unit.step(edit self, buttons: Buttons = Buttons {}) {
 
   claim if @frame().answer is none and not buttons.up and not buttons.down {
     @frame().cursor_row == before.cursor_row
+  }
+
+  // A choice can always be answered, since a new press of up or down puts the cursor on an option.
+  claim if before.status is :choosing
+      and @frame().answer is none
+      and ((buttons.up and not held.up) or (buttons.down and not held.down)) {
+    @frame().cursor_row is not none
   }
 
   claim if has_jumped and ops[from] is :goto(scene) { @player.at == @tape.start_of(scene) }

@@ -107,6 +107,21 @@ test "the cursor moves once for each press, wraps around, and leads to its optio
   expect closed.status == :done and closed.answer is none and closed.map_row(1) == [0, 0, 0]
 }
 
+test "starting a scene forgets the cursor, and a button that's still down isn't a new press" {
+  var unit = playing(fork)
+  expect run(edit unit, 3) + run(edit unit, 1, Buttons { down: true }) == "tucc"
+  unit.start("first")
+  expect run(edit unit, 4, Buttons { down: true, confirm: true }) == "tucc"
+  expect unit.frame().cursor_row is none
+}
+
+test "a scene that goes to itself takes a frame each time, and isn't warned of" {
+  var empty = playing("@goto first"), ringing = playing("[cue !]\n@goto first")
+  expect run(edit empty, 6, Buttons { skip: true }) == "tttttt"
+  expect run(edit ringing, 6, Buttons { skip: true }) == "t!tt!t"
+  expect empty.warnings().is_empty() and ringing.warnings().is_empty()
+}
+
 test "a scene can be started in the middle of a scroll" {
   var unit = playing("aaaa bbbb cccc")
   while unit.frame().status != :scrolling { unit.step(Buttons { skip: true }) }

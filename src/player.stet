@@ -119,6 +119,11 @@ pub fn Player.step(edit self, tape: Tape, buttons: Buttons) {
     == if first is :choice(_) and old @wait == 0 and is_pressed { old @cursor } else { none }
   claim buttons.up or buttons.down or @cursor is none or @cursor == old @cursor
   claim @answer is none or @cursor is none
+  claim if (old self).status(tape) is :choosing
+      and @answer is none
+      and ((buttons.up and not old @held.up) or (buttons.down and not old @held.down)) {
+    @cursor is not none
+  }
 
   pressed = newly_pressed(@held, buttons)
   is_hurried = buttons.hurry or buttons.skip
