@@ -33,6 +33,11 @@ test "letters come at their speed, and pauses and cues in their places" {
   expect run(edit unit, 18) == "tututtttut!utttupp"
 }
 
+test "the window sets a letter's usual speed, and a pause can be a single frame" {
+  var unit = playing("ab[pause 1]c", Window { ..small, letter_frames: 3 })
+  expect run(edit unit, 11) == "tuttutttutp"
+}
+
 test "a narrow letter shares a tile, and a wide one is split between two" {
   var unit = playing("[speed 0]im")
   unit.step()
@@ -63,6 +68,26 @@ test "hurrying stops at a prompt, and skipping doesn't" {
   var unit = playing("a[pause 600]b[cue x][cue y]c")
   expect run(edit unit, 7, Buttons { hurry: true }) == "txyuppp"
   expect run(edit unit, 4, Buttons { skip: true }) == "ttdd"
+}
+
+test "either way of hurrying cuts a pause short, and scrolls a line in one frame" {
+  buttons = each(Buttons { hurry: true }, Buttons { skip: true })
+  var unit = playing("[pause 600]aaaa bbbb cccc")
+  expect run(edit unit, 3) + run(edit unit, 2, buttons) == "ttttu"
+  expect run(edit unit, 1, Buttons { confirm: true }) + run(edit unit, 2, buttons) == "stu"
+}
+
+test "a tall line scrolls through both of its rows of tiles" {
+  var unit = Unit.new(Script.parse("@scene a\na[br]b"), pocket_font(), Window { lines: 1 })
+  var offsets = List<Int>()
+  unit.start("a")
+  while unit.frame().status != :scrolling { unit.step(Buttons { skip: true }) }
+  while unit.frame().status == :scrolling {
+    unit.step()
+    offsets.push(unit.frame().scroll)
+  }
+
+  expect offsets == [2, 4, 6, 8, 10, 12, 14, 0]
 }
 
 test "a press that cuts a pause short doesn't also turn the page" {
@@ -217,6 +242,17 @@ test "a scene may reach its limits, but not pass them" {
     "line 3: scene `first` takes 8 frames, and its limit is 7",
     "line 3: scene `first` takes 1 page, and its limit is 0",
   ]
+}
+
+test "by default a scene may have 8 pages" {
+  expect warnings_of("a\n\n".repeat(8)).is_empty()
+  expect warnings_of("a\n\n".repeat(9))
+    == ["line 3: scene `first` takes 9 pages, and its limit is 8"]
+}
+
+test "a script may start with a byte order mark" {
+  unit = Unit.new(Script.parse("\u{feff}@scene a\nhi"), block_font())
+  expect unit.measure("a").pages == 1
 }
 
 test "a scene's own limits come first" {

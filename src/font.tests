@@ -72,3 +72,19 @@ test "a drawing of a space is refused, since it would never be shown" {
   var font = Font.new(1, 1, 2)
   expect font.add(space, 5, [0]) fails :drawn_twice(_)
 }
+
+fn tiles_for(width: Width, height: Height) -> Int {
+  var font = Font.new(height, 0, 16)
+  font.add('a', width, List.filled(height, u16(0)))
+  font.tiles_per_letter()
+}
+
+// It's proved to be enough. These show that it's no more than a letter can need.
+test tiles_for {
+  1, 8   => 1
+  2, 8   => 2
+  9, 8   => 2
+  10, 8  => 3
+  9, 9   => 4
+  16, 16 => 6
+}

@@ -82,3 +82,13 @@ test "what can't be shown is refused" {
   expect outline("", Window { ..small, uploads: 1 })
     == "the font's widest letter needs 2 uploads in one frame"
 }
+
+test "the pool has to allow for the widest title, and for the title above a choice" {
+  expect outline("@cast bo 200 bbbb\n@cast cy 200 c", Window { ..small, tiles: 4 })
+    == "a full line and the widest title need 5 tiles"
+
+  options = "@say al\n@option end aaaa\n@option end bbbb"
+  expect outline(options, Window { ..small, tiles: 5 }) == "turn 0al 1aaaa 2bbbb choice"
+  expect outline(options, Window { ..small, tiles: 4 })
+    == "line 4: the window has too few lines or tiles to show these options together"
+}

@@ -1,6 +1,6 @@
 // Plays made-up scenes on a strict console, which checks the rules of NOTES.md at every frame.
 
-import dialogue { Buttons, Frame, Limits, Unit, Window }
+import dialogue { Buttons, Frame, Limits, Screen, Unit, Window }
 import random { Rng }
 import ./model { Ink, Option, Story, Transcript }
 
@@ -90,6 +90,21 @@ fn StrictConsole.line_at(self, frame: Frame, top: Int) -> Ink {
   var ink = List<(Int, Int)>()
   for tile, (row, column) in @places {
     if top <= row < top + frame.title_rows { ink.append(@ink_of(tile, row - top, column)) }
+  }
+
+  ink.sorted()
+}
+
+fn StrictConsole.picture(self, frame: Frame) -> Ink {
+  var ink = List<(Int, Int)>()
+  for tile, (row, column) in @places {
+    for (y, x) in @ink_of(tile, row, column) {
+      if row < frame.title_rows {
+        ink.push((y, x))
+      } else if y - frame.scroll >= frame.title_rows * 8 {
+        ink.push((y - frame.scroll, x))
+      }
+    }
   }
 
   ink.sorted()
@@ -216,6 +231,32 @@ test "a scene that's started during another plays as it would by itself" (seed: 
     session.habit = Habit.all[rng.below(Habit.all.size)]
     frames = if rng.below(6) == 0 { enough_frames } else { rng.below(1 << rng.below(9)) }
     session.play(story, rng.below(story.scenes.size), frames, edit rng)
+  }
+}
+
+test "a Screen shows the console's tiles, scrolled behind the title" (seed: u64) {
+  set_time_limit(120s)
+  var rng = random.new(seed)
+  story = Story.new(edit rng)
+  var unit = story.unit(), console = StrictConsole { window: story.window }, screen = Screen.new()
+  unit.start("s0")
+  while unit.frame().status is not (:done | :choosing) {
+    is_prompting = unit.frame().status is :prompting
+    if is_prompting { console.mark_read() }
+    unit.step(Buttons { confirm: is_prompting })
+    frame = unit.frame()
+    console.show(frame)
+    screen.upload(frame)
+    if rng.below(if frame.scroll > 0 { 16 } else { 200 }) > 0 { continue }
+
+    var shown = List<(Int, Int)>()
+    for y in 0..frame.rows * 8 {
+      for x in 0..frame.columns * 8 {
+        if screen.has_ink(frame, x, y) { shown.push((y, x)) }
+      }
+    }
+
+    expect shown == console.picture(frame)
   }
 }
 
