@@ -6,6 +6,8 @@
 - **Are "names" the speakers' or the player's?** Both are supported: a speaker's name goes on a
   plate above the text, and `[name hero]` puts in a name that the game supplies.
 - **What is "too long"?** A scene is too long if it takes more frames or more pages than its limits.
+- **Is a loop of `@goto`s too long?** It never ends, and if it has no text the player can't leave it.
+  But each scene is timed by itself, so it gets no warning. The game can end it with `start`.
 - **Who draws the portrait?** The spec gives the unit no portrait art. So a frame says whose face to
   show, its mood, and whether its mouth and eyes are open, and the game draws it.
 
@@ -15,8 +17,10 @@
 3. A word that fits on a line is never split, and no letter sticks out of the window.
 4. Hurrying shows exactly the same letters, and fires each cue once.
 5. Hurrying never answers a choice.
-6. Unless I skip, no line leaves the window before I've pressed a button to say that I've read it.
+6. Unless I skip, or the game starts another scene, no line leaves the window before I've pressed a
+   button to say that I've read it.
 7. I'm warned of exactly the scenes that run too long.
+8. A scene always gets to its end, and a `@goto` or an option leads to the scene that it names.
 
 ## Other rules
 - A scene is timed by itself, for a player who never hurries and turns each page at once. A choice
@@ -34,4 +38,5 @@
 - A page with no letters doesn't wait for the player.
 - A cue ends its frame, so a frame has at most one.
 - Only letters and digits blip, at most once in 6 frames. Titles, options and narration are silent.
-- `start` drops the scene that was playing, with any cues that it hadn't reached.
+- `start` drops the scene that was playing, with any cues that it hadn't reached, and any lines that
+  hadn't been read.

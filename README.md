@@ -110,24 +110,46 @@ under a second (bench/main.stet).
 
 ## What's proved, and what's tested
 
-Proved, for any buttons:
-- No tile is reused while it's visible. A frame either leaves every tile in its place with all the
-  ink that it had, or uploads nothing and brings in no tile. No tile is in two places.
-- A frame keeps to the window's pool of tiles and its number of uploads.
-- Within a scene, the unit never goes back, and passes no letter without drawing it in that frame.
-  A cue fires in the frame that passes it, and in no other.
-- A page is only turned by `confirm` or `skip`. A choice is only answered by a new press of `confirm`,
-  once `up` or `down` has put the cursor on an option.
-- The wrapper never splits a word that fits on a line, and puts no letter past the line's end.
-  Finding the words in a script, and copying their places into the scene, are only tested.
+These are proved for any parsed script, font, window and names that `Unit.new` accepts, and for any
+buttons. The claims are on `Unit`'s methods in dialogue.stet, and on the frames that it returns.
 
-Only tested, mostly by playing generated fonts, windows and scenes at four paces and comparing
-every line's pixels with a slow model:
-- That every scene gets to its end, and shows its letters in the right shapes and places, with no
-  other ink.
-- That no line leaves the window before the player has turned its page.
-- That a `Frame` passes on the unit's map, patterns, cue and answer faithfully.
-- The parsers, the warnings, where options lead, the portrait and the sound.
+- **No tile is reused while it's visible.** A tile that's showing is only uploaded to add ink where it
+  stands, and no tile is in two places. Copying each frame's uploads keeps every shown tile right.
+- **A frame keeps to the window's tiles and uploads.** There's always a tile free for the next
+  letter, and `step` and `frame` never panic.
+- **A scene has exactly its script's letters and cues, in order,** with its titles, names and options.
+  No letter sticks out of the window.
+- **A word that fits on a line is never split.** It's typed along one row, with the font's gap between
+  its letters, and with no scroll or prompt inside it. That includes a word with a tag, a name or an
+  unbreakable space in it.
+- **Hurrying shows exactly the same letters.** The window's ink depends only on how far the scene has
+  got: it's the letters so far that haven't left, in the shapes that `Font.add` was given, and
+  nothing else. Each letter is in the window for at least a frame.
+- **Each cue fires once** each time that its scene plays through, in the frame that passes it.
+- **Hurrying never answers a choice.** That takes a new press of `confirm`, once `up` or `down` has put
+  the cursor on an option.
+- **A `@goto`, an answer or `start` leads to the beginning of the scene that it names,** or closes the
+  window if that's `end`. Within a scene, the unit never goes back.
+- **No line leaves unread.** Text below the title stays until a page is turned, by `skip` or a new press
+  of `confirm`, or a choice is answered. Only `start` can drop it sooner.
+- **The unit never gets stuck.** Each frame gets nearer to the end of the scene, unless it's waiting
+  for the player, and then the right button moves it on. Scenes can still lead to each other for ever.
+- **Exactly the scenes that run too long are warned of.** `measure` gives the frames and pages that
+  the unit takes, step by step, for a player who never hurries and turns each page at once.
 
-That the layout leaves a free tile for each letter is tested, and checked at run time: if it didn't,
-the unit would panic and not take a visible one.
+The proofs start from a parsed `Script` and the rows given to `Font.add`, and stop at the `Frame`.
+src/wording.stet defines a script's words, and src/picture.stet what the window should show.
+
+These are only tested. Most are checked by playing generated fonts, windows and scripts at four paces,
+with scenes cut short at random, and comparing every line's pixels with a slow model.
+
+- That `Script.parse` and `Font.parse` read their text as this page says.
+- That `Unit.new` accepts all that can be shown, and gives the right reason for what can't.
+- Where each word goes: the spaces between words, which line they're on, and how a word that's too
+  wide is split and warned of.
+- That a scene stops for the player no more often than it has to, and scrolls no sooner.
+- Which option `up` and `down` move to, and that `cursor_row` is on that option's first line.
+- How long letters, pauses and scrolling take, the portrait, the blips, `Screen` and `Beeper`.
+
+Parsing, `Unit.new` and `measure` aren't proved free of panics. Their indexes and sums are checked at
+run time, as is the row that you pass to `map_row`.
