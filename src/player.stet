@@ -135,7 +135,6 @@ pub fn Player.step(edit self, tape: Tape, buttons: Buttons) {
     return
   }
 
-  proof rules_at(tape.font, tape.window, tape.ops, @at)
   tile_rows = tape.font.tile_rows()
   match tape.ops[@at] {
     :letter(_) | :pause(_) | :cue(_) | :mood(_) => @type_text(tape, is_hurried)

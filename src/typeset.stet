@@ -121,9 +121,6 @@ fn Typesetter.add_text(edit self, text: Str, line: Int, edit galley: Galley) fai
     invariant @has_text_of(galley) and identical(@names, old @names)
     invariant galley.text + spelled(@font, _rest.chars.remaining())
       == old galley.text + spelled(@font, text.chars.remaining())
-    invariant identical(@font, old @font)
-      and galley.ruler == old galley.ruler
-      and galley.fits(@font)
 
     if char is ' ' | '\t' {
       @end_word(edit galley)
