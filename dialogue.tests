@@ -147,6 +147,15 @@ test "a scene that goes to itself takes a frame each time, and isn't warned of" 
   expect empty.warnings().is_empty() and ringing.warnings().is_empty()
 }
 
+test "starting `end` closes the window, even in a loop of gotos" {
+  var unit = playing("@say al\na\n@goto first")
+  expect run(edit unit, 3) == "tup"
+  unit.start("end")
+  expect run(edit unit, 2) == "dd"
+  closed = unit.frame()
+  expect closed.portrait is none and closed.map_row(0) + closed.map_row(1) == [0; 6]
+}
+
 test "a scene can be started in the middle of a scroll" {
   var unit = playing("aaaa bbbb cccc")
   while unit.frame().status != :scrolling { unit.step(Buttons { skip: true }) }
