@@ -113,9 +113,11 @@ pub fn Unit.measure(self, scene: Str) -> Length fails UnknownScene {
 
 // Plays a scene from its beginning, in place of anything that was playing.
 pub fn Unit.start(edit self, scene: Str) fails UnknownScene {
-  claim succeeds == @tape.track_numbers.has(scene)
-  claim if succeeds {
-    any track in @tape.tracks { track.name == scene and @player.at == track.start }
+  claim succeeds == (scene == script.end_target or @tape.track_numbers.has(scene))
+  claim if scene == script.end_target {
+    @player.at == tape.closing_at
+  } else {
+    fails or any track in @tape.tracks { track.name == scene and @player.at == track.start }
   }
 
   claim identical(@tape, old @tape) and identical(@player.canvas, old @player.canvas)

@@ -233,11 +233,11 @@ fn Story.write_scene(edit self, number: Int, edit rng: Rng) -> Scene {
   scene
 }
 
-fn random_target(scenes: Int, edit rng: Rng) -> Int? {
+pub fn random_target(scenes: Int, edit rng: Rng) -> Int? {
   if scenes > 0 and rng.below(4) > 0 { rng.below(scenes) } else { none }
 }
 
-fn name_of(target: Int?) -> Text {
+pub fn name_of(target: Int?) -> Text {
   if target is some(number) { "s{number}" } else { "end" }
 }
 

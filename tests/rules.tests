@@ -2,7 +2,7 @@
 
 import dialogue { Buttons, Frame, Limits, Screen, Unit, Window }
 import random { Rng }
-import ./model { Ink, Option, Story, Transcript }
+import ./model { Ink, Option, Story, Transcript, name_of, random_target }
 
 // It knows only what frames have told it, and its tile memory starts full of rubbish.
 type StrictConsole {
@@ -135,10 +135,10 @@ fn moved(cursor: Int?, options: Int, held: Buttons, buttons: Buttons) -> Int? {
 // Someone at the console. The buttons that they hold carry over when the game starts a scene.
 type Session { unit: Unit, console: StrictConsole, habit: Habit, held: Buttons = Buttons {} }
 
-// Starts a scene and follows it wherever it leads, but gives up after a few choices, or after
-// `frames` frames.
-fn Session.play(edit self, story: Story, scene: Int, frames: Int, edit rng: Rng) {
-  @unit.start("s{scene}")
+// Starts a scene, or the end, and follows it wherever it leads, but gives up after a few choices,
+// or after `frames` frames.
+fn Session.play(edit self, story: Story, scene: Int?, frames: Int, edit rng: Rng) {
+  @unit.start(name_of(scene))
   @console.dropped = Set.of(@console.places.keys())
   @console.seen = Transcript {}
 
@@ -227,10 +227,10 @@ test "a scene that's started during another plays as it would by itself" (seed: 
     habit: :mashing,
   }
 
-  for _ in 0..12 {
+  for _ in 0..16 {
     session.habit = Habit.all[rng.below(Habit.all.size)]
     frames = if rng.below(6) == 0 { enough_frames } else { rng.below(1 << rng.below(9)) }
-    session.play(story, rng.below(story.scenes.size), frames, edit rng)
+    session.play(story, random_target(story.scenes.size, edit rng), frames, edit rng)
   }
 }
 
