@@ -111,7 +111,8 @@ pub fn Unit.measure(self, scene: Str) -> Length fails UnknownScene {
   audit.measure(@tape, @find(scene))
 }
 
-// Plays a scene from its beginning, in place of anything that was playing.
+// Plays a scene from its beginning, in place of anything that was playing. With `end`, the next
+// step closes the window.
 pub fn Unit.start(edit self, scene: Str) fails UnknownScene {
   claim succeeds == (scene == script.end_target or @tape.track_numbers.has(scene))
   claim if scene == script.end_target {
@@ -123,7 +124,7 @@ pub fn Unit.start(edit self, scene: Str) fails UnknownScene {
   claim identical(@tape, old @tape) and identical(@player.canvas, old @player.canvas)
   claim identical(@player.held, old @player.held) and (fails or @frame().cursor_row is none)
 
-  @player.start(@tape, @find(scene))
+  @player.start(@tape, if scene == script.end_target { none } else { @find(scene) })
 }
 
 fn Unit.find(self, scene: Str) -> u32 fails UnknownScene {
