@@ -190,6 +190,11 @@ test "hurried blips are no closer together" {
   expect listen(edit unit, 14, Buttons { hurry: true }) == ".c84...c84...c"
 }
 
+test "a new turn ends a blip, but doesn't bring the next one any sooner" {
+  var unit = playing("@say al\na\n".repeat(4))
+  expect listen(edit unit, 14, Buttons { skip: true }) == ".c8....c8....."
+}
+
 test "narration, silent speakers, titles and options make no sound" {
   var unit = playing(each("abc", "@say sign\nabc", "@say al\n@option end abc"))
   expect listen(edit unit, 9) == "........."
