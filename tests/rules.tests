@@ -12,9 +12,14 @@ type StrictConsole {
   read_tiles: Map<u8, u64> = Map(),     // What was showing when the player last turned a page.
   dropped: Set<u8> = Set(),             // The tiles of a scene that the game has cut short.
   seen: Transcript = Transcript {},
+  volume: Int = 0,       // In the last frame.
+  blipper: Text = "",    // Who started the last blip.
+  since_blip: Int = 60,  // In frames.
 }
 
 fn StrictConsole.show(edit self, frame: Frame) {
+  @listen(frame)
+
   var places = Map<u8, (Int, Int)>()
   for row in 0..frame.rows {
     for column, tile in frame.map_row(row) {
@@ -50,6 +55,23 @@ fn StrictConsole.show(edit self, frame: Frame) {
 
   if frame.cue is some(cue) { @seen.cues.push((cue, @seen.drawn)) }
   @places = places
+}
+
+// A blip fades, so a sound that doesn't is a new one. That comes with a letter, and at most once in
+// 6 frames. Only the mouth of whoever started it is open while it lasts.
+fn StrictConsole.listen(edit self, frame: Frame) {
+  volume = frame.tone?.volume else 0
+  speaker = frame.portrait?.speaker else ""
+  @since_blip += 1
+  if volume > 0 and volume >= @volume {
+    expect @since_blip >= 6 and not frame.uploads.is_empty()
+    @since_blip = 0
+    @blipper = speaker
+  }
+
+  expect (frame.portrait?.is_mouth_open else false) == (volume > 0)
+  expect volume == 0 or speaker == @blipper
+  @volume = volume
 }
 
 // Writes down each line that the new map no longer has. A title comes after the lines below it.
