@@ -22,7 +22,7 @@ pub data Tone { hertz: Hertz, volume: Volume }
 pub type Actor {
   pub readonly speaker: u32? = none,
   pub mood: u32 = 0,
-  hertz: Hertz = 1,
+  hertz: Hertz? = none,  // Of this turn's latest blip.
   since_blip: Size = blip_period,
   since_blink: Size = 0,
 }
@@ -33,7 +33,12 @@ pub fn note_of(char: Char) -> Note? {
   if is_spoken { u8(Int(char) % scale.size) } else { none }
 }
 
-pub fn Actor.new(speaker: u32? = none, mood: u32 = 0) -> Actor { Actor { speaker, mood } }
+pub fn Actor.new() -> Actor { Actor {} }
+
+// The last speaker falls silent, but their blip still holds off the next one.
+pub fn Actor.begin_turn(edit self, speaker: u32?, mood: u32) {
+  self = Actor { speaker, mood, since_blip: @since_blip }
+}
 
 pub fn Actor.pass_time(edit self, frames: Size) {
   @since_blip = min(@since_blip + frames, blip_period)
@@ -48,7 +53,7 @@ pub fn Actor.say(edit self, pitch: Pitch, note: Note) {
 
 pub fn Actor.tone(self) -> Tone? {
   if @since_blip < blip_length {
-    Tone { hertz: @hertz, volume: 12 - 4 * @since_blip }
+    Tone { hertz: try @hertz, volume: 12 - 4 * @since_blip }
   } else {
     none
   }

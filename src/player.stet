@@ -139,7 +139,7 @@ pub fn Player.step(edit self, tape: Tape, buttons: Buttons) {
   match tape.ops[@at] {
     :letter(_) | :pause(_) | :cue(_) | :mood(_) => @type_text(tape, is_hurried)
     :turn(speaker, mood) => {
-      @actor = Actor.new(speaker, mood)
+      @actor.begin_turn(speaker, mood)
       @remove_rows(0, max_rows)
     }
     :clear => @remove_rows(tile_rows, max_rows - tile_rows)
