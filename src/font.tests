@@ -21,6 +21,13 @@ test "a sheet that was saved on Windows reads the same" {
   expect Font.parse("\u{feff}" + sheet.replace("\n", "\r\n")).glyphs == Font.parse(sheet).glyphs
 }
 
+test "a wide or a narrow space can be drawn in a strip of its own" {
+  space: Char = each('\u{3000}', '\u{202f}')
+  font = Font.parse("height 2 gap 1 space 2\n \t\n{space}\n....\n....\n\na\n#\n#")
+  expect font.glyphs[try font.find(space)] == Glyph.from_rows(4, [0, 0])
+  expect font.glyphs[try font.find('a')] == Glyph.from_rows(1, [0x8000, 0x8000])
+}
+
 fn complaint(text: Str) -> Text {
   _ = Font.parse(text) catch error { return "{error}" }
   "accepted"
