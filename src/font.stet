@@ -137,7 +137,8 @@ pub fn Font.parse(sheet: Str) -> Font fails FontError {
 
   var at = header_at + 1
   while at < lines.size {
-    if lines[at].is_blank() {
+    // Only ASCII spaces are blank here, since any other can be a letter's name.
+    if lines[at].trim().is_empty() {
       at += 1
     } else {
       font.add_strip(lines, at)
