@@ -10,7 +10,9 @@ import ./markup { Piece }
 import ./script { Option, Page, Scene, Script }
 import ./tape { Op, are_labeled }
 
-pub spec type Mark = letter(glyph: u32, is_tied: Bool) | cue(Text) | blank
+// A letter that the font lacks is `missing`, and so is a name that the game didn't give. No op has
+// that mark, so no tape says the same as such a script.
+pub spec type Mark = letter(glyph: u32, is_tied: Bool) | cue(Text) | blank | missing
 
 // A scene's letters and cues: each page's, after its speaker's title, and then the options'.
 pub spec fn of_scene(
@@ -66,7 +68,7 @@ pub spec fn text_of(font: Font, names: Map<Text, Text>, pieces: [Piece]) -> [Mar
     :name(id) => if names.get(id) is some(name) {
       spelled(font, name.chars.remaining())
     } else {
-      []
+      [:missing]
     }
     :cue(name) => [:cue(name)]
     :line_break => [:blank]
@@ -77,11 +79,8 @@ pub spec fn text_of(font: Font, names: Map<Text, Text>, pieces: [Piece]) -> [Mar
 pub spec fn spelled(font: Font, chars: [Char]) -> [Mark] { chars.map(char => mark_of(font, char)) }
 
 pub spec fn mark_of(font: Font, char: Char) -> Mark {
-  if char is not (' ' | '\t') and font.find(char) is some(glyph) {
-    :letter(glyph, false)
-  } else {
-    :blank
-  }
+  if char is ' ' | '\t' { return :blank }
+  if font.find(char) is some(glyph) { :letter(glyph, false) } else { :missing }
 }
 
 // The words that a blank has ended, without the blanks. Those that fit on a line are tied.
