@@ -99,6 +99,9 @@ fn started(tape: Tape, scene: u32) -> Player {
 fn patient_buttons(tape: Tape, player: Player) -> Buttons {
   proved require player.is_on(tape)
 
+  // `time_of` uses these too, so it can't show that they're the right buttons.
+  claim not (result.hurry or result.skip)
+  claim if result.confirm { player.status(tape) is :prompting }
   claim never panics
 
   Buttons { confirm: player.status(tape) is :prompting and not player.held.confirm }
