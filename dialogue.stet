@@ -123,6 +123,8 @@ pub fn Unit.start(edit self, scene: Str) fails UnknownScene {
 
   claim identical(@tape, old @tape) and identical(@player.canvas, old @player.canvas)
   claim identical(@player.held, old @player.held) and (fails or @frame().cursor_row is none)
+  claim @player.cue == old @player.cue and @player.answer == old @player.answer
+  claim if fails { identical(self, old self) }
 
   @player.start(@tape, if scene == script.end_target { none } else { @find(scene) })
 }
