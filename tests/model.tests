@@ -17,6 +17,7 @@ pub data Scene {
   expected: Transcript = Transcript {},
   options: List<Option> = [],
   goto: Int? = none,
+  stops: Int = 0,  // The fewest times that it can stop for the player.
 }
 
 type Token = letter(Int) | blank(Text) | line_break | name(Int) | cue(Text) | tag(Text)
@@ -200,6 +201,7 @@ fn Story.write_speaker(edit self, edit rng: Rng) {
 fn Story.write_scene(edit self, number: Int, edit rng: Rng) -> Scene {
   @source.add("@scene s{number}\n")
   var scene = Scene {}, title = List<Int>(), next_title: Line? = List<Int>()
+  var unread = List<Line>()
   for _ in 0..rng.below(5) {
     if rng.below(3) > 0 {
       speaker = rng.below(3)
@@ -212,10 +214,20 @@ fn Story.write_scene(edit self, number: Int, edit rng: Rng) -> Scene {
     page = random_page(edit rng)
     @source.add("{spelling(page)}\n\n")
     @expect_phrase(page, 0, edit scene.expected)
+    screenfuls = @screenfuls(title, @set(page, indent: 0).lines)
+    scene.stops += screenfuls.count(lines => not lines.is_empty())
+    unread = screenfuls[screenfuls.size - 1]
   }
 
   labels = @options_that_fit(next_title else title, edit rng)
-  if not labels.is_empty() { @change_title(edit title, next_title, edit scene.expected) }
+  if not labels.is_empty() {
+    // Options share a stop with the end of their question, if they fit below it.
+    lines = unread + labels.flat_map(label => @option_lines(label))
+    is_shared = next_title is none and not unread.is_empty() and @fits(title, lines)
+    scene.stops += Int(not is_shared)
+    @change_title(edit title, next_title, edit scene.expected)
+  }
+
   for label in labels {
     target = random_target(@scenes.size, edit rng)
     @source.add("@option {name_of(target)} {spelling(label)}\n")
@@ -242,18 +254,38 @@ pub fn name_of(target: Int?) -> Text {
 }
 
 fn Story.options_that_fit(self, title: Line, edit rng: Rng) -> List<Phrase> {
-  var labels = List<Phrase>(), lines = 0, tiles = @tiles_of(title)
+  var labels = List<Phrase>(), lines = List<Line>()
   for _ in 0..rng.below(2) * (1 + rng.below(5)) {
     label = random_label(edit rng)
-    setting = @set(label, indent: 8)
-    with_lines = lines + max(setting.lines.size, 1)
-    with_tiles = tiles + setting.lines.sum(line => @tiles_of(line))
-    if with_lines > @window.lines or with_tiles > @window.tiles { continue }
-    (lines, tiles) = (with_lines, with_tiles)
+    if not @fits(title, lines + @option_lines(label)) { continue }
+    lines.append(@option_lines(label))
     labels.push(label)
   }
 
   labels
+}
+
+// An option with no letters still has a line.
+fn Story.option_lines(self, label: Phrase) -> List<Line> {
+  lines = @set(label, indent: 8).lines
+  if lines.is_empty() { [List<Int>()] } else { lines }
+}
+
+// Divides a page into the fewest runs of lines that each fit in the window. None starts with an
+// empty line, so the last may have no lines at all.
+fn Story.screenfuls(self, title: Line, lines: [Line]) -> List<List<Line>> {
+  var full = List<List<Line>>(), last = List<Line>()
+  for line in lines {
+    if not @fits(title, last + [line]) { full.push(replace(edit last, [])) }
+    if not (line.is_empty() and last.is_empty()) { last.push(line) }
+  }
+
+  full + [last]
+}
+
+fn Story.fits(self, title: Line, lines: [Line]) -> Bool {
+  lines.size <= @window.lines
+    and @tiles_of(title) + lines.sum(line => @tiles_of(line)) <= @window.tiles
 }
 
 // A title is drawn before its turn's lines, and leaves after them.

@@ -314,6 +314,14 @@ test "a scene's measured length is the time that it takes to play" (seed: u64) {
   }
 }
 
+test "a scene stops for the player no more often than it has to" (seed: u64) {
+  set_time_limit(120s)
+  var rng = random.new(seed)
+  story = Story.new(edit rng)
+  unit = story.unit()
+  for number, scene in story.scenes { expect unit.measure("s{number}").pages == scene.stops }
+}
+
 test "exactly the scenes that take too long to play are warned of" (seed: u64) {
   set_time_limit(120s)
   var rng = random.new(seed)
