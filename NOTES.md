@@ -1,13 +1,22 @@
 # Notes
 
 ## Open questions
+- **Should a `@goto` count toward a scene's length?** Each scene is timed by itself, so a long chain
+  of short scenes gets no warning. Nor does a loop of them, which the player can never leave, with or
+  without text. Only the game can, with `start`. The other way is to warn of loops, or time chains.
+- **May an unbreakable space give way?** Words that it joins count as one. If they're wider than a line
+  together, they're split where the line is full, with a warning, even inside a word that would fit by
+  itself. The other way is to break at that space.
+- **Should lines break anywhere but at spaces and tabs?** They don't break at hyphens, dashes or the
+  full-width space. So `north-north-east` or a Japanese sentence is one word, which is split and
+  warned of if it's wider than a line. A script's lines are also joined by a space, in any language.
+- **Should an option be refused for a word that only fits a full line?** An option's lines are one tile
+  narrower, for the cursor. Such a word is split, with a warning.
 - **Does hurrying turn pages?** The spec doesn't say. There are two buttons: `hurry` types at full
   speed and stops at the end of a page, and `skip` turns the pages too. Neither answers a choice.
 - **Are "names" the speakers' or the player's?** Both are supported: a speaker's name goes on a
   plate above the text, and `[name hero]` puts in a name that the game supplies.
 - **What is "too long"?** A scene is too long if it takes more frames or more pages than its limits.
-- **Is a loop of `@goto`s too long?** It never ends, and if it has no text the player can't leave it.
-  But each scene is timed by itself, so it gets no warning. The game can end it with `start`.
 - **Who draws the portrait?** The spec gives the unit no portrait art. So a frame says whose face to
   show, its mood, and whether its mouth and eyes are open, and the game draws it.
 
@@ -25,10 +34,11 @@
 ## Other rules
 - A scene is timed by itself, for a player who never hurries and turns each page at once. A choice
   counts as a page, and the scenes that it leads to aren't counted.
-- Lines break only at spaces and tabs, and not at hyphens. A run of spaces counts as one, and takes no
-  time to type.
+- A run of spaces and tabs counts as one space, and takes no time to type.
+- An unbreakable space is typed as a letter is, so a line that has one isn't blank. `\` can't make one
+  at the end of a script's line: that's refused.
+- In a font sheet, a space from outside ASCII is a letter, so a line that has one isn't blank.
 - A word that's wider than a line starts a new line, and is split with no hyphen.
-- An option's lines are one tile narrower, for the cursor, so a word has to fit that width.
 - A choice whose options don't fit in the window together is refused, as is a title that's wider
   than a line. As much of the question stays above the options as there's room for.
 - The cursor wraps around. From no selection, `down` goes to the first option and `up` to the last.
@@ -37,6 +47,7 @@
 - Text isn't normalized, so an accent that's typed as a separate character needs its own glyph.
 - A page with no letters doesn't wait for the player.
 - A cue ends its frame, so a frame has at most one.
-- Only letters and digits blip, at most once in 6 frames. Titles, options and narration are silent.
+- Only letters and digits blip, at most once in 6 frames, whoever speaks. A new turn cuts a blip short.
+  Titles, options and narration are silent.
 - `start` drops the scene that was playing, with any cues that it hadn't reached, and any lines that
-  hadn't been read.
+  hadn't been read. The last frame's cue and answer can still be read until the next `step`.

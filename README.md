@@ -93,12 +93,13 @@ fonts/pocket.txt, and `Font.new` and `add` build a font from rows of bits, such 
 `Screen` and `Beeper` turn frames into pixels and samples, if there's no hardware to do it.
 
 `hurry` types at full speed, and `skip` turns the pages too. A choice opens with no option selected,
-so tapping `confirm` to get through the text can't answer it.
+so tapping `confirm` to get through the text can't answer it. To close the window early, call
+`start("end")`, and keep stepping until the status is `:done`.
 
 A window can be 3 to 40 tiles wide and 1 to 8 lines high, with up to 255 tiles and 32 uploads a
 frame. A line is two tiles high if the font is over 8 pixels. The pool only has to hold a title
 above one full line, or above a choice's options. If it can't fill the window, lines scroll away
-sooner.
+sooner. A frame needs enough uploads for the font's widest letter, which is `tiles_per_letter()`.
 
 `Unit.new` fails on what it can't show, such as a letter that the font lacks. `warnings()` lists the
 words that had to be split, and the scenes that are over their limits, which by default are 1,800
@@ -118,10 +119,11 @@ buttons. The claims are on `Unit`'s methods in dialogue.stet, and on the frames 
 - **A frame keeps to the window's tiles and uploads.** There's always a tile free for the next
   letter, and `step` and `frame` never panic.
 - **A scene has exactly its script's letters and cues, in order,** with its titles, names and options.
-  No letter sticks out of the window.
+  None is left out for want of a glyph or a name, and no letter sticks out of the window.
 - **A word that fits on a line is never split.** It's typed along one row, with the font's gap between
-  its letters, and with no scroll or prompt inside it. That includes a word with a tag, a name or an
-  unbreakable space in it.
+  its letters, and with no scroll or prompt inside it. That includes a word with a tag or a name in
+  it. A word is all that's between two ordinary spaces, so words that are joined by a hyphen or an
+  unbreakable space have to fit together. An option's line is one tile narrower.
 - **Hurrying shows exactly the same letters.** The window's ink depends only on how far the scene has
   got: it's the letters so far that haven't left, in the shapes that `Font.add` was given, and
   nothing else. Each letter is in the window for at least a frame.
@@ -129,13 +131,15 @@ buttons. The claims are on `Unit`'s methods in dialogue.stet, and on the frames 
 - **Hurrying never answers a choice.** That takes a new press of `confirm`, once `up` or `down` has put
   the cursor on an option.
 - **A `@goto`, an answer or `start` leads to the beginning of the scene that it names,** or closes the
-  window if that's `end`. Within a scene, the unit never goes back.
+  window if that's `end`. Within a scene, the unit never goes back. A `start` that fails changes
+  nothing.
 - **No line leaves unread.** Text below the title stays until a page is turned, by `skip` or a new press
   of `confirm`, or a choice is answered. Only `start` can drop it sooner.
 - **The unit never gets stuck.** Each frame gets nearer to the end of the scene, unless it's waiting
   for the player, and then the right button moves it on. Scenes can still lead to each other for ever.
 - **Exactly the scenes that run too long are warned of.** `measure` gives the frames and pages that
-  the unit takes, step by step, for a player who never hurries and turns each page at once.
+  the unit takes, step by step, for a player who never hurries and turns each page at once. Each
+  scene is timed by itself, so a chain or a loop of `@goto`s isn't warned of.
 
 The proofs start from a parsed `Script` and the rows given to `Font.add`, and stop at the `Frame`.
 src/wording.stet defines a script's words, and src/picture.stet what the window should show.
@@ -144,7 +148,7 @@ These are only tested. Most are checked by playing generated fonts, windows and 
 with scenes cut short at random, and comparing every line's pixels with a slow model.
 
 - That `Script.parse` and `Font.parse` read their text as this page says.
-- That `Unit.new` accepts all that can be shown, and gives the right reason for what can't.
+- That `Unit.new` accepts whatever keeps to the limits above, and gives the right reason for the rest.
 - Where each word goes: the spaces between words, which line they're on, and how a word that's too
   wide is split and warned of.
 - That a scene stops for the player no more often than it has to, and scrolls no sooner.
