@@ -100,6 +100,9 @@ pub fn Typesetter.set(edit self, pieces: [Piece], width: LineWidth, delivery: De
 
   @end_word(edit galley)
   if galley.x > 0 { galley.end_line() }
+
+  // The last line has ended, so only tags come after it.
+  prove galley.x == 0 and galley.fits(@font)
   galley.paragraph
 }
 
