@@ -14,7 +14,12 @@ pub data Length { frames: Size, pages: Size }
 // `line` is a line of the script.
 pub data Warning { line: Int, concern: Concern }
 
-pub type Concern = too_many_frames(Overrun) | too_many_pages(Overrun) | word_split(Text)
+pub type Concern =
+  | too_many_frames(Overrun)
+  | too_many_pages(Overrun)
+  | word_split(Text)
+  // Words that unbreakable spaces join, which don't fit on a line together.
+  | broken_at_space(Text)
 
 pub data Overrun { scene: Text, actual: Size, limit: Size }
 
@@ -24,6 +29,7 @@ pub Warning is Shown {
       :too_many_frames(overrun) => overrun.describe("frame")
       :too_many_pages(overrun) => overrun.describe("page")
       :word_split(word) => "`{word}` is wider than a line, so it's split"
+      :broken_at_space(words) => "`{words}` is wider than a line, so it's broken at a space"
     }
 
     "line {@line}: {message}"
@@ -122,7 +128,7 @@ pub spec fn are_exact(tape: Tape, limits: Limits, scenes: Int, warnings: [Warnin
         })
     })
     and every warning in warnings {
-      warning.concern is :word_split(_) or any scene in 0..scenes {
+      warning.concern is :word_split(_) | :broken_at_space(_) or any scene in 0..scenes {
         warning.is_true_of(tape.tracks[scene], time_of(tape, scene), limits)
       }
     }
@@ -138,7 +144,7 @@ spec fn Warning.is_true_of(self, track: Track, time: Time, limits: Limits) -> Bo
       and over.actual == time.pages
       and over.limit == (track.max_pages else limits.pages)
       and over.actual > over.limit
-    :word_split(_) => false
+    :word_split(_) | :broken_at_space(_) => false
   }
 }
 

@@ -5,8 +5,9 @@ import ./glyph { Glyph, Width, max_glyph_size, stamp_is_within, tile_size, tiles
 pub type Height = Int where 1 <= it <= max_glyph_size
 pub type Spacing = Int where 0 <= it <= max_glyph_size
 
-// Joins two words so that a line can't break between them. Every font has it.
+// Keeps two words on one line, if they fit on one together. Every font has it.
 pub const no_break_space = '\u{a0}'
+pub const space_glyph = u32(0)
 
 pub type Font {
   pub readonly height: Height,
@@ -16,6 +17,11 @@ pub type Font {
   positions: Map<Char, u32>,
 }
   claim every _, position in @positions { position < @glyphs.size }
+  claim @positions.has(' ') and @positions.has(no_break_space)
+  claim every letter, position in @positions {
+    (position == space_glyph) == (letter is ' ' | font.no_break_space)
+  }
+
   claim @glyphs.size > 0 and @glyphs[0].quarters == [0; 4]
   claim every glyph in @glyphs {
     glyph.is_within(if @height > tile_size { 2 } else { 1 })
@@ -65,7 +71,7 @@ pub fn Font.new(height: Height, gap: Spacing, space: Width) -> Font {
     gap,
     space,
     glyphs: [Glyph.from_rows(space, [])],
-    positions: Map.of_pairs([(' ', u32(0)), (no_break_space, u32(0))]),
+    positions: Map.of_pairs([(' ', space_glyph), (no_break_space, space_glyph)]),
   }
 }
 

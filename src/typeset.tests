@@ -46,6 +46,20 @@ test outline {
   "café"                       => "line 7: the font has no `é` (U+00E9)"
 }
 
+type FittingSize = Int where 1 <= it <= 6
+const separators = [" ", `\ `, "\u{a0}", `\ \ `, ` \ `, `\  `, `\ [speed 1]`, "[br]"]
+type Separator = Int where 0 <= it < separators.size
+
+test "a word that fits on a line is whole, whatever joins it to the next" (
+  words: List<(FittingSize, Separator)>,
+) {
+  // Only a word's last letter is a `b`, so a line that ends in an `a` has cut one.
+  text = words.map(((size, after)) => "{"a".repeat(size - 1)}b{separators[after]}").join("")
+  (lines, _) = outline(text).cut(' ')
+  expect not lines.contains("a|")
+  expect lines.count("b") == words.size and lines.count("a") == words.sum(((size, _)) => size - 1)
+}
+
 test "each letter has its own place and speed" {
   var pieces = List<Piece>()
   markup.parse("mi [speed 0]a", 1, edit pieces)

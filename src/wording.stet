@@ -4,7 +4,7 @@
 // A word that fits on a line is never split because of two facts. The script's marks tie each of
 // its letters to the one before, and on a tape a tied letter is always right beside the one before.
 
-import ./font { Font }
+import ./font { Font, space_glyph }
 import ./glyph { tile_size }
 import ./markup { Piece }
 import ./script { Option, Page, Scene, Script }
@@ -58,7 +58,7 @@ pub spec fn of_paragraph(
   pieces: [Piece],
   width: Int,
 ) -> [Mark] {
-  whole_words(font, text_of(font, names, pieces) + [:blank], width)
+  whole_groups(font, text_of(font, names, pieces) + [:blank], width)
 }
 
 // A name is part of the text, and a tag doesn't end a word.
@@ -82,6 +82,28 @@ pub spec fn mark_of(font: Font, char: Char) -> Mark {
   if char is ' ' | '\t' { return :blank }
   if font.find(char) is some(glyph) { :letter(glyph, false) } else { :missing }
 }
+
+// The groups that a blank has ended. A group is one word, or several that unbreakable spaces join.
+pub spec fn whole_groups(font: Font, text: [Mark], width: Int) -> [Mark] {
+  mark = text.last() else return []
+  before = text[..text.size - 1]
+  if mark is not :blank { return whole_groups(font, before, width) }
+  whole_groups(font, before, width) + of_group(font, last_word(before), width)
+}
+
+// Joined words count as one if they fit on a line together. If not, each counts by itself.
+pub spec fn of_group(font: Font, group: [Mark], width: Int) -> [Mark] {
+  fits = span(font, group) <= width
+  if fits or not group.any(mark => is_joint(mark)) { return tied(group, fits) }
+  whole_words(font, unjoined(group) + [:blank], width)
+}
+
+pub spec fn unjoined(group: [Mark]) -> [Mark] {
+  group.map(mark => if is_joint(mark) { :blank } else { mark })
+}
+
+// An ordinary space is a blank, so the only letter with its glyph is the unbreakable one.
+pub spec fn is_joint(mark: Mark) -> Bool { mark is :letter(glyph, _) and glyph == space_glyph }
 
 // The words that a blank has ended, without the blanks. Those that fit on a line are tied.
 pub spec fn whole_words(font: Font, text: [Mark], width: Int) -> [Mark] {

@@ -1,7 +1,7 @@
 // Makes up a font, a window and a script, and works out the slow way what a player should see. It
 // sets one pixel at a time, and uses nothing of the package's but its public types.
 
-import dialogue { Font, Script, Unit, Window }
+import dialogue { Concern, Font, Script, Unit, Window }
 import random { Rng }
 
 // A line's ink, as sorted (y, x) pairs.
@@ -27,14 +27,14 @@ data Shape { width: Int, ink: Ink }
 // A line's letters, with -1 for a space between two words.
 type Line = List<Int>
 
-// A phrase that has been broken into lines, and the words that were too wide for one.
-data Setting { lines: List<Line> = [], split_words: List<Text> = [] }
+// A phrase that has been broken into lines, and what was too wide for one.
+data Setting { lines: List<Line> = [], too_wide: List<Concern> = [] }
 
 pub type Story {
   pub window: Window = Window {},
   pub source: Text = "",
   pub scenes: List<Scene> = [],
-  pub split_words: List<Text> = [],
+  pub too_wide: List<Concern> = [],
   font: Font,
   shapes: List<Shape> = [],
   names: List<Phrase> = [],
@@ -192,7 +192,10 @@ fn spelling(phrase: Phrase, is_script: Bool = true) -> Text {
 
 fn Story.write_speaker(edit self, edit rng: Rng) {
   var title = random_label(edit rng)
-  while @set(title, indent: 0).lines.size > 1 { _ = title.pop() }
+  while @set(title, indent: 0).lines.size > 1 or not @set(title, indent: 0).too_wide.is_empty() {
+    _ = title.pop()
+  }
+
   @source.add("@cast p{@titles.size} 300 {spelling(title)}\n")
   @titles.push(@set(title, indent: 0).lines.first() else [])
 }
@@ -304,7 +307,7 @@ fn Story.expect_phrase(edit self, phrase: Phrase, indent: Int, edit expected: Tr
 
   setting = @set(phrase, indent)
   for line in setting.lines { @expect_line(line, indent, edit expected) }
-  @split_words.extend(setting.split_words)
+  @too_wide.extend(setting.too_wide)
 }
 
 fn Story.expect_line(self, line: Line, indent: Int, edit expected: Transcript) {
@@ -318,34 +321,46 @@ fn Story.with_names(self, phrase: Phrase) -> Phrase {
 
 fn Story.set(self, phrase: Phrase, indent: Int) -> Setting {
   room = @window.columns * 8 - indent
-  var setting = Setting {}, line = List<Int>(), word = List<Int>()
+  var setting = Setting {}, line = List<Int>(), group = List<Int>()
   for token in @with_names(phrase) + [:blank(" ")] {
-    if token is :letter(letter) { word.push(letter) }
+    if token is :letter(letter) { group.push(letter) }
     if token is not (:blank(_) | :line_break) { continue }
 
-    if @width_of(word) > room {
-      setting.split_words.push(word.map(letter => "{alphabet[letter]}").join(""))
-    }
-
-    if not word.is_empty() and not line.is_empty() {
-      if @width_of(line + [-1] + word) <= room {
-        line.push(-1)
-      } else {
-        setting.lines.push(replace(edit line, []))
+    if group.has(no_break) and @width_of(group) > room {
+      setting.too_wide.push(:broken_at_space(text_of(group)))
+      if not line.is_empty() { setting.lines.push(replace(edit line, [])) }
+      for word in group.split_where(letter => letter == no_break) {
+        @set_word(word, room, edit line, edit setting)
       }
+    } else {
+      @set_word(group, room, edit line, edit setting)
     }
 
-    for letter in replace(edit word, []) {
-      if @width_of(line + [letter]) > room { setting.lines.push(replace(edit line, [])) }
-      line.push(letter)
-    }
-
+    group.clear()
     if token is :line_break { setting.lines.push(replace(edit line, [])) }
   }
 
   if not line.is_empty() { setting.lines.push(line) }
   setting
 }
+
+fn Story.set_word(self, word: [Int], room: Int, edit line: Line, edit setting: Setting) {
+  if @width_of(word) > room { setting.too_wide.push(:word_split(text_of(word))) }
+  if not word.is_empty() and not line.is_empty() {
+    if @width_of(line + [-1] + word) <= room {
+      line.push(-1)
+    } else {
+      setting.lines.push(replace(edit line, []))
+    }
+  }
+
+  for letter in word {
+    if @width_of(line + [letter]) > room { setting.lines.push(replace(edit line, [])) }
+    line.push(letter)
+  }
+}
+
+fn text_of(letters: [Int]) -> Text { letters.map(letter => "{alphabet[letter]}").join("") }
 
 fn Story.width_of(self, line: [Int]) -> Int {
   widths = line.sum(letter => if letter < 0 { @font.space } else { @shapes[letter].width })

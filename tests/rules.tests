@@ -344,20 +344,18 @@ test "exactly the scenes that take too long to play are warned of" (seed: u64) {
     match warning.concern {
       :too_many_frames(overrun) => reported.push("{overrun.scene}: {overrun.actual} frames")
       :too_many_pages(overrun) => reported.push("{overrun.scene}: {overrun.actual} pages")
-      :word_split(_) => {}
+      :word_split(_) | :broken_at_space(_) => {}
     }
   }
 
   expect reported.sorted() == expected.sorted()
 }
 
-test "exactly the words that are wider than their line are reported as split" (seed: u64) {
+test "exactly the words and joined words that are wider than their line are reported" (seed: u64) {
   set_time_limit(120s)
   var rng = random.new(seed)
   story = Story.new(edit rng)
-  reported = story.unit().warnings().filter_map(warning => {
-    if warning.concern is :word_split(word) { copy word } else { none }
-  })
-
-  expect reported == story.split_words
+  concerns = story.unit().warnings().map(warning => warning.concern)
+  expect concerns.filter(concern => concern is :word_split(_) | :broken_at_space(_))
+    == story.too_wide
 }
