@@ -4,9 +4,6 @@
 - **Should a `@goto` count toward a scene's length?** Each scene is timed by itself, so a long chain
   of short scenes gets no warning. Nor does a loop of them, which the player can never leave, with or
   without text. Only the game can, with `start`. The other way is to warn of loops, or time chains.
-- **May an unbreakable space give way?** Words that it joins count as one. If they're wider than a line
-  together, they're split where the line is full, with a warning, even inside a word that would fit by
-  itself. The other way is to break at that space.
 - **Should lines break anywhere but at spaces and tabs?** They don't break at hyphens, dashes or the
   full-width space. So `north-north-east` or a Japanese sentence is one word, which is split and
   warned of if it's wider than a line. A script's lines are also joined by a space, in any language.
@@ -23,7 +20,8 @@
 ## Rules that must always hold
 1. No tile is reused while it is visible.
 2. A frame never uses more tiles or more uploads than I allowed.
-3. A word that fits on a line is never split, and no letter sticks out of the window.
+3. A word that fits on a line is never split, even if an unbreakable space joins it to another. No
+   letter sticks out of the window.
 4. Hurrying shows exactly the same letters, and fires each cue once.
 5. Hurrying never answers a choice.
 6. Unless I skip, or the game starts another scene, no line leaves the window before I've pressed a
@@ -35,8 +33,12 @@
 - A scene is timed by itself, for a player who never hurries and turns each page at once. A choice
   counts as a page, and the scenes that it leads to aren't counted.
 - A run of spaces and tabs counts as one space, and takes no time to type.
-- An unbreakable space is typed as a letter is, so a line that has one isn't blank. `\` can't make one
-  at the end of a script's line: that's refused.
+- An unbreakable space that doesn't give way is typed as a letter is. A script's line that has one isn't
+  blank. `\` can't make one at the end of a script's line: that's refused.
+- An unbreakable space counts toward the width of its group even at either end, or beside another. So
+  a group that's too wide starts a new line and is warned of, even if it then takes one line or none.
+  A title with such a group is refused.
+- A group's warning has its unbreakable spaces as U+00A0, and comes before those of its split words.
 - In a font sheet, a space from outside ASCII is a letter, so a line that has one isn't blank.
 - A word that's wider than a line starts a new line, and is split with no hyphen.
 - A choice whose options don't fit in the window together is refused, as is a title that's wider

@@ -64,7 +64,10 @@ the window scrolls, and stops for the player first. demo/ferry.txt is a sample.
 | `[cue ID]` | Tells the game to do something, in step with the text. |
 | `[mood ID]` | Changes the portrait. |
 | `[br]` | Starts a new line. |
-| `\` | Shows the next character as it is. Before a space, it keeps the two words on one line. |
+| `\` | Shows the next character as it is. Before a space, it makes an unbreakable one, as U+00A0 is. |
+
+Words that unbreakable spaces join stay on one line if they fit on one together. If they don't, they
+start a new line with a warning, and those spaces count as ordinary ones, in room and in time.
 
 ## Fonts
 
@@ -102,9 +105,15 @@ above one full line, or above a choice's options. If it can't fill the window, l
 sooner. A frame needs enough uploads for the font's widest letter, which is `tiles_per_letter()`.
 
 `Unit.new` fails on what it can't show, such as a letter that the font lacks. `warnings()` lists the
-words that had to be split, and the scenes that are over their limits, which by default are 1,800
-frames and 8 pages. `measure(scene)` gives any scene's length. Try a script with the widest names
-that your game allows.
+rest of what a translator should look at, in the order of the script's lines:
+
+| A warning's `concern` | What it's about |
+|-|-|
+| `:too_many_frames`, `:too_many_pages` | A scene that's over its limits, which by default are 1,800 frames and 8 pages. |
+| `:broken_at_space` | Joined words that are wider than a line together. |
+| `:word_split` | A word that's wider than a line by itself. |
+
+`measure(scene)` gives any scene's length. Try a script with the widest names that your game allows.
 
 A frame takes about 150 ns and allocates nothing. An 8 MB script is read, laid out and timed in
 under a second (bench/main.stet).
@@ -122,8 +131,9 @@ buttons. The claims are on `Unit`'s methods in dialogue.stet, and on the frames 
   None is left out for want of a glyph or a name, and no letter sticks out of the window.
 - **A word that fits on a line is never split.** It's typed along one row, with the font's gap between
   its letters, and with no scroll or prompt inside it. That includes a word with a tag or a name in
-  it. A word is all that's between two ordinary spaces, so words that are joined by a hyphen or an
-  unbreakable space have to fit together. An option's line is one tile narrower.
+  it, and one that an unbreakable space joins to another. Joined words that fit on a line together
+  are kept together in the same way. A hyphen doesn't end a word, and an option's line is one tile
+  narrower.
 - **Hurrying shows exactly the same letters.** The window's ink depends only on how far the scene has
   got: it's the letters so far that haven't left, in the shapes that `Font.add` was given, and
   nothing else. Each letter is in the window for at least a frame.
@@ -149,8 +159,8 @@ with scenes cut short at random, and comparing every line's pixels with a slow m
 
 - That `Script.parse` and `Font.parse` read their text as this page says.
 - That `Unit.new` accepts whatever keeps to the limits above, and gives the right reason for the rest.
-- Where each word goes: the spaces between words, which line they're on, and how a word that's too
-  wide is split and warned of.
+- Where each word goes: the spaces between words, which line they're on, how a word that's too wide
+  is split, and the warnings of such words and of joined ones.
 - That a scene stops for the player no more often than it has to, and scrolls no sooner.
 - Which option `up` and `down` move to, and that `cursor_row` is on that option's first line.
 - How long letters, pauses and scrolling take, the portrait, the blips, `Screen` and `Beeper`.

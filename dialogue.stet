@@ -94,7 +94,7 @@ pub fn Unit.new(
   Unit { player: Player.new(laid_out), tape: laid_out }
 }
 
-// Lists the scenes that run too long and the words that had to be split.
+// Lists the scenes that run too long and the words that had to be parted or split.
 pub fn Unit.warnings(self, limits: Limits = Limits {}) -> List<Warning> {
   claim audit.are_exact(@tape, limits, @tape.tracks.size, result)
 

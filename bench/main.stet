@@ -18,6 +18,7 @@ fn main() {
   time("20,000 scenes", game)
   time("one page", "@scene s0\n" + "{speech}\n".repeat(40_000))
   time("one word", "@scene s0\n" + "Mi".repeat(2_500_000))
+  time("joined words", "@scene s0\n" + "Mi\u{a0}".repeat(2_000_000))
 }
 
 fn time(title: Str, source: Str) {

@@ -46,8 +46,11 @@ pub fn warnings(tape: Tape, limits: Limits) -> List<Warning> {
 
   claim are_exact(tape, limits, tape.tracks.size, result)
 
-  var found =
-    tape.split_words.map(split => Warning { line: split.line, concern: :word_split(split.word) })
+  var found = tape.too_wide.map(wide => Warning {
+    line: wide.line,
+    concern: if wide.is_joined { :broken_at_space(wide.text) } else { :word_split(wide.text) },
+  })
+
   for number, track in tape.tracks {
     invariant are_exact(tape, limits, number, found)
 

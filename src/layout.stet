@@ -73,7 +73,7 @@ pub fn lay_out(script: Script, font: Font, window: Window, names: Map<Text, Text
     choices: take layout.choices,
     tracks,
     track_numbers: script.scene_numbers,
-    split_words: take layout.typesetter.split_words,
+    too_wide: take layout.typesetter.too_wide,
   }
 }
 
@@ -89,7 +89,12 @@ fn Layout.set_titles(edit self) fails LayoutError {
     invariant identical(@typesetter.font, @font) and @has_titles() and most_tiles >= 0
 
     title = @typesetter.set(speaker.title, @line_width(), at_once)
-    if title.lines.size > 1 { fail :title_too_wide(speaker.line) }
+
+    // Joined words that are too wide may take one line once their spaces have run together.
+    if title.lines.size > 1 or not @typesetter.too_wide.is_empty() {
+      fail :title_too_wide(speaker.line)
+    }
+
     most_tiles = max(most_tiles, @tiles_of(title))
     proof wording.joined(@font, [], title.ops[..title.start_of(1)], title.last_line())
     @titles.push(title)

@@ -8,7 +8,7 @@ import ./glyph { tile_size, tiles_touched }
 import ./picture { keeps_rules }
 import ./script { Ending, Link, Pitch, Script, end_target }
 import ./wording { marks, ties_hold }
-import ./typeset { SplitWord }
+import ./typeset { TooWide }
 
 // The narrowest window holds the widest letter beside a choice's cursor.
 pub type Columns = Int where 3 <= it <= max_columns
@@ -75,7 +75,7 @@ pub data Tape {
   choices: List<List<Answer>>,
   tracks: List<Track>,
   track_numbers: Map<Text, Size>,
-  split_words: List<SplitWord>,
+  too_wide: List<TooWide>,
 }
 
 // A `line` is a line of the script.

@@ -1,12 +1,13 @@
 // Turns a paragraph into lines of letters, with its pauses and cues in place among them.
 
 import ./actor
-import ./font { Font }
+import ./font { Font, space_glyph }
 import ./glyph { Width }
 import ./markup { Piece }
 import ./tape { LayoutError, Letter, Op, are_labeled }
 import ./wording {
-  Mark, last_word, marks, pen_after, spelled, text_of, tied, ties_hold, whole_words,
+  Mark, last_word, marks, pen_after, spelled, text_of, tied, ties_hold, unjoined, whole_groups,
+  whole_words,
 }
 import ./wrap { LineWidth, Ruler, Spot }
 
@@ -14,19 +15,21 @@ import ./wrap { LineWidth, Ruler, Spot }
 pub data Line { end: Size, width: Size }
 pub data Paragraph { ops: List<Op> = [], lines: List<Line> = [] }
 
-// A word that was wider than a line, and the line of the script that it's on.
-pub data SplitWord { line: Int, word: Text }
+// Text that was wider than a line, and the line of the script that it's on. Joined words were
+// broken at their spaces, and a single word was split.
+pub data TooWide { line: Int, text: Text, is_joined: Bool }
 
 pub type Typesetter {
   pub readonly font: read Font,
   pub readonly names: read Map<Text, Text>,
   pub labels: List<Text> = [],  // The names of cues and moods, which ops refer to by position.
-  pub split_words: List<SplitWord> = [],
+  pub too_wide: List<TooWide> = [],
   word: Word = Word {},
 }
   claim @word.is_measured(@font)
 
 // The word that's being collected. A tag doesn't end a word, so it has ops besides its letters.
+// An unbreakable space is one of its letters, until `end_group` finds that it has to give way.
 type Word {
   line: Int = 0,
   spelling: Text = "",
@@ -92,13 +95,13 @@ pub fn Typesetter.set(edit self, pieces: [Piece], width: LineWidth, delivery: De
       :pause(length) => if length > 0 { @word.ops.push(:pause(length)) }
       :speed(length) => galley.delivery.frames = length
       :line_break => {
-        @end_word(edit galley)
+        @end_group(edit galley)
         galley.end_line()
       }
     }
   }
 
-  @end_word(edit galley)
+  @end_group(edit galley)
   if galley.x > 0 { galley.end_line() }
 
   // The last line has ended, so only tags come after it.
@@ -126,28 +129,99 @@ fn Typesetter.add_text(edit self, text: Str, line: Int, edit galley: Galley) fai
       == old galley.text + spelled(@font, text.chars.remaining())
 
     if char is ' ' | '\t' {
-      @end_word(edit galley)
+      @end_group(edit galley)
       continue
     }
 
     glyph = @font.find(char) else fail :missing_glyph(line, char)
-    @word.line = line
-    @word.spelling.push_char(char)
-    @word.widths.push(@font.glyphs[glyph].width)
     note = if galley.delivery.is_spoken { actor.note_of(char) } else { none }
-    @word.ops.push(:letter(Letter { glyph, frames: galley.delivery.frames, note }))
+    @add_letter(char, Letter { glyph, frames: galley.delivery.frames, note }, line)
     galley.text = proof_only(galley.text + [:letter(glyph, false)])
   }
 }
 
-// Moves the word into the paragraph. A tag goes on the same line as the word's next letter, so a
-// cue at the start of a word waits for any scrolling that the word needs.
-fn Typesetter.end_word(edit self, edit galley: Galley) {
+fn Typesetter.add_letter(edit self, char: Char, letter: Letter, line: Int) {
+  proved require letter.glyph < @font.glyphs.size, letter.row == 0
+
+  @word.line = line
+  @word.spelling.push_char(char)
+  @word.widths.push(@font.glyphs[letter.glyph].width)
+  @word.ops.push(:letter(letter))
+}
+
+// Moves all that has come since the last ordinary space into the paragraph.
+fn Typesetter.end_group(edit self, edit galley: Galley) {
   proved require galley.fits(@font), @has_labels_of(galley), @has_text_of(galley)
 
   claim identical(@font, old @font) and galley.ruler == old galley.ruler and galley.fits(@font)
   claim @has_labels_of(galley) and @is_idle() and identical(@names, old @names)
   claim @has_text_of(galley) and galley.text == old galley.text + [:blank]
+
+  prove wording.span(@font, last_word(galley.text)) == wrap.span(@word.widths, @font.gap)
+  if @word.ops.any(op => is_joint(op)) and not galley.ruler.holds(@word.widths) {
+    @break_group(edit galley)
+  } else {
+    @end_word(edit galley)
+  }
+
+  galley.text = proof_only(galley.text + [:blank])
+}
+
+// Starts a new line for joined words, and sets them as if their spaces were ordinary ones.
+fn Typesetter.break_group(edit self, edit galley: Galley) {
+  proved require galley.fits(@font), @has_labels_of(galley)
+
+  claim identical(@font, old @font) and galley.ruler == old galley.ruler and galley.fits(@font)
+  claim @has_labels_of(galley) and @is_idle() and identical(@names, old @names)
+  claim marks(@labels, galley.paragraph.ops)
+    == marks(@labels, old galley.paragraph.ops)
+      + whole_words(@font, unjoined(marks(@labels, old @word.ops)) + [:blank], galley.ruler.width)
+
+  group = replace(edit @word, Word {})
+  @too_wide.push(TooWide { line: group.line, text: group.spelling, is_joined: true })
+  if galley.x > 0 { galley.end_line() }
+
+  var spelling = group.spelling[..]
+  for at, op in group.ops {
+    invariant identical(@font, old @font)
+      and galley.ruler == old galley.ruler
+      and galley.fits(@font)
+    invariant @has_labels_of(galley) and identical(@names, old @names)
+    invariant @has_word(last_word(unjoined(marks(@labels, group.ops[..at]))))
+    invariant marks(@labels, galley.paragraph.ops)
+      == marks(@labels, old galley.paragraph.ops)
+        + whole_words(@font, unjoined(marks(@labels, group.ops[..at])), galley.ruler.width)
+
+    spec done = unjoined(marks(@labels, group.ops[..at]))
+    prove wording.span(@font, last_word(done)) == wrap.span(@word.widths, @font.gap)
+    prove if is_joint(op) {
+      unjoined(marks(@labels, group.ops[..at + 1])) == done + [:blank]
+    }
+
+    if op is :letter(letter) {
+      char = spelling.next_char() else panic("a word's spelling has each of its letters")
+      if is_joint(op) { @end_word(edit galley) } else { @add_letter(char, letter, group.line) }
+    } else {
+      @word.ops.push(op)
+    }
+  }
+
+  @end_word(edit galley)
+}
+
+fn is_joint(op: Op) -> Bool { op is :letter(letter) and letter.glyph == space_glyph }
+
+// Moves the word into the paragraph. A tag goes on the same line as the word's next letter, so a
+// cue at the start of a word waits for any scrolling that the word needs.
+fn Typesetter.end_word(edit self, edit galley: Galley) {
+  proved require galley.fits(@font), @has_labels_of(galley)
+
+  spec fits = wrap.span(old @word.widths, old @font.gap) <= old galley.ruler.width
+
+  claim identical(@font, old @font) and galley.ruler == old galley.ruler and galley.fits(@font)
+  claim @has_labels_of(galley) and @is_idle() and identical(@names, old @names)
+  claim marks(@labels, galley.paragraph.ops)
+    == marks(@labels, old galley.paragraph.ops) + tied(marks(@labels, old @word.ops), fits)
 
   edit word = @word
   word.spots.clear()
@@ -155,11 +229,10 @@ fn Typesetter.end_word(edit self, edit galley: Galley) {
     pen = Spot { line: galley.paragraph.lines.size, x: galley.x }
     wrap.place_word(galley.ruler, pen, word.widths, edit word.spots)
     if word.spots[0].line != word.spots[word.spots.size - 1].line {
-      @split_words.push(SplitWord { line: word.line, word: word.spelling })
+      @too_wide.push(TooWide { line: word.line, text: word.spelling, is_joined: false })
     }
   }
 
-  spec fits = wrap.span(word.widths, @font.gap) <= galley.ruler.width
   var placed = 0
   for at, op in word.ops {
     invariant are_labeled(galley.paragraph.ops, @labels.size)
@@ -198,7 +271,6 @@ fn Typesetter.end_word(edit self, edit galley: Galley) {
     }
   }
 
-  galley.text = proof_only(galley.text + [:blank])
   word.spelling.clear()
   word.ops.clear()
   word.widths.clear()
@@ -249,9 +321,13 @@ spec fn Typesetter.has_labels_of(self, galley: Galley) -> Bool {
 
 // The galley's text is in its paragraph, but for the word that's still being collected.
 spec fn Typesetter.has_text_of(self, galley: Galley) -> Bool {
-  marks(@labels, galley.paragraph.ops) == whole_words(@font, galley.text, galley.ruler.width)
-    and marks(@labels, @word.ops) == last_word(galley.text)
-    and @word.widths.sum() == last_word(galley.text).sum(mark => wording.width_of(@font, mark))
+  marks(@labels, galley.paragraph.ops) == whole_groups(@font, galley.text, galley.ruler.width)
+    and @has_word(last_word(galley.text))
+}
+
+spec fn Typesetter.has_word(self, word: [Mark]) -> Bool {
+  marks(@labels, @word.ops) == word
+    and @word.widths.sum() == word.sum(mark => wording.width_of(@font, mark))
 }
 
 spec fn Galley.fits(self, font: Font) -> Bool {

@@ -2,7 +2,7 @@ import ./helpers { block_font, block_letter }
 import ./markup
 
 // Sets text on lines of 23 pixels, which hold six ordinary letters. The result has a | after each
-// line, a * for each op that isn't a letter, and then any words that were split.
+// line, a * for each op that isn't a letter, and then any text that was too wide.
 fn outline(text: Str) -> Text {
   var pieces = List<Piece>()
   markup.parse(text, 7, edit pieces)
@@ -24,7 +24,7 @@ fn outline(text: Str) -> Text {
     }
   }
 
-  for split in typesetter.split_words { out.add(" {split.line}:{split.word}") }
+  for wide in typesetter.too_wide { out.add(" {wide.line}:{wide.text}") }
   out
 }
 

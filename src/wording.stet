@@ -147,6 +147,8 @@ pub spec fn tied(word: [Mark], fits: Bool) -> [Mark] {
 // The letters and cues among some ops.
 pub spec fn marks(labels: [Text], ops: [Op]) -> [Mark] {
   claim letter_count(result) == ops.count(op => op is :letter(_))
+  claim result.any(mark => is_joint(mark))
+    == ops.any(op => op is :letter(letter) and letter.glyph == space_glyph)
 
   op = ops.last() else return []
   marks(labels, ops[..ops.size - 1]) + match op {

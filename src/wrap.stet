@@ -8,6 +8,11 @@ pub type LineWidth = Int where max_glyph_size <= it <= 1000
 // A line's measurements, in pixels.
 pub data Ruler { width: LineWidth, gap: Spacing, space: Width }
 
+// Whether letters of these widths fit on one line.
+pub fn Ruler.holds(self, widths: [Width]) -> Bool { @width_of(widths) <= @width }
+
+fn Ruler.width_of(self, widths: [Width]) -> Int { widths.sum() + @gap * (widths.size - 1) }
+
 pub data Spot { line: Size, x: Size }
 
 // Fills `spots` with the left edge of each letter of a word. `pen` is the right edge of the letter
@@ -38,7 +43,7 @@ pub fn place_word(ruler: Ruler, pen: Spot, widths: [Width], edit spots: List<Spo
     spots[0].line == pen.line
   }
 
-  word_width = widths.sum() + ruler.gap * (widths.size - 1)
+  word_width = ruler.width_of(widths)
   var line = pen.line, x = if pen.x == 0 { 0 } else { pen.x + ruler.space + 2 * ruler.gap }
   if x > 0 and x + word_width > ruler.width { (line, x) = (line + 1, 0) }
 

@@ -10,4 +10,5 @@ diff - "$work/printed" <<'EXPECTED'
 20,000 scenes: 40000 cues, 0 warnings, at most 4 uploads
 one page: 40000 cues, 2 warnings, at most 4 uploads
 one word: 0 cues, 3 warnings, at most 4 uploads
+joined words: 0 cues, 3 warnings, at most 4 uploads
 EXPECTED
