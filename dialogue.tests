@@ -140,11 +140,14 @@ test "starting a scene forgets the cursor, and a button that's still down isn't 
   expect unit.frame().cursor_row is none
 }
 
-test "a scene that goes to itself takes a frame each time, and isn't warned of" {
+test "a scene that goes to itself takes a frame each time" {
   var empty = playing("@goto first"), ringing = playing("[cue !]\n@goto first")
   expect run(edit empty, 6, Buttons { skip: true }) == "tttttt"
   expect run(edit ringing, 6, Buttons { skip: true }) == "t!tt!t"
-  expect empty.warnings().is_empty() and ringing.warnings().is_empty()
+  for unit in [empty, ringing] {
+    expect unit.warnings().map(warning => "{warning}")
+      == ["line 3: scene `first` is in a loop of @gotos that never ends"]
+  }
 }
 
 test "starting `end` closes the window, even in a loop of gotos" {
@@ -279,6 +282,34 @@ test "a split word is reported at its line, in order with the other warnings" {
     "line 3: scene `first` takes 1,834 frames, and its limit is 1,800",
     "line 5: `abcdefg` is wider than a line, so it's split",
     "line 6: `abcde` is wider than a line, so it's split",
+  ]
+}
+
+// Takes a script with a / between its lines.
+fn loops_in(script: Str, limits: Limits = Limits {}) -> Text {
+  unit = Unit.new(Script.parse(script.replace("/", "\n")), pocket_font())
+  unit.warnings(limits)
+    .map(warning => "{warning}")
+    .join("; ")
+    .replace("is in a loop of @gotos that never ends", "loops")
+}
+
+test loops_in {
+  "@scene a/Hi/@goto a"               => "line 1: scene `a` loops"
+  "@scene a/@goto a"                  => "line 1: scene `a` loops"
+  "@scene a/@goto b/@scene c/@goto b/@scene b/@goto c/@scene d/@goto d" => "line 3: scene `c` loops; line 7: scene `d` loops"
+  "@scene shop/@option buy Buy/@option end Leave/@scene buy/Thanks./@goto shop" => ""
+  "@scene a/@option a Again"          => ""
+  "@scene a/@goto a/@scene b/@goto a" => "line 1: scene `a` loops"
+}
+
+test "a loop is warned of whatever the limits are, after its scene's other warnings" {
+  script = "@scene a/Hi/@goto a"
+  expect loops_in(script, Limits { frames: 1 << 56, pages: 1 << 56 }) == "line 1: scene `a` loops"
+  expect loops_in(script, Limits { frames: 0, pages: 0 }).split_text("; ").list() == [
+    "line 1: scene `a` takes 6 frames, and its limit is 0",
+    "line 1: scene `a` takes 1 page, and its limit is 0",
+    "line 1: scene `a` loops",
   ]
 }
 
