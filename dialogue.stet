@@ -94,9 +94,11 @@ pub fn Unit.new(
   Unit { player: Player.new(laid_out), tape: laid_out }
 }
 
-// Lists the scenes that run too long and the words that had to be parted or split.
+// Lists the scenes that run too long, the loops that never end, and the words that had to be parted
+// or split.
 pub fn Unit.warnings(self, limits: Limits = Limits {}) -> List<Warning> {
   claim audit.are_exact(@tape, limits, @tape.tracks.size, result)
+  claim audit.name_each_loop(@tape.tracks, @tape.gotos(), result)
 
   audit.warnings(@tape, limits)
 }

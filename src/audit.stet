@@ -1,5 +1,6 @@
 // Finds the scenes that run too long, by playing each one on the real player.
 
+import ./loops { starts_loop }
 import ./player { Buttons, Player }
 import ./tape { Tape, Track }
 
@@ -20,6 +21,7 @@ pub type Concern =
   | word_split(Text)
   // Words that unbreakable spaces join, which don't fit on a line together.
   | broken_at_space(Text)
+  | endless_loop(scene: Text)
 
 pub data Overrun { scene: Text, actual: Size, limit: Size }
 
@@ -30,6 +32,7 @@ pub Warning is Shown {
       :too_many_pages(overrun) => overrun.describe("page")
       :word_split(word) => "`{word}` is wider than a line, so it's split"
       :broken_at_space(words) => "`{words}` is wider than a line, so it's broken at a space"
+      :endless_loop(scene) => "scene `{scene}` is in a loop of @gotos that never ends"
     }
 
     "line {@line}: {message}"
@@ -45,6 +48,7 @@ pub fn warnings(tape: Tape, limits: Limits) -> List<Warning> {
   proved require tape.is_playable()
 
   claim are_exact(tape, limits, tape.tracks.size, result)
+  claim name_each_loop(tape.tracks, tape.gotos(), result)
 
   var found = tape.too_wide.map(wide => Warning {
     line: wide.line,
@@ -131,7 +135,7 @@ pub spec fn are_exact(tape: Tape, limits: Limits, scenes: Int, warnings: [Warnin
         })
     })
     and every warning in warnings {
-      warning.concern is :word_split(_) | :broken_at_space(_) or any scene in 0..scenes {
+      warning.concern is not (:too_many_frames(_) | :too_many_pages(_)) or any scene in 0..scenes {
         warning.is_true_of(tape.tracks[scene], time_of(tape, scene), limits)
       }
     }
@@ -147,8 +151,25 @@ spec fn Warning.is_true_of(self, track: Track, time: Time, limits: Limits) -> Bo
       and over.actual == time.pages
       and over.limit == (track.max_pages else limits.pages)
       and over.actual > over.limit
-    :word_split(_) | :broken_at_space(_) => false
+    :word_split(_) | :broken_at_space(_) | :endless_loop(_) => false
   }
+}
+
+// Each of these scenes that starts a loop is warned of once, and no other is.
+pub spec fn name_each_loop(tracks: [Track], gotos: [u32?], warnings: [Warning]) -> Bool {
+  warnings.count(warning => warning.concern is :endless_loop(_))
+      == range_list(0, tracks.size).count(scene => starts_loop(gotos, scene))
+    and (every scene, track in tracks {
+      not starts_loop(gotos, scene) or any warning in warnings { warning.is_of_loop_at(track) }
+    })
+    and every warning in warnings {
+      warning.concern is not :endless_loop(_)
+        or any scene, track in tracks { starts_loop(gotos, scene) and warning.is_of_loop_at(track) }
+    }
+}
+
+spec fn Warning.is_of_loop_at(self, track: Track) -> Bool {
+  @line == track.line and @concern is :endless_loop(scene) and scene == track.name
 }
 
 pub spec data Time { frames: Int, pages: Int }

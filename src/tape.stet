@@ -78,6 +78,13 @@ pub data Tape {
   too_wide: List<TooWide>,
 }
 
+// Where each scene's @goto leads, if it has one to another scene or to itself.
+pub fn Tape.gotos(self) -> List<u32?> {
+  proved require @is_playable()
+
+  @tracks.map(track => if @ops[track.last] is :goto(scene) { scene } else { none })
+}
+
 // A `line` is a line of the script.
 pub type LayoutError =
   | too_few_uploads(needed: Int)

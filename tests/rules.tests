@@ -344,7 +344,7 @@ test "exactly the scenes that take too long to play are warned of" (seed: u64) {
     match warning.concern {
       :too_many_frames(overrun) => reported.push("{overrun.scene}: {overrun.actual} frames")
       :too_many_pages(overrun) => reported.push("{overrun.scene}: {overrun.actual} pages")
-      :word_split(_) | :broken_at_space(_) => {}
+      :word_split(_) | :broken_at_space(_) | :endless_loop(_) => {}
     }
   }
 
