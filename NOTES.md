@@ -2,8 +2,7 @@
 
 ## Open questions
 - **Should a `@goto` count toward a scene's length?** Each scene is timed by itself, so a long chain
-  of short scenes gets no warning. Nor does a loop of them, which the player can never leave, with or
-  without text. Only the game can, with `start`. The other way is to warn of loops, or time chains.
+  of short scenes gets no warning.
 - **Should lines break anywhere but at spaces and tabs?** They don't break at hyphens, dashes or the
   full-width space. So `north-north-east` or a Japanese sentence is one word, which is split and
   warned of if it's wider than a line. A script's lines are also joined by a space, in any language.
@@ -28,10 +27,12 @@
    button to say that I've read it.
 7. I'm warned of exactly the scenes that run too long.
 8. A scene always gets to its end, and a `@goto` or an option leads to the scene that it names.
+9. I'm warned of every loop of `@goto`s, once, and never of one that isn't there.
 
 ## Other rules
 - A scene is timed by itself, for a player who never hurries and turns each page at once. A choice
   counts as a page, and the scenes that it leads to aren't counted.
+- A loop's warning comes after any other for its `@scene` line.
 - A run of spaces and tabs counts as one space, and takes no time to type.
 - An unbreakable space that doesn't give way is typed as a letter is. A script's line that has one isn't
   blank. `\` can't make one at the end of a script's line: that's refused.

@@ -110,13 +110,14 @@ rest of what a translator should look at, in the order of the script's lines:
 | A warning's `concern` | What it's about |
 |-|-|
 | `:too_many_frames`, `:too_many_pages` | A scene that's over its limits, which by default are 1,800 frames and 8 pages. |
+| `:endless_loop` | Scenes that lead back to the first by `@goto`s alone, so that only `start` gets the player out. It names the loop's scene that's first in the script, whatever the limits are. |
 | `:broken_at_space` | Joined words that are wider than a line together. |
 | `:word_split` | A word that's wider than a line by itself. |
 
 `measure(scene)` gives any scene's length. Try a script with the widest names that your game allows.
 
 A frame takes about 150 ns and allocates nothing. An 8 MB script is read, laid out and timed in
-under a second (bench/main.stet).
+under a second, and so are 100,000 scenes, however they're linked (bench/main.stet).
 
 ## What's proved, and what's tested
 
@@ -149,7 +150,10 @@ buttons. The claims are on `Unit`'s methods in dialogue.stet, and on the frames 
   for the player, and then the right button moves it on. Scenes can still lead to each other for ever.
 - **Exactly the scenes that run too long are warned of.** `measure` gives the frames and pages that
   the unit takes, step by step, for a player who never hurries and turns each page at once. Each
-  scene is timed by itself, so a chain or a loop of `@goto`s isn't warned of.
+  scene is timed by itself, so a chain of `@goto`s isn't added up.
+- **Every loop of `@goto`s is warned of once,** at the `@scene` line of its first scene, and no loop is
+  reported that isn't there. A scene that only leads into a loop isn't warned of, and nor is a way
+  back through a choice.
 
 The proofs start from a parsed `Script` and the rows given to `Font.add`, and stop at the `Frame`.
 src/wording.stet defines a script's words, and src/picture.stet what the window should show.
@@ -161,9 +165,10 @@ with scenes cut short at random, and comparing every line's pixels with a slow m
 - That `Unit.new` accepts whatever keeps to the limits above, and gives the right reason for the rest.
 - Where each word goes: the spaces between words, which line they're on, how a word that's too wide
   is split, and the warnings of such words and of joined ones.
+- The order of the warnings, their text, and that the search for loops ends and is quick.
 - That a scene stops for the player no more often than it has to, and scrolls no sooner.
 - Which option `up` and `down` move to, and that `cursor_row` is on that option's first line.
 - How long letters, pauses and scrolling take, the portrait, the blips, `Screen` and `Beeper`.
 
-Parsing, `Unit.new` and `measure` aren't proved free of panics. Their indexes and sums are checked at
+Parsing, `Unit.new`, `warnings` and `measure` aren't proved free of panics. Their indexes and sums are checked at
 run time, as is the row that you pass to `map_row`.

@@ -19,6 +19,31 @@ fn main() {
   time("one page", "@scene s0\n" + "{speech}\n".repeat(40_000))
   time("one word", "@scene s0\n" + "Mi".repeat(2_500_000))
   time("joined words", "@scene s0\n" + "Mi\u{a0}".repeat(2_000_000))
+
+  last = linked_scenes - 1
+  time_links("a chain", scene => if scene < last { "s{scene + 1}" } else { "end" })
+  time_links("a ring", scene => "s{(scene + 1) % linked_scenes}")
+  time_links("a ring in reverse", scene => "s{(scene + last) % linked_scenes}")
+  time_links("a chain into a loop", scene => "s{min(scene + 1, last)}")
+  time_links("a chain back into a loop", scene => "s{max(scene - 1, 0)}")
+  time_links(
+    "many ways into a ring",
+    scene => "s{linked_scenes / 2 + (scene + 1) % (linked_scenes / 2)}",
+  )
+  time_links("a loop each", scene => "s{scene}")
+}
+
+const linked_scenes = 100_000
+
+// Checks a script of empty scenes that each have a @goto.
+fn time_links(title: Str, target_of: fn(Int) -> Text) {
+  var source = ""
+  for scene in 0..linked_scenes { source.add("@scene s{scene}\n@goto {target_of(scene)}\n") }
+
+  started = Clock.monotonic()
+  warnings = Unit.new(Script.parse(source), dialogue.pocket_font()).warnings()
+  Log.line("{source.size} bytes: checked in {Clock.monotonic() - started}")
+  Console.print("{title}: {warnings.size} warnings, from {warnings.first_items(1)}")
 }
 
 fn time(title: Str, source: Str) {

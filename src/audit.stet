@@ -55,8 +55,10 @@ pub fn warnings(tape: Tape, limits: Limits) -> List<Warning> {
     concern: if wide.is_joined { :broken_at_space(wide.text) } else { :word_split(wide.text) },
   })
 
+  loop_starts = loops.find_starts(tape.gotos())
   for number, track in tape.tracks {
     invariant are_exact(tape, limits, number, found)
+    invariant name_each_loop(tape.tracks[..number], tape.gotos(), found)
 
     length = measure(tape, u32(number))
     if overrun(track.name, length.frames, track.max_frames else limits.frames) is some(frames) {
@@ -65,6 +67,10 @@ pub fn warnings(tape: Tape, limits: Limits) -> List<Warning> {
 
     if overrun(track.name, length.pages, track.max_pages else limits.pages) is some(pages) {
       found.push(Warning { line: track.line, concern: :too_many_pages(pages) })
+    }
+
+    if loop_starts[number] {
+      found.push(Warning { line: track.line, concern: :endless_loop(track.name) })
     }
   }
 

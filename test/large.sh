@@ -1,5 +1,6 @@
 #!/bin/sh
-# Runs the benchmark's large scripts, and checks that no cue is lost and no budget is broken.
+# Runs the benchmark's large scripts, and checks that no cue is lost, no budget is broken, and each
+# loop is found.
 set -e
 work=$(mktemp -d)
 trap 'rm -r "$work"' EXIT
@@ -11,4 +12,11 @@ diff - "$work/printed" <<'EXPECTED'
 one page: 40000 cues, 2 warnings, at most 4 uploads
 one word: 0 cues, 3 warnings, at most 4 uploads
 joined words: 0 cues, 3 warnings, at most 4 uploads
+a chain: 0 warnings, from []
+a ring: 1 warnings, from [line 1: scene `s0` is in a loop of @gotos that never ends]
+a ring in reverse: 1 warnings, from [line 1: scene `s0` is in a loop of @gotos that never ends]
+a chain into a loop: 1 warnings, from [line 199999: scene `s99999` is in a loop of @gotos that never ends]
+a chain back into a loop: 1 warnings, from [line 1: scene `s0` is in a loop of @gotos that never ends]
+many ways into a ring: 1 warnings, from [line 100001: scene `s50000` is in a loop of @gotos that never ends]
+a loop each: 100000 warnings, from [line 1: scene `s0` is in a loop of @gotos that never ends]
 EXPECTED
