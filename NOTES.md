@@ -1,20 +1,7 @@
 # Notes
 
 ## Open questions
-- **Should a `@goto` count toward a scene's length?** Each scene is timed by itself, so a long chain
-  of short scenes gets no warning.
-- **Should lines break anywhere but at spaces and tabs?** They don't break at hyphens, dashes or the
-  full-width space. So `north-north-east` or a Japanese sentence is one word, which is split and
-  warned of if it's wider than a line. A script's lines are also joined by a space, in any language.
-- **Should an option be refused for a word that only fits a full line?** An option's lines are one tile
-  narrower, for the cursor. Such a word is split, with a warning.
-- **Does hurrying turn pages?** The spec doesn't say. There are two buttons: `hurry` types at full
-  speed and stops at the end of a page, and `skip` turns the pages too. Neither answers a choice.
-- **Are "names" the speakers' or the player's?** Both are supported: a speaker's name goes on a
-  plate above the text, and `[name hero]` puts in a name that the game supplies.
-- **What is "too long"?** A scene is too long if it takes more frames or more pages than its limits.
-- **Who draws the portrait?** The spec gives the unit no portrait art. So a frame says whose face to
-  show, its mood, and whether its mouth and eyes are open, and the game draws it.
+None.
 
 ## Rules that must always hold
 1. No tile is reused while it is visible.
@@ -41,7 +28,10 @@
   A title with such a group is refused.
 - A group's warning has its unbreakable spaces as U+00A0, and comes before those of its split words.
 - In a font sheet, a space from outside ASCII is a letter, so a line that has one isn't blank.
-- A word that's wider than a line starts a new line, and is split with no hyphen.
+- Lines don't break at hyphens, dashes or the full-width space. So `north-north-east` or a Japanese
+  sentence is one word. A script's lines are joined by a space, in any language.
+- A word that's wider than a line starts a new line, and is split with no hyphen. So is one that's only
+  wider than an option's line: it's warned of, and not refused.
 - A choice whose options don't fit in the window together is refused, as is a title that's wider
   than a line. As much of the question stays above the options as there's room for.
 - The cursor wraps around. From no selection, `down` goes to the first option and `up` to the last.

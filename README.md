@@ -54,7 +54,7 @@ the window scrolls, and stops for the player first. demo/ferry.txt is a sample.
 | `@say ID MOOD`, `@narrate` | Sets who speaks the next pages. The mood can be left out. |
 | `@option SCENE TEXT` | Ends the scene with a choice, at one line for each option. The scene `end` closes the window. |
 | `@goto SCENE` | Ends the scene by going on to another. With no `@goto` or options, the window closes. |
-| `// …` | A comment. |
+| `// …` | A comment, which takes a whole line. After an option or any other text, `//` is shown as text. |
 
 | Tag | Meaning |
 |-|-|

@@ -37,6 +37,12 @@ test "a script is read into speakers, scenes and pages" {
   expect yard.ending is :goto(link) and script.follow(link) == 0
 }
 
+test "a comment takes a whole line" {
+  scene = Script.parse("@scene a\nHi // there\n@option end Yes // or no").scenes[0]
+  expect words(scene.pages[0].pieces) == "Hi // there "
+  expect scene.ending is :choice(options) and words(options[0].label) == "Yes // or no"
+}
+
 test "a script that was saved on Windows reads the same" {
   expect Script.parse("\u{feff}" + sample.replace("\n", "\r\n")).scenes
     == Script.parse(sample).scenes
