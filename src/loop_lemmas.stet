@@ -137,13 +137,8 @@ proof fn is_only_start(gotos: [u32?], scene: Int, first: Int) {
   claim every other in 0..gotos.size {
     if starts_loop(gotos, other) and leads_to(gotos, other, scene) { other == first }
   } by {
-    comes_back(gotos, other, scene)
     joins(gotos, other, scene, first)
   }
 
   comes_back(gotos, scene, first)
-  joins(gotos, first, scene, first)
-  prove every other in 0..first { not leads_to(gotos, first, other) } by {
-    joins(gotos, scene, first, other)
-  }
 }

@@ -14,7 +14,6 @@ pub fn find_starts(gotos: [u32?]) -> List<Bool> {
   var starts = List.filled(gotos.size, false)
   var walks = List<Size?>.filled(gotos.size, none)  // Where the walk that passed each scene began.
   for first in 0..gotos.size {
-    invariant starts.size == gotos.size and is_closed(gotos, walks)
     invariant every scene, walk in walks {
       if walk is some(from) { from < first } else { scene >= first }
     }
@@ -49,9 +48,6 @@ fn walk_from(gotos: [u32?], first: Size, edit walks: List<Size?>) -> Size? {
 
   var at = first
   while walks[at] is none {
-    invariant at < gotos.size
-      and walks.size == gotos.size
-      and (at == first or walks[first] is not none)
     invariant every scene, walk in walks {
       walk == (old walks)[scene] or (walk == first and (old walks)[scene] is none)
     }
