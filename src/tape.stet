@@ -82,6 +82,14 @@ pub data Tape {
 pub fn Tape.gotos(self) -> List<u32?> {
   proved require @is_playable()
 
+  // The claim about loops uses this too, so it can't show that these are the right links.
+  claim result.size == @tracks.size and every scene, track in @tracks {
+    match @ops[track.last] {
+      :goto(target) => result[scene] == target
+      else => result[scene] is none
+    }
+  }
+
   @tracks.map(track => if @ops[track.last] is :goto(scene) { scene } else { none })
 }
 
