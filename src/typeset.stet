@@ -140,7 +140,8 @@ fn Typesetter.add_text(edit self, text: Str, line: Int, edit galley: Galley) fai
   }
 }
 
-fn Typesetter.add_letter(edit self, char: Char, letter: Letter, line: Int) {
+// A call for each letter would add a tenth to the layout's time.
+inline fn Typesetter.add_letter(edit self, char: Char, letter: Letter, line: Int) {
   proved require letter.glyph < @font.glyphs.size, letter.row == 0
 
   @word.line = line
