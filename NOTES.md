@@ -23,10 +23,10 @@ None.
 - A run of spaces and tabs counts as one space, and takes no time to type.
 - An unbreakable space that doesn't give way is typed as a letter is. A script's line that has one isn't
   blank. `\` can't make one at the end of a script's line: that's refused.
-- An unbreakable space counts toward the width of its group even at either end, or beside another. So
-  a group that's too wide starts a new line and is warned of, even if it then takes one line or none.
-  A title with such a group is refused.
-- A group's warning has its unbreakable spaces as U+00A0, and comes before those of its split words.
+- Every unbreakable space counts toward the width of joined words, even at either end or beside
+  another. If that's too wide, they start a new line and are warned of, though they may then take just
+  one line, or none. A title with such words is refused.
+- The warning of joined words spells their spaces as U+00A0, and comes before those of any that are split.
 - In a font sheet, a space from outside ASCII is a letter, so a line that has one isn't blank.
 - Lines don't break at hyphens, dashes or the full-width space. So `north-north-east` or a Japanese
   sentence is one word. A script's lines are joined by a space, in any language.

@@ -104,13 +104,13 @@ frame. A line is two tiles high if the font is over 8 pixels. The pool only has 
 above one full line, or above a choice's options. If it can't fill the window, lines scroll away
 sooner. A frame needs enough uploads for the font's widest letter, which is `tiles_per_letter()`.
 
-`Unit.new` fails on what it can't show, such as a letter that the font lacks. `warnings()` lists the
-rest of what a translator should look at, in the order of the script's lines:
+`Unit.new` fails on what it can't show, such as a letter that the font lacks. `warnings()` lists
+what a translator should look at, in the order of the script's lines:
 
 | A warning's `concern` | What it's about |
 |-|-|
 | `:too_many_frames`, `:too_many_pages` | A scene that's over its limits, which by default are 1,800 frames and 8 pages. |
-| `:endless_loop` | Scenes that lead back to the first by `@goto`s alone, so that only `start` gets the player out. It names the loop's scene that's first in the script, whatever the limits are. |
+| `:endless_loop` | Scenes that lead back to the first by `@goto`s alone, so that only `start` gets the player out. It names the one that comes first in the script. No limit turns it off. |
 | `:broken_at_space` | Joined words that are wider than a line together. |
 | `:word_split` | A word that's wider than a line by itself. |
 
@@ -170,5 +170,5 @@ with scenes cut short at random, and comparing every line's pixels with a slow m
 - Which option `up` and `down` move to, and that `cursor_row` is on that option's first line.
 - How long letters, pauses and scrolling take, the portrait, the blips, `Screen` and `Beeper`.
 
-Parsing, `Unit.new`, `warnings` and `measure` aren't proved free of panics. Their indexes and sums are checked at
-run time, as is the row that you pass to `map_row`.
+Parsing, `Unit.new`, `warnings` and `measure` aren't proved free of panics. Their indexes and sums are
+checked at run time, as is the row that you pass to `map_row`.
