@@ -15,6 +15,11 @@ None.
 7. I'm warned of exactly the scenes that run too long.
 8. A scene always gets to its end, and a `@goto` or an option leads to the scene that it names.
 9. I'm warned of every loop of `@goto`s, once, and never of one that isn't there.
+10. A scene shows just what a new unit would show, given the names as they stood at its first step. It
+    never mixes old names with new.
+11. A refused change of names leaves everything as it was.
+
+All of these hold whenever names change.
 
 ## Other rules
 - A scene is timed by itself, for a player who never hurries and turns each page at once. A choice
@@ -35,8 +40,9 @@ None.
 - A choice whose options don't fit in the window together is refused, as is a title that's wider
   than a line. As much of the question stays above the options as there's room for.
 - The cursor wraps around. From no selection, `down` goes to the first option and `up` to the last.
-- A name is plain text, so tags in it do nothing. It's fixed when the unit is made: to change it, make
-  a new unit.
+- A name is plain text, so tags in it do nothing.
+- A name in a speaker's title counts as used, even if that speaker never speaks.
+- Giving a name the text that it already has isn't a change, and lays nothing out again.
 - Text isn't normalized, so an accent that's typed as a separate character needs its own glyph.
 - A page with no letters doesn't wait for the player.
 - A cue ends its frame, so a frame has at most one.
