@@ -118,17 +118,19 @@ pub fn Unit.measure(self, scene: Str) -> Length fails UnknownScene {
 pub fn Unit.start(edit self, scene: Str) fails UnknownScene {
   claim succeeds == (scene == script.end_target or @tape.track_numbers.has(scene))
   claim if scene == script.end_target {
-    @player.at == tape.closing_at
+    @player.is_about_to_play(none)
   } else {
-    fails or any track in @tape.tracks { track.name == scene and @player.at == track.start }
+    fails
+      or (@player.scene is some(number) and @tape.tracks[number].name == scene and @player.at == 0)
   }
 
   claim identical(@tape, old @tape) and identical(@player.canvas, old @player.canvas)
   claim identical(@player.held, old @player.held) and (fails or @frame().cursor_row is none)
+  claim identical(@player.track, old @player.track)
   claim @player.cue == old @player.cue and @player.answer == old @player.answer
   claim if fails { identical(self, old self) }
 
-  @player.start(@tape, if scene == script.end_target { none } else { @find(scene) })
+  @player.start(if scene == script.end_target { none } else { @find(scene) })
 }
 
 fn Unit.find(self, scene: Str) -> u32 fails UnknownScene {
@@ -138,7 +140,8 @@ fn Unit.find(self, scene: Str) -> u32 fails UnknownScene {
 // Runs one frame, which `frame` then returns.
 pub fn Unit.step(edit self, buttons: Buttons = Buttons {}) {
   spec before = (old self).frame()
-  spec ops = old @tape.ops
+  spec track = (old @player).next_track(old @tape)
+  spec ops = track.ops
   spec from = old @player.at
   spec has_jumped = (old @player).will_jump(old @tape, buttons)
   spec held = old @player.held
@@ -164,6 +167,9 @@ pub fn Unit.step(edit self, buttons: Buttons = Buttons {}) {
     }
   }
 
+  // A scene keeps the track that it took at its first step.
+  claim has_jumped or (identical(@player.track.value, track) and @player.at > 0)
+
   // A scene only runs forward, and each letter is on the screen in the frame that passes it.
   claim has_jumped
     or (from <= @player.at and every at in from..@player.at {
@@ -173,7 +179,7 @@ pub fn Unit.step(edit self, buttons: Buttons = Buttons {}) {
   // A frame has a cue just if it passed one, and it never passes two.
   claim @frame().cue
     == if not has_jumped and from < @player.at and ops[@player.at - 1] is :cue(label) {
-      @tape.labels[label][..]
+      track.labels[label][..]
     } else {
       none
     }
@@ -184,9 +190,9 @@ pub fn Unit.step(edit self, buttons: Buttons = Buttons {}) {
   // Only up and down move the cursor.
   claim (@frame().answer is not none) == (is_pressed and before.cursor_row is not none)
   claim if @frame().answer is some(option) {
-    ops[from] is :choice(number)
-      and before.cursor_row == Int(@tape.choices[number][option].row)
-      and @player.at == @tape.start_of(@tape.choices[number][option].scene)
+    ops[from] is :choice
+      and before.cursor_row == Int(track.answers[option].row)
+      and @player.is_about_to_play(track.answers[option].scene)
       and @frame().cursor_row is none
   }
 
@@ -201,7 +207,7 @@ pub fn Unit.step(edit self, buttons: Buttons = Buttons {}) {
     @frame().cursor_row is not none
   }
 
-  claim if has_jumped and ops[from] is :goto(scene) { @player.at == @tape.start_of(scene) }
+  claim if has_jumped and ops[from] is :goto(scene) { @player.is_about_to_play(scene) }
 
   // It only stands still when it's waiting for the player, or has finished.
   claim match before.status {
@@ -232,8 +238,9 @@ pub fn Unit.step(edit self, buttons: Buttons = Buttons {}) {
 pub fn Unit.frame(self) -> Frame {
   claim never allocates
   claim never panics
-  claim (result.status is :done) == (@tape.ops[@player.at] is :stop and @player.wait == 0)
-  claim (result.status is :choosing) == (@tape.ops[@player.at] is :choice(_) and @player.wait == 0)
+  claim (result.status is :done) == (@player.track.ops[@player.at] is :stop and @player.wait == 0)
+  claim (result.status is :choosing)
+    == (@player.track.ops[@player.at] is :choice and @player.wait == 0)
   claim result.columns == @tape.window.columns
     and result.title_rows == @tape.font.height.ceil_div(8)
   claim result.rows == (1 + @tape.window.lines) * result.title_rows

@@ -224,6 +224,17 @@ test "the portrait follows the speaker and the mood, and leaves with the window"
   expect faces == ["al/glad", "al/sad", "sign/", "-"]
 }
 
+test "the cue and the portrait outlast their scene, and the portrait any empty ones after it" {
+  var unit = playing("@say al glad\n[mood sad][cue x]\n@scene a\n@goto b\n@scene b\n@say al\nb")
+  expect run(edit unit, 2) == "tx"
+  unit.start("a")
+  expect unit.frame().cue == "x" and unit.frame().portrait?.mood == "sad"
+  unit.step()
+  expect unit.frame().cue is none and unit.frame().portrait?.mood == "sad"
+  unit.step()
+  expect unit.frame().portrait?.mood == ""
+}
+
 test "the portrait blinks while it waits" {
   var unit = playing("@say al\na"), blinking = List<Int>()
   for number in 0..200 {
@@ -329,7 +340,11 @@ fn unit_of(scene: Str) -> Unit {
 
 // Each letter's glyph, row and x.
 fn placed_letters(unit: Unit) -> List<(u32, u8, u16)> {
-  unit.tape.ops.filter_map(op => if op is :letter(it) { (it.glyph, it.row, it.x) } else { none })
+  unit.tape.tracks[0].ops.filter_map(op => if op is :letter(it) {
+    (it.glyph, it.row, it.x)
+  } else {
+    none
+  })
 }
 
 // Gives each line as it's placed, with / between lines and _ for an unbreakable space. Then come

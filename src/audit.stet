@@ -50,7 +50,7 @@ pub fn warnings(tape: Tape, limits: Limits) -> List<Warning> {
   claim are_exact(tape, limits, tape.tracks.size, result)
   claim name_each_loop(tape.tracks, tape.gotos(), result)
 
-  var found = tape.too_wide.map(wide => Warning {
+  var found = tape.tracks.flat_map(track => track.too_wide).map(wide => Warning {
     line: wide.line,
     concern: if wide.is_joined { :broken_at_space(wide.text) } else { :word_split(wide.text) },
   })
@@ -90,40 +90,40 @@ pub fn measure(tape: Tape, scene: u32) -> Length {
 
   track = tape.tracks[scene]
   var player = started(tape, scene), frames = 0, pages = 0
-  while player.at < track.last {
+  while player.at < track.last() {
     invariant player.is_within(tape, track) and player.wait == 0
     invariant frames + time_left(tape, track, player).frames == time_of(tape, scene).frames
     invariant pages + time_left(tape, track, player).pages == time_of(tape, scene).pages
-    decreases (track.last - player.at, 16 - player.scroll, Int(player.held.confirm))
+    decreases (track.last() - player.at, 16 - player.scroll, Int(player.held.confirm))
 
-    buttons = patient_buttons(tape, player)
+    buttons = patient_buttons(player)
     player.step(tape, buttons)
     proof wait_takes_its_frames(tape, track, player)
     frames += 1 + player.sit_out_wait()
     pages += Int(buttons.confirm)
   }
 
-  Length { frames, pages: pages + Int(tape.ops[track.last] is :choice(_)) }
+  Length { frames, pages: pages + Int(track.ops[track.last()] is :choice) }
 }
 
 fn started(tape: Tape, scene: u32) -> Player {
   proved require tape.is_playable(), scene < tape.tracks.size
 
   var player = Player.new(tape)
-  player.start(tape, scene)
+  player.start(scene)
   player
 }
 
 // Someone who never hurries, and turns each page as soon as it's offered.
-fn patient_buttons(tape: Tape, player: Player) -> Buttons {
-  proved require player.is_on(tape)
+fn patient_buttons(player: Player) -> Buttons {
+  proved require player.at < player.track.ops.size
 
   // `time_of` uses these too, so it can't show that they're the right buttons.
   claim not (result.hurry or result.skip)
-  claim if result.confirm { player.status(tape) is :prompting }
+  claim if result.confirm { player.status() is :prompting }
   claim never panics
 
-  Buttons { confirm: player.status(tape) is :prompting and not player.held.confirm }
+  Buttons { confirm: player.status() is :prompting and not player.held.confirm }
 }
 
 // Of the first `scenes` scenes, each that's over a limit is warned of, and no other is. A scene's
@@ -191,18 +191,18 @@ pub spec fn time_of(tape: Tape, scene: Int) -> Time {
 
 spec fn time_left(tape: Tape, track: Track, player: Player) -> Time {
   decreases (
-    max(track.last - player.at, 0),
+    max(track.last() - player.at, 0),
     player.wait,
     max(16 - player.scroll, 0),
     Int(player.held.confirm),
   )
 
   if not player.is_within(tape, track) { return Time { frames: 0, pages: 0 } }
-  if player.at == track.last and player.wait == 0 {
-    return Time { frames: 0, pages: Int(tape.ops[track.last] is :choice(_)) }
+  if player.at == track.last() and player.wait == 0 {
+    return Time { frames: 0, pages: Int(track.ops[track.last()] is :choice) }
   }
 
-  buttons = patient_buttons(tape, player)
+  buttons = patient_buttons(player)
   rest = time_left(tape, track, player.after_step(tape, buttons))
   Time { frames: 1 + rest.frames, pages: Int(buttons.confirm) + rest.pages }
 }

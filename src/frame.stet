@@ -36,35 +36,31 @@ pub fn of_player(player: Player, tape: Tape) -> Frame {
   claim never panics
 
   Frame {
-    status: player.status(tape),
+    status: player.status(),
     uploads: player.canvas.uploads(),
     columns: tape.window.columns,
     rows: (1 + tape.window.lines) * tape.font.tile_rows(),
     title_rows: tape.font.tile_rows(),
     scroll: player.scroll,
-    portrait: portrait(player.actor, tape),
+    portrait: portrait(player.actor, tape, player.track.labels),
     tone: player.actor.tone(),
-    cue: if player.cue is some(label) { tape.labels[label][..] } else { none },
-    cursor_row: cursor_row(player, tape),
+    cue: if player.cue is some(label) { player.track.labels[label][..] } else { none },
+    cursor_row: cursor_row(player),
     answer: player.answer,
     canvas: player.canvas,
   }
 }
 
-fn portrait(actor: Actor, tape: Tape) -> Portrait? {
+fn portrait(actor: Actor, tape: Tape, labels: [Text]) -> Portrait? {
   Portrait {
     speaker: tape.voices[try actor.speaker].speaker,
-    mood: tape.labels[actor.mood],
+    mood: labels[actor.mood],
     is_mouth_open: actor.tone() is not none,
     is_blinking: actor.is_blinking(),
   }
 }
 
-fn cursor_row(player: Player, tape: Tape) -> Size? {
-  option = try player.cursor
-  :choice(number) = tape.ops[player.at] else panic("there's only a cursor during a choice")
-  tape.choices[number][option].row
-}
+fn cursor_row(player: Player) -> Size? { player.track.answers[try player.cursor].row }
 
 // The tiles of one row of the map, from left to right. Tile 0 is blank, and is never uploaded.
 pub fn Frame.map_row(self, row: Size) -> [u8] {

@@ -6,10 +6,10 @@ import ./font { Font }
 import ./glyph { tile_size }
 import ./picture { is_read }
 import ./plan { Plan }
-import ./script { Link, Option, Page, Scene, Script, Turn }
+import ./script { Link, Option, Page, Scene, Script, Speaker, Turn }
 import ./tape {
   Answer, LayoutError, Letter, Op, Tape, Track, Voice, Window, are_labeled, are_linked, ends_as,
-  is_closed, is_ending, leads_to,
+  is_ending, leads_to,
 }
 import ./typeset { Delivery, Paragraph, Typesetter, ends_by }
 import ./wording { Mark, marks, pen_after, ties_hold }
@@ -20,14 +20,15 @@ const option_indent = tile_size
 // Titles and options are labels, which nobody says.
 const at_once = Delivery { frames: 0, is_spoken: false }
 
+// One scene that's being laid out.
 type Layout {
   script: read Script,
   font: read Font,
   window: Window,
   typesetter: Typesetter,
-  titles: List<Paragraph> = [],
-  ops: List<Op> = [:turn(none, 0), :stop],
-  choices: List<List<Answer>> = [],
+  titles: [Paragraph],
+  ops: List<Op> = [],
+  answers: List<Answer> = [],
   title_tiles: Int = 0,
   line_tiles: List<Int> = [],  // The tiles set aside for each line in the window, from the top.
   indents: ProofOnly<List<Int>> = proof_only([]),  // The column that each line's tiles start at.
@@ -42,93 +43,108 @@ pub fn lay_out(script: Script, font: Font, window: Window, names: Map<Text, Text
 
   if window.uploads < font.tiles_per_letter() { fail :too_few_uploads(font.tiles_per_letter()) }
 
-  var layout = Layout { script, font, window, typesetter: Typesetter.new(font, names) }
-  layout.set_titles()
-  proof plan.after_turn(layout.plan(), font, window, [], :turn(none, 0))
-  proof plan.after_leaving(layout.plan(), font, window, [:turn(none, 0)], :stop)
-  prove layout.ops == [Op.turn(none, 0)] + [Op.stop]
-
-  var tracks = List<Track>()
+  titles = set_titles(script.cast, font, window, names)
+  var tracks = List<Frozen<Track>>()
   for number, scene in script.scenes {
-    invariant layout.is_sound() and layout.is_all_read()
-    invariant identical(layout.font, font) and layout.window == window
-    invariant identical(layout.script, script) and is_closed(layout.ops) and tracks.size == number
-    invariant identical(layout.typesetter.names, names)
-    invariant every done, track in tracks {
-      track.is_on(layout.ops)
-        and track.is_of(script, done, layout.ops, layout.choices)
-        and layout.has_wording(track, script.scenes[done])
+    invariant tracks.size == number and every done, track in tracks {
+      is_track_of(track, script, script.scenes[done], font, window, names)
     }
 
-    tracks.push(layout.add_scene(scene))
+    tracks.push(Frozen.of(lay_out_scene(script, scene, font, window, names, titles)))
   }
 
-  proof plan.consequences(layout.plan(), font, window, layout.ops)
   Tape {
     font,
     window,
-    ops: take layout.ops,
-    labels: take layout.typesetter.labels,
     voices: script.cast.map(speaker => Voice { speaker: speaker.id, pitch: speaker.pitch }),
-    choices: take layout.choices,
     tracks,
     track_numbers: script.scene_numbers,
-    too_wide: take layout.typesetter.too_wide,
+    closing: Frozen.of(tape.closing_track()),
   }
 }
 
 // Sets each speaker's title, and checks that a full line of text can be shown below any of them.
-fn Layout.set_titles(edit self) fails LayoutError {
-  proved require @titles.is_empty(), identical(@typesetter.font, @font), @typesetter.is_idle()
+fn set_titles(
+  cast: [Speaker],
+  font: Font,
+  window: Window,
+  names: Map<Text, Text>,
+) -> List<Paragraph> fails LayoutError {
+  claim if succeeds { are_titles(result, cast, font, window, names) }
 
-  claim if succeeds { @is_ready() and @has_names_of(old self) }
+  var typesetter = Typesetter.new(font, names), titles = List<Paragraph>(), most_tiles = 0
+  for number, speaker in cast {
+    invariant typesetter.is_idle() and titles.size == number and most_tiles >= 0
+    invariant identical(typesetter.font, font) and identical(typesetter.names, names)
+    invariant every done, title in titles { is_title(title, cast[done], font, window, names) }
 
-  var most_tiles = 0
-  for number, speaker in @script.cast {
-    invariant @typesetter.is_idle() and @titles.size == number and @has_names_of(old self)
-    invariant identical(@typesetter.font, @font) and @has_titles() and most_tiles >= 0
-
-    title = @typesetter.set(speaker.title, @line_width(), at_once)
+    title = typesetter.set(speaker.title, window.line_width(), at_once)
+    if not typesetter.labels.is_empty() { panic("a title has no cues or moods") }
 
     // Joined words that are too wide may take one line once their spaces have run together.
-    if title.lines.size > 1 or not @typesetter.too_wide.is_empty() {
+    if title.lines.size > 1 or not typesetter.too_wide.is_empty() {
       fail :title_too_wide(speaker.line)
     }
 
-    most_tiles = max(most_tiles, @tiles_of(title))
-    proof wording.joined(@font, [], title.ops[..title.start_of(1)], title.last_line())
-    @titles.push(title)
+    most_tiles = max(most_tiles, tiles_of(font, title))
+    proof wording.joined(font, [], title.ops[..title.start_of(1)], title.last_line())
+    titles.push(title)
   }
 
-  needed = most_tiles + @tiles_across(@line_width())
-  if @window.tiles < needed { fail :too_few_tiles(needed) }
+  needed = most_tiles + tiles_across(font, window.line_width())
+  if window.tiles < needed { fail :too_few_tiles(needed) }
+  titles
 }
 
-fn Layout.add_scene(edit self, scene: Scene) -> Track fails LayoutError {
-  proved require @is_sound(), @is_all_read()
+fn lay_out_scene(
+  script: Script,
+  scene: Scene,
+  font: Font,
+  window: Window,
+  names: Map<Text, Text>,
+  titles: [Paragraph],
+) -> Track fails LayoutError {
+  proved require are_titles(titles, script.cast, font, window, names)
+  proved require scene.is_complete(), scene.ending.leads_within(script.scene_numbers)
+
+  claim if succeeds { is_track_of(result, script, scene, font, window, names) }
+
+  var layout = Layout { script, font, window, typesetter: Typesetter.new(font, names), titles }
+  layout.add_scene(scene)
+  proof plan.consequences(layout.plan(), font, window, layout.ops)
+  Track {
+    name: scene.name,
+    line: scene.line,
+    max_frames: scene.max_frames,
+    max_pages: scene.max_pages,
+    ops: take layout.ops,
+    labels: take layout.typesetter.labels,
+    answers: take layout.answers,
+    too_wide: take layout.typesetter.too_wide,
+  }
+}
+
+fn Layout.add_scene(edit self, scene: Scene) fails LayoutError {
+  proved require @is_sound(), @ops.is_empty()
   proved require scene.is_complete(), scene.ending.leads_within(@script.scene_numbers)
 
-  claim if succeeds { @is_sound() and @is_all_read() }
+  claim if succeeds { @is_sound() and @has_names_of(old self) }
   claim if succeeds {
-    (old @ops).is_prefix_of(@ops) and (old @choices).is_prefix_of(@choices)
+    @said() == wording.of_scene(@font, @typesetter.names, @script, scene, @line_width())
   }
 
-  claim if succeeds { @has_names_of(old self) and @has_wording(result, scene) }
-  claim if succeeds { result.is_on(@ops) and result.last == @ops.size - 1 }
-  claim if succeeds { ends_as(@script, scene.ending, @ops[result.last], @choices) }
   claim if succeeds {
-    (result.name, result.line, result.max_frames, result.max_pages)
-      == (scene.name, scene.line, scene.max_frames, scene.max_pages)
+    @ops.first() is some(:turn(_, _) | :goto(_))
+      and continues(@ops[..@ops.size - 1], [])
+      and ends_as(@script, scene.ending, @ops[@ops.size - 1], @answers)
   }
 
-  start = @ops.size
   for number, page in scene.pages {
     invariant @is_sound() and @continues(old self)
-    invariant @said()
-      == (old self).said() + scene.pages[..number].flat_map(
-        done => wording.of_page(@font, @typesetter.names, @script, done, @line_width())
-      )
-    invariant if number == 0 { @ops.size == start } else { @ops.get(start) is some(:turn(_, _)) }
+    invariant @said() == scene.pages[..number].flat_map(
+      done => wording.of_page(@font, @typesetter.names, @script, done, @line_width())
+    )
+    invariant if number == 0 { @ops.is_empty() } else { @ops.first() is some(:turn(_, _)) }
     invariant (number == scene.pages.size and scene.ending is :choice(_)) or @is_all_read()
 
     @add_page(page)
@@ -141,17 +157,6 @@ fn Layout.add_scene(edit self, scene: Scene) -> Track fails LayoutError {
     :stop => @add_goto(none)
     :goto(link) => @add_goto(@target(link))
     :choice(options) => @add_choice(options)
-  }
-
-  proof wording.joined(@font, @typesetter.labels, old @ops, @ops[start..@ops.size - 1])
-  prove old @ops + @ops[start..@ops.size - 1] == @ops[..@ops.size - 1]
-  Track {
-    name: scene.name,
-    line: scene.line,
-    max_frames: scene.max_frames,
-    max_pages: scene.max_pages,
-    start,
-    last: @ops.size - 1,
   }
 }
 
@@ -194,7 +199,7 @@ fn Layout.add_turn(edit self, turn: Turn?) {
   }
 
   op = Op.turn(u32(speaker), @typesetter.add_label(mood))
-  @title_tiles = @tiles_of(@titles[speaker])
+  @title_tiles = tiles_of(@font, @titles[speaker])
   proof plan.after_turn(@plan(), @font, @window, @ops, op)
   @ops.push(op)
   proof plan.after_text(@plan(), @font, @window, @ops, @titles[speaker].ops)
@@ -243,15 +248,12 @@ fn Layout.add_choice(edit self, options: [Option]) fails LayoutError {
   claim if succeeds {
     @ops.size > old @ops.size
       and continues(@ops[..@ops.size - 1], old @ops)
-      and @ops[@ops.size - 1] is :choice(number)
-      and number == old @choices.size
+      and @ops[@ops.size - 1] is :choice
   }
 
   claim if succeeds {
-    @choices.last() is some(answers)
-      and @choices == old @choices + [answers]
-      and answers.size == options.size
-      and every at, option in options { leads_to(@script, option.link, answers[at].scene) }
+    @answers.size == options.size
+      and every at, option in options { leads_to(@script, option.link, @answers[at].scene) }
   }
 
   var labels = List<Paragraph>(), lines = 0, tiles = 0
@@ -272,7 +274,7 @@ fn Layout.add_choice(edit self, options: [Option]) fails LayoutError {
     var label = @typesetter.set(option.label, @line_width() - option_indent, at_once)
     if label.lines.is_empty() { label.lines.push(typeset.Line { end: 0, width: 0 }) }
     lines += label.lines.size
-    tiles += @tiles_of(label)
+    tiles += tiles_of(@font, label)
     labels.push(label)
   }
 
@@ -293,11 +295,10 @@ fn Layout.add_choice(edit self, options: [Option]) fails LayoutError {
     @add_paragraph(label, option_indent)
   }
 
-  op = Op.choice(u32(@choices.size))
   proof plan.consequences(@plan(), @font, @window, @ops)
-  proof plan.after_reading(@plan(), @plan(), @font, @window, @ops, op)
-  @ops.push(op)
-  @choices.push(answers)
+  proof plan.after_reading(@plan(), @plan(), @font, @window, @ops, :choice)
+  @ops.push(:choice)
+  @answers = answers
 }
 
 // `indent` is a whole number of tiles, in pixels.
@@ -338,7 +339,7 @@ fn Layout.add_line(edit self, ops: [Op], width: Size, indent: u16) {
   claim @is_sound() and @continues(old self)
   claim @said() == (old self).said() + marks(@typesetter.labels, ops)
 
-  tiles = @tiles_across(width)
+  tiles = tiles_across(@font, width)
   @make_room(1, tiles)
   row = @next_row()
 
@@ -403,28 +404,30 @@ fn Layout.add_prompt(edit self) {
 }
 
 fn Layout.target(self, link: Link) -> u32? { @script.follow(link).map(scene => u32(scene)) }
-fn Layout.line_width(self) -> Int { @window.columns * tile_size }
+fn Layout.line_width(self) -> Int { @window.line_width() }
 fn Layout.next_row(self) -> u8 { u8((1 + @line_tiles.size) * @font.tile_rows()) }
 
 // The most tiles that a line of this many pixels can need.
-fn Layout.tiles_across(self, width: Int) -> Int { width.ceil_div(tile_size) * @font.tile_rows() }
+fn tiles_across(font: Font, width: Int) -> Int { width.ceil_div(tile_size) * font.tile_rows() }
 
-fn Layout.tiles_of(self, paragraph: Paragraph) -> Int {
-  paragraph.lines.sum(line => @tiles_across(line.width))
+fn tiles_of(font: Font, paragraph: Paragraph) -> Int {
+  paragraph.lines.sum(line => tiles_across(font, line.width))
 }
 
-// The tape so far keeps its rules, and the layout's counts are true of the window that it leaves.
+// The track so far keeps its rules, and the layout's counts are true of the window that it leaves.
 spec fn Layout.is_sound(self) -> Bool {
-  @is_ready()
+  identical(@typesetter.font, @font)
+    and @typesetter.is_idle()
+    and are_titles(@titles, @script.cast, @font, @window, @typesetter.names)
     and @plan().describes(@font, @window, @ops)
     and ties_hold(@font, @ops)
     and are_labeled(@ops, @typesetter.labels.size)
-    and are_linked(@ops, @choices, @script.cast.size, @script.scenes.size)
+    and are_linked(@ops, @answers, @script.cast.size, @script.scenes.size)
 }
 
 // More has been added to the same scene.
 spec fn Layout.continues(self, before: Layout) -> Bool {
-  identical(@choices, before.choices) and continues(@ops, before.ops) and @has_names_of(before)
+  continues(@ops, before.ops) and @has_names_of(before)
 }
 
 // The game's names are the same, and no label has changed.
@@ -433,42 +436,54 @@ spec fn Layout.has_names_of(self, before: Layout) -> Bool {
     and before.typesetter.labels.is_prefix_of(@typesetter.labels)
 }
 
-// The letters and cues of the tape so far.
+// The letters and cues of the track so far.
 spec fn Layout.said(self) -> [Mark] { marks(@typesetter.labels, @ops) }
-
-spec fn Layout.has_wording(self, track: Track, scene: Scene) -> Bool {
-  track.start <= track.last <= @ops.size
-    and marks(@typesetter.labels, @ops[track.start..track.last])
-      == wording.of_scene(@font, @typesetter.names, @script, scene, @line_width())
-}
 
 spec fn continues(ops: [Op], before: [Op]) -> Bool {
   before.is_prefix_of(ops) and every at in before.size..ops.size { not is_ending(ops[at]) }
 }
 
-// The titles have been set, and the pool has the tiles for any one of them.
-spec fn Layout.is_ready(self) -> Bool {
-  identical(@typesetter.font, @font)
-    and @typesetter.is_idle()
-    and @titles.size == @script.cast.size
-    and @has_titles()
-    and plan.row_of(@font, @window.columns) <= @window.tiles
+// The track can be played, has the scene's words with these names, and leads where the scene does.
+spec fn is_track_of(
+  track: Track,
+  script: Script,
+  scene: Scene,
+  font: Font,
+  window: Window,
+  names: Map<Text, Text>,
+) -> Bool {
+  track.is_playable(font, window, script.cast.size, script.scenes.size)
+    and track.is_of(script, scene)
+    and track.says(font, wording.of_scene(font, names, script, scene, window.line_width()))
 }
 
-spec fn Layout.has_titles(self) -> Bool {
-  every speaker, title in @titles {
-    speaker < @script.cast.size
-      and ties_hold(@font, title.ops)
-      and marks(@typesetter.labels, title.ops) == wording.of_paragraph(
-        @font,
-        @typesetter.names,
-        @script.cast[speaker].title,
-        @line_width(),
-      )
-      and title.lines.size <= 1
-      and title.fits(@font, @line_width(), 0)
-      and are_labeled(title.ops, @typesetter.labels.size)
-  }
+// Each speaker's title has been set, and the pool has the tiles for any one of them.
+spec fn are_titles(
+  titles: [Paragraph],
+  cast: [Speaker],
+  font: Font,
+  window: Window,
+  names: Map<Text, Text>,
+) -> Bool {
+  titles.size == cast.size
+    and plan.row_of(font, window.columns) <= window.tiles
+    and every number, title in titles { is_title(title, cast[number], font, window, names) }
+}
+
+// It has no labels, so any track can use it.
+spec fn is_title(
+  title: Paragraph,
+  speaker: Speaker,
+  font: Font,
+  window: Window,
+  names: Map<Text, Text>,
+) -> Bool {
+  ties_hold(font, title.ops)
+    and marks([], title.ops)
+      == wording.of_paragraph(font, names, speaker.title, window.line_width())
+    and title.lines.size <= 1
+    and title.fits(font, window.line_width(), 0)
+    and are_labeled(title.ops, 0)
 }
 
 spec fn Layout.is_all_read(self) -> Bool { is_read(@font, @ops, map_size) }

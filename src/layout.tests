@@ -11,7 +11,7 @@ fn tape_of(source: Str, window: Window) -> Tape {
 fn outline(scene: Str, window: Window = small) -> Text {
   tape = tape_of("@cast al 200 al\n@scene first\n{scene}", window) catch error { return "{error}" }
   var words = List<Text>(), row: u8? = none
-  for op in tape.ops[tape.tracks[0].start..tape.tracks[0].last + 1] {
+  for op in tape.tracks[0].ops {
     if op is :letter(letter) {
       if row != letter.row { words.push("{letter.row}") }
       words[words.size - 1].push_char(block_letter(letter.glyph))
@@ -22,7 +22,7 @@ fn outline(scene: Str, window: Window = small) -> Text {
         :clear => "clear"
         :scroll => "scroll"
         :prompt => "prompt"
-        :choice(_) => "choice"
+        :choice => "choice"
         :goto(_) => "goto"
         else => "tag"
       })
@@ -68,8 +68,9 @@ test "options go below as much of the question as fits" {
 test "the cursor has a row for each option, even one that's long or empty" {
   source = "@scene a\n@option end aaa bbb\n@option a [name nobody]\n@option a c"
   tape = tape_of(source, Window { ..small, lines: 4 })
-  expect tape.choices[0].map(answer => (answer.row, answer.scene)) == [(1, none), (3, 0), (4, 0)]
-  expect tape.ops[3] is :letter(letter) and letter.x == 8
+  expect tape.tracks[0].answers.map(answer => (answer.row, answer.scene))
+    == [(1, none), (3, 0), (4, 0)]
+  expect tape.tracks[0].ops[1] is :letter(letter) and letter.x == 8
 }
 
 test "what can't be shown is refused" {

@@ -135,7 +135,7 @@ pub proof fn after_new_line(
 
 // A prompt or a choice makes everything read. The plan needn't take note of that.
 pub proof fn after_reading(plan: Plan, next: Plan, font: Font, window: Window, ops: [Op], op: Op) {
-  require plan.describes(font, window, ops), op is :prompt | :choice(_)
+  require plan.describes(font, window, ops), op is :prompt | :choice
   require next.tiles == plan.tiles, next.indents == plan.indents, next.fits(window)
 
   claim next.describes(font, window, ops + [op]) and is_read(font, ops + [op], map_size)

@@ -1,10 +1,10 @@
-// Plays a tape, a frame at a time. Its state is a plain value of a fixed size.
+// Plays a tape, a frame at a time. Its state has a fixed size.
 
 import ./actor { Actor }
 import ./canvas { Canvas, map_size, max_columns, max_rows, stamp_ink }
 import ./glyph { stamp_is_within, tile_size }
 import ./picture { ink_after, is_in_window, is_read, line_size, rules_at }
-import ./tape { Answer, Letter, Tape, Track, closing_at, stopped_at }
+import ./tape { Letter, Tape, Track, is_scene, stopped_at }
 
 // In pixels for each frame.
 const scroll_speed = 2
@@ -24,6 +24,11 @@ pub type Status = typing | scrolling | prompting | choosing | done
 
 pub type Player {
   pub readonly canvas: Canvas,
+  pub readonly scene: u32? = none,
+
+  // A scene takes its track from the tape at its first step, and keeps it to its end. Until then,
+  // `at` is 0, and this is still the last track, which has the labels of the cue and the mood.
+  pub readonly track: Frozen<Track>,
   pub readonly at: Size = stopped_at,  // The next op.
   pub readonly wait: Size = 0,         // The frames that have to pass before it.
   pub readonly scroll: Size = 0,
@@ -39,29 +44,27 @@ pub type Player {
 pub fn Player.new(tape: Tape) -> Player {
   proved require tape.is_playable()
 
-  claim result.is_on(tape) and result.at == stopped_at and result.shows_tape(tape)
+  claim result.is_on(tape) and result.at == stopped_at and result.shows_track(tape)
 
-  Player { canvas: Canvas.new(tape.window.tiles, tape.window.uploads) }
+  Player { canvas: Canvas.new(tape.window.tiles, tape.window.uploads), track: tape.closing }
 }
 
 // Drops whatever was playing. The scene's first ops empty the window.
-pub fn Player.start(edit self, tape: Tape, scene: u32?) {
-  proved require if scene is some(number) { number < tape.tracks.size }
+pub fn Player.start(edit self, scene: u32?) {
+  claim @is_about_to_play(scene)
 
-  claim @at == tape.start_of(scene)
-  claim if tape.is_playable() and (old self).is_on(tape) { @is_on(tape) }
-
-  @at = if scene is some(number) { tape.tracks[number].start } else { closing_at }
+  @scene = scene
+  @at = 0
   @wait = 0
   @cursor = none
 }
 
-pub fn Player.status(self, tape: Tape) -> Status {
+pub fn Player.status(self) -> Status {
   if @wait > 0 { return :typing }
-  match tape.ops[@at] {
+  match @track.ops[@at] {
     :scroll => :scrolling
     :prompt => :prompting
-    :choice(_) => :choosing
+    :choice => :choosing
     :stop => :done
     :letter(_) | :pause(_) | :cue(_) | :mood(_) | :turn(_, _) | :clear | :goto(_) => :typing
   }
@@ -70,10 +73,10 @@ pub fn Player.status(self, tape: Tape) -> Status {
 // A frame either draws or takes text away, and never both. So however hard the player hurries, each
 // letter is on the screen for a frame, and a tile is off the screen for a frame before it's reused.
 pub fn Player.step(edit self, tape: Tape, buttons: Buttons) {
-  require @at < tape.ops.size
   proved require tape.is_playable(), @is_on(tape)
 
-  spec first = tape.ops[old @at]
+  spec track = (old self).next_track(tape)
+  spec first = track.ops[old @at]
   spec is_pressed = buttons.confirm and not old @held.confirm
   spec has_jumped = (old self).will_jump(tape, buttons)
 
@@ -83,7 +86,8 @@ pub fn Player.step(edit self, tape: Tape, buttons: Buttons) {
   // No tile is reused while it's visible.
   claim @canvas.safely_follows(old @canvas)
 
-  // Whatever the buttons, the tape runs forward, and no op is passed without having its effect.
+  // Whatever the buttons, the track runs forward, and no op is passed without having its effect.
+  claim has_jumped or (identical(@track.value, track) and @scene == old @scene and @at > 0)
   claim has_jumped
     or (old @at <= @at
       and every at in old @at..@at { @has_played(tape, at, is_pressed or buttons.skip) })
@@ -92,16 +96,16 @@ pub fn Player.step(edit self, tape: Tape, buttons: Buttons) {
   claim if has_jumped {
     @canvas.map == old @canvas.map and @canvas.patterns == old @canvas.patterns and @cue is none
   } else {
-    @shows_tape(tape)
+    @shows_track(tape)
   }
 
-  claim if has_jumped and first is :goto(scene) { @at == tape.start_of(scene) }
-  claim if first is :choice(number) and @answer is some(option) {
-    @at == tape.start_of(tape.choices[number][option].scene)
+  claim if has_jumped and first is :goto(scene) { @is_about_to_play(scene) }
+  claim if first is :choice and @answer is some(option) {
+    @is_about_to_play(track.answers[option].scene)
   }
 
   // It only stands still when it's waiting for the player, or has finished.
-  claim match (old self).status(tape) {
+  claim match (old self).status() {
     :typing | :scrolling => has_jumped or @is_ahead_of(old self)
     :prompting => @at == old @at + Int(is_pressed or buttons.skip) and @wait == 0
     :choosing | :done => has_jumped or @at == old @at
@@ -111,15 +115,15 @@ pub fn Player.step(edit self, tape: Tape, buttons: Buttons) {
 
   // A cue only fires in the frame that passes it.
   claim if @cue is some(label) {
-    old @at < @at <= tape.ops.size and tape.ops[@at - 1] == :cue(label)
+    old @at < @at <= @track.ops.size and @track.ops[@at - 1] == :cue(label)
   }
 
   // It takes a new press of confirm to answer a choice, and up or down to put the cursor on one.
   claim @answer
-    == if first is :choice(_) and old @wait == 0 and is_pressed { old @cursor } else { none }
+    == if first is :choice and old @wait == 0 and is_pressed { old @cursor } else { none }
   claim buttons.up or buttons.down or @cursor is none or @cursor == old @cursor
   claim @answer is none or @cursor is none
-  claim if (old self).status(tape) is :choosing
+  claim if (old self).status() is :choosing
       and @answer is none
       and ((buttons.up and not old @held.up) or (buttons.down and not old @held.down)) {
     @cursor is not none
@@ -135,8 +139,18 @@ pub fn Player.step(edit self, tape: Tape, buttons: Buttons) {
     return
   }
 
+  if @at == 0 {
+    // A scene with no pages leaves the portrait as it is, so the last track has to stay.
+    if tape.track_of(@scene).ops[0] is :goto(scene) {
+      @start(scene)
+      return
+    }
+
+    @track = tape.track_of(@scene)
+  }
+
   tile_rows = tape.font.tile_rows()
-  match tape.ops[@at] {
+  match @track.ops[@at] {
     :letter(_) | :pause(_) | :cue(_) | :mood(_) => @type_text(tape, is_hurried)
     :turn(speaker, mood) => {
       @actor.begin_turn(speaker, mood)
@@ -148,8 +162,8 @@ pub fn Player.step(edit self, tape: Tape, buttons: Buttons) {
       if @scroll >= tile_rows * tile_size { @remove_rows(tile_rows, tile_rows) }
     }
     :prompt => if pressed.confirm or buttons.skip { @at += 1 }
-    :choice(number) => @choose(tape, tape.choices[number], pressed)
-    :goto(scene) => @start(tape, scene)
+    :choice => @choose(pressed)
+    :goto(scene) => @start(scene)
     :stop => {}
   }
 }
@@ -181,31 +195,31 @@ fn newly_pressed(before: Buttons, now: Buttons) -> Buttons {
 
 // Plays ops until one takes time, or needs a frame of its own, or there are too few uploads left.
 fn Player.type_text(edit self, tape: Tape, is_hurried: Bool) {
-  require @at <= tape.ops.size, @cue is none
-  proved require tape.is_playable(), @is_on(tape), @shows_tape(tape), @cursor is none, @scroll == 0
+  require @at <= @track.ops.size, @cue is none
+  proved require tape.is_playable(), @is_on(tape), @shows_track(tape), @cursor is none, @scroll == 0
 
   claim never panics
   claim terminates
-  claim @is_on(tape) and @shows_tape(tape)
+  claim @is_on(tape) and @shows_track(tape)
   claim if old @canvas.queued == 0
-      and tape.ops[old @at] is :letter(_) | :pause(_) | :cue(_) | :mood(_) {
+      and @track.ops[old @at] is :letter(_) | :pause(_) | :cue(_) | :mood(_) {
     @at > old @at
   }
 
   claim @canvas.adds_to(old @canvas)
-  claim old @at <= @at <= tape.ops.size
+  claim old @at <= @at <= @track.ops.size
   claim every at in old @at..@at { @has_played(tape, at, false) }
-  claim if @cue is some(label) { old @at < @at and tape.ops[@at - 1] == :cue(label) }
+  claim if @cue is some(label) { old @at < @at and @track.ops[@at - 1] == :cue(label) }
 
   loop {
     invariant @canvas.adds_to(old @canvas) and @cue is none
     invariant every at in old @at..@at { @has_played(tape, at, false) }
-    invariant @is_on(tape) and @shows_tape(tape)
+    invariant @is_on(tape) and @shows_track(tape)
     invariant @at > old @at or (@at == old @at and @canvas.queued == old @canvas.queued)
-    decreases tape.ops.size - @at
+    decreases @track.ops.size - @at
 
     var frames: Size = 0
-    match tape.ops[@at] {
+    match @track.ops[@at] {
       :letter(letter) => {
         if not @draw(tape, letter) { return }
         @speak(tape, letter)
@@ -219,7 +233,7 @@ fn Player.type_text(edit self, tape: Tape, is_hurried: Bool) {
         @at += 1
         return
       }
-      :turn(_, _) | :clear | :scroll | :prompt | :choice(_) | :goto(_) | :stop => return
+      :turn(_, _) | :clear | :scroll | :prompt | :choice | :goto(_) | :stop => return
     }
 
     @at += 1
@@ -233,19 +247,19 @@ fn Player.type_text(edit self, tape: Tape, is_hurried: Bool) {
 fn Player.draw(edit self, tape: Tape, letter: Letter) -> Bool {
   proved require tape.is_playable(),
     @is_on(tape),
-    @shows_tape(tape),
-    tape.ops[@at] == :letter(letter)
+    @shows_track(tape),
+    @track.ops[@at] == :letter(letter)
 
   claim never panics
   claim @canvas.adds_to(old @canvas) and stays_in_window(@canvas, tape)
   claim if old @canvas.queued == 0 { result }
   claim if result {
-    shows(@canvas, tape, @at + 1) and @has_played(tape, @at, false)
+    @shows_up_to(tape, @at + 1) and @has_played(tape, @at, false)
   } else {
     identical(@canvas, old @canvas)
   }
 
-  proof rules_at(tape.font, tape.window, tape.ops, @at)
+  proof rules_at(tape.font, tape.window, @track.ops, @at)
   proof stamp_is_within(
     tape.font.glyphs[letter.glyph],
     tape.font.tile_rows(),
@@ -253,13 +267,13 @@ fn Player.draw(edit self, tape: Tape, letter: Letter) -> Bool {
   )
   spec stamp = tape.font.glyphs[letter.glyph].stamp(Int(letter.x) % tile_size)
   prove every place in 0..map_size {
-    ink_after(tape.font, tape.ops[..@at + 1], place)
+    ink_after(tape.font, @track.ops[..@at + 1], place)
       == @canvas.ink(place) | stamp_ink(stamp, corner_of(letter), place)
   }
 
   proof count_same(
     range_list(0, map_size),
-    place => ink_after(tape.font, tape.ops[..@at + 1], place) != 0,
+    place => ink_after(tape.font, @track.ops[..@at + 1], place) != 0,
     place => @canvas.ink(place) | stamp_ink(stamp, corner_of(letter), place) != 0,
   )
   @canvas.draw(corner_of(letter), tape.font.glyphs[letter.glyph].stamp(Int(letter.x) % tile_size))
@@ -287,49 +301,58 @@ fn Player.remove_rows(edit self, first: Size, count: Size) {
 
 // A choice opens with the cursor on nothing, so that someone who is tapping the confirm button to
 // get through the text can't answer it by accident.
-fn Player.choose(edit self, tape: Tape, answers: [Answer], pressed: Buttons) {
-  proved require not answers.is_empty(), (@cursor else 0) < answers.size
-  proved require every answer in answers {
-    if answer.scene is some(scene) { scene < tape.tracks.size }
-  }
+fn Player.choose(edit self, pressed: Buttons) {
+  proved require (@cursor else 0) < @track.answers.size
 
+  options = @track.answers.size
   if pressed.confirm and @cursor is some(chosen) {
     @answer = chosen
-    @start(tape, answers[chosen].scene)
+    @start(@track.answers[chosen].scene)
   } else if pressed.down {
-    @cursor = if @cursor is some(option) { (option + 1) % answers.size } else { 0 }
+    @cursor = if @cursor is some(option) { (option + 1) % options } else { 0 }
   } else if pressed.up {
-    @cursor = ((@cursor else 0) + answers.size - 1) % answers.size
+    @cursor = ((@cursor else 0) + options - 1) % options
   }
 }
 
-// What holds between frames. Only after a jump can the window differ from the tape's picture, and
+// What holds between frames. Only after a jump can the window differ from the track's picture, and
 // then it's emptied before anything is drawn.
 pub spec fn Player.is_on(self, tape: Tape) -> Bool {
-  op = tape.ops.get(@at) else return false
-  @canvas.capacity == tape.window.tiles
+  op = @track.ops.get(@at) else return false
+  tape.can_play(@track)
+    and is_scene(@scene, tape.tracks.size)
+    and @canvas.capacity == tape.window.tiles
     and @canvas.budget == tape.window.uploads
     and stays_in_window(@canvas, tape)
-    and (@shows_tape(tape) or (op is :turn(_, _) | :goto(_) and @wait == 0))
+    and (if @at == 0 { @wait == 0 } else { @shows_track(tape) })
     and @scroll < tape.font.tile_rows() * tile_size
-    and (@scroll == 0 or (op is :scroll | :turn(_, _) | :goto(_) and @wait == 0))
+    and (@scroll == 0 or @at == 0 or (op is :scroll and @wait == 0))
     and (if @cursor is some(option) {
-      op is :choice(number)
-        and number < tape.choices.size
-        and option < tape.choices[number].size
-        and @wait == 0
+      op is :choice and option < @track.answers.size and @wait == 0
     })
     and (if @actor.speaker is some(speaker) {
-      speaker < tape.voices.size and @actor.mood < tape.labels.size
+      speaker < tape.voices.size and @actor.mood < @track.labels.size
     })
-    and if @cue is some(label) { label < tape.labels.size }
+    and if @cue is some(label) { label < @track.labels.size }
 }
 
-pub spec fn Player.shows_tape(self, tape: Tape) -> Bool { shows(@canvas, tape, @at) }
+// The scene's first step comes next.
+pub spec fn Player.is_about_to_play(self, scene: u32?) -> Bool { @scene == scene and @at == 0 }
 
-spec fn shows(canvas: Canvas, tape: Tape, at: Int) -> Bool {
-  0 <= at <= tape.ops.size and every place in 0..map_size {
-    canvas.ink(place) == ink_after(tape.font, tape.ops[..at], place)
+// The track that the next step plays.
+pub spec fn Player.next_track(self, tape: Tape) -> Track {
+  if @at == 0 and is_scene(@scene, tape.tracks.size) {
+    tape.track_of(@scene).value
+  } else {
+    @track.value
+  }
+}
+
+pub spec fn Player.shows_track(self, tape: Tape) -> Bool { @shows_up_to(tape, @at) }
+
+spec fn Player.shows_up_to(self, tape: Tape, at: Int) -> Bool {
+  0 <= at <= @track.ops.size and every place in 0..map_size {
+    @canvas.ink(place) == ink_after(tape.font, @track.ops[..at], place)
   }
 }
 
@@ -340,7 +363,7 @@ spec fn stays_in_window(canvas: Canvas, tape: Tape) -> Bool {
 }
 
 pub spec fn Player.is_within(self, tape: Tape, track: Track) -> Bool {
-  tape.is_playable() and @is_on(tape) and track.is_on(tape.ops) and track.start <= @at <= track.last
+  tape.is_playable() and @is_on(tape) and identical(@next_track(tape), track)
 }
 
 // The player after one more frame, for claims to use.
@@ -368,7 +391,7 @@ pub fn Player.after_waiting(self, frames: Size) -> Player {
 
 // The next frame takes a :goto, or answers a choice.
 pub spec fn Player.will_jump(self, tape: Tape, buttons: Buttons) -> Bool {
-  (tape.ops.get(@at) is some(:goto(_)) and @wait == 0)
+  (@next_track(tape).ops.get(@at) is some(:goto(_)) and @wait == 0)
     or (@cursor is not none and buttons.confirm and not @held.confirm)
 }
 
@@ -381,7 +404,7 @@ pub spec fn Player.is_ahead_of(self, before: Player) -> Bool {
 
 // Whether this frame shows the effect of the op at `at`, which it has passed.
 pub spec fn Player.has_played(self, tape: Tape, at: Int, may_turn_page: Bool) -> Bool {
-  0 <= at < tape.ops.size and match tape.ops[at] {
+  0 <= at < @track.ops.size and match @track.ops[at] {
     :letter(letter) => letter.glyph < tape.font.glyphs.size
       and @canvas.shows(
         corner_of(letter),
@@ -389,7 +412,7 @@ pub spec fn Player.has_played(self, tape: Tape, at: Int, may_turn_page: Bool) ->
       )
     :cue(label) => @cue == label and at == @at - 1
     :prompt => may_turn_page
-    :choice(_) | :goto(_) | :stop => false
+    :choice | :goto(_) | :stop => false
     :pause(_) | :mood(_) | :turn(_, _) | :clear | :scroll => true
   }
 }

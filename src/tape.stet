@@ -1,13 +1,14 @@
-// A tape is a script that has been laid out for one font and one window: a flat list of ops, with
-// every line break, scroll and prompt already decided. So how fast it's played can't change them.
+// A tape is a script that has been laid out for one font and one window. Each scene is a track: a
+// list of ops, with every line break, scroll and prompt already decided. So how fast it's played
+// can't change them.
 
 import ./actor { Note }
 import ./canvas { TileCount, UploadCount, max_columns }
 import ./font { Font }
 import ./glyph { tile_size, tiles_touched }
 import ./picture { keeps_rules }
-import ./script { Ending, Link, Pitch, Script, end_target }
-import ./wording { marks, ties_hold }
+import ./script { Ending, Link, Pitch, Scene, Script, end_target }
+import ./wording { Mark, marks, ties_hold }
 import ./typeset { TooWide }
 
 // The narrowest window holds the widest letter beside a choice's cursor.
@@ -23,6 +24,9 @@ pub data Window {
   letter_frames: u8 = 2,  // How long a letter takes. With 0, letters come as fast as uploads allow.
 }
 
+// In pixels.
+internal fn Window.line_width(self) -> Int { @columns * tile_size }
+
 // `x` is in pixels from the window's left edge, and `row` is in tiles from its top. A letter
 // with no note is silent.
 pub data Letter {
@@ -37,45 +41,54 @@ pub data Letter {
 pub type Op =
   | letter(Letter)
   | pause(u16)
-  | cue(u32)  // A position in `labels`, as a mood is.
+  | cue(u32)  // A position in its track's `labels`, as a mood is.
   | mood(u32)
   | turn(speaker: u32?, mood: u32)  // Empties the whole window, and changes the portrait.
   | clear                           // Empties all but the speaker's name.
   | scroll
   | prompt
-  | choice(u32)  // A position in `choices`.
-  | goto(u32?)   // A scene. None closes the window.
+  | choice
+  | goto(u32?)  // A scene. None closes the window.
   | stop
-
-// The tape starts with two ops that close the window and then stop.
-pub const closing_at = 0
-pub const stopped_at = 1
 
 pub data Voice { speaker: Text, pitch: Pitch? }
 
 // `row` is the row of tiles that the option starts on.
 pub data Answer { row: u8, scene: u32? }
 
-// A scene's ops run from `start` to `last`, which is its only :goto or :choice.
+// A scene's last op is its only :goto or :choice.
 pub data Track {
   name: Text,
-  line: Int,
-  max_frames: Size?,
-  max_pages: Size?,
-  start: Size,
-  last: Size,
+  line: Int = 0,
+  max_frames: Size? = none,
+  max_pages: Size? = none,
+  ops: List<Op>,
+  labels: List<Text> = [],
+  answers: List<Answer> = [],  // One for each option of its choice.
+  too_wide: List<TooWide> = [],
 }
 
+pub fn Track.last(self) -> Int { @ops.size - 1 }
+
+// The track of the scene `end`, which closes the window and then stays at `stopped_at`.
+pub fn closing_track() -> Track { Track { name: end_target, ops: [:turn(none, 0), :stop] } }
+pub const stopped_at = 1
+
+// A player shares the track that it's playing with the tape.
 pub data Tape {
   font: Font,
   window: Window,
-  ops: List<Op>,
-  labels: List<Text>,
   voices: List<Voice>,
-  choices: List<List<Answer>>,
-  tracks: List<Track>,
+  tracks: List<Frozen<Track>>,
   track_numbers: Map<Text, Size>,
-  too_wide: List<TooWide>,
+  closing: Frozen<Track>,
+}
+
+// A scene's track, or the one that closes the window if there's none.
+pub fn Tape.track_of(self, scene: u32?) -> read Frozen<Track> {
+  proved require is_scene(scene, @tracks.size)
+
+  if scene is some(number) { @tracks[number] } else { @closing }
 }
 
 // Where each scene's @goto leads, if it has one to another scene or to itself.
@@ -84,13 +97,13 @@ pub fn Tape.gotos(self) -> List<u32?> {
 
   // The claim about loops uses this too, so it can't show that these are the right links.
   claim result.size == @tracks.size and every scene, track in @tracks {
-    match @ops[track.last] {
+    match track.ops[track.last()] {
       :goto(target) => result[scene] == target
       else => result[scene] is none
     }
   }
 
-  @tracks.map(track => if @ops[track.last] is :goto(scene) { scene } else { none })
+  @tracks.map(track => if track.ops[track.last()] is :goto(scene) { scene } else { none })
 }
 
 // A `line` is a line of the script.
@@ -119,12 +132,10 @@ pub LayoutError is Shown {
 
 // All that the player relies on. The layout is proved to make no other kind of tape.
 pub spec fn Tape.is_playable(self) -> Bool {
-  keeps_rules(@font, @window, @ops)
-    and @has_uploads_for_any_letter()
-    and are_labeled(@ops, @labels.size)
-    and are_linked(@ops, @choices, @voices.size, @tracks.size)
-    and is_closed(@ops)
-    and (every track in @tracks { track.is_on(@ops) })
+  @has_uploads_for_any_letter()
+    and @closing.ops == [Op.turn(none, 0), Op.stop]
+    and @can_play(@closing)
+    and (every track in @tracks { @can_play(track) and track.ops[track.last()] is not :stop })
     and every name, number in @track_numbers {
       number < @tracks.size and @tracks[number].name == name
     }
@@ -136,9 +147,28 @@ spec fn Tape.has_uploads_for_any_letter(self) -> Bool {
   }
 }
 
-// Where a scene starts, or where the window closes if there's none.
-pub spec fn Tape.start_of(self, scene: u32?) -> Int {
-  if scene is some(number) and number < @tracks.size { @tracks[number].start } else { closing_at }
+// The track needn't be one of the tape's own.
+pub spec fn Tape.can_play(self, track: Track) -> Bool {
+  track.is_playable(@font, @window, @voices.size, @tracks.size)
+}
+
+// It starts by emptying the window, unless it goes straight on to another, and it can't be played
+// past its end. A choice has an option.
+pub spec fn Track.is_playable(
+  self,
+  font: Font,
+  window: Window,
+  speakers: Int,
+  scenes: Int,
+) -> Bool {
+  not @ops.is_empty()
+    and @ops[0] is :turn(_, _) | :goto(_)
+    and is_ending(@ops[@last()])
+    and (every at in 0..@last() { not is_ending(@ops[at]) })
+    and (@ops[@last()] is not :choice or not @answers.is_empty())
+    and keeps_rules(font, window, @ops)
+    and are_labeled(@ops, @labels.size)
+    and are_linked(@ops, @answers, speakers, scenes)
 }
 
 pub spec fn are_labeled(ops: [Op], labels: Int) -> Bool {
@@ -150,87 +180,62 @@ pub spec fn are_labeled(ops: [Op], labels: Int) -> Bool {
   }
 }
 
-// Each speaker, choice and scene that's referred to exists, and each choice has an option.
-pub spec fn are_linked(ops: [Op], choices: [List<Answer>], speakers: Int, scenes: Int) -> Bool {
+// Each speaker and scene that's referred to exists.
+pub spec fn are_linked(ops: [Op], answers: [Answer], speakers: Int, scenes: Int) -> Bool {
   (every op in ops {
     match op {
       :turn(some(speaker), _) => speaker < speakers
-      :choice(number) => number < choices.size
-      :goto(some(scene)) => scene < scenes
+      :goto(scene) => is_scene(scene, scenes)
       else => true
     }
-  })
-    and every answers in choices {
-      not answers.is_empty() and every answer in answers {
-        if answer.scene is some(scene) { scene < scenes }
-      }
-    }
+  }) and every answer in answers { is_scene(answer.scene, scenes) }
 }
 
-// The tape can close the window, and can't be played past its end.
-pub spec fn is_closed(ops: [Op]) -> Bool {
-  ops.size > stopped_at
-    and ops[closing_at] is :turn(none, _)
-    and ops[stopped_at] is :stop
-    and is_ending(ops[ops.size - 1])
+// It's one of this many scenes, or the end.
+pub spec fn is_scene(scene: u32?, scenes: Int) -> Bool {
+  if scene is some(number) { number < scenes } else { true }
 }
 
-pub spec fn is_ending(op: Op) -> Bool { op is :goto(_) | :choice(_) | :stop }
-
-// A scene starts by emptying the window, unless it goes straight on to another.
-pub spec fn Track.is_on(self, ops: [Op]) -> Bool {
-  @start <= @last < ops.size
-    and ops[@start] is :turn(_, _) | :goto(_)
-    and ops[@last] is :goto(_) | :choice(_)
-    and every at in @start..@last { not is_ending(ops[at]) }
-}
+pub spec fn is_ending(op: Op) -> Bool { op is :goto(_) | :choice | :stop }
 
 // Each scene is a track with its name and limits, which leads where the script says.
 pub spec fn Tape.has_scenes_of(self, script: Script) -> Bool {
   identical(@track_numbers, script.scene_numbers)
     and @tracks.size == script.scenes.size
-    and every number, track in @tracks { track.is_of(script, number, @ops, @choices) }
+    and every number, track in @tracks { track.is_of(script, script.scenes[number]) }
 }
 
-// Each track has its scene's letters and cues in order, and splits no word that fits on a line.
 pub spec fn Tape.has_wording_of(self, script: Script, names: Map<Text, Text>) -> Bool {
-  ties_hold(@font, @ops) and every number, track in @tracks {
-    track.start <= track.last <= @ops.size
-      and number < script.scenes.size
-      and marks(@labels, @ops[track.start..track.last]) == wording.of_scene(
+  every number, track in @tracks {
+    number < script.scenes.size
+      and track.says(
         @font,
-        names,
-        script,
-        script.scenes[number],
-        @window.columns * tile_size,
+        wording.of_scene(@font, names, script, script.scenes[number], @window.line_width()),
       )
   }
 }
 
-pub spec fn Track.is_of(
-  self,
-  script: Script,
-  number: Int,
-  ops: [Op],
-  choices: [List<Answer>],
-) -> Bool {
-  scene = script.scenes.get(number) else return false
+// It has these letters and cues in order, and splits no word that fits on a line.
+pub spec fn Track.says(self, font: Font, words: [Mark]) -> Bool {
+  ties_hold(font, @ops) and marks(@labels, @ops) == words
+}
+
+pub spec fn Track.is_of(self, script: Script, scene: Scene) -> Bool {
   @name == scene.name
     and @line == scene.line
     and @max_frames == scene.max_frames
     and @max_pages == scene.max_pages
-    and @last < ops.size
-    and ends_as(script, scene.ending, ops[@last], choices)
+    and not @ops.is_empty()
+    and ends_as(script, scene.ending, @ops[@last()], @answers)
 }
 
-pub spec fn ends_as(script: Script, ending: Ending, op: Op, choices: [List<Answer>]) -> Bool {
+pub spec fn ends_as(script: Script, ending: Ending, op: Op, answers: [Answer]) -> Bool {
   match ending {
     :stop => op is :goto(none)
     :goto(link) => op is :goto(scene) and leads_to(script, link, scene)
-    :choice(options) => op is :choice(number)
-      and number < choices.size
-      and choices[number].size == options.size
-      and every at, option in options { leads_to(script, option.link, choices[number][at].scene) }
+    :choice(options) => op is :choice
+      and answers.size == options.size
+      and every at, option in options { leads_to(script, option.link, answers[at].scene) }
   }
 }
 

@@ -179,7 +179,7 @@ pub spec fn pen_after(font: Font, ops: [Op]) -> Pen? {
       x: letter.x + (try font.glyphs.get(letter.glyph)).width + font.gap,
     }
     :pause(_) | :cue(_) | :mood(_) => pen_after(font, ops[..ops.size - 1])
-    :turn(_, _) | :clear | :scroll | :prompt | :choice(_) | :goto(_) | :stop => none
+    :turn(_, _) | :clear | :scroll | :prompt | :choice | :goto(_) | :stop => none
   }
 }
 
