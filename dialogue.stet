@@ -17,7 +17,8 @@ import ./src/picture
 import ./src/player { Player }
 import ./src/preview
 import ./src/script
-import ./src/tape { Tape }
+import ./src/source { Source }
+import ./src/tape { Tape, Track }
 
 pub type Font = font.Font
 pub type Height = font.Height
@@ -70,13 +71,21 @@ pub UnknownScene is Shown {
   fn text(self) -> Text { "there's no scene `{@name}`" }
 }
 
-pub type Unit { tape: Tape, player: Player }
+pub type Unit {
+  source: Source,
+  tape: Tape,
+  player: Player,
+
+  // The player's track when names last changed, which the tape may no longer have. It's held here
+  // so that the next change frees it, and not a frame.
+  outdated: Frozen<Track>? = none,
+}
   claim @tape.is_playable() and @player.is_on(@tape)
 
 // Lays out the whole script, so anything that can't be shown fails here and not during play.
 // `names` has the text for each [name ID]. The unit is idle until a scene is started.
 pub fn Unit.new(
-  script: Script,
+  take script: Script,
   font: Font,
   window: Window = Window {},
   names: Map<Text, Text> = Map(),
@@ -91,7 +100,19 @@ pub fn Unit.new(
   }
 
   laid_out = layout.lay_out(script, font, window, names)
-  Unit { player: Player.new(laid_out), tape: laid_out }
+  Unit { source: Source.new(script, names), player: Player.new(laid_out), tape: laid_out }
+}
+
+// Gives these names new text, which shows in each scene that hasn't yet had its first step. It
+// fails as `new` would with the resulting names, and then changes nothing. A name that the script
+// never uses is ignored.
+pub fn Unit.set_names(edit self, changes: Map<Text, Text>) fails LayoutError {
+  @source.set_names(changes, edit @tape)
+  @outdated = @player.track
+}
+
+pub fn Unit.set_name(edit self, take id: Text, take text: Text) fails LayoutError {
+  @set_names(Map<Text, Text>.of_pairs([(id, text)]))
 }
 
 // Lists the scenes that run too long, the loops that never end, and the words that had to be parted

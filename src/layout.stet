@@ -57,10 +57,23 @@ pub fn lay_out(script: Script, font: Font, window: Window, names: Map<Text, Text
     font,
     window,
     voices: script.cast.map(speaker => Voice { speaker: speaker.id, pitch: speaker.pitch }),
+    titles,
     tracks,
     track_numbers: script.scene_numbers,
     closing: Frozen.of(tape.closing_track()),
   }
+}
+
+// Replaces these scenes' tracks, or none of them if it fails. No title's names may have changed.
+pub fn lay_out_again(edit tape: Tape, script: Script, names: Map<Text, Text>, scenes: [Size])
+    fails LayoutError {
+  var tracks = List<Frozen<Track>>()
+  for number in scenes {
+    scene = script.scenes[number]
+    tracks.push(Frozen.of(lay_out_scene(script, scene, tape.font, tape.window, names, tape.titles)))
+  }
+
+  for at, number in scenes { tape.tracks[number] = tracks[at] }
 }
 
 // Sets each speaker's title, and checks that a full line of text can be shown below any of them.

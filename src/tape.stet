@@ -9,7 +9,7 @@ import ./glyph { tile_size, tiles_touched }
 import ./picture { keeps_rules }
 import ./script { Ending, Link, Pitch, Scene, Script, end_target }
 import ./wording { Mark, marks, ties_hold }
-import ./typeset { TooWide }
+import ./typeset { Paragraph, TooWide }
 
 // The narrowest window holds the widest letter beside a choice's cursor.
 pub type Columns = Int where 3 <= it <= max_columns
@@ -79,6 +79,7 @@ pub data Tape {
   font: Font,
   window: Window,
   voices: List<Voice>,
+  titles: List<Paragraph>,  // Each speaker's, for when a scene is laid out again.
   tracks: List<Frozen<Track>>,
   track_numbers: Map<Text, Size>,
   closing: Frozen<Track>,

@@ -1,0 +1,182 @@
+// Changes names as a game would, and reads the window back from the frames.
+
+import dialogue { Buttons, Font, Frame, Script, Unit, Window }
+
+// Each letter takes half a tile, and can be told by its top row.
+const sheet = """
+  height 3 gap 1 space 3
+  a   b   c
+  ..# .#. .##
+  ### ### ###
+  ### ### ###
+  """
+
+// A line holds six characters, and an option's line four.
+const small = Window { columns: 3, lines: 4, tiles: 32, uploads: 4 }
+
+// Takes a script with commas between its lines.
+fn unit_of(script: Str, names: List<(Text, Text)>, window: Window = small) -> Unit {
+  Unit.new(Script.parse(script.replace(", ", "\n")), Font.parse(sheet), window, Map.of_pairs(names))
+}
+
+// The window's lines with a / between them, after any title and a colon.
+fn text_of(frame: Frame) -> Text {
+  var lines = List<Text>()
+  for row in 0..frame.rows {
+    var line = ""
+    for tile in frame.map_row(row) {
+      top = frame.pattern(tile)[0]
+      for letter in [top >> 5, (top >> 1) & 7] { line.push(" abc"[letter]) }
+    }
+
+    lines.push(line.trim())
+  }
+
+  text = lines[1..].filter(line => not line.is_empty()).join("/")
+  if lines[0].is_empty() { text } else { "{lines[0]}: {text}" }
+}
+
+// Plays on until the unit stops for the player, and reads the window.
+fn next_page(edit unit: Unit, buttons: Buttons = Buttons {}) -> Text {
+  while unit.frame().status is :typing | :scrolling { unit.step(buttons) }
+  text_of(unit.frame())
+}
+
+fn first_page(edit unit: Unit) -> Text {
+  unit.start("s")
+  next_page(edit unit)
+}
+
+fn refusal(edit unit: Unit, changes: List<(Text, Text)>) -> Text {
+  unit.set_names(Map.of_pairs(changes)) catch error { return "{error}" }
+  "accepted"
+}
+
+test "a scene that's started again wraps the new name" {
+  var unit = unit_of("@scene s, c [name n]c", [("n", "aa")])
+  expect first_page(edit unit) == "c aac"
+  unit.set_name("n", "bbbbb")
+  expect first_page(edit unit) == "c/bbbbbc"
+}
+
+test "a scene takes the names as they stand at its first step" {
+  (steps, shown) = each((0, "c/bbbbbc"), (1, "c aac"))
+  var unit = unit_of("@scene s, c [name n]c", [("n", "aa")])
+  unit.start("s")
+  for _ in 0..steps { unit.step() }
+  unit.set_name("n", "bbbbb")
+  expect next_page(edit unit) == shown
+}
+
+test "a name that's set at a cue shows in the next scene, at every pace" {
+  pace = each(Buttons {}, Buttons { hurry: true }, Buttons { skip: true })
+  script = "@scene s, [name n][cue x] [name n], @goto t, @scene t, [name n]"
+  var unit = unit_of(script, [("n", "aa")]), seen = List<Text>()
+  unit.start("s")
+  while unit.frame().status is not :done {
+    is_prompting = unit.frame().status is :prompting
+    if is_prompting { seen.push(text_of(unit.frame())) }
+    unit.step(Buttons { ..pace, confirm: is_prompting })
+    if unit.frame().cue is not none { unit.set_name("n", "bbb") }
+    if unit.frame().cue is some(cue) { seen.push(cue) }
+  }
+
+  expect seen == ["x", "aa aa", "bbb"]
+}
+
+const menu = "@scene s, [name n], @option s [name n], @option end c"
+
+test "a choice keeps its names and its cursor, and takes new names when it leads to itself" {
+  var unit = unit_of(menu, [("n", "a")])
+  expect first_page(edit unit) == "a/a/c"
+  unit.step(Buttons { down: true })
+  unit.set_name("n", "bb")
+  for _ in 0..3 {
+    frame = unit.frame()
+    expect text_of(frame) == "a/a/c" and frame.cursor_row == 2 and frame.uploads.is_empty()
+    unit.step(Buttons { down: true })
+  }
+
+  unit.step(Buttons { confirm: true })
+  var other = copy unit
+  other.set_name("n", "ccc")
+  expect other.frame().answer == 0
+  expect next_page(edit unit) == "bb/bb/c"
+  expect next_page(edit other) == "ccc/ccc/c"
+}
+
+test "a name is refused if options no longer fit, idle or playing" {
+  var unit = unit_of(menu, [("n", "a")])
+  if each(false, true) { expect first_page(edit unit) == "a/a/c" }
+  expect refusal(edit unit, [("n", "aaaa aaaa aaaa aaaa")])
+    == "line 3: the window has too few lines or tiles to show these options together"
+
+  expect unit.measure("s").pages == 1
+  unit.set_name("n", "aaaa aaaa aaaa")
+  expect unit.measure("s").pages == 2
+}
+
+const titled = "@cast p 300 [name n], @scene s, @say p, [name m]"
+
+test "a refused change keeps none of its names" {
+  var unit = unit_of(titled, [("n", "a"), ("m", "b")])
+  expect refusal(edit unit, [("n", "aaaaaaa"), ("m", "c")])
+    == "line 1: the speaker's title doesn't fit on one line"
+
+  expect refusal(edit unit, [("m", "z")]) == "line 4: the font has no `z` (U+007A)"
+  unit.set_name("n", "cc")
+  expect first_page(edit unit) == "cc: b"
+}
+
+test "a title is refused if it leaves too few tiles, even if its speaker never speaks" {
+  script = each(titled, "@cast p 300 [name n]")
+  var unit = unit_of(script, [("n", "a"), ("m", "b")], Window { ..small, tiles: 4 })
+  unit.set_name("n", "aa")
+  expect refusal(edit unit, [("n", "aaa")]) == "a full line and the widest title need 5 tiles"
+}
+
+test "a refusal is for the first fault in the script, whatever the order of the names" {
+  var unit = unit_of("@scene s, [name n], @scene t, [name m]", [("n", "a"), ("m", "b")])
+  expect refusal(edit unit, [("m", "y"), ("n", "z")]) == "line 2: the font has no `z` (U+007A)"
+  expect refusal(edit unit, [("n", "c"), ("m", "y")]) == "line 4: the font has no `y` (U+0079)"
+  expect first_page(edit unit) == "a"
+}
+
+test "names that are set at once are judged together" {
+  var unit =
+    unit_of("@cast p 300 [name n][name m], @scene s, @say p, c", [("n", "a"), ("m", "bbbbb")])
+  expect unit.set_name("n", "aaaaa") fails :title_too_wide(1)
+  unit.set_names(Map.of_pairs([("n", "aaaaa"), ("m", "b")]))
+  expect first_page(edit unit) == "aaaaab: c"
+}
+
+test "warnings and lengths follow a name at once, even for the scene that's playing" {
+  var unit = unit_of("@scene s pages 1, [name n]", [("n", "a")])
+  if each(false, true) { expect first_page(edit unit) == "a" }
+  expect unit.warnings().is_empty()
+  unit.set_name("n", "a".repeat(25))
+  expect unit.warnings().map(warning => "{warning}") == [
+    "line 1: scene `s` takes 2 pages, and its limit is 1",
+    "line 2: `{"a".repeat(25)}` is wider than a line, so it's split",
+  ]
+
+  unit.set_name("n", "")
+  expect unit.warnings().is_empty() and unit.measure("s").pages == 0
+}
+
+test "a name that the script never uses is ignored, whether or not it was given before" {
+  var unit = unit_of("@scene s pages 1, [name n]", [("n", "a"), ("spare", "b")])
+  unit.set_name(each("q", "spare"), "z")
+  expect unit.warnings().is_empty() and first_page(edit unit) == "a"
+}
+
+test "a game can set a name to the text of the cue that it's reading" {
+  var unit = unit_of("@scene s, [cue abc], @goto t, @scene t, [name n]", [("n", "a")])
+  unit.start("s")
+  while unit.frame().status is :typing {
+    unit.step()
+    if unit.frame().cue is some(cue) { unit.set_name("n", cue) }
+  }
+
+  expect text_of(unit.frame()) == "abc"
+}
