@@ -45,10 +45,43 @@ pub type Story {
 const alphabet = "abcdé語\u{a0}".char_list()
 const no_break = 6
 
-pub fn Story.unit(self) -> Unit {
-  var names = Map<Text, Text>()
-  for number, name in @names { names["n{number}"] = spelling(name, is_script: false) }
+pub type Names = Map<Text, Text>
+
+pub fn Story.unit(self) -> Unit { @unit_with(@own_names()) }
+
+pub fn Story.unit_with(self, names: Names) -> Unit {
   Unit.new(Script.parse(@source), @font, @window, names)
+}
+
+// Each @goto closes the window instead, which shows where its scene ends.
+pub fn Story.without_gotos(take self) -> Story {
+  for scene in 0..@scenes.size {
+    @source = @source.replace("@goto {name_of(scene)}", "@goto end")
+  }
+
+  self
+}
+
+// The names that its scenes' transcripts were worked out for.
+pub fn Story.own_names(self) -> Names {
+  var names = Names()
+  for number, name in @names { names["n{number}"] = spelling(name, is_script: false) }
+  names
+}
+
+// Some of these are long, or have a letter that no font has. No script uses n3.
+pub fn random_changes(edit rng: Rng) -> Names {
+  var changes = Names()
+  for _ in 0..rng.below(4) {
+    text = spelling(random_name(edit rng), is_script: false)
+    changes["n{rng.below(4)}"] = match rng.below(10) {
+      0 => "{text}z"
+      1 | 2 => text.repeat(2 + rng.below(12))
+      else => text
+    }
+  }
+
+  changes
 }
 
 // The scenes that play from this one, until the window closes or there's a choice.

@@ -1,8 +1,8 @@
 // Plays made-up scenes on a strict console, which checks the rules of NOTES.md at every frame.
 
-import dialogue { Buttons, Frame, Limits, Screen, Unit, Window }
+import dialogue { Buttons, Frame, LayoutError, Limits, Screen, Unit, Window }
 import random { Rng }
-import ./model { Ink, Option, Story, Transcript, name_of, random_target }
+import ./model { Ink, Names, Option, Story, Transcript, name_of, random_changes, random_target }
 
 // It knows only what frames have told it, and its tile memory starts full of rubbish.
 type StrictConsole {
@@ -157,13 +157,29 @@ fn moved(cursor: Int?, options: Int, held: Buttons, buttons: Buttons) -> Int? {
 // Someone at the console. The buttons that they hold carry over when the game starts a scene.
 type Session { unit: Unit, console: StrictConsole, habit: Habit, held: Buttons = Buttons {} }
 
-// Starts a scene, or the end, and follows it wherever it leads, but gives up after a few choices,
-// or after `frames` frames.
-fn Session.play(edit self, story: Story, scene: Int?, frames: Int, edit rng: Rng) {
+fn Session.start(edit self, scene: Int?) {
   @unit.start(name_of(scene))
   @console.dropped = Set.of(@console.places.keys())
   @console.seen = Transcript {}
+}
 
+// Steps the unit. Turning a page or answering a choice says that the window has been read.
+fn Session.press(edit self, buttons: Buttons) {
+  frame = @unit.frame()
+  is_pressed = buttons.confirm and not @held.confirm
+  if (is_pressed and frame.cursor_row is not none)
+      or (frame.status is :prompting and (is_pressed or buttons.skip)) {
+    @console.mark_read()
+  }
+
+  @unit.step(buttons)
+  @held = buttons
+}
+
+// Starts a scene, or the end, and follows it wherever it leads, but gives up after a few choices,
+// or after `frames` frames.
+fn Session.play(edit self, story: Story, scene: Int?, frames: Int, edit rng: Rng) {
+  @start(scene)
   var expected = Transcript {}, answers = 0, cursor: Int? = none
   var options = follow(story, scene, edit expected)
   for _ in 0..frames {
@@ -202,16 +218,11 @@ fn Session.step(edit self, options: [Option], edit cursor: Int?, edit rng: Rng) 
   buttons = @habit.buttons(edit rng)
   is_pressed = buttons.confirm and not @held.confirm
   answer = if is_pressed { cursor } else { none }
-  if answer is not none or (status is :prompting and (is_pressed or buttons.skip)) {
-    @console.mark_read()
-  }
-
   if status is :choosing {
     cursor = if answer is none { moved(cursor, options.size, @held, buttons) } else { none }
   }
 
-  @unit.step(buttons)
-  @held = buttons
+  @press(buttons)
   frame = @unit.frame()
   @console.show(frame)
   expect frame.answer == answer
@@ -358,4 +369,126 @@ test "exactly the words and joined words that are wider than their line are repo
   concerns = story.unit().warnings().map(warning => warning.concern)
   expect concerns.filter(concern => concern is :word_split(_) | :broken_at_space(_))
     == story.too_wide
+}
+
+// Tries a change, which has to end just as making a unit with the resulting names does.
+fn change_names(edit unit: Unit, edit names: Names, story: Story, edit rng: Rng) {
+  changes = random_changes(edit rng)
+  var resulting = copy names
+  for id, text in changes { resulting[id] = text }
+
+  new_unit = story.unit_with(resulting) catch LayoutError(reason) {
+    expect refusal(edit unit, changes) == reason
+    return
+  }
+
+  unit.set_names(changes)
+  names = resulting
+
+  // With no time allowed, the warnings give every scene's length.
+  limits = Limits { frames: 0, pages: 0 }
+  expect unit.warnings(limits) == new_unit.warnings(limits)
+}
+
+fn refusal(edit unit: Unit, changes: Names) -> LayoutError? {
+  unit.set_names(changes) catch reason { return reason }
+  none
+}
+
+test "a unit that comes to the model's names by way of others shows the model's lines" (seed: u64) {
+  set_time_limit(120s)
+  var rng = random.new(seed)
+  story = Story.new(edit rng)
+  var names = story.own_names()
+  var session = Session {
+    unit: story.unit(),
+    console: StrictConsole { window: story.window },
+    habit: :mashing,
+  }
+
+  for _ in 0..4 { change_names(edit session.unit, edit names, story, edit rng) }
+  session.unit.set_names(story.own_names())
+  session.play(story, story.scenes.size - 1, enough_frames, edit rng)
+}
+
+// What a frame shows, whichever tiles it uses.
+fn ink_in(frame: Frame) -> List<[u8; 8]> {
+  var patterns = List<[u8; 8]>()
+  for row in 0..frame.rows {
+    for tile in frame.map_row(row) { patterns.push(frame.pattern(tile)) }
+  }
+
+  patterns
+}
+
+fn expect_alike(frame: Frame, other: Frame) {
+  expect (frame.status, frame.scroll, frame.cue, frame.cursor_row, frame.answer)
+    == (other.status, other.scroll, other.cue, other.cursor_row, other.answer)
+  expect frame.portrait?.speaker == other.portrait?.speaker
+  expect frame.portrait?.mood == other.portrait?.mood
+  expect frame.uploads.size == other.uploads.size and ink_in(frame) == ink_in(other)
+}
+
+// Tiles' numbers and the first blip depend on earlier scenes, so only a copy has these the same.
+fn expect_same(frame: Frame, other: Frame) {
+  expect_alike(frame, other)
+  expect (frame.uploads, frame.tone, frame.portrait) == (other.uploads, other.tone, other.portrait)
+}
+
+// Plays the scene whose first step is next, while names change. Beside it play a new unit with the
+// names as they stand now, and a copy whose names don't change. Returns the scene that it leads to,
+// or none if that's the end, or the game cuts it short.
+fn Session.play_while_renaming(
+  edit self,
+  story: Story,
+  number: Int,
+  edit names: Names,
+  edit rng: Rng,
+) -> Int? {
+  var new_unit = story.without_gotos().unit_with(names), undisturbed = copy @unit
+  new_unit.step(@held)
+  new_unit.start(name_of(number))
+
+  // A scene with no pages leaves the window as the last one did.
+  has_pages = new_unit.measure(name_of(number)).frames > 0
+  loop {
+    buttons = @habit.buttons(edit rng)
+    new_unit.step(buttons)
+    if new_unit.frame().status is :done { return story.scenes[number].goto }
+
+    undisturbed.step(buttons)
+    @press(buttons)
+    if rng.below(if @unit.frame().cue is none { 24 } else { 4 }) == 0 {
+      change_names(edit @unit, edit names, story, edit rng)
+    }
+
+    frame = @unit.frame()
+    @console.show(frame)
+    expect_same(frame, undisturbed.frame())
+    if has_pages { expect_alike(frame, new_unit.frame()) }
+    if frame.answer is some(option) { return story.scenes[number].options[option].target }
+    if rng.below(200) == 0 { return none }
+  }
+}
+
+test "whenever names change, a scene plays as in a new unit with those of its first step" (
+  seed: u64,
+) {
+  set_time_limit(120s)
+  var rng = random.new(seed)
+  story = Story.new(edit rng)
+  var names = story.own_names(), next: Int? = none
+  var session = Session {
+    unit: story.unit(),
+    console: StrictConsole { window: story.window },
+    habit: :mashing,
+  }
+
+  for _ in 0..6 {
+    scene = next else rng.below(story.scenes.size)
+    if next is none { session.start(scene) }
+    if rng.below(2) == 0 { change_names(edit session.unit, edit names, story, edit rng) }
+    session.habit = Habit.all[rng.below(Habit.all.size)]
+    next = session.play_while_renaming(story, scene, edit names, edit rng)
+  }
 }
