@@ -80,7 +80,7 @@ pub type Unit {
   // so that the next change frees it, and not a frame.
   outdated: Frozen<Track>? = none,
 }
-  claim @tape.is_playable() and @player.is_on(@tape)
+  claim layout.is_tape_of(@tape, @source.script, @source.names) and @player.is_on(@tape)
 
 // Lays out the whole script, so anything that can't be shown fails here and not during play.
 // `names` has the text for each [name ID]. The unit is idle until a scene is started.
@@ -99,6 +99,10 @@ pub fn Unit.new(
     result.tape.has_scenes_of(script) and result.tape.has_wording_of(script, names)
   }
 
+  claim if succeeds {
+    identical(result.source.script, script) and identical(result.source.names, names)
+  }
+
   laid_out = layout.lay_out(script, font, window, names)
   Unit { source: Source.new(script, names), player: Player.new(laid_out), tape: laid_out }
 }
@@ -107,11 +111,31 @@ pub fn Unit.new(
 // fails as `new` would with the resulting names, and then changes nothing. A name that the script
 // never uses is ignored.
 pub fn Unit.set_names(edit self, changes: Map<Text, Text>) fails LayoutError {
+  claim if fails {
+    identical(self, old self)
+  } else {
+    @source.has_changed(old @source.names, changes)
+  }
+
+  // Nothing that's under way is disturbed.
+  claim identical(@player, old @player) and identical(@source.script, old @source.script)
+  claim identical(@tape.font, old @tape.font) and @tape.window == old @tape.window
+
   @source.set_names(changes, edit @tape)
   @outdated = @player.track
 }
 
 pub fn Unit.set_name(edit self, take id: Text, take text: Text) fails LayoutError {
+  claim if fails {
+    identical(self, old self)
+  } else {
+    @source.names.get(id) == text or not @source.script.has_name(id)
+  }
+
+  claim every other: Text {
+    other == id or @source.names.get(other) == (old @source.names).get(other)
+  }
+
   @set_names(Map<Text, Text>.of_pairs([(id, text)]))
 }
 
@@ -147,7 +171,7 @@ pub fn Unit.start(edit self, scene: Str) fails UnknownScene {
 
   claim identical(@tape, old @tape) and identical(@player.canvas, old @player.canvas)
   claim identical(@player.held, old @player.held) and (fails or @frame().cursor_row is none)
-  claim identical(@player.track, old @player.track)
+  claim identical(@source, old @source) and identical(@player.track, old @player.track)
   claim @player.cue == old @player.cue and @player.answer == old @player.answer
   claim if fails { identical(self, old self) }
 
@@ -171,7 +195,7 @@ pub fn Unit.step(edit self, buttons: Buttons = Buttons {}) {
   claim never allocates
   claim never panics
   claim terminates
-  claim identical(@tape, old @tape) and @player.held == buttons
+  claim identical(@source, old @source) and identical(@tape, old @tape) and @player.held == buttons
 
   // No tile is reused while it's visible.
   claim @frame().reuses_no_tile_of(before) and @frame().uploads_all_that_changed_since(before)

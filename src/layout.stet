@@ -38,8 +38,7 @@ type Layout {
 pub fn lay_out(script: Script, font: Font, window: Window, names: Map<Text, Text>) -> Tape
     fails LayoutError {
   claim if succeeds { identical(result.font, font) and result.window == window }
-  claim if succeeds { result.is_playable() and result.has_scenes_of(script) }
-  claim if succeeds { result.has_wording_of(script, names) }
+  claim if succeeds { is_tape_of(result, script, names) }
 
   if window.uploads < font.tiles_per_letter() { fail :too_few_uploads(font.tiles_per_letter()) }
 
@@ -53,8 +52,12 @@ pub fn lay_out(script: Script, font: Font, window: Window, names: Map<Text, Text
     tracks.push(Frozen.of(lay_out_scene(script, scene, font, window, names, titles)))
   }
 
+  spec empty = Plan { tiles: [0], indents: [0], first_unread: 1 }
+  proof plan.after_turn(empty, font, window, [], :turn(none, 0))
+  proof plan.after_leaving(empty, font, window, [:turn(none, 0)], :stop)
+  prove tape.closing_track().ops == [Op.turn(none, 0)] + [Op.stop]
   Tape {
-    font,
+    font: copy font,
     window,
     voices: script.cast.map(speaker => Voice { speaker: speaker.id, pitch: speaker.pitch }),
     titles,
@@ -64,16 +67,62 @@ pub fn lay_out(script: Script, font: Font, window: Window, names: Map<Text, Text
   }
 }
 
-// Replaces these scenes' tracks, or none of them if it fails. No title's names may have changed.
-pub fn lay_out_again(edit tape: Tape, script: Script, names: Map<Text, Text>, scenes: [Size])
-    fails LayoutError {
+// Replaces these scenes' tracks, or none of them if it fails. `before` is the names that the tape
+// has, and any that differ must be used only by these scenes, and in no title.
+pub fn lay_out_again(
+  edit tape: Tape,
+  script: Script,
+  before: ProofOnly<Map<Text, Text>>,
+  names: Map<Text, Text>,
+  scenes: [Size],
+) fails LayoutError {
+  proved require is_tape_of(tape, script, before)
+  proved require every id: Text {
+    names.get(id) == before.get(id) or not script.has_name_in_title(id)
+  }
+
+  proved require every number, scene in script.scenes {
+    scenes.has(number)
+      or every id: Text { names.get(id) == before.get(id) or not scene.has_name(id) }
+  }
+
+  claim if succeeds { is_tape_of(tape, script, names) } else { identical(tape, old tape) }
+  claim identical(tape.font, old tape.font) and tape.window == old tape.window
+
+  prove every speaker in script.cast {
+    wording.text_of(tape.font, names, speaker.title)
+      == wording.text_of(tape.font, before, speaker.title)
+  } by {
+    wording.same_text(tape.font, before, names, speaker.title)
+  }
+
+  prove every number, scene in script.scenes {
+    if not scenes.has(number) {
+      is_track_of(tape.tracks[number], script, scene, tape.font, tape.window, names)
+    }
+  } by {
+    wording.same_scene(tape.font, before, names, script, scene, tape.window.line_width())
+  }
+
   var tracks = List<Frozen<Track>>()
-  for number in scenes {
+  for at, number in scenes {
+    invariant tracks.size == at and every done, track in tracks {
+      scenes[done] < script.scenes.size
+        and is_track_of(track, script, script.scenes[scenes[done]], tape.font, tape.window, names)
+    }
+
     scene = script.scenes[number]
     tracks.push(Frozen.of(lay_out_scene(script, scene, tape.font, tape.window, names, tape.titles)))
   }
 
-  for at, number in scenes { tape.tracks[number] = tracks[at] }
+  for at, number in scenes {
+    invariant tape.tracks.size == script.scenes.size and every other, track in tape.tracks {
+      scenes[at..].has(other)
+        or is_track_of(track, script, script.scenes[other], tape.font, tape.window, names)
+    }
+
+    tape.tracks[number] = tracks[at]
+  }
 }
 
 // Sets each speaker's title, and checks that a full line of text can be shown below any of them.
@@ -123,6 +172,7 @@ fn lay_out_scene(
   claim if succeeds { is_track_of(result, script, scene, font, window, names) }
 
   var layout = Layout { script, font, window, typesetter: Typesetter.new(font, names), titles }
+  proof plan.at_start(layout.plan(), font, window)
   layout.add_scene(scene)
   proof plan.consequences(layout.plan(), font, window, layout.ops)
   Track {
@@ -454,6 +504,15 @@ spec fn Layout.said(self) -> [Mark] { marks(@typesetter.labels, @ops) }
 
 spec fn continues(ops: [Op], before: [Op]) -> Bool {
   before.is_prefix_of(ops) and every at in before.size..ops.size { not is_ending(ops[at]) }
+}
+
+// All that the layout says of a tape, whether it's new or its names have changed.
+pub spec fn is_tape_of(tape: Tape, script: Script, names: Map<Text, Text>) -> Bool {
+  tape.is_playable()
+    and tape.has_scenes_of(script)
+    and tape.has_wording_of(script, names)
+    and tape.voices.size == script.cast.size
+    and are_titles(tape.titles, script.cast, tape.font, tape.window, names)
 }
 
 // The track can be played, has the scene's words with these names, and leads where the scene does.

@@ -66,3 +66,7 @@ fn parse_tag(tag: Str) -> Item? {
     else => none
   }
 }
+
+pub spec fn has_name(pieces: [Piece], id: Text) -> Bool {
+  any piece in pieces { piece.item is :name(used) and used == id }
+}

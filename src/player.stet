@@ -341,10 +341,11 @@ pub spec fn Player.is_about_to_play(self, scene: u32?) -> Bool { @scene == scene
 
 // The track that the next step plays.
 pub spec fn Player.next_track(self, tape: Tape) -> Track {
-  if @at == 0 and is_scene(@scene, tape.tracks.size) {
-    tape.track_of(@scene).value
+  if @at > 0 { return @track.value }
+  if @scene is some(number) and number < tape.tracks.size {
+    tape.tracks[number].value
   } else {
-    @track.value
+    tape.closing.value
   }
 }
 

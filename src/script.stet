@@ -271,6 +271,20 @@ pub spec fn Scene.is_complete(self) -> Bool {
     and if @ending is :choice(options) { not @pages.is_empty() and not options.is_empty() }
 }
 
+// Its speakers' titles don't count.
+pub spec fn Scene.has_name(self, id: Text) -> Bool {
+  (any page in @pages { markup.has_name(page.pieces, id) })
+    or (@ending is :choice(options) and any option in options { markup.has_name(option.label, id) })
+}
+
+pub spec fn Script.has_name_in_title(self, id: Text) -> Bool {
+  any speaker in @cast { markup.has_name(speaker.title, id) }
+}
+
+pub spec fn Script.has_name(self, id: Text) -> Bool {
+  @has_name_in_title(id) or any scene in @scenes { scene.has_name(id) }
+}
+
 pub spec fn Ending.leads_within(self, numbers: Map<Text, Size>) -> Bool {
   match self {
     :stop => true

@@ -211,7 +211,7 @@ pub spec fn Tape.has_wording_of(self, script: Script, names: Map<Text, Text>) ->
     number < script.scenes.size
       and track.says(
         @font,
-        wording.of_scene(@font, names, script, script.scenes[number], @window.line_width()),
+        wording.of_scene(@font, names, script, script.scenes[number], @window.columns * tile_size),
       )
   }
 }

@@ -6,7 +6,7 @@
 
 import ./font { Font, space_glyph }
 import ./glyph { tile_size }
-import ./markup { Piece }
+import ./markup { Piece, has_name }
 import ./script { Option, Page, Scene, Script }
 import ./tape { Op, are_labeled }
 
@@ -181,6 +181,68 @@ pub spec fn pen_after(font: Font, ops: [Op]) -> Pen? {
     :pause(_) | :cue(_) | :mood(_) => pen_after(font, ops[..ops.size - 1])
     :turn(_, _) | :clear | :scroll | :prompt | :choice | :goto(_) | :stop => none
   }
+}
+
+// A scene's words depend only on the names that it and the titles use.
+pub proof fn same_scene(
+  font: Font,
+  before: Map<Text, Text>,
+  names: Map<Text, Text>,
+  script: Script,
+  scene: Scene,
+  width: Int,
+) {
+  require every id: Text {
+    names.get(id) == before.get(id) or not (scene.has_name(id) or script.has_name_in_title(id))
+  }
+
+  claim of_scene(font, names, script, scene, width) == of_scene(font, before, script, scene, width)
+
+  prove every speaker in script.cast {
+    text_of(font, names, speaker.title) == text_of(font, before, speaker.title)
+  } by {
+    same_text(font, before, names, speaker.title)
+  }
+
+  prove every page in scene.pages {
+    of_page(font, names, script, page, width) == of_page(font, before, script, page, width)
+  } by {
+    same_text(font, before, names, page.pieces)
+  }
+
+  flat_map_same(
+    scene.pages,
+    page => of_page(font, names, script, page, width),
+    scene.pages,
+    page => of_page(font, before, script, page, width),
+  )
+  if scene.ending is :choice(options) {
+    prove every option in options {
+      text_of(font, names, option.label) == text_of(font, before, option.label)
+    } by {
+      same_text(font, before, names, option.label)
+    }
+
+    flat_map_same(
+      options,
+      option => of_paragraph(font, names, option.label, width - tile_size),
+      options,
+      option => of_paragraph(font, before, option.label, width - tile_size),
+    )
+  }
+}
+
+pub proof fn same_text(
+  font: Font,
+  before: Map<Text, Text>,
+  names: Map<Text, Text>,
+  pieces: [Piece],
+) {
+  require every id: Text { names.get(id) == before.get(id) or not has_name(pieces, id) }
+
+  claim text_of(font, names, pieces) == text_of(font, before, pieces)
+
+  if pieces.size > 0 { same_text(font, before, names, pieces[..pieces.size - 1]) }
 }
 
 // Adding labels doesn't change those that are in use.
