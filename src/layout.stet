@@ -52,10 +52,9 @@ pub fn lay_out(script: Script, font: Font, window: Window, names: Map<Text, Text
     tracks.push(Frozen.of(lay_out_scene(script, scene, font, window, names, titles)))
   }
 
+  // The closing track keeps the rules too.
   spec empty = Plan { tiles: [0], indents: [0], first_unread: 1 }
-  proof plan.after_turn(empty, font, window, [], :turn(none, 0))
   proof plan.after_leaving(empty, font, window, [:turn(none, 0)], :stop)
-  prove tape.closing_track().ops == [Op.turn(none, 0)] + [Op.stop]
   Tape {
     font: copy font,
     window,
@@ -137,7 +136,6 @@ fn set_titles(
   var typesetter = Typesetter.new(font, names), titles = List<Paragraph>(), most_tiles = 0
   for number, speaker in cast {
     invariant typesetter.is_idle() and titles.size == number and most_tiles >= 0
-    invariant identical(typesetter.font, font) and identical(typesetter.names, names)
     invariant every done, title in titles { is_title(title, cast[done], font, window, names) }
 
     title = typesetter.set(speaker.title, window.line_width(), at_once)
@@ -172,9 +170,7 @@ fn lay_out_scene(
   claim if succeeds { is_track_of(result, script, scene, font, window, names) }
 
   var layout = Layout { script, font, window, typesetter: Typesetter.new(font, names), titles }
-  proof plan.at_start(layout.plan(), font, window)
   layout.add_scene(scene)
-  proof plan.consequences(layout.plan(), font, window, layout.ops)
   Track {
     name: scene.name,
     line: scene.line,

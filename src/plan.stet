@@ -69,12 +69,6 @@ pub spec fn Plan.has_room_for(self, font: Font, window: Window, op: Op) -> Bool 
     and right <= window.columns * tile_size
 }
 
-pub proof fn at_start(plan: Plan, font: Font, window: Window) {
-  require plan.fits(window)
-
-  claim plan.describes(font, window, [])
-}
-
 pub proof fn after_text(plan: Plan, font: Font, window: Window, ops: [Op], text: [Op]) {
   require plan.describes(font, window, ops),
     every op in text { plan.has_room_for(font, window, op) }

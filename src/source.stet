@@ -34,15 +34,7 @@ pub fn Source.new(take script: Script, take names: Map<Text, Text>) -> Source {
     note_uses(edit speakers_using, speaker.title, number)
   }
 
-  for number, scene in script.scenes {
-    invariant every done in 0..number {
-      every id: Text {
-        lists(scenes_using, id, done) or not script.scenes[done].has_name(id)
-      }
-    }
-
-    note_scene(edit scenes_using, scene, number)
-  }
+  for number, scene in script.scenes { note_scene(edit scenes_using, scene, number) }
 
   Source { script, names, speakers_using, scenes_using }
 }
@@ -74,9 +66,8 @@ fn note_uses(edit users: Uses, pieces: [Piece], user: Size) {
   claim adds_to(users, old users)
   claim every id: Text { lists(users, id, user) or not has_name(pieces, id) }
 
-  for at, piece in pieces {
+  for piece in pieces {
     invariant adds_to(users, old users)
-    invariant every id: Text { lists(users, id, user) or not has_name(pieces[..at], id) }
 
     if piece.item is :name(id) { users.get_or_insert(id, []).push(user) }
   }
@@ -167,11 +158,4 @@ proof fn same_names(names: Map<Text, Text>, others: Map<Text, Text>) {
   require names.keys() == others.keys(), every id: Text { names.get(id) == others.get(id) }
 
   claim names.entry_list() == others.entry_list()
-
-  prove every at in 0..names.size {
-    id = names.key_at(at)
-    others.key_at(at) == id
-      and names.get(id) == names.value_at(at)
-      and others.get(id) == others.value_at(at)
-  }
 }

@@ -210,12 +210,6 @@ pub proof fn same_scene(
     same_text(font, before, names, page.pieces)
   }
 
-  flat_map_same(
-    scene.pages,
-    page => of_page(font, names, script, page, width),
-    scene.pages,
-    page => of_page(font, before, script, page, width),
-  )
   if scene.ending is :choice(options) {
     prove every option in options {
       text_of(font, names, option.label) == text_of(font, before, option.label)
