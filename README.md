@@ -42,6 +42,61 @@ To watch and hear a scene, build the demo. It plays in the terminal, and saves t
 
     stet build demo/main.stet -o tmp/demo && tmp/demo tmp/voices.wav
 
+## Changing names
+
+Between any two frames, `set_name` gives a name new text, and `set_names` does so for a map of them at
+once. This shop sets a price when it sees the answer, and the very next scene says it:
+
+```stet
+import tiny/dialogue { Buttons, Script, Unit, Window }
+
+const source = """
+  @scene shop
+  What will it be?
+  @option bill A lantern
+  @option bill A rope
+  @scene bill
+  That's [name price] gold.[cue pay]
+  """
+
+const prices = [120, 8]
+
+fn main() {
+  names = Map<Text, Text>.of_pairs([("price", "0")])
+  var unit = Unit.new(Script.parse(source), dialogue.pocket_font(), Window {}, names)
+
+  var price = 0
+  unit.start("shop")
+  while unit.frame().status is not :done {
+    // This player skips the text, and takes the first option.
+    is_choosing = unit.frame().status is :choosing
+    has_cursor = unit.frame().cursor_row is not none
+    unit.step(Buttons { skip: true, down: is_choosing, confirm: has_cursor })
+    if unit.frame().answer is some(option) {
+      price = prices[option]
+      unit.set_name("price", "{price}")
+    }
+
+    if unit.frame().cue == "pay" { Console.print("paid {price} gold") }
+  }
+
+  unit.set_name("price", "百") catch reason { Console.print("{reason}") }
+}
+```
+
+The window says "That's 120 gold." The program prints `paid 120 gold`, and then
+``line 6: the font has no `百` (U+767E)``.
+
+- A scene takes the names as they stand at its first step, which is the one after `start`, a `@goto` or
+  an answer. It keeps them to its end. `measure` and `warnings` follow a change at once.
+- A change disturbs nothing that's under way. A `Frame` borrows from its unit, so call `frame()` again
+  after one. It has the same uploads, cue and answer.
+- A change fails just when `Unit.new` would with the resulting names, and for the same reason. It then
+  changes nothing, so a game can use it to turn down a name that the player typed.
+- A name that the script never uses is ignored. `Unit.new` still needs every name that it does use.
+- Only the scenes that use a changed name are laid out again. Ten short ones in an 8 MB script take
+  under 10 µs (bench/names.stet). A name in a speaker's title can cost as much as a new unit.
+
 ## Scripts
 
 Lines of text run together into a page, and a blank line starts the next. A page that's too long for
@@ -122,7 +177,8 @@ under a second, and so are 100,000 scenes, however they're linked (bench/main.st
 ## What's proved, and what's tested
 
 These are proved for any parsed script, font, window and names that `Unit.new` accepts, and for any
-buttons. The claims are on `Unit`'s methods in dialogue.stet, and on the frames that it returns.
+buttons and changes of names. The claims are on `Unit`'s methods in dialogue.stet, and on the frames
+that it returns.
 
 - **No tile is reused while it's visible.** A tile that's showing is only uploaded to add ink where it
   stands, and no tile is in two places. Copying each frame's uploads keeps every shown tile right.
@@ -130,6 +186,11 @@ buttons. The claims are on `Unit`'s methods in dialogue.stet, and on the frames 
   letter, and `step` and `frame` never panic.
 - **A scene has exactly its script's letters and cues, in order,** with its titles, names and options.
   None is left out for want of a glyph or a name, and no letter sticks out of the window.
+- **A scene never mixes old names with new.** Its letters are those of the names as they stood at its
+  first step. A change sets each name in it that the script uses, and the others keep their text. It
+  leaves the window, a scroll, a pause, a blip, the cursor, the held buttons and the last frame's
+  uploads, cue and answer as they were.
+- **A refused change of names leaves everything as it was.**
 - **A word that fits on a line is never split.** It's typed along one row, with the font's gap between
   its letters, and with no scroll or prompt inside it. That includes a word with a tag or a name in
   it, and one that an unbreakable space joins to another. Joined words that fit on a line together
@@ -163,6 +224,10 @@ with scenes cut short at random, and comparing every line's pixels with a slow m
 
 - That `Script.parse` and `Font.parse` read their text as this page says.
 - That `Unit.new` accepts whatever keeps to the limits above, and gives the right reason for the rest.
+- That after a change of names, lines wrap, scroll and stop just as in a new unit, with the same
+  lengths and warnings, and that a change is refused just when and as a new unit is. Random changes
+  are compared with new units, frame by frame.
+- That a change is quick, that memory doesn't grow with changes, and that unused names are ignored.
 - Where each word goes: the spaces between words, which line they're on, how a word that's too wide
   is split, and the warnings of such words and of joined ones.
 - The order of the warnings, their text, and that the search for loops ends and is quick.
@@ -170,5 +235,5 @@ with scenes cut short at random, and comparing every line's pixels with a slow m
 - Which option `up` and `down` move to, and that `cursor_row` is on that option's first line.
 - How long letters, pauses and scrolling take, the portrait, the blips, `Screen` and `Beeper`.
 
-Parsing, `Unit.new`, `warnings` and `measure` aren't proved free of panics. Their indexes and sums are
-checked at run time, as is the row that you pass to `map_row`.
+Parsing, `Unit.new`, changing names, `warnings` and `measure` aren't proved free of panics. Their
+indexes and sums are checked at run time, as is the row that you pass to `map_row`.

@@ -9,7 +9,7 @@ import ./tape { Tape }
 // `speaker` is an ID from the cast. `mood` is empty if the script has given none.
 pub data Portrait { speaker: Str, mood: Str, is_mouth_open: Bool, is_blinking: Bool }
 
-// A frame borrows from its unit, so it lasts until the unit's next step.
+// A frame borrows from its unit, so it lasts until the unit next changes.
 pub type Frame {
   pub readonly status: Status,
   pub readonly uploads: [u8],  // The tiles whose patterns have to be sent to the console.
