@@ -187,9 +187,10 @@ that it returns.
 - **A scene has exactly its script's letters and cues, in order,** with its titles, names and options.
   None is left out for want of a glyph or a name, and no letter sticks out of the window.
 - **A scene never mixes old names with new.** Its letters are those of the names as they stood at its
-  first step. A change sets each name in it that the script uses, and the others keep their text. It
-  leaves the window, a scroll, a pause, a blip, the cursor, the held buttons and the last frame's
-  uploads, cue and answer as they were.
+  first step. A change that's accepted sets each of its names that the script uses, and names that
+  aren't in it keep their text. It leaves the window, a scroll, a pause, a blip, the cursor, the held
+  buttons and the last frame's uploads, cue and answer as they were. Which changes are accepted is
+  only tested.
 - **A refused change of names leaves everything as it was.**
 - **A word that fits on a line is never split.** It's typed along one row, with the font's gap between
   its letters, and with no scroll or prompt inside it. That includes a word with a tag or a name in

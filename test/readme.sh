@@ -1,5 +1,5 @@
 #!/bin/sh
-# Runs each example in README.md as a program that has added this package, and checks what it prints.
+# Runs each example in README.md as a program that has added this package, and checks its output.
 set -e
 package=$(pwd)
 work=$(mktemp -d)
