@@ -18,6 +18,8 @@ None.
 10. A scene shows just what a new unit would show, given the names as they stood at its first step. It
     never mixes old names with new.
 11. A refused change of names leaves everything as it was.
+12. A hyphen is only ever added at the end of a line, where the text has a soft hyphen.
+13. Soft hyphens make no difference to how text that has none is shown, timed or warned of.
 
 All of these hold whenever names change.
 
@@ -33,10 +35,18 @@ All of these hold whenever names change.
   one line, or none. A title with such words is refused.
 - The warning of joined words spells their spaces as U+00A0, and comes before those of any that are split.
 - In a font sheet, a space from outside ASCII is a letter, so a line that has one isn't blank.
-- Lines don't break at hyphens, dashes or the full-width space. So `north-north-east` or a Japanese
-  sentence is one word. A script's lines are joined by a space, in any language.
-- A word that's wider than a line starts a new line, and is split with no hyphen. So is one that's only
-  wider than an option's line: it's warned of, and not refused.
+- Lines don't break at ordinary hyphens, dashes or the full-width space. So `north-north-east` or a
+  Japanese sentence is one word. A script's lines are joined by a space, in any language.
+- A word that's wider than a line is split at each line's last soft hyphen that follows one of its
+  letters and has room for a hyphen. It starts on the line that's under way if any of its soft hyphens
+  will do there, even if a new line would hold more of it. Otherwise it starts a new line.
+- Where a whole line has no such soft hyphen, the word is cut with no hyphen, and warned of once. That
+  includes a cut that falls on a soft hyphen with no room to show.
+- A word that's only wider than an option's line is split in the same way, and not refused.
+- Of several soft hyphens with only tags between them, the last is the one that shows.
+- A soft hyphen beside an unbreakable space is at the end of a word, so it does nothing. One after `\`
+  is still soft. A script's line that has only a soft hyphen isn't blank.
+- A font's own glyph for U+00AD is never shown, but still counts toward `tiles_per_letter()`.
 - A choice whose options don't fit in the window together is refused, as is a title that's wider
   than a line. As much of the question stays above the options as there's room for.
 - The cursor wraps around. From no selection, `down` goes to the first option and `up` to the last.
