@@ -228,7 +228,7 @@ fn Typesetter.end_word(edit self, edit galley: Galley) {
   word.spots.clear()
   if not word.widths.is_empty() {
     pen = Spot { line: galley.paragraph.lines.size, x: galley.x }
-    wrap.place_word(galley.ruler, pen, word.widths, edit word.spots)
+    wrap.place_word(galley.ruler, pen, word.widths, [], edit word.spots)
     if word.spots[0].line != word.spots[word.spots.size - 1].line {
       @too_wide.push(TooWide { line: word.line, text: word.spelling, is_joined: false })
     }

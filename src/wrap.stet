@@ -15,11 +15,33 @@ fn Ruler.width_of(self, widths: [Width]) -> Int { widths.sum() + @gap * (widths.
 
 pub data Spot { line: Size, x: Size }
 
+// `at` is its position among its word's ops, and `width` is the room that it takes if it shows.
+pub data SoftHyphen { at: Size, width: Width }
+
+// The soft hyphen before each letter of a word. The list stops at the last one, so it costs nothing
+// for a word that has none.
+pub type SoftHyphens = List<SoftHyphen?>
+
+// The soft hyphen before this letter, if there's one and it fits on a line that's full up to
+// `right`.
+pub fn Ruler.hyphen_before(self, hyphens: SoftHyphens, letter: Size, right: Int) -> SoftHyphen? {
+  hyphen = try try hyphens.get(letter)
+  if letter > 0 and right <= @width - hyphen.width - @gap { hyphen } else { none }
+}
+
 // Fills `spots` with the left edge of each letter of a word. `pen` is the right edge of the letter
 // before the word, or has an x of 0 on an empty line.
 //
-// A word that's wider than a line starts a new one, and is split wherever a line is full.
-pub fn place_word(ruler: Ruler, pen: Spot, widths: [Width], edit spots: List<Spot>) {
+// A word that's wider than a line is split at each line's last soft hyphen that fits. If the pen's
+// line has none, the word starts a new one, and if a whole line has none, it's cut where that's
+// full.
+pub fn place_word(
+  ruler: Ruler,
+  pen: Spot,
+  widths: [Width],
+  hyphens: SoftHyphens,
+  edit spots: List<Spot>,
+) {
   require not widths.is_empty(), pen.x <= ruler.width
 
   claim spots.size == widths.size
@@ -43,9 +65,21 @@ pub fn place_word(ruler: Ruler, pen: Spot, widths: [Width], edit spots: List<Spo
     spots[0].line == pen.line
   }
 
+  // A line only ends inside a word if it's full, or at a soft hyphen that fits.
+  claim every i in 1..spots.size {
+    right = spots[i - 1].x + widths[i - 1]
+    spots[i].line == spots[i - 1].line
+      or right + ruler.gap + widths[i] > ruler.width
+      or (hyphens.get(i) is some(some(hyphen)) and right + ruler.gap + hyphen.width <= ruler.width)
+  }
+
   word_width = ruler.width_of(widths)
   var line = pen.line, x = if pen.x == 0 { 0 } else { pen.x + ruler.space + 2 * ruler.gap }
-  if x > 0 and x + word_width > ruler.width { (line, x) = (line + 1, 0) }
+  var split = if word_width > ruler.width { ruler.find_split(widths, hyphens, 0, x) } else { none }
+  if split is none and x > 0 and x + word_width > ruler.width {
+    (line, x) = (line + 1, 0)
+    split = ruler.find_split(widths, hyphens, 0, 0)
+  }
 
   spec first_line = line
   spec first_x = x
@@ -59,16 +93,36 @@ pub fn place_word(ruler: Ruler, pen: Spot, widths: [Width], edit spots: List<Spo
 
     invariant if word_width <= ruler.width {
       line == first_line
+        and split is none
         and x == first_x + widths[..i].sum() + ruler.gap * i
         and every spot in spots { spot.line == first_line }
     }
 
     invariant i == 0 or x == spots[i - 1].x + widths[i - 1] + ruler.gap
 
-    if x + width > ruler.width { (line, x) = (line + 1, 0) }
+    if split == i or x + width > ruler.width {
+      (line, x) = (line + 1, 0)
+      split = ruler.find_split(widths, hyphens, i, 0)
+    }
+
     spots.push(Spot { line, x })
     x += width + ruler.gap
   }
+}
+
+// For a line on which the letter `first` is at `left`, returns the letter after its last soft
+// hyphen that fits. Returns none if it has no such hyphen, or if it holds the rest of the word.
+fn Ruler.find_split(self, widths: [Width], hyphens: SoftHyphens, first: Size, left: Int) -> Size? {
+  if hyphens.is_empty() { return none }
+
+  var split: Size? = none, x = left
+  for i in first..widths.size {
+    if i > first and @hyphen_before(hyphens, i, x - @gap) is not none { split = i }
+    if x + widths[i] > @width { return split }
+    x += widths[i] + @gap
+  }
+
+  none
 }
 
 // The distance from a word's first pixel to its last.

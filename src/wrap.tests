@@ -1,7 +1,15 @@
-// Places a word on lines of 20 pixels, where words are 4 apart.
-fn placed(pen_x: Size, widths: [Width]) -> List<(Int, Int)> {
+// Places a word on lines of 20 pixels, where words are 4 apart. It has a soft hyphen of 2 pixels
+// before each of the letters in `soft`.
+fn placed(pen_x: Size, widths: [Width], soft: List<Int> = []) -> List<(Int, Int)> {
+  var hyphens = SoftHyphens()
+  for letter in soft {
+    hyphens.grow_to(letter, none)
+    hyphens.push(SoftHyphen { at: 0, width: 2 })
+  }
+
+  ruler = Ruler { width: 20, gap: 1, space: 2 }
   var spots = List<Spot>()
-  place_word(Ruler { width: 20, gap: 1, space: 2 }, Spot { line: 0, x: pen_x }, widths, edit spots)
+  place_word(ruler, Spot { line: 0, x: pen_x }, widths, hyphens, edit spots)
   spots.map(spot => (Int(spot.line), Int(spot.x)))
 }
 
@@ -18,4 +26,27 @@ test "a word that's exactly as wide as a line is whole" {
 test "a word that's wider than a line is split, without an empty line before it" {
   expect placed(0, [10, 10, 9, 16]) == [(0, 0), (1, 0), (1, 11), (2, 0)]
   expect placed(1, [10, 10]) == [(1, 0), (2, 0)]
+}
+
+test "a word that fits on a line isn't split at a soft hyphen" {
+  expect placed(1, [9, 10], [1]) == [(1, 0), (1, 10)]
+}
+
+test "a word is split at the last soft hyphen whose last pixel is on the line" {
+  expect placed(0, [8, 8, 8], [1, 2]) == [(0, 0), (0, 9), (1, 0)]
+  expect placed(0, [8, 9, 8], [1, 2]) == [(0, 0), (1, 0), (1, 10)]
+}
+
+test "a word's first part stays on the pen's line if its hyphen does" {
+  expect placed(3, [10, 10], [1]) == [(0, 7), (1, 0)]
+  expect placed(4, [10, 10], [1]) == [(1, 0), (2, 0)]
+}
+
+test "the rest of a word is whole once it fits" {
+  expect placed(0, [16, 9, 10], [1, 2]) == [(0, 0), (1, 0), (1, 10)]
+}
+
+test "a soft hyphen needs one of its word's letters before it on the line" {
+  expect placed(1, [10, 10], [0, 2]) == [(1, 0), (2, 0)]
+  expect placed(0, [4, 10, 10], [1]) == [(0, 0), (1, 0), (2, 0)]
 }
