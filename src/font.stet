@@ -9,6 +9,9 @@ pub type Spacing = Int where 0 <= it <= max_glyph_size
 pub const no_break_space = '\u{a0}'
 pub const space_glyph = u32(0)
 
+// Marks where a long word can be split. It's only ever shown as the font's `-`.
+pub const soft_hyphen = '\u{ad}'
+
 pub type Font {
   pub readonly height: Height,
   pub readonly gap: Spacing,  // The blank pixels between two letters.

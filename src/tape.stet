@@ -35,6 +35,7 @@ pub data Letter {
   note: Note?,
   x: u16 = 0,
   row: u8 = 0,
+  is_soft: Bool = false,                         // It's the `-` for a soft hyphen.
   is_tied: ProofOnly<Bool> = proof_only(false),  // It continues a word that fits on a line.
 }
 

@@ -1,7 +1,7 @@
 // Turns a paragraph into lines of letters, with its pauses and cues in place among them.
 
 import ./actor
-import ./font { Font, space_glyph }
+import ./font { Font, soft_hyphen, space_glyph }
 import ./glyph { Width }
 import ./markup { Piece }
 import ./tape { LayoutError, Letter, Op, are_labeled }
@@ -9,14 +9,14 @@ import ./wording {
   Mark, last_word, marks, pen_after, spelled, text_of, tied, ties_hold, unjoined, whole_groups,
   whole_words,
 }
-import ./wrap { LineWidth, Ruler, Spot }
+import ./wrap { LineWidth, Ruler, SoftHyphen, SoftHyphens, Spot }
 
 // A line is the ops up to `end`. Any that follow the last line have no letters.
 pub data Line { end: Size, width: Size }
 pub data Paragraph { ops: List<Op> = [], lines: List<Line> = [] }
 
 // Text that was wider than a line, and the line of the script that it's on. Joined words were
-// broken at their spaces, and a single word was split.
+// broken at their spaces, and a single word was cut with no hyphen.
 pub data TooWide { line: Int, text: Text, is_joined: Bool }
 
 pub type Typesetter {
@@ -30,11 +30,13 @@ pub type Typesetter {
 
 // The word that's being collected. A tag doesn't end a word, so it has ops besides its letters.
 // An unbreakable space is one of its letters, until `end_group` finds that it has to give way.
+// A soft hyphen is one of its ops, but has no part in `spelling`, `widths` or `spots`.
 type Word {
   line: Int = 0,
   spelling: Text = "",
   ops: List<Op> = [],
   widths: List<Width> = [],
+  hyphens: SoftHyphens = [],
   spots: List<Spot> = [],
 }
 
@@ -133,6 +135,12 @@ fn Typesetter.add_text(edit self, text: Str, line: Int, edit galley: Galley) fai
       continue
     }
 
+    if char == soft_hyphen {
+      glyph = @font.find('-') else fail :missing_glyph(line, '-')
+      @add_soft_hyphen(Letter { glyph, frames: galley.delivery.frames, note: none, is_soft: true })
+      continue
+    }
+
     glyph = @font.find(char) else fail :missing_glyph(line, char)
     note = if galley.delivery.is_spoken { actor.note_of(char) } else { none }
     @add_letter(char, Letter { glyph, frames: galley.delivery.frames, note }, line)
@@ -148,6 +156,20 @@ inline fn Typesetter.add_letter(edit self, char: Char, letter: Letter, line: Int
   @word.spelling.push_char(char)
   @word.widths.push(@font.glyphs[letter.glyph].width)
   @word.ops.push(:letter(letter))
+}
+
+// Of several between the same two letters, only the last can show.
+fn Typesetter.add_soft_hyphen(edit self, hyphen: Letter) {
+  proved require hyphen.glyph < @font.glyphs.size, hyphen.row == 0, hyphen.is_soft
+
+  next_letter = @word.widths.size
+  @word.hyphens.grow_to(next_letter + 1, none)
+  @word.hyphens[next_letter] = SoftHyphen {
+    at: @word.ops.size,
+    width: @font.glyphs[hyphen.glyph].width,
+  }
+
+  @word.ops.push(:letter(hyphen))
 }
 
 // Moves all that has come since the last ordinary space into the paragraph.
@@ -199,11 +221,13 @@ fn Typesetter.break_group(edit self, edit galley: Galley) {
       unjoined(marks(@labels, group.ops[..at + 1])) == done + [:blank]
     }
 
-    if op is :letter(letter) {
-      char = spelling.next_char() else panic("a word's spelling has each of its letters")
-      if is_joint(op) { @end_word(edit galley) } else { @add_letter(char, letter, group.line) }
-    } else {
-      @word.ops.push(op)
+    match op {
+      :letter(hyphen) if hyphen.is_soft => @add_soft_hyphen(hyphen)
+      :letter(letter) => {
+        char = spelling.next_char() else panic("a word's spelling has each of its letters")
+        if is_joint(op) { @end_word(edit galley) } else { @add_letter(char, letter, group.line) }
+      }
+      else => @word.ops.push(op)
     }
   }
 
@@ -212,8 +236,8 @@ fn Typesetter.break_group(edit self, edit galley: Galley) {
 
 fn is_joint(op: Op) -> Bool { op is :letter(letter) and letter.glyph == space_glyph }
 
-// Moves the word into the paragraph. A tag goes on the same line as the word's next letter, so a
-// cue at the start of a word waits for any scrolling that the word needs.
+// Moves the word into the paragraph. A tag goes on the same line as the next letter or hyphen that
+// shows, so a cue at the start of a word waits for any scrolling that the word needs.
 fn Typesetter.end_word(edit self, edit galley: Galley) {
   proved require galley.fits(@font), @has_labels_of(galley)
 
@@ -228,13 +252,10 @@ fn Typesetter.end_word(edit self, edit galley: Galley) {
   word.spots.clear()
   if not word.widths.is_empty() {
     pen = Spot { line: galley.paragraph.lines.size, x: galley.x }
-    wrap.place_word(galley.ruler, pen, word.widths, [], edit word.spots)
-    if word.spots[0].line != word.spots[word.spots.size - 1].line {
-      @too_wide.push(TooWide { line: word.line, text: word.spelling, is_joined: false })
-    }
+    wrap.place_word(galley.ruler, pen, word.widths, word.hyphens, edit word.spots)
   }
 
-  var placed = 0
+  var placed = 0, is_cut = false
   for at, op in word.ops {
     invariant are_labeled(galley.paragraph.ops, @labels.size)
     invariant marks(@labels, galley.paragraph.ops)
@@ -253,10 +274,17 @@ fn Typesetter.end_word(edit self, edit galley: Galley) {
     }
 
     if word.spots.get(placed) is some(next) and next.line > galley.paragraph.lines.size {
-      galley.end_line()
+      // A line that has a hyphen doesn't end until the tags before that are on it.
+      if galley.ruler.hyphen_before(word.hyphens, placed, galley.x) is some(hyphen) {
+        if hyphen.at == at and op is :letter(letter) { galley.hyphenate(letter, hyphen.width) }
+      } else {
+        is_cut = is_cut or placed > 0
+        galley.end_line()
+      }
     }
 
     if op is :letter(letter) {
+      if letter.is_soft { continue }
       x = word.spots[placed].x
       spec is_tied = fits and placed > 0
       galley.paragraph.ops.push(:letter(Letter {
@@ -272,9 +300,22 @@ fn Typesetter.end_word(edit self, edit galley: Galley) {
     }
   }
 
+  if is_cut {
+    @too_wide.push(TooWide { line: word.line, text: word.spelling, is_joined: false })
+  }
+
   word.spelling.clear()
   word.ops.clear()
   word.widths.clear()
+  word.hyphens.clear()
+}
+
+// Ends the line with a hyphen.
+fn Galley.hyphenate(edit self, hyphen: Letter, width: Width) {
+  x = @x + @ruler.gap
+  @paragraph.ops.push(:letter(Letter { ..hyphen, x: u16(x) }))
+  @x = x + width
+  @end_line()
 }
 
 fn Galley.end_line(edit self) {

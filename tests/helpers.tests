@@ -3,12 +3,12 @@
 import dialogue { Buttons, Font, Frame, Script, Unit, Window }
 
 // Each letter takes half a tile, and can be told by its top row.
-const sheet = """
+pub const sheet = """
   height 3 gap 1 space 3
-  a   b   c
-  ..# .#. .##
-  ### ### ###
-  ### ### ###
+  a   b   c   -
+  ..# .#. .## #..
+  ### ### ### ###
+  ### ### ### ###
   """
 
 // A line holds six characters, and an option's line four.
@@ -26,7 +26,7 @@ pub fn text_of(frame: Frame) -> Text {
     var line = ""
     for tile in frame.map_row(row) {
       top = frame.pattern(tile)[0]
-      for letter in [top >> 5, (top >> 1) & 7] { line.push(" abc"[letter]) }
+      for letter in [top >> 5, (top >> 1) & 7] { line.push(" abc-"[letter]) }
     }
 
     lines.push(line.trim())

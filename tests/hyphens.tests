@@ -1,0 +1,129 @@
+// Splits words at soft hyphens, which are written here as ~.
+
+import dialogue { Buttons, Font, Script, Unit, Window }
+import ./helpers { first_page, refusal, sheet, small, text_of, unit_of }
+
+fn soft(text: Str) -> Text { text.replace("~", "\u{ad}") }
+
+fn unit_for(page: Str) -> Unit { unit_of("@scene s, {soft(page)}", []) }
+
+// The page's first stop, and then each warning after a semicolon.
+fn shown(page: Str) -> Text {
+  var unit = unit_for(page), text = first_page(edit unit)
+  for warning in unit.warnings() { text.add("; {warning}") }
+  text
+}
+
+// Each frame's text and cue, up to the page's first stop.
+fn frames_of(page: Str, pace: Buttons) -> List<(Text, Text)> {
+  var unit = unit_for(page), frames = List<(Text, Text)>()
+  unit.start("s")
+  while unit.frame().status is :typing | :scrolling {
+    unit.step(pace)
+    frames.push((text_of(unit.frame()), unit.frame().cue else ""))
+  }
+
+  frames
+}
+
+const paces = [Buttons {}, Buttons { hurry: true }, Buttons { skip: true }]
+
+fn expect_typed_as(page: Str, plain: Str) {
+  expect unit_for(page).measure("s") == unit_for(plain).measure("s")
+  for pace in paces { expect frames_of(page, pace) == frames_of(plain, pace) }
+}
+
+test "a word is split at each line's last soft hyphen that has room, until the rest fits" {
+  expect shown("aaa~bb~ccc") == "aaabb-/ccc"
+  expect shown("aaa~bbb~cc") == "aaa-/bbbcc"
+  expect shown("aaaa~bbb~ccc") == "aaaa-/bbbccc"
+  expect shown("aaaa~bbbb~~cccc a") == "aaaa-/bbbb-/cccc a"
+}
+
+test "the first part goes on the line that's under way, if there's room for it and its hyphen" {
+  expect shown("c aaa~bbbb") == "c aaa-/bbbb"
+  expect shown("cc aaa~bbbb") == "cc/aaa-/bbbb"
+  expect shown("cc a~aaa~bbb") == "cc a-/aaabbb"
+}
+
+test "a word that fits on a line is whole" {
+  expect shown("c aaa~bbb") == "c/aaabbb"
+  expect shown("~aaa~bbb~") == "aaabbb"
+}
+
+test "any other soft hyphen takes no room and no time" {
+  expect shown("~a~b~ c") == "ab c"
+  expect_typed_as("~a~b~ c", "ab c")
+  expect_typed_as("~ a ~~ b[br]~", "a b")
+  expect_typed_as("a~[cue x]~b[cue y]~", "a[cue x]b[cue y]")
+}
+
+test "a word is cut where a whole line has no place for a hyphen, and warned of once" {
+  cut = "is wider than a line, so it's split"
+  expect shown("c aaaaaaa~bbbbbb") == "c/aaaaaa/a-/bbbbbb; line 2: `aaaaaaabbbbbb` {cut}"
+  expect shown("c a~bbbbbbcccccca") == "c a-/bbbbbb/cccccc/a; line 2: `abbbbbbcccccca` {cut}"
+  expect shown("aaaaaa~bbbbbbb") == "aaaaaa/bbbbbb/b; line 2: `aaaaaabbbbbbb` {cut}"
+  expect shown("c ~aaaaaaa~") == "c/aaaaaa/a; line 2: `aaaaaaa` {cut}"
+  expect shown("a~a bbbbbbb") == "aa/bbbbbb/b; line 2: `bbbbbbb` {cut}"
+}
+
+test "cues keep their places before and after a hyphen, at every pace" {
+  page = "aaaa[cue x]~[cue y]bbbb"
+  expect shown(page) == "aaaa-/bbbb"
+  expect_typed_as(page, "aaaa[cue x]-[br][cue y]bbbb")
+  for pace in paces {
+    expect frames_of(page, pace).filter(((_, cue)) => not cue.is_empty())
+      == [("aaaa", "x"), ("aaaa-", "y")]
+  }
+}
+
+test "a hyphen is typed as one written there would be" {
+  expect_typed_as("aaaa[speed 7]~[speed 1]bbbb", "aaaa[speed 7]-[br][speed 1]bbbb")
+  expect_typed_as("aaaa[pause 3]~[pause 9]bbbb", "aaaa[pause 3]-[br][pause 9]bbbb")
+  expect_typed_as("aaaa~[cue x]~[cue y]bbbb", "aaaa[cue x]-[br][cue y]bbbb")
+}
+
+test "joined words give way at their spaces before any is split" {
+  broken = "is wider than a line, so it's broken at a space"
+  expect shown(`c a~a\ b~b`) == "c/aa bb"
+  expect shown(`c a~aa~\ ~b~bb`) == "c/aaa/bbb; line 2: `aaa\u{a0}bbb` {broken}"
+  expect shown(`c a\ bbb~cccc`) == "c/a bbb-/cccc; line 2: `a\u{a0}bbbcccc` {broken}"
+}
+
+test "an option is split to fit its narrower line" {
+  expect shown("c, @option end aa~b~cc") == "c/aab-/cc"
+}
+
+test "a title still has to fit on one line" {
+  var unit = unit_of(soft("@cast p 300 aaa~bbb, @scene s, @say p, c"), [])
+  expect first_page(edit unit) == "aaabbb: c"
+  expect unit_of(soft("@cast p 300 aaaa~bbb"), []) fails :title_too_wide(1)
+}
+
+fn named_unit(font_sheet: Str) -> Unit {
+  script = Script.parse("@scene s\n[name n]c")
+  Unit.new(script, Font.parse(font_sheet), small, Map.of_pairs([("n", "a")]))
+}
+
+test "a name is split with the font's `-`, even if the font has a soft hyphen of its own" {
+  var unit = named_unit(sheet + each("", "\n\u{ad}\n#####\n#####\n#####"))
+  unit.set_name("n", soft("aaaa~bb"))
+  expect first_page(edit unit) == "aaaa-/bbc" and unit.warnings().is_empty()
+}
+
+test "a soft hyphen needs the font's `-`, whether or not it shows" {
+  var unit = named_unit(sheet.replace("-", each("d", "\u{ad}")))
+  expect refusal(edit unit, [("n", soft(each("aaaa~bb", "a~", "~ ")))])
+    == "line 2: the font has no `-` (U+002D)"
+
+  expect first_page(edit unit) == "ac"
+}
+
+test "the pocket font splits a German word in a window of 16 tiles" {
+  window = Window { columns: 16 }
+  units = [
+    "Donau~dampf~schiff~fahrts~gesell~schaft", "Donaudampfschifffahrts-[br]gesellschaft",
+  ].map(page => Unit.new(Script.parse("@scene s\n{soft(page)}"), dialogue.pocket_font(), window))
+
+  expect units[0].warnings().is_empty() and units[0].measure("s") == units[1].measure("s")
+}
