@@ -90,6 +90,28 @@ test "joined words give way at their spaces before any is split" {
   expect shown(`c a\ bbb~cccc`) == "c/a bbb-/cccc; line 2: `a\u{a0}bbbcccc` {broken}"
 }
 
+const parts = ["a", "bb", "ccc", "~", "a~", "~bb", " ", "\u{a0}", "[cue x]", "[pause 1]"]
+type Part = Int where 0 <= it < parts.size
+
+test "a hyphen is only added at the end of a line, where the text has a soft hyphen" (
+  picks: List<Part>,
+) {
+  var page = "a", letters = 1, places = List<Int>()
+  for part in picks.map(pick => parts[pick]) {
+    page.add(part)
+    if part.starts_with("[") { continue }
+    for char in part.chars {
+      if char == '~' { places.push(letters) } else { letters += Int(char is 'a'..='c') }
+    }
+  }
+
+  var unit = unit_for(page), seen = 0
+  for line in first_page(edit unit).split('/') {
+    seen += line.bytes.count(byte => byte.is_letter())
+    if line.find('-') is some(at) { expect at == line.size - 1 and places.has(seen) }
+  }
+}
+
 test "an option is split to fit its narrower line" {
   expect shown("c, @option end aa~b~cc") == "c/aab-/cc"
 }

@@ -27,8 +27,9 @@ data Shape { width: Int, ink: Ink }
 // A line's letters, with -1 for a space between two words.
 type Line = List<Int>
 
-// A phrase that has been broken into lines, and what was too wide for one.
-data Setting { lines: List<Line> = [], too_wide: List<Concern> = [] }
+// A phrase that has been broken into lines, and what was too wide for one. `hyphens` says whether
+// each of its soft hyphens shows.
+data Setting { lines: List<Line> = [], too_wide: List<Concern> = [], hyphens: List<Bool> = [] }
 
 pub type Story {
   pub window: Window = Window {},
@@ -41,9 +42,11 @@ pub type Story {
   titles: List<Line> = [],
 }
 
-// The last is the unbreakable space, which every font has.
-const alphabet = "abcdé語\u{a0}".char_list()
-const no_break = 6
+// The last two are the unbreakable space and the soft hyphen, which a font needn't draw.
+const alphabet = "abcdé語-\u{a0}\u{ad}".char_list()
+const hyphen = 6
+const no_break = 7
+const soft = 8
 
 pub type Names = Map<Text, Text>
 
@@ -175,6 +178,7 @@ fn random_label(edit rng: Rng) -> Phrase {
   label
 }
 
+// A third of them have no soft hyphens of their own.
 fn random_page(edit rng: Rng) -> Phrase {
   var page = List<Token>()
   for _ in 0..1 + rng.below(12) {
@@ -186,6 +190,7 @@ fn random_page(edit rng: Rng) -> Phrase {
         6 | 7 => :tag("[mood m]")
         8 | 9 => :name(rng.below(3))
         10 => :line_break
+        11 | 12 => :letter(soft)
         else => :letter(rng.below(alphabet.size))
       })
     }
@@ -198,7 +203,8 @@ fn random_page(edit rng: Rng) -> Phrase {
     })
   }
 
-  page
+  if rng.below(3) > 0 { return page }
+  page.map(token => if token == :letter(soft) { Token.letter(hyphen) } else { token })
 }
 
 // A script can escape a space to make it unbreakable, but not at the end of one of its lines.
@@ -333,12 +339,16 @@ fn Story.change_title(self, edit title: Line, next: Line?, edit expected: Transc
 }
 
 fn Story.expect_phrase(edit self, phrase: Phrase, indent: Int, edit expected: Transcript) {
+  var setting = @set(phrase, indent)
   for token in @with_names(phrase) {
-    if token is :letter(letter) { expected.drawn += @shapes[letter].ink.size }
-    if token is :cue(name) { expected.cues.push((name, expected.drawn)) }
+    match token {
+      :letter(letter) if letter != soft => expected.drawn += @shapes[letter].ink.size
+      :letter(_) => if setting.hyphens.remove(0) { expected.drawn += @shapes[hyphen].ink.size }
+      :cue(name) => expected.cues.push((name, expected.drawn))
+      else => {}
+    }
   }
 
-  setting = @set(phrase, indent)
   for line in setting.lines { @expect_line(line, indent, edit expected) }
   @too_wide.extend(setting.too_wide)
 }
@@ -359,7 +369,7 @@ fn Story.set(self, phrase: Phrase, indent: Int) -> Setting {
     if token is :letter(letter) { group.push(letter) }
     if token is not (:blank(_) | :line_break) { continue }
 
-    if group.has(no_break) and @width_of(group) > room {
+    if group.has(no_break) and @width_of(visible(group)) > room {
       setting.too_wide.push(:broken_at_space(text_of(group)))
       if not line.is_empty() { setting.lines.push(replace(edit line, [])) }
       for word in group.split_where(letter => letter == no_break) {
@@ -378,22 +388,54 @@ fn Story.set(self, phrase: Phrase, indent: Int) -> Setting {
 }
 
 fn Story.set_word(self, word: [Int], room: Int, edit line: Line, edit setting: Setting) {
-  if @width_of(word) > room { setting.too_wide.push(:word_split(text_of(word))) }
-  if not word.is_empty() and not line.is_empty() {
-    if @width_of(line + [-1] + word) <= room {
-      line.push(-1)
-    } else {
-      setting.lines.push(replace(edit line, []))
+  is_long = @width_of(visible(word)) > room
+  var shows = List.filled(word.size, false), done = 0, is_cut = false
+  while not visible(word[done..]).is_empty() {
+    rest = word[done..]
+    start = if line.is_empty() { List<Int>() } else { line + [-1] }
+    if @width_of(start + visible(rest)) <= room {
+      line = start + visible(rest)
+      break
     }
+
+    if is_long and @places_to_split(start, rest, room).last() is some(at) {
+      line = start + visible(rest[..at]) + [hyphen]
+      shows[done + at] = true
+      done += at
+    } else if line.is_empty() {
+      is_cut = true
+      while @width_of(visible(line + [word[done]])) <= room {
+        line = visible(line + [word[done]])
+        done += 1
+      }
+    }
+
+    setting.lines.push(replace(edit line, []))
   }
 
-  for letter in word {
-    if @width_of(line + [letter]) > room { setting.lines.push(replace(edit line, [])) }
-    line.push(letter)
+  if is_cut { setting.too_wide.push(:word_split(text_of(word))) }
+  for at, letter in word {
+    if letter == soft { setting.hyphens.push(shows[at]) }
   }
 }
 
-fn text_of(letters: [Int]) -> Text { letters.map(letter => "{alphabet[letter]}").join("") }
+// The soft hyphens in the rest of a word that could end a line which begins with `start`.
+fn Story.places_to_split(self, start: Line, rest: [Int], room: Int) -> List<Int> {
+  var places = List<Int>()
+  for at, letter in rest {
+    part = visible(rest[..at])
+    if letter != soft or part.is_empty() or visible(rest[at..]).is_empty() { continue }
+    if @width_of(start + part + [hyphen]) <= room { places.push(at) }
+  }
+
+  places
+}
+
+fn visible(letters: [Int]) -> List<Int> { letters.filter(letter => letter != soft) }
+
+fn text_of(letters: [Int]) -> Text {
+  visible(letters).map(letter => "{alphabet[letter]}").join("")
+}
 
 fn Story.width_of(self, line: [Int]) -> Int {
   widths = line.sum(letter => if letter < 0 { @font.space } else { @shapes[letter].width })
