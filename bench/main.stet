@@ -19,6 +19,9 @@ fn main() {
   time("one page", "@scene s0\n" + "{speech}\n".repeat(40_000))
   time("one word", "@scene s0\n" + "Mi".repeat(2_500_000))
   time("joined words", "@scene s0\n" + "Mi\u{a0}".repeat(2_000_000))
+  time("soft hyphens", "@scene s0\n" + "Mi\u{ad}".repeat(2_000_000))
+  time("one late soft hyphen", "@scene s0\n" + "Mi".repeat(2_500_000) + "\u{ad}Mi")
+  time("soft hyphens in a row", "@scene s0\nMi" + "\u{ad}[cue x]".repeat(800_000) + "Mi".repeat(20))
 
   last = linked_scenes - 1
   time_links("a chain", scene => if scene < last { "s{scene + 1}" } else { "end" })

@@ -12,6 +12,9 @@ diff - "$work/printed" <<'EXPECTED'
 one page: 40000 cues, 2 warnings, at most 4 uploads
 one word: 0 cues, 3 warnings, at most 4 uploads
 joined words: 0 cues, 3 warnings, at most 4 uploads
+soft hyphens: 0 cues, 2 warnings, at most 4 uploads
+one late soft hyphen: 0 cues, 3 warnings, at most 4 uploads
+soft hyphens in a row: 800000 cues, 2 warnings, at most 4 uploads
 a chain: 0 warnings, from []
 a ring: 1 warnings, from [line 1: scene `s0` is in a loop of @gotos that never ends]
 a ring in reverse: 1 warnings, from [line 1: scene `s0` is in a loop of @gotos that never ends]
