@@ -12,7 +12,7 @@ import ./tape {
   is_ending, leads_to,
 }
 import ./typeset { Delivery, Paragraph, Typesetter, ends_by }
-import ./wording { Mark, marks, pen_after, ties_hold }
+import ./wording { Mark, goes_on_as, marks, pen_after, reads_as, ties_hold }
 
 // An option starts one tile in, to leave room for the cursor.
 const option_indent = tile_size
@@ -189,7 +189,7 @@ fn Layout.add_scene(edit self, scene: Scene) fails LayoutError {
 
   claim if succeeds { @is_sound() and @has_names_of(old self) }
   claim if succeeds {
-    @said() == wording.of_scene(@font, @typesetter.names, @script, scene, @line_width())
+    reads_as(@said(), wording.of_scene(@font, @typesetter.names, @script, scene, @line_width()))
   }
 
   claim if succeeds {
@@ -200,13 +200,19 @@ fn Layout.add_scene(edit self, scene: Scene) fails LayoutError {
 
   for number, page in scene.pages {
     invariant @is_sound() and @continues(old self)
-    invariant @said() == scene.pages[..number].flat_map(
-      done => wording.of_page(@font, @typesetter.names, @script, done, @line_width())
-    )
+    invariant reads_as(@said(), @wording_of(scene.pages[..number]))
     invariant if number == 0 { @ops.is_empty() } else { @ops.first() is some(:turn(_, _)) }
     invariant (number == scene.pages.size and scene.ending is :choice(_)) or @is_all_read()
 
+    spec before = @said()
     @add_page(page)
+    proof wording.go_on(
+      [],
+      before,
+      @said(),
+      @wording_of(scene.pages[..number]),
+      @wording_of([page]),
+    )
     has_options = number == scene.pages.size - 1 and scene.ending is :choice(_)
     if not has_options and @unread > 0 { @add_prompt() }
     proof plan.consequences(@plan(), @font, @window, @ops)
@@ -215,7 +221,12 @@ fn Layout.add_scene(edit self, scene: Scene) fails LayoutError {
   match scene.ending {
     :stop => @add_goto(none)
     :goto(link) => @add_goto(@target(link))
-    :choice(options) => @add_choice(options)
+    :choice(options) => {
+      spec before = @said()
+      spec text = wording.of_options(@font, @typesetter.names, options, @line_width())
+      @add_choice(options)
+      proof wording.go_on([], before, @said(), @wording_of(scene.pages), text)
+    }
   }
 }
 
@@ -224,8 +235,11 @@ fn Layout.add_page(edit self, page: Page) fails LayoutError {
 
   claim if succeeds { @is_sound() and @continues(old self) }
   claim if succeeds {
-    @said()
-      == (old self).said() + wording.of_page(@font, @typesetter.names, @script, page, @line_width())
+    goes_on_as(
+      @said(),
+      (old self).said(),
+      wording.of_page(@font, @typesetter.names, @script, page, @line_width()),
+    )
   }
 
   claim if succeeds and page.starts_turn { @ops.get(old @ops.size) is some(:turn(_, _)) }
@@ -234,6 +248,21 @@ fn Layout.add_page(edit self, page: Page) fails LayoutError {
   delivery = Delivery { frames: @window.letter_frames, is_spoken: true }
   paragraph = @typesetter.set(page.pieces, @line_width(), delivery)
   @add_paragraph(paragraph, 0)
+  proof {
+    if page.starts_turn and page.turn is some(turn) {
+      wording.read_on(
+        marks([], @titles[turn.speaker].ops),
+        wording.of_paragraph(
+          @font,
+          @typesetter.names,
+          @script.cast[turn.speaker].title,
+          @line_width(),
+        ),
+        marks(@typesetter.labels, paragraph.ops),
+        wording.of_paragraph(@font, @typesetter.names, page.pieces, @line_width()),
+      )
+    }
+  }
 }
 
 fn Layout.add_turn(edit self, turn: Turn?) {
@@ -300,8 +329,11 @@ fn Layout.add_choice(edit self, options: [Option]) fails LayoutError {
   claim if succeeds { @is_sound() and @is_all_read() }
   claim if succeeds { @has_names_of(old self) }
   claim if succeeds {
-    @said()
-      == (old self).said() + wording.of_options(@font, @typesetter.names, options, @line_width())
+    goes_on_as(
+      @said(),
+      (old self).said(),
+      wording.of_options(@font, @typesetter.names, options, @line_width()),
+    )
   }
 
   claim if succeeds {
@@ -319,12 +351,7 @@ fn Layout.add_choice(edit self, options: [Option]) fails LayoutError {
   for number, option in options {
     invariant @is_sound() and labels.size == number and @has_names_of(old self)
     invariant every at, label in labels {
-      marks(@typesetter.labels, label.ops) == wording.of_paragraph(
-        @font,
-        @typesetter.names,
-        options[at].label,
-        @line_width() - option_indent,
-      )
+      reads_as(marks(@typesetter.labels, label.ops), @wording_of_label(options[at]))
     }
 
     invariant every label in labels { are_labeled(label.ops, @typesetter.labels.size) }
@@ -345,13 +372,24 @@ fn Layout.add_choice(edit self, options: [Option]) fails LayoutError {
   var answers = List<Answer>()
   for number, label in labels {
     invariant @is_sound() and @continues(old self) and answers.size == number
-    invariant @said()
-      == (old self).said()
-        + wording.of_options(@font, @typesetter.names, options[..number], @line_width())
+    invariant goes_on_as(
+      @said(),
+      (old self).said(),
+      wording.of_options(@font, @typesetter.names, options[..number], @line_width()),
+    )
     invariant every at, answer in answers { leads_to(@script, options[at].link, answer.scene) }
 
     answers.push(Answer { row: @next_row(), scene: @target(options[number].link) })
+    spec before = @said()
+    spec done = wording.of_options(@font, @typesetter.names, options[..number], @line_width())
     @add_paragraph(label, option_indent)
+    proof wording.go_on(
+      (old self).said(),
+      before,
+      @said(),
+      done,
+      @wording_of_label(options[number]),
+    )
   }
 
   proof plan.consequences(@plan(), @font, @window, @ops)
@@ -498,6 +536,14 @@ spec fn Layout.has_names_of(self, before: Layout) -> Bool {
 // The letters and cues of the track so far.
 spec fn Layout.said(self) -> [Mark] { marks(@typesetter.labels, @ops) }
 
+spec fn Layout.wording_of(self, pages: [Page]) -> [Mark] {
+  pages.flat_map(page => wording.of_page(@font, @typesetter.names, @script, page, @line_width()))
+}
+
+spec fn Layout.wording_of_label(self, option: Option) -> [Mark] {
+  wording.of_paragraph(@font, @typesetter.names, option.label, @line_width() - option_indent)
+}
+
 spec fn continues(ops: [Op], before: [Op]) -> Bool {
   before.is_prefix_of(ops) and every at in before.size..ops.size { not is_ending(ops[at]) }
 }
@@ -547,8 +593,10 @@ spec fn is_title(
   names: Map<Text, Text>,
 ) -> Bool {
   ties_hold(font, title.ops)
-    and marks([], title.ops)
-      == wording.of_paragraph(font, names, speaker.title, window.line_width())
+    and reads_as(
+      marks([], title.ops),
+      wording.of_paragraph(font, names, speaker.title, window.line_width()),
+    )
     and title.lines.size <= 1
     and title.fits(font, window.line_width(), 0)
     and are_labeled(title.ops, 0)

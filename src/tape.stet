@@ -8,7 +8,7 @@ import ./font { Font }
 import ./glyph { tile_size, tiles_touched }
 import ./picture { keeps_rules }
 import ./script { Ending, Link, Pitch, Scene, Script, end_target }
-import ./wording { Mark, marks, ties_hold }
+import ./wording { Mark, marks, reads_as, ties_hold }
 import ./typeset { Paragraph, TooWide }
 
 // The narrowest window holds the widest letter beside a choice's cursor.
@@ -36,7 +36,7 @@ pub data Letter {
   x: u16 = 0,
   row: u8 = 0,
   is_soft: Bool = false,                         // It's the `-` for a soft hyphen.
-  is_tied: ProofOnly<Bool> = proof_only(false),  // It continues a word that fits on a line.
+  is_tied: ProofOnly<Bool> = proof_only(false),  // It has to be beside the letter before it.
 }
 
 pub type Op =
@@ -217,9 +217,10 @@ pub spec fn Tape.has_wording_of(self, script: Script, names: Map<Text, Text>) ->
   }
 }
 
-// It has these letters and cues in order, and splits no word that fits on a line.
+// It has these letters and cues in order, and splits no word that fits on a line. It only adds a
+// hyphen where they have a soft one.
 pub spec fn Track.says(self, font: Font, words: [Mark]) -> Bool {
-  ties_hold(font, @ops) and marks(@labels, @ops) == words
+  ties_hold(font, @ops) and reads_as(marks(@labels, @ops), words)
 }
 
 pub spec fn Track.is_of(self, script: Script, scene: Scene) -> Bool {

@@ -6,8 +6,8 @@ import ./glyph { Width }
 import ./markup { Piece }
 import ./tape { LayoutError, Letter, Op, are_labeled }
 import ./wording {
-  Mark, last_word, marks, pen_after, spelled, text_of, tied, ties_hold, unjoined, whole_groups,
-  whole_words,
+  Mark, goes_on_as, last_word, marks, pen_after, reads_as, spelled, text_of, tied, ties_hold,
+  unjoined, whole_groups, whole_words,
 }
 import ./wrap { LineWidth, Ruler, SoftHyphen, SoftHyphens, Spot }
 
@@ -26,7 +26,7 @@ pub type Typesetter {
   pub too_wide: List<TooWide> = [],
   word: Word = Word {},
 }
-  claim @word.is_measured(@font)
+  claim @word.is_measured(@font) and @word.locates_hyphens(@font)
 
 // The word that's being collected. A tag doesn't end a word, so it has ops besides its letters.
 // An unbreakable space is one of its letters, until `end_group` finds that it has to give way.
@@ -69,7 +69,7 @@ pub fn Typesetter.set(edit self, pieces: [Piece], width: LineWidth, delivery: De
 
   // It has the pieces' letters and cues, and a word that fits on a line is never split.
   claim if succeeds {
-    marks(@labels, result.ops) == wording.of_paragraph(@font, @names, pieces, width)
+    reads_as(marks(@labels, result.ops), wording.of_paragraph(@font, @names, pieces, width))
   }
 
   var galley = Galley { ruler: Ruler { width, gap: @font.gap, space: @font.space }, delivery }
@@ -138,6 +138,7 @@ fn Typesetter.add_text(edit self, text: Str, line: Int, edit galley: Galley) fai
     if char == soft_hyphen {
       glyph = @font.find('-') else fail :missing_glyph(line, '-')
       @add_soft_hyphen(Letter { glyph, frames: galley.delivery.frames, note: none, is_soft: true })
+      galley.text = proof_only(galley.text + [:hyphen(glyph)])
       continue
     }
 
@@ -150,7 +151,7 @@ fn Typesetter.add_text(edit self, text: Str, line: Int, edit galley: Galley) fai
 
 // A call for each letter would add a tenth to the layout's time.
 inline fn Typesetter.add_letter(edit self, char: Char, letter: Letter, line: Int) {
-  proved require letter.glyph < @font.glyphs.size, letter.row == 0
+  proved require letter.glyph < @font.glyphs.size, letter.row == 0, not letter.is_soft
 
   @word.line = line
   @word.spelling.push_char(char)
@@ -161,6 +162,8 @@ inline fn Typesetter.add_letter(edit self, char: Char, letter: Letter, line: Int
 // Of several between the same two letters, only the last can show.
 fn Typesetter.add_soft_hyphen(edit self, hyphen: Letter) {
   proved require hyphen.glyph < @font.glyphs.size, hyphen.row == 0, hyphen.is_soft
+
+  claim @word.ops == old @word.ops + [:letter(hyphen)] and @word.widths == old @word.widths
 
   next_letter = @word.widths.size
   @word.hyphens.grow_to(next_letter + 1, none)
@@ -187,6 +190,13 @@ fn Typesetter.end_group(edit self, edit galley: Galley) {
     @end_word(edit galley)
   }
 
+  proof wording.go_on(
+    [],
+    marks(@labels, old galley.paragraph.ops),
+    marks(@labels, galley.paragraph.ops),
+    whole_groups(@font, galley.text, galley.ruler.width),
+    wording.of_group(@font, last_word(galley.text), galley.ruler.width),
+  )
   galley.text = proof_only(galley.text + [:blank])
 }
 
@@ -196,9 +206,11 @@ fn Typesetter.break_group(edit self, edit galley: Galley) {
 
   claim identical(@font, old @font) and galley.ruler == old galley.ruler and galley.fits(@font)
   claim @has_labels_of(galley) and @is_idle() and identical(@names, old @names)
-  claim marks(@labels, galley.paragraph.ops)
-    == marks(@labels, old galley.paragraph.ops)
-      + whole_words(@font, unjoined(marks(@labels, old @word.ops)) + [:blank], galley.ruler.width)
+  claim galley.has_added(
+    old galley,
+    @labels,
+    whole_words(@font, unjoined(marks(@labels, old @word.ops)) + [:blank], galley.ruler.width),
+  )
 
   group = replace(edit @word, Word {})
   @too_wide.push(TooWide { line: group.line, text: group.spelling, is_joined: true })
@@ -211,9 +223,11 @@ fn Typesetter.break_group(edit self, edit galley: Galley) {
       and galley.fits(@font)
     invariant @has_labels_of(galley) and identical(@names, old @names)
     invariant @has_word(last_word(unjoined(marks(@labels, group.ops[..at]))))
-    invariant marks(@labels, galley.paragraph.ops)
-      == marks(@labels, old galley.paragraph.ops)
-        + whole_words(@font, unjoined(marks(@labels, group.ops[..at])), galley.ruler.width)
+    invariant galley.has_added(
+      old galley,
+      @labels,
+      whole_words(@font, unjoined(marks(@labels, group.ops[..at])), galley.ruler.width),
+    )
 
     spec done = unjoined(marks(@labels, group.ops[..at]))
     prove wording.span(@font, last_word(done)) == wrap.span(@word.widths, @font.gap)
@@ -234,7 +248,9 @@ fn Typesetter.break_group(edit self, edit galley: Galley) {
   @end_word(edit galley)
 }
 
-fn is_joint(op: Op) -> Bool { op is :letter(letter) and letter.glyph == space_glyph }
+fn is_joint(op: Op) -> Bool {
+  op is :letter(letter) and not letter.is_soft and letter.glyph == space_glyph
+}
 
 // Moves the word into the paragraph. A tag goes on the same line as the next letter or hyphen that
 // shows, so a cue at the start of a word waits for any scrolling that the word needs.
@@ -245,8 +261,7 @@ fn Typesetter.end_word(edit self, edit galley: Galley) {
 
   claim identical(@font, old @font) and galley.ruler == old galley.ruler and galley.fits(@font)
   claim @has_labels_of(galley) and @is_idle() and identical(@names, old @names)
-  claim marks(@labels, galley.paragraph.ops)
-    == marks(@labels, old galley.paragraph.ops) + tied(marks(@labels, old @word.ops), fits)
+  claim galley.has_added(old galley, @labels, tied(marks(@labels, old @word.ops), fits))
 
   edit word = @word
   word.spots.clear()
@@ -258,13 +273,15 @@ fn Typesetter.end_word(edit self, edit galley: Galley) {
   var placed = 0, is_cut = false
   for at, op in word.ops {
     invariant are_labeled(galley.paragraph.ops, @labels.size)
-    invariant marks(@labels, galley.paragraph.ops)
-      == marks(@labels, old galley.paragraph.ops) + tied(marks(@labels, word.ops[..at]), fits)
+    invariant galley.has_added(old galley, @labels, tied(marks(@labels, word.ops[..at]), fits))
     invariant if fits and 0 < placed < word.spots.size {
       word.spots[placed].line == galley.paragraph.lines.size
-        and pen_after(@font, galley.paragraph.last_line()) is some(pen)
-        and pen.row == 0
-        and pen.x == word.spots[placed].x
+        and galley.has_pen_at(@font, word.spots[placed].x)
+    }
+
+    invariant if 0 < placed < word.spots.size
+        and word.spots[placed].line > galley.paragraph.lines.size {
+      galley.has_pen_at(@font, galley.x + @font.gap)
     }
 
     invariant placed == letter_count(word.ops[..at])
@@ -273,30 +290,55 @@ fn Typesetter.end_word(edit self, edit galley: Galley) {
       wrap.is_after(next, galley.paragraph.lines.size, galley.x)
     }
 
-    if word.spots.get(placed) is some(next) and next.line > galley.paragraph.lines.size {
-      // A line that has a hyphen doesn't end until the tags before that are on it.
-      if galley.ruler.hyphen_before(word.hyphens, placed, galley.x) is some(hyphen) {
-        if hyphen.at == at and op is :letter(letter) { galley.hyphenate(letter, hyphen.width) }
-      } else {
-        is_cut = is_cut or placed > 0
-        galley.end_line()
+    invariant if word.spots.get(placed) is some(next)
+        and next.line > galley.paragraph.lines.size
+        and galley.ruler.hyphen_before(word.hyphens, placed, galley.x) is some(hyphen) {
+      at <= hyphen.at
+    }
+
+    spec before = galley
+    spec text = marks(@labels, word.ops[..at])
+    spec next_text = wording.tie(marks(@labels, [op]), fits, placed > 0)
+    prove tied(marks(@labels, word.ops[..at + 1]), fits) == tied(text, fits) + next_text
+
+    is_at_break = word.spots.get(placed) is some(next) and next.line > galley.paragraph.lines.size
+    hyphen = if is_at_break {
+      galley.ruler.hyphen_before(word.hyphens, placed, galley.x)
+    } else {
+      none
+    }
+
+    if is_at_break and hyphen is none {
+      is_cut = is_cut or placed > 0
+      galley.end_line()
+    }
+
+    prove galley.fits(@font)
+    prove if word.hyphens.get(placed + 1) is some(some(later)) { at < later.at }
+    prove if hyphen?.at == at { op is :letter(letter) and letter.is_soft }
+    match op {
+      :letter(letter) if letter.is_soft => if hyphen?.at == at { galley.hyphenate(@font, letter) }
+      :letter(letter) => {
+        prove hyphen is none
+        spec is_tied = fits and placed > 0
+        galley.add_letter(@font, Letter {
+          ..letter,
+          x: u16(word.spots[placed].x),
+          is_tied: proof_only(is_tied),
+        })
+
+        placed += 1
+      }
+      else => {
+        galley.paragraph.ops.push(op)
+        prove galley.fits(@font)
       }
     }
 
-    if op is :letter(letter) {
-      if letter.is_soft { continue }
-      x = word.spots[placed].x
-      spec is_tied = fits and placed > 0
-      galley.paragraph.ops.push(:letter(Letter {
-        ..letter,
-        x: u16(x),
-        is_tied: proof_only(is_tied),
-      }))
-
-      galley.x = x + word.widths[placed]
-      placed += 1
-    } else {
-      galley.paragraph.ops.push(op)
+    prove galley.has_added(before, @labels, next_text) by {
+      prove reads_as(next_text, next_text)
+      prove marks(@labels, galley.paragraph.ops) == marks(@labels, before.paragraph.ops) + next_text
+        or (galley.paragraph.ops == before.paragraph.ops and reads_as([], next_text))
     }
   }
 
@@ -311,11 +353,25 @@ fn Typesetter.end_word(edit self, edit galley: Galley) {
 }
 
 // Ends the line with a hyphen.
-fn Galley.hyphenate(edit self, hyphen: Letter, width: Width) {
-  x = @x + @ruler.gap
-  @paragraph.ops.push(:letter(Letter { ..hyphen, x: u16(x) }))
-  @x = x + width
+fn Galley.hyphenate(edit self, font: Font, hyphen: Letter) {
+  proved require @fits(font), @has_pen_at(font, @x + font.gap), hyphen.row == 0
+  proved require font.glyphs.get(hyphen.glyph) is some(glyph)
+    and @x + font.gap + glyph.width <= @ruler.width
+
+  claim @fits(font)
+
+  @add_letter(font, Letter { ..hyphen, x: u16(@x + @ruler.gap), is_tied: proof_only(true) })
   @end_line()
+}
+
+fn Galley.add_letter(edit self, font: Font, letter: Letter) {
+  proved require @fits(font), @x <= letter.x, ends_by(font, :letter(letter), @ruler.width)
+  proved require if letter.is_tied { @has_pen_at(font, letter.x) }
+
+  claim @fits(font) and @has_pen_at(font, @x + font.gap)
+
+  @paragraph.ops.push(:letter(letter))
+  @x = letter.x + font.glyphs[letter.glyph].width
 }
 
 fn Galley.end_line(edit self) {
@@ -363,13 +419,24 @@ spec fn Typesetter.has_labels_of(self, galley: Galley) -> Bool {
 
 // The galley's text is in its paragraph, but for the word that's still being collected.
 spec fn Typesetter.has_text_of(self, galley: Galley) -> Bool {
-  marks(@labels, galley.paragraph.ops) == whole_groups(@font, galley.text, galley.ruler.width)
-    and @has_word(last_word(galley.text))
+  reads_as(
+    marks(@labels, galley.paragraph.ops),
+    whole_groups(@font, galley.text, galley.ruler.width),
+  ) and @has_word(last_word(galley.text))
 }
 
 spec fn Typesetter.has_word(self, word: [Mark]) -> Bool {
   marks(@labels, @word.ops) == word
     and @word.widths.sum() == word.sum(mark => wording.width_of(@font, mark))
+}
+
+spec fn Galley.has_added(self, before: Galley, labels: [Text], text: [Mark]) -> Bool {
+  goes_on_as(marks(labels, @paragraph.ops), marks(labels, before.paragraph.ops), text)
+}
+
+// A letter at `x` would be right beside the last one on the unfinished line.
+spec fn Galley.has_pen_at(self, font: Font, x: Int) -> Bool {
+  pen_after(font, @paragraph.last_line()) is some(pen) and pen.row == 0 and pen.x == x
 }
 
 spec fn Galley.fits(self, font: Font) -> Bool {
@@ -380,9 +447,9 @@ spec fn Galley.fits(self, font: Font) -> Bool {
 spec fn Word.is_measured(self, font: Font) -> Bool {
   @widths.size == letter_count(@ops) and every at, op in @ops {
     if op is :letter(letter) {
-      @widths.get(letter_count(@ops[..at])) is some(width)
-        and letter.glyph < font.glyphs.size
-        and font.glyphs[letter.glyph].width == width
+      letter.glyph < font.glyphs.size
+        and (letter.is_soft
+          or @widths.get(letter_count(@ops[..at])) == font.glyphs[letter.glyph].width)
         and letter.row == 0
     } else {
       op is :pause(_) | :cue(_) | :mood(_)
@@ -390,4 +457,18 @@ spec fn Word.is_measured(self, font: Font) -> Bool {
   }
 }
 
-spec fn letter_count(ops: [Op]) -> Int { ops.count(op => op is :letter(_)) }
+// Each of `hyphens` is a soft hyphen in `ops`, which comes just before its letter.
+spec fn Word.locates_hyphens(self, font: Font) -> Bool {
+  every next_letter, entry in @hyphens {
+    if entry is some(hyphen) {
+      @ops.get(hyphen.at) is some(:letter(letter))
+        and letter.is_soft
+        and font.glyphs.get(letter.glyph)?.width == hyphen.width
+        and letter_count(@ops[..hyphen.at]) == next_letter
+    }
+  }
+}
+
+spec fn letter_count(ops: [Op]) -> Int {
+  ops.count(op => op is :letter(letter) and not letter.is_soft)
+}

@@ -3,8 +3,10 @@
 //
 // A word that fits on a line is never split because of two facts. The script's marks tie each of
 // its letters to the one before, and on a tape a tied letter is always right beside the one before.
+//
+// A script has a `hyphen` mark for each soft hyphen, and a tape has one for each that shows.
 
-import ./font { Font, space_glyph }
+import ./font { Font, soft_hyphen, space_glyph }
 import ./glyph { tile_size }
 import ./markup { Piece, has_name }
 import ./script { Option, Page, Scene, Script }
@@ -12,7 +14,25 @@ import ./tape { Op, are_labeled }
 
 // A letter that the font lacks is `missing`, and so is a name that the game didn't give. No op has
 // that mark, so no tape says the same as such a script.
-pub spec type Mark = letter(glyph: u32, is_tied: Bool) | cue(Text) | blank | missing
+pub spec type Mark =
+  | letter(glyph: u32, is_tied: Bool)
+  | hyphen(glyph: u32)
+  | cue(Text)
+  | blank
+  | missing
+
+// `shown` is the same as `text`, except that it may leave out hyphens.
+pub spec fn reads_as(shown: [Mark], text: [Mark]) -> Bool {
+  mark = text.last() else return shown.is_empty()
+  before = text[..text.size - 1]
+  (shown.last() == mark and reads_as(shown[..shown.size - 1], before))
+    or (mark is :hyphen(_) and reads_as(shown, before))
+}
+
+// What has been added since `before` reads as `text`.
+pub spec fn goes_on_as(shown: [Mark], before: [Mark], text: [Mark]) -> Bool {
+  before.is_prefix_of(shown) and reads_as(shown[before.size..], text)
+}
 
 // A scene's letters and cues: each page's, after its speaker's title, and then the options'.
 pub spec fn of_scene(
@@ -80,6 +100,10 @@ pub spec fn spelled(font: Font, chars: [Char]) -> [Mark] { chars.map(char => mar
 
 pub spec fn mark_of(font: Font, char: Char) -> Mark {
   if char is ' ' | '\t' { return :blank }
+  if char == soft_hyphen {
+    return if font.find('-') is some(glyph) { :hyphen(glyph) } else { :missing }
+  }
+
   if font.find(char) is some(glyph) { :letter(glyph, false) } else { :missing }
 }
 
@@ -131,27 +155,30 @@ pub spec fn width_of(font: Font, mark: Mark) -> Int {
 
 pub spec fn letter_count(word: [Mark]) -> Int { word.count(mark => mark is :letter(_, _)) }
 
-// If the word fits, each of its letters but the first is tied.
+// If the word fits, each of its letters but the first is tied, and it has no hyphens.
 pub spec fn tied(word: [Mark], fits: Bool) -> [Mark] {
   mark = word.last() else return []
   before = word[..word.size - 1]
-  tied(before, fits) + [
-    if mark is :letter(glyph, _) {
-      :letter(glyph, fits and letter_count(before) > 0)
-    } else {
-      mark
-    },
-  ]
+  tied(before, fits) + tie([mark], fits, letter_count(before) > 0)
+}
+
+pub spec fn tie(next: [Mark], fits: Bool, follows_letter: Bool) -> [Mark] {
+  match next {
+    [:letter(glyph, _)] => [:letter(glyph, fits and follows_letter)]
+    [:hyphen(_)] if fits => []
+    else => next
+  }
 }
 
 // The letters and cues among some ops.
 pub spec fn marks(labels: [Text], ops: [Op]) -> [Mark] {
-  claim letter_count(result) == ops.count(op => op is :letter(_))
+  claim letter_count(result) == ops.count(op => op is :letter(letter) and not letter.is_soft)
   claim result.any(mark => is_joint(mark))
-    == ops.any(op => op is :letter(letter) and letter.glyph == space_glyph)
+    == ops.any(op => op is :letter(letter) and not letter.is_soft and letter.glyph == space_glyph)
 
   op = ops.last() else return []
   marks(labels, ops[..ops.size - 1]) + match op {
+    :letter(letter) if letter.is_soft => [:hyphen(letter.glyph)]
     :letter(letter) => [:letter(letter.glyph, letter.is_tied)]
     :cue(label) => if label < labels.size { [:cue(labels[label])] } else { [] }
     else => []
@@ -258,6 +285,46 @@ pub proof fn joined(font: Font, labels: [Text], first: [Op], second: [Op]) {
   claim if ties_hold(font, first) and ties_hold(font, second) { ties_hold(font, first + second) }
 
   if second.size > 0 { joined(font, labels, first, second[..second.size - 1]) }
+}
+
+// No letter or cue is lost or added, and text with no soft hyphen gains no hyphen.
+pub proof fn only_hyphens_differ(shown: [Mark], text: [Mark]) {
+  require reads_as(shown, text)
+  decreases text.size
+
+  claim shown.filter(mark => mark is not :hyphen(_)) == text.filter(mark => mark is not :hyphen(_))
+  claim shown == text or text.any(mark => mark is :hyphen(_))
+
+  mark = text.last() else return
+  before = text[..text.size - 1]
+  is_left_out = mark is :hyphen(_) and reads_as(shown, before)
+  only_hyphens_differ(if is_left_out { shown } else { shown[..shown.size - 1] }, before)
+}
+
+pub proof fn read_on(shown: [Mark], text: [Mark], more_shown: [Mark], more_text: [Mark]) {
+  decreases more_text.size
+
+  claim if reads_as(shown, text) and reads_as(more_shown, more_text) {
+    reads_as(shown + more_shown, text + more_text)
+  }
+
+  if more_text.is_empty() { return }
+  before = more_text[..more_text.size - 1]
+  read_on(shown, text, more_shown, before)
+  if more_shown.size > 0 {
+    read_on(shown, text, more_shown[..more_shown.size - 1], before)
+  }
+}
+
+pub proof fn go_on(first: [Mark], second: [Mark], third: [Mark], text: [Mark], more_text: [Mark]) {
+  about goes_on_as(second, first, text), goes_on_as(third, second, more_text)
+  claim if goes_on_as(second, first, text) and goes_on_as(third, second, more_text) {
+    goes_on_as(third, first, text + more_text)
+  }
+
+  if first.size <= second.size <= third.size {
+    read_on(second[first.size..], text, third[second.size..], more_text)
+  }
 }
 
 pub proof fn ties_hold_up_to(font: Font, ops: [Op], end: Int) {

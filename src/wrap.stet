@@ -70,7 +70,7 @@ pub fn place_word(
     right = spots[i - 1].x + widths[i - 1]
     spots[i].line == spots[i - 1].line
       or right + ruler.gap + widths[i] > ruler.width
-      or (hyphens.get(i) is some(some(hyphen)) and right + ruler.gap + hyphen.width <= ruler.width)
+      or ruler.can_split(hyphens, i, right)
   }
 
   word_width = ruler.width_of(widths)
@@ -99,6 +99,10 @@ pub fn place_word(
     }
 
     invariant i == 0 or x == spots[i - 1].x + widths[i - 1] + ruler.gap
+    invariant if split is some(letter) {
+      i <= letter < widths.size
+        and ruler.can_split(hyphens, letter, x + span(widths[i..letter], ruler.gap))
+    }
 
     if split == i or x + width > ruler.width {
       (line, x) = (line + 1, 0)
@@ -113,16 +117,32 @@ pub fn place_word(
 // For a line on which the letter `first` is at `left`, returns the letter after its last soft
 // hyphen that fits. Returns none if it has no such hyphen, or if it holds the rest of the word.
 fn Ruler.find_split(self, widths: [Width], hyphens: SoftHyphens, first: Size, left: Int) -> Size? {
+  claim if result is some(letter) {
+    first < letter < widths.size
+      and left + span(widths[first..], @gap) > @width
+      and @can_split(hyphens, letter, left + span(widths[first..letter], @gap))
+  }
+
   if hyphens.is_empty() { return none }
 
   var split: Size? = none, x = left
   for i in first..widths.size {
+    invariant first > widths.size or x == left + span(widths[first..i], @gap) + @gap
+    invariant if split is some(letter) {
+      first < letter < i and @can_split(hyphens, letter, left + span(widths[first..letter], @gap))
+    }
+
     if i > first and @hyphen_before(hyphens, i, x - @gap) is not none { split = i }
     if x + widths[i] > @width { return split }
     x += widths[i] + @gap
   }
 
   none
+}
+
+// A soft hyphen comes between this letter and another, and there's room for it after `right`.
+pub spec fn Ruler.can_split(self, hyphens: SoftHyphens, letter: Int, right: Int) -> Bool {
+  letter > 0 and hyphens.get(letter) is some(some(hyphen)) and right + @gap + hyphen.width <= @width
 }
 
 // The distance from a word's first pixel to its last.
