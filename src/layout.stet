@@ -12,7 +12,10 @@ import ./tape {
   is_ending, leads_to,
 }
 import ./typeset { Delivery, Paragraph, Typesetter, ends_by }
-import ./wording { Mark, goes_on_as, marks, pen_after, reads_as, ties_hold }
+import ./wording {
+  Mark, goes_on_as, hyphens_end_lines, is_hyphen, marks, pen_after, reads_as, row_below_hyphen,
+  ties_hold,
+}
 
 // An option starts one tile in, to leave room for the cursor.
 const option_indent = tile_size
@@ -292,6 +295,12 @@ fn Layout.add_turn(edit self, turn: Turn?) {
   @ops.push(op)
   proof plan.after_text(@plan(), @font, @window, @ops, @titles[speaker].ops)
   proof wording.joined(@font, @typesetter.labels, @ops, @titles[speaker].ops)
+  proof {
+    title = @titles[speaker]
+    wording.after_line(@font, @ops, title.ops[..title.start_of(1)])
+    wording.after_line(@font, @ops + title.ops[..title.start_of(1)], title.last_line())
+  }
+
   @ops.extend(@titles[speaker].ops)
 }
 
@@ -425,6 +434,7 @@ fn Layout.add_paragraph(edit self, paragraph: Paragraph, indent: u16) {
   proof plan.after_text(@plan(), @font, @window, @ops, paragraph.ops[start..])
   proof wording.joined(@font, @typesetter.labels, paragraph.ops[..start], paragraph.ops[start..])
   proof wording.joined(@font, @typesetter.labels, @ops, paragraph.ops[start..])
+  proof wording.after_line(@font, @ops, paragraph.ops[start..])
   @ops.extend(paragraph.ops[start..])
 }
 
@@ -432,6 +442,7 @@ fn Layout.add_line(edit self, ops: [Op], width: Size, indent: u16) {
   proved require @is_sound(), indent % tile_size == 0, indent + width <= @line_width()
   proved require every op in ops { ends_by(@font, op, width) }
   proved require are_labeled(ops, @typesetter.labels.size), ties_hold(@font, ops)
+  proved require every at in 0..ops.size - 1 { not is_hyphen(ops[at]) }
 
   claim @is_sound() and @continues(old self)
   claim @said() == (old self).said() + marks(@typesetter.labels, ops)
@@ -452,6 +463,7 @@ fn Layout.add_line(edit self, ops: [Op], width: Size, indent: u16) {
   for at, op in ops {
     invariant @is_sound() and @continues(old self)
     invariant @said() == (old self).said() + marks(@typesetter.labels, ops[..at])
+    invariant at == ops.size or row_below_hyphen(@font, @ops) <= row
     invariant if pen_after(@font, ops[..at]) is some(pen) {
       pen_after(@font, @ops) is some(moved) and moved.row == row and moved.x == pen.x + indent
     }
@@ -518,6 +530,8 @@ spec fn Layout.is_sound(self) -> Bool {
     and are_titles(@titles, @script.cast, @font, @window, @typesetter.names)
     and @plan().describes(@font, @window, @ops)
     and ties_hold(@font, @ops)
+    and hyphens_end_lines(@font, @ops)
+    and row_below_hyphen(@font, @ops) <= plan.row_of(@font, 1 + @line_tiles.size)
     and are_labeled(@ops, @typesetter.labels.size)
     and are_linked(@ops, @answers, @script.cast.size, @script.scenes.size)
 }

@@ -8,7 +8,7 @@ import ./font { Font }
 import ./glyph { tile_size, tiles_touched }
 import ./picture { keeps_rules }
 import ./script { Ending, Link, Pitch, Scene, Script, end_target }
-import ./wording { Mark, marks, reads_as, ties_hold }
+import ./wording { Mark, hyphens_end_lines, marks, reads_as, ties_hold }
 import ./typeset { Paragraph, TooWide }
 
 // The narrowest window holds the widest letter beside a choice's cursor.
@@ -218,9 +218,9 @@ pub spec fn Tape.has_wording_of(self, script: Script, names: Map<Text, Text>) ->
 }
 
 // It has these letters and cues in order, and splits no word that fits on a line. It only adds a
-// hyphen where they have a soft one.
+// hyphen at the end of a line, where they have a soft one.
 pub spec fn Track.says(self, font: Font, words: [Mark]) -> Bool {
-  ties_hold(font, @ops) and reads_as(marks(@labels, @ops), words)
+  ties_hold(font, @ops) and hyphens_end_lines(font, @ops) and reads_as(marks(@labels, @ops), words)
 }
 
 pub spec fn Track.is_of(self, script: Script, scene: Scene) -> Bool {

@@ -6,8 +6,8 @@ import ./glyph { Width }
 import ./markup { Piece }
 import ./tape { LayoutError, Letter, Op, are_labeled }
 import ./wording {
-  Mark, goes_on_as, last_word, marks, pen_after, reads_as, spelled, text_of, tied, ties_hold,
-  unjoined, whole_groups, whole_words,
+  Mark, goes_on_as, is_hyphen, last_word, marks, pen_after, reads_as, spelled, text_of, tied,
+  ties_hold, unjoined, whole_groups, whole_words,
 }
 import ./wrap { LineWidth, Ruler, SoftHyphen, SoftHyphens, Spot }
 
@@ -368,7 +368,7 @@ fn Galley.add_letter(edit self, font: Font, letter: Letter) {
   proved require @fits(font), @x <= letter.x, ends_by(font, :letter(letter), @ruler.width)
   proved require if letter.is_tied { @has_pen_at(font, letter.x) }
 
-  claim @fits(font) and @has_pen_at(font, @x + font.gap)
+  claim (letter.is_soft or @fits(font)) and @has_pen_at(font, @x + font.gap)
 
   @paragraph.ops.push(:letter(letter))
   @x = letter.x + font.glyphs[letter.glyph].width
@@ -380,16 +380,19 @@ fn Galley.end_line(edit self) {
 }
 
 // No letter goes past the width of its line, and no line is wider than `width`. The ops after the
-// last line keep within `unfinished`.
+// last line keep within `unfinished`. A hyphen is the last op of a line that has ended.
 pub spec fn Paragraph.fits(self, font: Font, width: Int, unfinished: Int) -> Bool {
   (every number, line in @lines {
     @start_of(number) <= line.end <= @ops.size
       and line.width <= width
       and ties_hold(font, @ops[@start_of(number)..line.end])
+      and (every at in @start_of(number)..line.end - 1 { not is_hyphen(@ops[at]) })
       and every at in @start_of(number)..line.end { ends_by(font, @ops[at], line.width) }
   })
     and ties_hold(font, @last_line())
-    and every at in @start_of(@lines.size)..@ops.size { ends_by(font, @ops[at], unfinished) }
+    and every at in @start_of(@lines.size)..@ops.size {
+      ends_by(font, @ops[at], unfinished) and not is_hyphen(@ops[at])
+    }
 }
 
 pub spec fn Paragraph.start_of(self, line: Int) -> Int {

@@ -210,6 +210,29 @@ pub spec fn pen_after(font: Font, ops: [Op]) -> Pen? {
   }
 }
 
+// Once a hyphen has been added, no letter is typed on its line until the window is emptied.
+pub spec fn hyphens_end_lines(font: Font, ops: [Op]) -> Bool {
+  op = ops.last() else return true
+  before = ops[..ops.size - 1]
+  hyphens_end_lines(font, before)
+    and if op is :letter(letter) { letter.row >= row_below_hyphen(font, before) }
+}
+
+// Where the line after the last hyphen now starts. It's at most 0 if the window has been emptied
+// since, or there has been no hyphen.
+pub spec fn row_below_hyphen(font: Font, ops: [Op]) -> Int {
+  op = ops.last() else return 0
+  row = row_below_hyphen(font, ops[..ops.size - 1])
+  match op {
+    :letter(letter) if letter.is_soft => letter.row + font.tile_rows()
+    :scroll => row - font.tile_rows()
+    :turn(_, _) | :clear => 0
+    else => row
+  }
+}
+
+pub spec fn is_hyphen(op: Op) -> Bool { op is :letter(letter) and letter.is_soft }
+
 // A scene's words depend only on the names that it and the titles use.
 pub proof fn same_scene(
   font: Font,
@@ -325,6 +348,27 @@ pub proof fn go_on(first: [Mark], second: [Mark], third: [Mark], text: [Mark], m
   if first.size <= second.size <= third.size {
     read_on(second[first.size..], text, third[second.size..], more_text)
   }
+}
+
+pub proof fn after_line(font: Font, ops: [Op], line: [Op]) {
+  require hyphens_end_lines(font, ops), every at in 0..line.size - 1 { not is_hyphen(line[at]) }
+  require every op in line {
+    if op is :letter(letter) {
+      letter.row >= row_below_hyphen(font, ops)
+    } else {
+      op is :pause(_) | :cue(_) | :mood(_)
+    }
+  }
+
+  claim hyphens_end_lines(font, ops + line)
+  claim row_below_hyphen(font, ops + line)
+    == if line.last() is some(:letter(letter)) and letter.is_soft {
+      letter.row + font.tile_rows()
+    } else {
+      row_below_hyphen(font, ops)
+    }
+
+  if line.size > 0 { after_line(font, ops, line[..line.size - 1]) }
 }
 
 pub proof fn ties_hold_up_to(font: Font, ops: [Op], end: Int) {
