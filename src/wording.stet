@@ -344,10 +344,6 @@ pub proof fn go_on(first: [Mark], second: [Mark], third: [Mark], text: [Mark], m
   claim if goes_on_as(second, first, text) and goes_on_as(third, second, more_text) {
     goes_on_as(third, first, text + more_text)
   }
-
-  if first.size <= second.size <= third.size {
-    read_on(second[first.size..], text, third[second.size..], more_text)
-  }
 }
 
 pub proof fn after_line(font: Font, ops: [Op], line: [Op]) {

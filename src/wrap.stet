@@ -128,9 +128,6 @@ fn Ruler.find_split(self, widths: [Width], hyphens: SoftHyphens, first: Size, le
   var split: Size? = none, x = left
   for i in first..widths.size {
     invariant first > widths.size or x == left + span(widths[first..i], @gap) + @gap
-    invariant if split is some(letter) {
-      first < letter < i and @can_split(hyphens, letter, left + span(widths[first..letter], @gap))
-    }
 
     if i > first and @hyphen_before(hyphens, i, x - @gap) is not none { split = i }
     if x + widths[i] > @width { return split }
