@@ -235,6 +235,12 @@ fn Typesetter.break_group(edit self, edit galley: Galley) {
       unjoined(marks(@labels, group.ops[..at + 1])) == done + [:blank]
     }
 
+    // Only an unbreakable space ends a word. Saying so shortens the prover's search.
+    spec width = galley.ruler.width
+    spec word = tied(last_word(done), wording.span(@font, last_word(done)) <= width)
+    prove whole_words(@font, unjoined(marks(@labels, group.ops[..at + 1])), width)
+      == whole_words(@font, done, width) + if is_joint(op) { word } else { [] }
+
     match op {
       :letter(hyphen) if hyphen.is_soft => @add_soft_hyphen(hyphen)
       :letter(letter) => {
@@ -308,6 +314,7 @@ fn Typesetter.end_word(edit self, edit galley: Galley) {
       none
     }
 
+    // A line that gets a hyphen stays open until then, for any tags that come first.
     if is_at_break and hyphen is none {
       is_cut = is_cut or placed > 0
       galley.end_line()

@@ -162,6 +162,7 @@ pub spec fn tied(word: [Mark], fits: Bool) -> [Mark] {
   tied(before, fits) + tie([mark], fits, letter_count(before) > 0)
 }
 
+// What becomes of a word's next mark. `next` is empty for an op that has none, such as a pause.
 pub spec fn tie(next: [Mark], fits: Bool, follows_letter: Bool) -> [Mark] {
   match next {
     [:letter(glyph, _)] => [:letter(glyph, fits and follows_letter)]
