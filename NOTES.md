@@ -19,7 +19,7 @@ None.
     never mixes old names with new.
 11. A refused change of names leaves everything as it was.
 12. A hyphen is only ever added at the end of a line, where the text has a soft hyphen.
-13. Soft hyphens make no difference to how text that has none is shown, timed or warned of.
+13. Text with no soft hyphen is shown, timed and warned of exactly as before they were accepted.
 
 All of these hold whenever names change.
 

@@ -124,6 +124,28 @@ the window scrolls, and stops for the player first. demo/ferry.txt is a sample.
 Words that unbreakable spaces join stay on one line if they fit on one together. If they don't, they
 start a new line with a warning, and those spaces count as ordinary ones, in room and in time.
 
+### Long words
+
+A word that's wider than a line is cut where the line is full, with a warning. To choose better places,
+put soft hyphens (U+00AD) in it. They work in pages, options, titles and names. Most editors hide them,
+so here `~` stands for one. In a window 16 tiles wide, `Donau~dampf~schiff~fahrts~gesell~schaft` shows as
+
+    Donaudampfschifffahrts-
+    gesellschaft
+
+- A word that fits on a line is never split, so mark as many places as you like.
+- A longer one is split at the last soft hyphen on each line that has room for a hyphen, until the rest
+  fits. It starts on the line that's under way if a first part and its hyphen fit there.
+- The hyphen is the font's `-`, and is typed just as one written there would be. Tags keep their places
+  before or after it.
+- Any other soft hyphen takes no room and no time. One at either end of a word does nothing, and
+  several in a row count as one.
+- Where a whole line has no such place, the word is still cut with no hyphen. Only then is it warned
+  of, once. Warnings spell words without their soft hyphens.
+- Text with a soft hyphen is refused if the font has no `-`, even if it wouldn't show. A font's own
+  glyph for U+00AD is never used.
+- A title still has to fit on one line, and joined words are broken at their spaces first.
+
 ## Fonts
 
 Letters can be up to 16 by 16 pixels. `pocket_font()` is ready to use. `Font.parse` reads a sheet like
@@ -167,7 +189,7 @@ what a translator should look at, in the order of the script's lines:
 | `:too_many_frames`, `:too_many_pages` | A scene that's over its limits, which by default are 1,800 frames and 8 pages. |
 | `:endless_loop` | Scenes that lead back to the first by `@goto`s alone, so that only `start` gets the player out. It names the one that comes first in the script. No limit turns it off. |
 | `:broken_at_space` | Joined words that are wider than a line together. |
-| `:word_split` | A word that's wider than a line by itself. |
+| `:word_split` | A word that's wider than a line by itself, and had to be cut with no hyphen. |
 
 `measure(scene)` gives any scene's length. Try a script with the widest names that your game allows.
 
@@ -185,7 +207,11 @@ that it returns.
 - **A frame keeps to the window's tiles and uploads.** There's always a tile free for the next
   letter, and `step` and `frame` never panic.
 - **A scene has exactly its script's letters and cues, in order,** with its titles, names and options.
-  None is left out for want of a glyph or a name, and no letter sticks out of the window.
+  None is left out for want of a glyph or a name, and no letter sticks out of the window. Nothing
+  is added but hyphens.
+- **A hyphen is only added at the end of a line, where the text has a soft hyphen,** in a word that's
+  wider than a line. It's the font's `-`, stands beside the letter before it, and keeps its place among
+  the cues. Which soft hyphens show is only tested.
 - **A scene never mixes old names with new.** Its letters are those of the names as they stood at its
   first step. A change that's accepted sets each of its names that the script uses, and names that
   aren't in it keep their text. It leaves the window, a scroll, a pause, a blip, the cursor, the held
@@ -195,8 +221,8 @@ that it returns.
 - **A word that fits on a line is never split.** It's typed along one row, with the font's gap between
   its letters, and with no scroll or prompt inside it. That includes a word with a tag or a name in
   it, and one that an unbreakable space joins to another. Joined words that fit on a line together
-  are kept together in the same way. A hyphen doesn't end a word, and an option's line is one tile
-  narrower.
+  are kept together in the same way. A hyphen doesn't end a word, a soft one adds nothing to its width,
+  and an option's line is one tile narrower.
 - **Hurrying shows exactly the same letters.** The window's ink depends only on how far the scene has
   got: it's the letters so far that haven't left, in the shapes that `Font.add` was given, and
   nothing else. Each letter is in the window for at least a frame.
@@ -231,6 +257,8 @@ with scenes cut short at random, and comparing every line's pixels with a slow m
 - That a change is quick, that memory doesn't grow with changes, and that unused names are ignored.
 - Where each word goes: the spaces between words, which line they're on, how a word that's too wide
   is split, and the warnings of such words and of joined ones.
+- That a long word is split at the last soft hyphen that fits, how long its hyphen takes, and that text
+  with no soft hyphen wraps, is timed and is warned of as it was before they were accepted.
 - The order of the warnings, their text, and that the search for loops ends and is quick.
 - That a scene stops for the player no more often than it has to, and scrolls no sooner.
 - Which option `up` and `down` move to, and that `cursor_row` is on that option's first line.

@@ -141,11 +141,24 @@ test "a soft hyphen needs the font's `-`, whether or not it shows" {
   expect first_page(edit unit) == "ac"
 }
 
-test "the pocket font splits a German word in a window of 16 tiles" {
-  window = Window { columns: 16 }
-  units = [
-    "Donau~dampf~schiff~fahrts~gesell~schaft", "Donaudampfschifffahrts-[br]gesellschaft",
-  ].map(page => Unit.new(Script.parse("@scene s\n{soft(page)}"), dialogue.pocket_font(), window))
+// The window's tiles at the page's first stop.
+fn in_pocket_font(page: Str) -> List<[u8; 8]> {
+  script = Script.parse("@scene s\n{soft(page)}")
+  var unit = Unit.new(script, dialogue.pocket_font(), Window { columns: 16 })
+  expect unit.warnings().is_empty()
+  unit.start("s")
+  while unit.frame().status is :typing { unit.step() }
 
-  expect units[0].warnings().is_empty() and units[0].measure("s") == units[1].measure("s")
+  frame = unit.frame()
+  var tiles = List<[u8; 8]>()
+  for row in 0..frame.rows {
+    tiles.append(frame.map_row(row).map(tile => frame.pattern(tile)))
+  }
+
+  tiles
+}
+
+test "README.md's German word is split as it shows" {
+  expect in_pocket_font("Donau~dampf~schiff~fahrts~gesell~schaft")
+    == in_pocket_font("Donaudampfschifffahrts-[br]gesellschaft")
 }
