@@ -210,19 +210,21 @@ that it returns.
   None is left out for want of a glyph or a name, and no letter sticks out of the window. Nothing
   is added but hyphens.
 - **A hyphen is only added at the end of a line, where the text has a soft hyphen,** in a word that's
-  wider than a line. It's the font's `-`, stands beside the letter before it, and keeps its place among
-  the cues. Which soft hyphens show is only tested.
+  wider than a line. It's the font's `-`, and keeps its place among the letters and cues. Which soft
+  hyphens show, and that each stands right beside the letter before it, are only tested.
 - **A scene never mixes old names with new.** Its letters are those of the names as they stood at its
-  first step. A change that's accepted sets each of its names that the script uses, and names that
-  aren't in it keep their text. It leaves the window, a scroll, a pause, a blip, the cursor, the held
-  buttons and the last frame's uploads, cue and answer as they were. Which changes are accepted is
-  only tested.
-- **A refused change of names leaves everything as it was.**
+  first step.
+- **A change of names is all or nothing.** If it's accepted, each name in it that the script uses has
+  its new text, and names that aren't in it keep theirs. If it's refused, everything stays as it was.
+  Which changes are accepted is only tested.
+- **A change of names disturbs nothing that's under way:** the window, a scroll, a pause, a blip, the
+  cursor, the held buttons, or the last frame's uploads, cue and answer. That's proved of `set_names`,
+  and only tested of `set_name`, which calls it.
 - **A word that fits on a line is never split.** It's typed along one row, with the font's gap between
   its letters, and with no scroll or prompt inside it. That includes a word with a tag or a name in
   it, and one that an unbreakable space joins to another. Joined words that fit on a line together
-  are kept together in the same way. A hyphen doesn't end a word, a soft one adds nothing to its width,
-  and an option's line is one tile narrower.
+  are kept together in the same way. `north-east` counts as one word, and soft hyphens add nothing to
+  a word's width. An option's line is one tile narrower than a page's.
 - **Hurrying shows exactly the same letters.** The window's ink depends only on how far the scene has
   got: it's the letters so far that haven't left, in the shapes that `Font.add` was given, and
   nothing else. Each letter is in the window for at least a frame.
@@ -258,7 +260,8 @@ with scenes cut short at random, and comparing every line's pixels with a slow m
 - Where each word goes: the spaces between words, which line they're on, how a word that's too wide
   is split, and the warnings of such words and of joined ones.
 - That a long word is split at the last soft hyphen that fits, how long its hyphen takes, and that text
-  with no soft hyphen wraps, is timed and is warned of as it was before they were accepted.
+  with no soft hyphen wraps, is timed and is warned of just as in earlier versions.
+- That `measure` and the warnings start counting at a scene's very first frame.
 - The order of the warnings, their text, and that the search for loops ends and is quick.
 - That a scene stops for the player no more often than it has to, and scrolls no sooner.
 - Which option `up` and `down` move to, and that `cursor_row` is on that option's first line.
