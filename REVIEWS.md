@@ -38,3 +38,11 @@ uses the pocket font in a window 16 tiles wide.
 5. **A comment with no space after `@say` becomes the mood.** `@say p //sad` gives the mood `//sad`.
 6. **The pocket font lacks `º`, `ª`, `‚` and U+202F,** which Spanish, Portuguese, German and French
    text can have. Such text is refused, and the letter is named.
+
+### Where the claims said less than README.md
+The code is right in each case. In a scratch copy, each of these slips left every claim proved, and
+failed the tests. README.md now calls these three only tested.
+
+- An added hyphen is drawn at the line's right edge, and isn't tied to the letter before it.
+- `set_name` restarts the scene that's playing.
+- `measure` and `warnings` leave out a scene's first frame.
