@@ -1,6 +1,7 @@
-// A small font and window, whose text a test can read back from the frames.
+// A small font and window, whose text a test can read back from the frames, and recordings of
+// scenes in any font.
 
-import dialogue { Buttons, Font, Frame, Script, Unit, Window }
+import dialogue { Buttons, Font, Frame, Script, Status, Tone, Unit, Window }
 
 // Each letter takes half a tile, and can be told by its top row.
 pub const sheet = """
@@ -50,4 +51,66 @@ pub fn first_page(edit unit: Unit) -> Text {
 pub fn refusal(edit unit: Unit, changes: List<(Text, Text)>) -> Text {
   unit.set_names(Map.of_pairs(changes)) catch error { return "{error}" }
   "accepted"
+}
+
+pub const paces = [Buttons {}, Buttons { hurry: true }, Buttons { skip: true }]
+
+// A scene in the pocket font, which starts with p's turn and has no warnings.
+pub fn pocket_unit(scene: Str, lines: Int = 3) -> Unit {
+  script = Script.parse("@cast p 300\n@cast q 200\n@scene s\n@say p\n{scene}")
+  unit = Unit.new(script, dialogue.pocket_font(), Window { columns: 16, lines })
+  expect unit.warnings().is_empty()
+  unit
+}
+
+// What a frame shows, whichever tiles it uses.
+pub fn ink_in(frame: Frame) -> List<[u8; 8]> {
+  var patterns = List<[u8; 8]>()
+  for row in 0..frame.rows {
+    for tile in frame.map_row(row) { patterns.push(frame.pattern(tile)) }
+  }
+
+  patterns
+}
+
+// What the player sees and hears in a frame.
+pub data Shot {
+  status: Status,
+  scroll: Int,
+  cue: Text?,
+  speaker: Text?,
+  mood: Text?,
+  tone: Tone?,
+  ink: List<[u8; 8]>,
+}
+
+// Records the scene `s` up to its end or its choice, and turns each page at once.
+pub fn film(take unit: Unit, pace: Buttons = Buttons {}) -> List<Shot> {
+  var shots = List<Shot>()
+  unit.start("s")
+  while unit.frame().status is not (:done | :choosing) {
+    unit.step(Buttons { ..pace, confirm: unit.frame().status is :prompting })
+    frame = unit.frame()
+    shots.push(Shot {
+      status: frame.status,
+      scroll: frame.scroll,
+      cue: frame.cue,
+      speaker: frame.portrait?.speaker,
+      mood: frame.portrait?.mood,
+      tone: frame.tone,
+      ink: ink_in(frame),
+    })
+  }
+
+  shots
+}
+
+// The frames at which the scene waits for the player.
+pub fn stops_of(unit: Unit) -> List<Shot> {
+  film(unit).filter(shot => shot.status is :prompting | :choosing)
+}
+
+pub fn expect_played_as(unit: Unit, other: Unit) {
+  expect unit.measure("s") == other.measure("s")
+  for pace in paces { expect film(unit, pace) == film(other, pace) }
 }

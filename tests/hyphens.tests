@@ -1,7 +1,9 @@
 // Splits words at soft hyphens, which are written here as ~.
 
 import dialogue { Buttons, Font, Script, Unit, Window }
-import ./helpers { first_page, refusal, sheet, small, text_of, unit_of }
+import ./helpers {
+  first_page, paces, pocket_unit, refusal, sheet, small, stops_of, text_of, unit_of,
+}
 
 fn soft(text: Str) -> Text { text.replace("~", "\u{ad}") }
 
@@ -25,8 +27,6 @@ fn frames_of(page: Str, pace: Buttons) -> List<(Text, Text)> {
 
   frames
 }
-
-const paces = [Buttons {}, Buttons { hurry: true }, Buttons { skip: true }]
 
 fn expect_typed_as(page: Str, plain: Str) {
   expect unit_for(page).measure("s") == unit_for(plain).measure("s")
@@ -142,21 +142,7 @@ test "a soft hyphen needs the font's `-`, whether or not it shows" {
 }
 
 // The window's tiles at the page's first stop.
-fn in_pocket_font(page: Str) -> List<[u8; 8]> {
-  script = Script.parse("@scene s\n{soft(page)}")
-  var unit = Unit.new(script, dialogue.pocket_font(), Window { columns: 16 })
-  expect unit.warnings().is_empty()
-  unit.start("s")
-  while unit.frame().status is :typing { unit.step() }
-
-  frame = unit.frame()
-  var tiles = List<[u8; 8]>()
-  for row in 0..frame.rows {
-    tiles.append(frame.map_row(row).map(tile => frame.pattern(tile)))
-  }
-
-  tiles
-}
+fn in_pocket_font(page: Str) -> List<[u8; 8]> { stops_of(pocket_unit(soft(page)))[0].ink }
 
 test "README.md's German word is split as it shows" {
   expect in_pocket_font("Donau~dampf~schiff~fahrts~gesell~schaft")

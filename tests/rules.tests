@@ -2,6 +2,7 @@
 
 import dialogue { Buttons, Frame, LayoutError, Limits, Screen, Unit, Window }
 import random { Rng }
+import ./helpers { ink_in }
 import ./model { Ink, Names, Option, Story, Transcript, name_of, random_changes, random_target }
 
 // It knows only what frames have told it, and its tile memory starts full of rubbish.
@@ -409,16 +410,6 @@ test "a unit that comes to the model's names by way of others shows the model's 
   for _ in 0..4 { change_names(edit session.unit, edit names, story, edit rng) }
   session.unit.set_names(story.own_names())
   session.play(story, story.scenes.size - 1, enough_frames, edit rng)
-}
-
-// What a frame shows, whichever tiles it uses.
-fn ink_in(frame: Frame) -> List<[u8; 8]> {
-  var patterns = List<[u8; 8]>()
-  for row in 0..frame.rows {
-    for tile in frame.map_row(row) { patterns.push(frame.pattern(tile)) }
-  }
-
-  patterns
 }
 
 fn expect_alike(frame: Frame, other: Frame) {
