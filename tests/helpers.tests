@@ -58,7 +58,8 @@ pub const paces = [Buttons {}, Buttons { hurry: true }, Buttons { skip: true }]
 // A scene in the pocket font, which starts with p's turn and has no warnings.
 pub fn pocket_unit(scene: Str, lines: Int = 3) -> Unit {
   script = Script.parse("@cast p 300\n@cast q 200\n@scene s\n@say p\n{scene}")
-  unit = Unit.new(script, dialogue.pocket_font(), Window { columns: 16, lines })
+  names = Map<Text, Text>.of_pairs([("hero", "Zoé"), ("nobody", "")])
+  unit = Unit.new(script, dialogue.pocket_font(), Window { columns: 16, lines }, names)
   expect unit.warnings().is_empty()
   unit
 }

@@ -22,6 +22,11 @@ pub data Scene {
 
 type Token = letter(Int) | blank(Text) | line_break | name(Int) | cue(Text) | tag(Text)
 type Phrase = List<Token>
+
+// A scene's turns and pages.
+type Step = turn(speaker: Int) | page(Phrase)
+const narrator = 2
+
 data Shape { width: Int, ink: Ink }
 
 // A line's letters, with -1 for a space between two words.
@@ -239,29 +244,85 @@ fn Story.write_speaker(edit self, edit rng: Rng) {
   @titles.push(@set(title, indent: 0).lines.first() else [])
 }
 
-// A scene may have no pages, and so may a speaker's turn.
-fn Story.write_scene(edit self, number: Int, edit rng: Rng) -> Scene {
-  @source.add("@scene s{number}\n")
-  var scene = Scene {}, title = List<Int>(), next_title: Line? = List<Int>()
-  var unread = List<Line>()
+// A scene may have no pages, and so may a speaker's turn. Its last pages often have no text.
+fn random_steps(edit rng: Rng) -> List<Step> {
+  var steps = List<Step>(), speaker = narrator
   for _ in 0..rng.below(5) {
     if rng.below(3) > 0 {
       speaker = rng.below(3)
-      @source.add(if speaker < 2 { "@say p{speaker}\n" } else { "@narrate\n" })
-      next_title = copy (@titles.get(speaker) else [])
+      steps.push(:turn(speaker))
     }
 
-    if rng.below(6) == 0 { continue }
+    if rng.below(6) > 0 { steps.push(:page(random_page(edit rng))) }
+  }
+
+  for _ in 0..rng.below(4) {
+    steps.push(match rng.below(10) {
+      0..=2 => :turn(speaker)
+      3 => :turn(rng.below(3))
+      4 => :page([:line_break])
+      5 => :page([:name(rng.below(3))])
+      else => :page([:cue("c{rng.below(1000)}"), :blank(" "), :tag("[pause {rng.below(3)}]")])
+    })
+  }
+
+  steps
+}
+
+// The last speaker, and their first step since anyone else had a turn.
+fn last_speech(steps: [Step]) -> (Int, Int) {
+  var speaker = narrator, first = 0
+  for at, step in steps {
+    if step is :turn(next) and next != speaker { (speaker, first) = (next, at) }
+  }
+
+  (speaker, first)
+}
+
+// If only tags and its own speaker's turns follow a question, they're all part of its page.
+fn before_options(steps: [Step]) -> List<Step> {
+  var question: Int? = none
+  for at in last_speech(steps).1..steps.size {
+    :page(page) = steps[at] else continue
+    has_text = page.any(token => token is :letter(letter) and letter != soft)
+    if has_text or (question is none and page.any(token => token is :name(_))) { question = at }
+  }
+
+  asked = question else return steps
+  var whole = Phrase()
+  for at in asked..steps.size {
+    :page(page) = steps[at] else continue
+    if at > asked and page.any(token => token is :line_break | :name(_)) { return steps }
+    whole.extend(page)
+  }
+
+  steps[..asked] + [Step.page(whole)]
+}
+
+fn Story.write_scene(edit self, number: Int, edit rng: Rng) -> Scene {
+  @source.add("@scene s{number}\n")
+  steps = random_steps(edit rng)
+  for step in steps {
+    @source.add(match step {
+      :turn(speaker) => if speaker == narrator { "@narrate\n" } else { "@say p{speaker}\n" }
+      :page(page) => "{spelling(page)}\n\n"
+    })
+  }
+
+  labels = @options_that_fit(@titles.get(last_speech(steps).0) else [], edit rng)
+  played = if labels.is_empty() { steps } else { before_options(steps) }
+  var scene = Scene {}, title = List<Int>(), next_title: Line? = List<Int>()
+  var unread = List<Line>()
+  for step in played {
+    if step is :turn(speaker) { next_title = copy (@titles.get(speaker) else []) }
+    :page(page) = step else continue
     @change_title(edit title, next_title.take(), edit scene.expected)
-    page = random_page(edit rng)
-    @source.add("{spelling(page)}\n\n")
     @expect_phrase(page, 0, edit scene.expected)
     screenfuls = @screenfuls(title, @set(page, indent: 0).lines)
     scene.stops += screenfuls.count(lines => not lines.is_empty())
     unread = screenfuls[screenfuls.size - 1]
   }
 
-  labels = @options_that_fit(next_title else title, edit rng)
   if not labels.is_empty() {
     // Options share a stop with the end of their question, if they fit below it.
     lines = unread + labels.flat_map(label => @option_lines(label))

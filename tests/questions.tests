@@ -5,7 +5,7 @@ import ./helpers { expect_played_as, film, paces, pocket_unit, stops_of }
 
 const options = "@option end Yes\n@option end No"
 
-fn asking(lines: Str) -> Unit { pocket_unit("{lines}\n{options}") }
+fn asking(question: Str, lines: Int = 3) -> Unit { pocket_unit("{question}\n{options}", lines) }
 
 fn length_of(unit: Unit) -> (Int, Int) {
   length = unit.measure("s")
@@ -34,4 +34,83 @@ test "pages of tags act at the question's end, at every pace" {
   for pace in paces {
     expect film(unit, pace).filter(shot => shot.cue == "music").map(shot => shot.ink) == [question]
   }
+}
+
+const questions = [
+  "Row?",
+  "Hello.\n\nRow, [name hero]?[cue asked]",
+  "Row?[br]Or[br]swim?",
+  "Row?[br][br]",
+  "[name hero]",
+  "@say q\nHello.\n@say p glad\n[name hero]",
+]
+
+const tags = [
+  "[cue x]",
+  "[mood glad]",
+  "[pause 3]",
+  "[speed 9] [cue y]",
+  "[cue x]\n[pause 0]\u{ad}",
+]
+
+const moods = ["", "sad"]
+
+type Question = Int where 0 <= it < questions.size
+type Tags = Int where 0 <= it < tags.size
+type Mood = Int where 0 <= it < moods.size
+type Height = Int where 2 <= it <= 5
+type Aside = own_turn(Mood) | page(Tags)
+
+test "whatever a speaker does without words, their question stays as if it ended with those tags" (
+  question: Question,
+  is_narrated: Bool,
+  asides: List<Aside>,
+  lines: Height,
+) {
+  asked = if is_narrated {
+    "@narrate\n" + questions[question].replace("@say p glad", "@narrate")
+  } else {
+    copy questions[question]
+  }
+
+  var apart = copy asked, together = copy asked
+  for aside in asides.first_items(6) {
+    match aside {
+      :own_turn(_) if is_narrated => apart.add("\n@narrate")
+      :own_turn(mood) => {
+        apart.add("\n@say p {moods[mood]}")
+        together.add("[mood {if mood == 0 { "unset" } else { moods[mood] }}]")
+      }
+      :page(number) => {
+        apart.add("\n\n{tags[number]}")
+        together.add(tags[number])
+      }
+    }
+  }
+
+  unit = asking(apart, lines)
+  expect stops_of(unit).map(shot => shot.ink)
+    == stops_of(asking(asked, lines)).map(shot => shot.ink)
+
+  // No tag can set the empty mood, as a @say with none does.
+  for pace in paces {
+    var expected = film(asking(together, lines), pace)
+    for edit shot in expected {
+      if shot.mood == "unset" { shot.mood = "" }
+    }
+
+    expect film(unit, pace) == expected
+  }
+}
+
+test "someone else's turn, or a page with [br] or a name, leaves each turn to empty the window" {
+  between = each("@say q", "@narrate", "@say q\n[cue x]", "[br]", "[name nobody]", "[name hero]")
+  stops = stops_of(asking("Row?\n\n{between}\n@say p sad"))
+  expect stops[0].ink == stops_of(pocket_unit("Row?"))[0].ink
+  expect stops.last()?.ink == stops_of(asking(""))[0].ink
+}
+
+test "with no question or no options, each turn and each page still takes its frame" {
+  expect length_of(asking("[cue x]\n@say p sad")).0 == length_of(asking("[cue x]")).0 + 1
+  expect length_of(pocket_unit("Row?\n\n[cue x]")).0 == length_of(pocket_unit("Row?[cue x]")).0 + 1
 }
