@@ -1,7 +1,9 @@
 # Notes
 
 ## Open questions
-None.
+- Can a page with a name and no letters of its own be a question? For now it is one if its speaker has
+  had no letters or names since anyone else's turn. Otherwise it comes between an earlier question and
+  the options, so a `@say` or a page of tags after it empties the window.
 
 ## Rules that must always hold
 1. No tile is reused while it is visible.
@@ -19,7 +21,10 @@ None.
     never mixes old names with new.
 11. A refused change of names leaves everything as it was.
 12. A hyphen is only ever added at the end of a line, where the text has a soft hyphen.
-13. Text with no soft hyphen is shown, timed and warned of exactly as before they were accepted.
+13. Text with no soft hyphen is shown, timed and warned of exactly as before they were accepted, except
+    for what comes between a question and its options.
+14. As much of a question stays above its options as there's room for, unless someone else takes a turn
+    or a page with `[br]` or a name comes between.
 
 All of these hold whenever names change.
 
@@ -48,7 +53,9 @@ All of these hold whenever names change.
   is still soft. A script's line that has only a soft hyphen isn't blank.
 - A font's own glyph for U+00AD is never shown, but still counts toward `tiles_per_letter()`.
 - A choice whose options don't fit in the window together is refused, as is a title that's wider
-  than a line. As much of the question stays above the options as there's room for.
+  than a line.
+- Between a question and its options, someone else's `@say` or `@narrate` is a turn even if it has no
+  page. Soft hyphens don't stop a page there from counting as only tags.
 - The cursor wraps around. From no selection, `down` goes to the first option and `up` to the last.
 - A name is plain text, so tags in it do nothing.
 - A name in a speaker's title counts as used, even if that speaker never speaks.

@@ -106,7 +106,7 @@ the window scrolls, and stops for the player first. demo/ferry.txt is a sample.
 |-|-|
 | `@cast ID PITCH TITLE` | Introduces a speaker. The pitch is in hertz, or `silent`. The title, if there is one, is shown above their text. |
 | `@scene NAME frames N pages N` | Starts a scene. Either limit can be left out. |
-| `@say ID MOOD`, `@narrate` | Sets who speaks the next pages. The mood can be left out. |
+| `@say ID MOOD`, `@narrate` | Sets who speaks the next pages. The mood can be left out. Every scene starts as narration, whoever spoke last. |
 | `@option SCENE TEXT` | Ends the scene with a choice, at one line for each option. The scene `end` closes the window. |
 | `@goto SCENE` | Ends the scene by going on to another. With no `@goto` or options, the window closes. |
 | `// …` | A comment, which takes a whole line. After an option or any other text, `//` is shown as text. |
@@ -123,6 +123,16 @@ the window scrolls, and stops for the player first. demo/ferry.txt is a sample.
 
 Words that unbreakable spaces join stay on one line if they fit on one together. If they don't, they
 start a new line with a warning, and those spaces count as ordinary ones, in room and in time.
+
+### Questions
+
+As much of a question stays above its options as there's room for. Between the two:
+
+- A page of only cues, moods, pauses and speeds acts just as those tags would at the question's end.
+- A `@say` of the question's own speaker only sets the mood, or clears it if it gives none. After a
+  narrated question, `@narrate` does nothing.
+- If someone else takes a turn, or a page has `[br]` or a name, the question leaves first. Each turn and
+  page then empties the window, as it does anywhere else.
 
 ### Long words
 
@@ -263,6 +273,7 @@ with scenes cut short at random, and comparing every line's pixels with a slow m
   with no soft hyphen wraps, is timed and is warned of just as in earlier versions.
 - That `measure` and the warnings start counting at a scene's very first frame.
 - The order of the warnings, their text, and that the search for loops ends and is quick.
+- That a question stays above its options, and that the tags and turns between them act at its end.
 - That a scene stops for the player no more often than it has to, and scrolls no sooner.
 - Which option `up` and `down` move to, and that `cursor_row` is on that option's first line.
 - How long letters, pauses and scrolling take, the portrait, the blips, `Screen` and `Beeper`.

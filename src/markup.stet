@@ -1,6 +1,6 @@
 // The tags that can appear within a line of dialogue.
 
-import ./font { no_break_space }
+import ./font { no_break_space, soft_hyphen }
 import ./script { ScriptProblem }
 
 pub const blanks = ascii_set(" \t")
@@ -16,6 +16,13 @@ pub type Item =
   | line_break
 
 pub data Piece { line: Int, item: Item }
+
+// Whether it's text with anything to type.
+pub fn Piece.has_letters(self) -> Bool {
+  @item is :text(text) and text.chars.any(char => char is not (' ' | '\t') and char != soft_hyphen)
+}
+
+pub fn Piece.may_take_room(self) -> Bool { @has_letters() or @item is :name(_) | :line_break }
 
 // Adds the pieces of one line of a script.
 pub fn parse(text: Str, line: Int, edit pieces: List<Piece>) fails ScriptProblem {

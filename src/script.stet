@@ -104,6 +104,7 @@ type Reader {
   turn: Turn? = none,
   starts_turn: Bool = true,  // Whether the next page is the first since a @scene, @say or @narrate.
   is_in_page: Bool = false,
+  speech_start: Size = 0,  // The scene's first page since anyone else had a turn.
 }
 
 fn Reader.check_links(self, ending: Ending) fails ScriptError {
@@ -192,6 +193,7 @@ fn Reader.read_scene(edit self, arguments: Str) fails ScriptProblem {
 
   @scene_numbers[scene.name] = @scenes.size
   @scenes.push(scene)
+  @speech_start = 0
   @start_turn(none)
 }
 
@@ -217,7 +219,8 @@ fn Reader.say(edit self, id: Str, mood: Str) fails ScriptProblem {
 }
 
 fn Reader.start_turn(edit self, take turn: Turn?) fails ScriptProblem {
-  _ = @open_scene()
+  pages = @open_scene().pages.size
+  if turn?.speaker != @turn?.speaker { @speech_start = pages }
   @turn = turn
   @starts_turn = true
 }
@@ -242,7 +245,34 @@ fn Reader.read_option(edit self, arguments: Str) fails ScriptProblem {
     scene.pages.push(Page { turn: @turn, starts_turn: true, pieces: [] })
   }
 
+  if find_question(scene.pages[@speech_start..]) is some(question) {
+    scene.join_pages(@speech_start + question, @line)
+  }
+
   scene.ending = :choice([option])
+}
+
+// Returns which of one speaker's pages asks the question, if nothing after it takes any room.
+// That's their last with letters. If none has any, the game may be giving the question as a name.
+fn find_question(pages: [Page]) -> Size? {
+  question = try (pages.find_last_where(page => page.pieces.any(piece => piece.has_letters()))
+    else pages.find_where(page => page.pieces.any(piece => piece.item is :name(_))))
+
+  later = pages[question + 1..]
+  if later.any(page => page.pieces.any(piece => piece.may_take_room())) { none } else { question }
+}
+
+// Adds the pages after `first` to its end, so that they don't empty the window. A turn among them
+// only sets the mood.
+fn Scene.join_pages(edit self, first: Size, line: Int) {
+  for page in take @pages.split_off(first + 1) {
+    edit pieces = @pages[first].pieces
+    if page.starts_turn and page.turn is some(turn) {
+      pieces.push(Piece { line, item: :mood(turn.mood) })
+    }
+
+    pieces.append(take page.pieces)
+  }
 }
 
 // Returns the scene that's being read, if more can still be added to it.
