@@ -78,6 +78,7 @@ pub fn ink_in(frame: Frame) -> List<[u8; 8]> {
 pub data Shot {
   status: Status,
   scroll: Int,
+  uploads: Int,
   cue: Text?,
   speaker: Text?,
   mood: Text?,
@@ -95,6 +96,7 @@ pub fn film(take unit: Unit, pace: Buttons = Buttons {}) -> List<Shot> {
     shots.push(Shot {
       status: frame.status,
       scroll: frame.scroll,
+      uploads: frame.uploads.size,
       cue: frame.cue,
       speaker: frame.portrait?.speaker,
       mood: frame.portrait?.mood,

@@ -1,7 +1,7 @@
 // Checks which side of a page's end each tag acts on.
 
-import dialogue { Unit }
-import ./helpers { expect_played_as, film, pocket_unit, stops_of }
+import dialogue { Unit, Window }
+import ./helpers { expect_played_as, film, paces, pocket_unit, small, stops_of, unit_of }
 
 const calm = "The ferry left an hour ago."
 
@@ -32,4 +32,60 @@ test "tags between two words are parted at the page's end, and the last on a pag
   expect cues_and_stops(unit) == "a/bc/"
   expect_played_as(unit, on_one_line("{calm}[cue a] [cue b][pause 20]Scoundrel![cue c]"))
   expect film(unit).first_where(shot => shot.cue == "c")?.ink == stops_of(unit)[1].ink
+}
+
+// Here ~ is a soft hyphen, and _ is an unbreakable space. A line holds six letters.
+fn in_small_font(page: Str, lines: Int = 1) -> Unit {
+  text = page.replace("~", "\u{ad}").replace("_", "\u{a0}")
+  unit_of("@cast p 300, @scene s, @say p, {text}", [("nobody", "")], Window { ..small, lines })
+}
+
+test "an unbreakable space counts as a letter that a tag can touch, unless it gives way" {
+  expect cues_and_stops(in_small_font("aaaa_[cue x] bbbb")) == "x//"
+  expect cues_and_stops(in_small_font("aaaaaa_[cue x] bbbb")) == "/x/"
+  expect cues_and_stops(in_small_font("aaaa_[cue x]_bbbb")) == "/x/"
+  expect cues_and_stops(in_small_font("a [cue x] _______ b")) == "/x/"
+  expect cues_and_stops(in_small_font("a [cue x] _______[br]b")) == "x//"
+}
+
+const words = ["a", "bbb", "cccccc", "aaaaaaa", "aaa~bbbb", "~bb", "aa_bb", "aaaa_bbbb", "_cccccc"]
+const gaps = [" ", "\n", " \t ", " ~ ", " [name nobody] ", "[name nobody] ~"]
+const tags = ["[mood m]", "[pause 3]", "[speed 1]", "[speed 0]", "[mood n][pause 1]"]
+
+type Word = Int where 0 <= it < words.size
+type Gap = Int where 0 <= it < gaps.size
+type Tag = Int where 0 <= it < tags.size
+type Height = Int where 1 <= it <= 3
+
+// A word and the tags that stand alone after it, and whether a [br] follows those.
+data Run { word: Word, before: Gap, tag: Tag, after: Gap, ends_line: Bool }
+
+// The cue > has to wait for the next word, and < has to stay with the last.
+test "wherever a page stops, tags that stand alone act with the next word, or else with the last" (
+  all_runs: List<Run>,
+  lines: Height,
+) {
+  runs = all_runs.first_items(8)
+  var apart = "", together = ""
+  for at, run in runs {
+    word = "{words[run.word]}[cue <]"
+    is_last = run.ends_line or at == runs.size - 1
+    alone = [tags[run.tag], if is_last { "[cue <]" } else { "[cue >]" }]
+    end = if run.ends_line { "[br]" } else { "" }
+    apart.add("{word} {gaps[run.before]}{alone.join(gaps[run.after])} {end}")
+    together.add(if is_last { "{word}{alone.join("")}{end}" } else { "{word} {alone.join("")}" })
+  }
+
+  unit = in_small_font(apart, lines)
+  expect_played_as(unit, in_small_font(together, lines))
+  for pace in paces {
+    var events = ""
+    for shot in film(unit, pace) {
+      if shot.uploads > 0 { events.add("letter") }
+      events.add(shot.cue else "")
+      if shot.status is :prompting | :scrolling { events.add("/") }
+    }
+
+    expect events.count(">letter") == apart.count(">") and not events.contains("/<")
+  }
 }
