@@ -22,9 +22,10 @@
 11. A refused change of names leaves everything as it was.
 12. A hyphen is only ever added at the end of a line, where the text has a soft hyphen.
 13. Text with no soft hyphen is shown, timed and warned of exactly as before they were accepted, except
-    for what comes between a question and its options.
+    for what comes between a question and its options, and tags that stand alone.
 14. As much of a question stays above its options as there's room for, unless someone else takes a turn
     or a page with `[br]` or a name comes between.
+15. A tag that stands alone just before a word never acts until the page is turned to that word.
 
 All of these hold whenever names change.
 
@@ -62,6 +63,8 @@ All of these hold whenever names change.
 - Giving a name the text that it already has isn't a change, and lays nothing out again.
 - Text isn't normalized, so an accent that's typed as a separate character needs its own glyph.
 - A page with no letters doesn't wait for the player.
+- A tag that touches an unbreakable space stays with it, unless that gives way. One that touches only
+  soft hyphens or an empty name stands alone.
 - A cue ends its frame, so a frame has at most one.
 - Only letters and digits blip, at most once in 6 frames, whoever speaks. A new turn cuts a blip short.
   Titles, options and narration are silent.

@@ -124,6 +124,16 @@ the window scrolls, and stops for the player first. demo/ferry.txt is a sample.
 Words that unbreakable spaces join stay on one line if they fit on one together. If they don't, they
 start a new line with a warning, and those spaces count as ordinary ones, in room and in time.
 
+### Where a tag acts
+
+Where a page stops depends on the language, so each cue, mood, pause and speed goes with a word.
+
+- One that touches a word stays with it. In `ago.[cue slam] Scoundrel!`, the cue fires before any stop
+  between the two words.
+- One that touches no letter, even on a line of its own, acts just as if it touched the start of the
+  next word. In `ago. [cue slam] Scoundrel!`, the cue waits until the page is turned to "Scoundrel!".
+- If no word follows it before a `[br]` or the end of the script's page, it acts at the end of its line.
+
 ### Questions
 
 As much of a question stays above its options as there's room for. Between the two:
@@ -273,6 +283,7 @@ with scenes cut short at random, and comparing every line's pixels with a slow m
   with no soft hyphen wraps, is timed and is warned of just as in earlier versions.
 - That `measure` and the warnings start counting at a scene's very first frame.
 - The order of the warnings, their text, and that the search for loops ends and is quick.
+- That a tag which stands alone waits for the next word's page, and that any other stays with its word.
 - That a question stays above its options, and that the tags and turns between them act at its end.
 - That a scene stops for the player no more often than it has to, and scrolls no sooner.
 - Which option `up` and `down` move to, and that `cursor_row` is on that option's first line.

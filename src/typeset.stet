@@ -48,6 +48,7 @@ type Galley {
   ruler: Ruler,
   delivery: Delivery,
   x: Size = 0,
+  loose_tags: Size = 0,  // How many of the last ops touch no letter, with no [br] after them.
   paragraph: Paragraph = Paragraph {},
   text: ProofOnly<List<Mark>> = proof_only([]),  // All that it has been given.
 }
@@ -98,16 +99,14 @@ pub fn Typesetter.set(edit self, pieces: [Piece], width: LineWidth, delivery: De
       :speed(length) => galley.delivery.frames = length
       :line_break => {
         @end_group(edit galley)
+        galley.loose_tags = 0
         galley.end_line()
       }
     }
   }
 
   @end_group(edit galley)
-  if galley.x > 0 { galley.end_line() }
-
-  // The last line has ended, so only tags come after it.
-  prove galley.x == 0 and galley.fits(@font)
+  galley.start_line(@font)
   galley.paragraph
 }
 
@@ -214,7 +213,7 @@ fn Typesetter.break_group(edit self, edit galley: Galley) {
 
   group = replace(edit @word, Word {})
   @too_wide.push(TooWide { line: group.line, text: group.spelling, is_joined: true })
-  if galley.x > 0 { galley.end_line() }
+  galley.start_line(@font)
 
   var spelling = group.spelling[..]
   for at, op in group.ops {
@@ -274,6 +273,8 @@ fn Typesetter.end_word(edit self, edit galley: Galley) {
   if not word.widths.is_empty() {
     pen = Spot { line: galley.paragraph.lines.size, x: galley.x }
     wrap.place_word(galley.ruler, pen, word.widths, word.hyphens, edit word.spots)
+    if word.spots[0].line > pen.line { galley.start_line(@font) }
+    galley.take_loose_tags(@font)
   }
 
   var placed = 0, is_cut = false
@@ -291,6 +292,7 @@ fn Typesetter.end_word(edit self, edit galley: Galley) {
     }
 
     invariant placed == letter_count(word.ops[..at])
+    invariant word.widths.is_empty() or galley.loose_tags == 0
     invariant galley.ruler == old galley.ruler and galley.fits(@font)
     invariant if word.spots.get(placed) is some(next) {
       wrap.is_after(next, galley.paragraph.lines.size, galley.x)
@@ -316,7 +318,7 @@ fn Typesetter.end_word(edit self, edit galley: Galley) {
 
     // A line that gets a hyphen stays open until then, for any tags that come first.
     if is_at_break and hyphen is none {
-      is_cut = is_cut or placed > 0
+      is_cut = true
       galley.end_line()
     }
 
@@ -338,6 +340,7 @@ fn Typesetter.end_word(edit self, edit galley: Galley) {
       }
       else => {
         galley.paragraph.ops.push(op)
+        if word.widths.is_empty() { galley.loose_tags += 1 }
         prove galley.fits(@font)
       }
     }
@@ -359,8 +362,21 @@ fn Typesetter.end_word(edit self, edit galley: Galley) {
   word.hyphens.clear()
 }
 
+// A word is about to start on the unfinished line, so the tags that stand alone before it move
+// there.
+fn Galley.take_loose_tags(edit self, font: Font) {
+  proved require @fits(font)
+
+  claim @fits(font) and @loose_tags == 0 and @paragraph.lines.size == old @paragraph.lines.size
+
+  first = @paragraph.ops.size - @loose_tags
+  if edit @paragraph.lines.last() is some(line) { line.end = min(line.end, first) }
+  @loose_tags = 0
+}
+
 // Ends the line with a hyphen.
 fn Galley.hyphenate(edit self, font: Font, hyphen: Letter) {
+  proved require @loose_tags == 0
   proved require @fits(font), @has_pen_at(font, @x + font.gap), hyphen.row == 0
   proved require font.glyphs.get(hyphen.glyph) is some(glyph)
     and @x + font.gap + glyph.width <= @ruler.width
@@ -373,12 +389,21 @@ fn Galley.hyphenate(edit self, font: Font, hyphen: Letter) {
 
 fn Galley.add_letter(edit self, font: Font, letter: Letter) {
   proved require @fits(font), @x <= letter.x, ends_by(font, :letter(letter), @ruler.width)
-  proved require if letter.is_tied { @has_pen_at(font, letter.x) }
+  proved require @loose_tags == 0, if letter.is_tied { @has_pen_at(font, letter.x) }
 
   claim (letter.is_soft or @fits(font)) and @has_pen_at(font, @x + font.gap)
 
   @paragraph.ops.push(:letter(letter))
   @x = letter.x + font.glyphs[letter.glyph].width
+}
+
+// Ends the unfinished line, if it has any letters.
+fn Galley.start_line(edit self, font: Font) {
+  proved require @fits(font)
+
+  claim @x == 0 and @fits(font)
+
+  if @x > 0 { @end_line() }
 }
 
 fn Galley.end_line(edit self) {
@@ -450,7 +475,20 @@ spec fn Galley.has_pen_at(self, font: Font, x: Int) -> Bool {
 }
 
 spec fn Galley.fits(self, font: Font) -> Bool {
-  @ruler.gap == font.gap and @x <= @ruler.width and @paragraph.fits(font, @ruler.width, @x)
+  @ruler.gap == font.gap
+    and @x <= @ruler.width
+    and @paragraph.fits(font, @ruler.width, @x)
+    and @counts_loose_tags()
+}
+
+// None is a letter. They're all on the unfinished line, unless that's empty, and then they can
+// start on the line before.
+spec fn Galley.counts_loose_tags(self) -> Bool {
+  first = @paragraph.ops.size - @loose_tags
+  @paragraph.start_of(@paragraph.lines.size - Int(@x == 0)) <= first
+    and every at in first..@paragraph.ops.size {
+      @paragraph.ops[at] is :pause(_) | :cue(_) | :mood(_)
+    }
 }
 
 // `widths` has the width of each letter in `ops`.
