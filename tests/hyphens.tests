@@ -148,3 +148,30 @@ test "README.md's German word is split as it shows" {
   expect in_pocket_font("Donau~dampf~schiff~fahrts~gesell~schaft")
     == in_pocket_font("Donaudampfschifffahrts-[br]gesellschaft")
 }
+
+test "a compound is split after its own hyphen or dash, and gets no other" {
+  dash = each("-", "—")
+  expect in_pocket_font("Donaudampfschiff{dash}~Kapitänsmütze")
+    == in_pocket_font("Donaudampfschiff{dash}[br]Kapitänsmütze")
+}
+
+test "a split after a hyphen needs no room for another, and is otherwise like any other" {
+  expect shown("aaaaa-~bbbb") == "aaaaa-/bbbb"
+  expect shown("c aaa-~bbbb") == "c aaa-/bbbb"
+  expect shown("cccc aa-~bb") == "cccc/aa-bb"
+  expect shown("aa-~b~cccc") == "aa-b-/cccc"
+  expect shown("aaa~-bbbb") == "aaa-/-bbbb"
+  expect shown("aaa-bbbb") == "aaa-bb/bb; line 2: `aaa-bbbb` is wider than a line, so it's split"
+}
+
+test "a split after a hyphen takes no time, and tags keep their sides of it" {
+  expect_typed_as("aaa-[cue x]~[cue y]bbbb", "aaa-[cue x][br][cue y]bbbb")
+  expect_typed_as("aaa-~[cue x]~[cue y]bbbb", "aaa-[cue x][br][cue y]bbbb")
+}
+
+test "names, options and joined words get no second hyphen either" {
+  var unit = unit_of(soft("@scene s, [name n]~[name m]"), [("n", "aaa-"), ("m", soft("bbb-~ccc"))])
+  expect first_page(edit unit) == "aaa-/bbb-/ccc"
+  expect shown("c, @option end aaa-~cc") == "c/aaa-/cc"
+  expect shown(`a\ bbb-~cccc`).starts_with("a bbb-/cccc;")
+}
