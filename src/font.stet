@@ -99,6 +99,13 @@ pub fn Font.add(edit self, letter: Char, width: Width, rows: [u16]) fails GlyphE
 // Returns the letter's position in `glyphs`.
 internal fn Font.find(self, letter: Char) -> u32? { @positions.get(letter) }
 
+// It's the glyph of a hyphen or a dash.
+internal spec fn Font.draws_dash(self, glyph: u32) -> Bool {
+  any letter, position in @positions {
+    position == glyph and letter is '-' | '\u{2010}'..='\u{2015}'
+  }
+}
+
 spec fn Font.glyph_of(self, letter: Char) -> Glyph? { @glyphs[try @find(letter)] }
 
 // How many tiles high a line of text is.

@@ -465,7 +465,7 @@ fn Layout.add_line(edit self, ops: [Op], width: Size, indent: u16) {
     invariant @said() == (old self).said() + marks(@typesetter.labels, ops[..at])
     invariant at == ops.size or row_below_hyphen(@font, @ops) <= row
     invariant if pen_after(@font, ops[..at]) is some(pen) {
-      pen_after(@font, @ops) is some(moved) and moved.row == row and moved.x == pen.x + indent
+      pen_after(@font, @ops) == wording.Pen { ..pen, row, x: pen.x + indent }
     }
 
     proof wording.ties_hold_up_to(@font, ops, at + 1)

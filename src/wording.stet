@@ -186,18 +186,21 @@ pub spec fn marks(labels: [Text], ops: [Op]) -> [Mark] {
   }
 }
 
-// Each tied letter is just a gap to the right of the letter before it, on the same row. Only tags
-// come between them, and no scroll or prompt.
+// Each tied letter and each added hyphen is just a gap to the right of the letter before it, on the
+// same row. Only tags come between them, and no scroll or prompt. No hyphen is added after a dash.
 pub spec fn ties_hold(font: Font, ops: [Op]) -> Bool {
   op = ops.last() else return true
   before = ops[..ops.size - 1]
   ties_hold(font, before)
-    and if op is :letter(letter) and letter.is_tied {
-      pen_after(font, before) is some(pen) and pen.row == letter.row and pen.x == letter.x
+    and if op is :letter(letter) and (letter.is_tied or letter.is_soft) {
+      pen_after(font, before) is some(pen)
+        and pen.row == letter.row
+        and pen.x == letter.x
+        and not (letter.is_soft and pen.is_after_dash)
     }
 }
 
-pub spec data Pen { row: Int, x: Int }
+pub spec data Pen { row: Int, x: Int, is_after_dash: Bool }
 
 // Where the next letter of the same word would go.
 pub spec fn pen_after(font: Font, ops: [Op]) -> Pen? {
@@ -205,6 +208,7 @@ pub spec fn pen_after(font: Font, ops: [Op]) -> Pen? {
     :letter(letter) => Pen {
       row: letter.row,
       x: letter.x + (try font.glyphs.get(letter.glyph)).width + font.gap,
+      is_after_dash: font.draws_dash(letter.glyph),
     }
     :pause(_) | :cue(_) | :mood(_) => pen_after(font, ops[..ops.size - 1])
     :turn(_, _) | :clear | :scroll | :prompt | :choice | :goto(_) | :stop => none

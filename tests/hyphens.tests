@@ -175,3 +175,14 @@ test "names, options and joined words get no second hyphen either" {
   expect shown("c, @option end aaa-~cc") == "c/aaa-/cc"
   expect shown(`a\ bbb-~cccc`).starts_with("a bbb-/cccc;")
 }
+
+test "besides `-`, just U+2010 to U+2015 take the place of a hyphen" {
+  dashes = "\u{2010}\u{2011}\u{2012}\u{2013}\u{2014}\u{2015}"
+  letter = each("{dashes}\u{200f}\u{2016}\u{2212},.".char_list())
+
+  // It's drawn as a `c`.
+  font = Font.parse(sheet.replace(" c ", " {letter} "))
+  var unit = Unit.new(Script.parse(soft("@scene s\naaa{letter}~bbbb")), font, small)
+  expect first_page(edit unit)
+    == if dashes.contains("{letter}") { "aaac/bbbb" } else { "aaac-/bbbb" }
+}

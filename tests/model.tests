@@ -48,7 +48,8 @@ pub type Story {
 }
 
 // The last two are the unbreakable space and the soft hyphen, which a font needn't draw.
-const alphabet = "abcdé語-\u{a0}\u{ad}".char_list()
+const alphabet = "abcé語—-\u{a0}\u{ad}".char_list()
+const dash = 5
 const hyphen = 6
 const no_break = 7
 const soft = 8
@@ -460,8 +461,9 @@ fn Story.set_word(self, word: [Int], room: Int, edit line: Line, edit setting: S
     }
 
     if is_long and @places_to_split(start, rest, room).last() is some(at) {
-      line = start + visible(rest[..at]) + [hyphen]
-      shows[done + at] = true
+      part = visible(rest[..at])
+      line = start + hyphenated(part)
+      shows[done + at] = hyphenated(part) != part
       done += at
     } else if line.is_empty() {
       is_cut = true
@@ -486,10 +488,14 @@ fn Story.places_to_split(self, start: Line, rest: [Int], room: Int) -> List<Int>
   for at, letter in rest {
     part = visible(rest[..at])
     if letter != soft or part.is_empty() or visible(rest[at..]).is_empty() { continue }
-    if @width_of(start + part + [hyphen]) <= room { places.push(at) }
+    if @width_of(start + hyphenated(part)) <= room { places.push(at) }
   }
 
   places
+}
+
+fn hyphenated(part: Line) -> Line {
+  if part.last() == hyphen or part.last() == dash { part } else { part + [hyphen] }
 }
 
 fn visible(letters: [Int]) -> List<Int> { letters.filter(letter => letter != soft) }
