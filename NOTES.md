@@ -26,6 +26,7 @@
 14. As much of a question stays above its options as there's room for, unless someone else takes a turn
     or a page with `[br]` or a name comes between.
 15. A tag that stands alone just before a word never acts until the page is turned to that word.
+16. A hyphen is never added straight after a hyphen or a dash.
 
 All of these hold whenever names change.
 
@@ -41,17 +42,19 @@ All of these hold whenever names change.
   one line, or none. A title with such words is refused.
 - The warning of joined words spells their spaces as U+00A0, and comes before those of any that are split.
 - In a font sheet, a space from outside ASCII is a letter, so a line that has one isn't blank.
-- Lines don't break at ordinary hyphens, dashes or the full-width space. So `north-north-east` or a
-  Japanese sentence is one word. A script's lines are joined by a space, in any language.
+- Lines don't break at the full-width space, or at a hyphen or dash with no soft hyphen after it. So
+  `north-north-east` or a Japanese sentence is one word. A script's lines are joined by a space, in any
+  language.
 - A word that's wider than a line is split at each line's last soft hyphen that follows one of its
-  letters and has room for a hyphen. It starts on the line that's under way if any of its soft hyphens
-  will do there, even if a new line would hold more of it. Otherwise it starts a new line.
+  letters and has room for any hyphen that it adds. It starts on the line that's under way if any of its
+  soft hyphens will do there, even if a new line would hold more of it. Otherwise it starts a new line.
 - Where a whole line has no such soft hyphen, the word is cut with no hyphen, and warned of once. That
   includes a cut that falls on a soft hyphen with no room to show.
 - A word that's only wider than an option's line is split in the same way, and not refused.
 - Of several soft hyphens with only tags between them, the last is the one that shows.
 - A soft hyphen beside an unbreakable space is at the end of a word, so it does nothing. One after `\`
   is still soft. A script's line that has only a soft hyphen isn't blank.
+- A soft hyphen after a dash still needs the font's `-`, though it adds none.
 - A font's own glyph for U+00AD is never shown, but still counts toward `tiles_per_letter()`.
 - A choice whose options don't fit in the window together is refused, as is a title that's wider
   than a line.

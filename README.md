@@ -158,6 +158,9 @@ so here `~` stands for one. In a window 16 tiles wide, `Donau~dampf~schiff~fahrt
   fits. It starts on the line that's under way if a first part and its hyphen fit there.
 - The hyphen is the font's `-`, and is typed just as one written there would be. Tags keep their places
   before or after it.
+- Where the letter before a soft hyphen is `-` or one of U+2010 to U+2015, even with tags between them, a
+  split adds no hyphen, and needs no room or time for one. So `Donaudampfschiff-~Kapitänsmütze` is split
+  at its own hyphen. A hyphen with no soft hyphen after it is no place to split.
 - Any other soft hyphen takes no room and no time. One at either end of a word does nothing, and
   several in a row count as one.
 - Where a whole line has no such place, the word is still cut with no hyphen. Only then is it warned
@@ -230,8 +233,10 @@ that it returns.
   None is left out for want of a glyph or a name, and no letter sticks out of the window. Nothing
   is added but hyphens.
 - **A hyphen is only added at the end of a line, where the text has a soft hyphen,** in a word that's
-  wider than a line. It's the font's `-`, and keeps its place among the letters and cues. Which soft
-  hyphens show, and that each stands right beside the letter before it, are only tested.
+  wider than a line. It's the font's `-`, stands right beside the letter before it, and keeps its place
+  among the letters and cues. Which soft hyphens show is only tested.
+- **A hyphen is never added straight after a hyphen or a dash,** which means `-` and U+2010 to U+2015.
+  That the word can still be split there is only tested.
 - **A scene never mixes old names with new.** Its letters are those of the names as they stood at its
   first step.
 - **A change of names is all or nothing.** If it's accepted, each name in it that the script uses has

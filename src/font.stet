@@ -18,6 +18,7 @@ pub type Font {
   pub readonly space: Width,  // The width of a space, which has a gap on each side like a letter.
   internal readonly glyphs: List<Glyph>,
   positions: Map<Char, u32>,
+  dashes: List<u32> = [],  // The positions of its hyphens and dashes.
 }
   claim every _, position in @positions { position < @glyphs.size }
   claim @positions.has(' ') and @positions.has(no_break_space)
@@ -25,6 +26,8 @@ pub type Font {
     (position == space_glyph) == (letter is ' ' | font.no_break_space)
   }
 
+  claim every position in @dashes { position < @glyphs.size and @draws_dash(position) }
+  claim every _, position in @positions { @dashes.has(position) or not @draws_dash(position) }
   claim @glyphs.size > 0 and @glyphs[0].quarters == [0; 4]
   claim every glyph in @glyphs {
     glyph.is_within(if @height > tile_size { 2 } else { 1 })
@@ -92,6 +95,7 @@ pub fn Font.add(edit self, letter: Char, width: Width, rows: [u16]) fails GlyphE
   if @positions.has(letter) { fail :drawn_twice(letter) }
   if rows.size != @height { fail :wrong_height(letter) }
   if rows.any(row => u32(row) & (u32(0xffff) >> width) != 0) { fail :ink_past_width(letter) }
+  if letter is '-' | '\u{2010}'..='\u{2015}' { @dashes.push(u32(@glyphs.size)) }
   @positions[letter] = u32(@glyphs.size)
   @glyphs.push(Glyph.from_rows(width, rows))
 }
@@ -99,8 +103,16 @@ pub fn Font.add(edit self, letter: Char, width: Width, rows: [u16]) fails GlyphE
 // Returns the letter's position in `glyphs`.
 internal fn Font.find(self, letter: Char) -> u32? { @positions.get(letter) }
 
+internal fn Font.is_dash(self, glyph: u32) -> Bool {
+  claim result == @draws_dash(glyph)
+
+  @dashes.has(glyph)
+}
+
 // It's the glyph of a hyphen or a dash.
 internal spec fn Font.draws_dash(self, glyph: u32) -> Bool {
+  opaque
+
   any letter, position in @positions {
     position == glyph and letter is '-' | '\u{2010}'..='\u{2015}'
   }

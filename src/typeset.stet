@@ -36,6 +36,7 @@ type Word {
   spelling: Text = "",
   ops: List<Op> = [],
   widths: List<Width> = [],
+  last_glyph: u32? = none,
   hyphens: SoftHyphens = [],
   spots: List<Spot> = [],
 }
@@ -99,8 +100,7 @@ pub fn Typesetter.set(edit self, pieces: [Piece], width: LineWidth, delivery: De
       :speed(length) => galley.delivery.frames = length
       :line_break => {
         @end_group(edit galley)
-        galley.loose_tags = 0
-        galley.end_line()
+        galley.break_line(@font)
       }
     }
   }
@@ -152,9 +152,13 @@ fn Typesetter.add_text(edit self, text: Str, line: Int, edit galley: Galley) fai
 inline fn Typesetter.add_letter(edit self, char: Char, letter: Letter, line: Int) {
   proved require letter.glyph < @font.glyphs.size, letter.row == 0, not letter.is_soft
 
+  claim @word.ops == old @word.ops + [:letter(letter)]
+  claim @word.widths == old @word.widths + [@font.glyphs[letter.glyph].width]
+
   @word.line = line
   @word.spelling.push_char(char)
   @word.widths.push(@font.glyphs[letter.glyph].width)
+  @word.last_glyph = letter.glyph
   @word.ops.push(:letter(letter))
 }
 
@@ -165,10 +169,11 @@ fn Typesetter.add_soft_hyphen(edit self, hyphen: Letter) {
   claim @word.ops == old @word.ops + [:letter(hyphen)] and @word.widths == old @word.widths
 
   next_letter = @word.widths.size
+  is_after_dash = @word.last_glyph is some(glyph) and @font.is_dash(glyph)
   @word.hyphens.grow_to(next_letter + 1, none)
   @word.hyphens[next_letter] = SoftHyphen {
     at: @word.ops.size,
-    width: @font.glyphs[hyphen.glyph].width,
+    width: if is_after_dash { none } else { @font.glyphs[hyphen.glyph].width },
   }
 
   @word.ops.push(:letter(hyphen))
@@ -291,6 +296,12 @@ fn Typesetter.end_word(edit self, edit galley: Galley) {
       galley.has_pen_at(@font, galley.x + @font.gap)
     }
 
+    invariant if 0 < placed < word.spots.size
+        and word.spots[placed].line > galley.paragraph.lines.size
+        and galley.ends_in_dash(@font) {
+      ends_in_dash(@font, word.ops[..at])
+    }
+
     invariant placed == letter_count(word.ops[..at])
     invariant word.widths.is_empty() or galley.loose_tags == 0
     invariant galley.ruler == old galley.ruler and galley.fits(@font)
@@ -309,6 +320,13 @@ fn Typesetter.end_word(edit self, edit galley: Galley) {
     spec next_text = wording.tie(marks(@labels, [op]), fits, placed > 0)
     prove tied(marks(@labels, word.ops[..at + 1]), fits) == tied(text, fits) + next_text
 
+    prove last_glyph(word.ops[..at + 1])
+      == if op is :letter(letter) and not letter.is_soft {
+        letter.glyph
+      } else {
+        last_glyph(word.ops[..at])
+      }
+
     is_at_break = word.spots.get(placed) is some(next) and next.line > galley.paragraph.lines.size
     hyphen = if is_at_break {
       galley.ruler.hyphen_before(word.hyphens, placed, galley.x)
@@ -316,17 +334,23 @@ fn Typesetter.end_word(edit self, edit galley: Galley) {
       none
     }
 
-    // A line that gets a hyphen stays open until then, for any tags that come first.
+    // A line that ends at a soft hyphen stays open until then, for any tags that come first.
     if is_at_break and hyphen is none {
       is_cut = true
-      galley.end_line()
+      galley.break_line(@font)
     }
 
     prove galley.fits(@font)
     prove if word.hyphens.get(placed + 1) is some(some(later)) { at < later.at }
     prove if hyphen?.at == at { op is :letter(letter) and letter.is_soft }
+    prove if hyphen is some(split) and at < split.at {
+      letter_count(word.ops[..at + 1]) <= letter_count(word.ops[..split.at])
+    }
+
     match op {
-      :letter(letter) if letter.is_soft => if hyphen?.at == at { galley.hyphenate(@font, letter) }
+      :letter(letter) if letter.is_soft => if hyphen is some(split) and split.at == at {
+        if split.width is none { galley.break_line(@font) } else { galley.hyphenate(@font, letter) }
+      }
       :letter(letter) => {
         prove hyphen is none
         spec is_tied = fits and placed > 0
@@ -338,11 +362,7 @@ fn Typesetter.end_word(edit self, edit galley: Galley) {
 
         placed += 1
       }
-      else => {
-        galley.paragraph.ops.push(op)
-        if word.widths.is_empty() { galley.loose_tags += 1 }
-        prove galley.fits(@font)
-      }
+      else => galley.add_tag(@font, op, is_loose: word.widths.is_empty())
     }
 
     prove galley.has_added(before, @labels, next_text) by {
@@ -359,6 +379,7 @@ fn Typesetter.end_word(edit self, edit galley: Galley) {
   word.spelling.clear()
   word.ops.clear()
   word.widths.clear()
+  word.last_glyph = none
   word.hyphens.clear()
 }
 
@@ -376,7 +397,7 @@ fn Galley.take_loose_tags(edit self, font: Font) {
 
 // Ends the line with a hyphen.
 fn Galley.hyphenate(edit self, font: Font, hyphen: Letter) {
-  proved require @loose_tags == 0
+  proved require @loose_tags == 0, not @ends_in_dash(font)
   proved require @fits(font), @has_pen_at(font, @x + font.gap), hyphen.row == 0
   proved require font.glyphs.get(hyphen.glyph) is some(glyph)
     and @x + font.gap + glyph.width <= @ruler.width
@@ -390,11 +411,23 @@ fn Galley.hyphenate(edit self, font: Font, hyphen: Letter) {
 fn Galley.add_letter(edit self, font: Font, letter: Letter) {
   proved require @fits(font), @x <= letter.x, ends_by(font, :letter(letter), @ruler.width)
   proved require @loose_tags == 0, if letter.is_tied { @has_pen_at(font, letter.x) }
+  proved require if letter.is_soft { letter.is_tied and not @ends_in_dash(font) }
 
   claim (letter.is_soft or @fits(font)) and @has_pen_at(font, @x + font.gap)
+  claim @ends_in_dash(font) == font.draws_dash(letter.glyph)
 
   @paragraph.ops.push(:letter(letter))
   @x = letter.x + font.glyphs[letter.glyph].width
+}
+
+fn Galley.add_tag(edit self, font: Font, tag: Op, is_loose: Bool) {
+  proved require @fits(font), tag is :pause(_) | :cue(_) | :mood(_)
+
+  claim @fits(font)
+  claim pen_after(font, @paragraph.last_line()) == pen_after(font, (old @paragraph).last_line())
+
+  @paragraph.ops.push(tag)
+  @loose_tags = if is_loose { @loose_tags + 1 } else { 0 }
 }
 
 // Ends the unfinished line, if it has any letters.
@@ -404,6 +437,16 @@ fn Galley.start_line(edit self, font: Font) {
   claim @x == 0 and @fits(font)
 
   if @x > 0 { @end_line() }
+}
+
+// Ends the unfinished line, with any tags that stand alone on it.
+fn Galley.break_line(edit self, font: Font) {
+  proved require @fits(font)
+
+  claim @fits(font)
+
+  @loose_tags = 0
+  @end_line()
 }
 
 fn Galley.end_line(edit self) {
@@ -474,11 +517,18 @@ spec fn Galley.has_pen_at(self, font: Font, x: Int) -> Bool {
   pen_after(font, @paragraph.last_line()) is some(pen) and pen.row == 0 and pen.x == x
 }
 
+spec fn Galley.ends_in_dash(self, font: Font) -> Bool {
+  pen_after(font, @paragraph.last_line()) is some(pen) and pen.is_after_dash
+}
+
 spec fn Galley.fits(self, font: Font) -> Bool {
-  @ruler.gap == font.gap
-    and @x <= @ruler.width
-    and @paragraph.fits(font, @ruler.width, @x)
-    and @counts_loose_tags()
+  @ruler.gap == font.gap and @x <= @ruler.width and @has_sound_lines(font)
+}
+
+spec fn Galley.has_sound_lines(self, font: Font) -> Bool {
+  opaque
+
+  @paragraph.fits(font, @ruler.width, @x) and @counts_loose_tags()
 }
 
 // None is a letter. They're all on the unfinished line, unless that's empty, and then they can
@@ -493,7 +543,7 @@ spec fn Galley.counts_loose_tags(self) -> Bool {
 
 // `widths` has the width of each letter in `ops`.
 spec fn Word.is_measured(self, font: Font) -> Bool {
-  @widths.size == letter_count(@ops) and every at, op in @ops {
+  @last_glyph == last_glyph(@ops) and @widths.size == letter_count(@ops) and every at, op in @ops {
     if op is :letter(letter) {
       letter.glyph < font.glyphs.size
         and (letter.is_soft
@@ -511,9 +561,27 @@ spec fn Word.locates_hyphens(self, font: Font) -> Bool {
     if entry is some(hyphen) {
       @ops.get(hyphen.at) is some(:letter(letter))
         and letter.is_soft
-        and font.glyphs.get(letter.glyph)?.width == hyphen.width
+        and hyphen.width
+          == if ends_in_dash(font, @ops[..hyphen.at]) {
+            none
+          } else {
+            font.glyphs.get(letter.glyph)?.width
+          }
         and letter_count(@ops[..hyphen.at]) == next_letter
     }
+  }
+}
+
+spec fn ends_in_dash(font: Font, ops: [Op]) -> Bool {
+  last_glyph(ops) is some(glyph) and font.draws_dash(glyph)
+}
+
+spec fn last_glyph(ops: [Op]) -> u32? {
+  op = try ops.last()
+  if op is :letter(letter) and not letter.is_soft {
+    letter.glyph
+  } else {
+    last_glyph(ops[..ops.size - 1])
   }
 }
 

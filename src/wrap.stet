@@ -15,8 +15,13 @@ fn Ruler.width_of(self, widths: [Width]) -> Int { widths.sum() + @gap * (widths.
 
 pub data Spot { line: Size, x: Size }
 
-// `at` is its position among its word's ops, and `width` is the room that it takes if it shows.
-pub data SoftHyphen { at: Size, width: Width }
+// `at` is its position among its word's ops, and `width` is that of the hyphen which a split there
+// adds. After a hyphen or a dash, it adds none.
+pub data SoftHyphen { at: Size, width: Width? }
+
+fn Ruler.room_for(self, hyphen: SoftHyphen) -> Int {
+  if hyphen.width is some(width) { @gap + width } else { 0 }
+}
 
 // The soft hyphen before each letter of a word. The list stops at the last one, so it costs nothing
 // for a word that has none.
@@ -26,7 +31,7 @@ pub type SoftHyphens = List<SoftHyphen?>
 // `right`.
 pub fn Ruler.hyphen_before(self, hyphens: SoftHyphens, letter: Size, right: Int) -> SoftHyphen? {
   hyphen = try try hyphens.get(letter)
-  if letter > 0 and right <= @width - hyphen.width - @gap { hyphen } else { none }
+  if letter > 0 and right <= @width - @room_for(hyphen) { hyphen } else { none }
 }
 
 // Fills `spots` with the left edge of each letter of a word. `pen` is the right edge of the letter
@@ -139,7 +144,7 @@ fn Ruler.find_split(self, widths: [Width], hyphens: SoftHyphens, first: Size, le
 
 // A soft hyphen comes between this letter and another, and there's room for it after `right`.
 pub spec fn Ruler.can_split(self, hyphens: SoftHyphens, letter: Int, right: Int) -> Bool {
-  letter > 0 and hyphens.get(letter) is some(some(hyphen)) and right + @gap + hyphen.width <= @width
+  letter > 0 and hyphens.get(letter) is some(some(hyphen)) and right + @room_for(hyphen) <= @width
 }
 
 // The distance from a word's first pixel to its last.
