@@ -231,6 +231,11 @@ pub fn Unit.step(edit self, buttons: Buttons = Buttons {}) {
 
   claim has_jumped or every at in from..@player.at - 1 { ops[at] is not :cue(_) }
 
+  // Any portrait blinks for the last 6 of every 150 frames, counted from the scene's first step.
+  spec frames_on = if from == 0 { 0 } else { (old @player.actor.since_blink + 1) % 150 }
+  claim @player.actor.since_blink == frames_on
+  claim if @frame().portrait is some(face) { face.is_blinking == (frames_on >= 150 - 6) }
+
   // Only a new press of confirm answers a choice, with the option that the cursor was shown on.
   // Only up and down move the cursor.
   claim (@frame().answer is not none) == (is_pressed and before.cursor_row is not none)

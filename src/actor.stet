@@ -24,7 +24,7 @@ pub type Actor {
   pub mood: u32 = 0,
   hertz: Hertz? = none,  // Of this turn's latest blip.
   since_blip: Size = blip_period,
-  since_blink: Size = 0,
+  pub readonly since_blink: Size = 0,
 }
 
 // A word always has the same tune. Punctuation is silent.
