@@ -69,6 +69,7 @@ All of these hold whenever names change.
 - A tag that touches an unbreakable space stays with it, unless that gives way. One that touches only
   soft hyphens or an empty name stands alone.
 - A cue ends its frame, so a frame has at most one.
+- A scene with no pages leaves the last portrait showing, and still starts the count to its next blink.
 - Only letters and digits blip, at most once in 6 frames, whoever speaks. A new turn cuts a blip short.
   Titles, options and narration are silent.
 - `start` drops the scene that was playing, with any cues that it hadn't reached, and any lines that

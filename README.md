@@ -254,6 +254,8 @@ that it returns.
   got: it's the letters so far that haven't left, in the shapes that `Font.add` was given, and
   nothing else. Each letter is in the window for at least a frame.
 - **Each cue fires once** each time that its scene plays through, in the frame that passes it.
+- **Whichever portrait is showing blinks for the last 6 of every 150 frames,** counted from the scene's
+  first step, however turns and narration change.
 - **Hurrying never answers a choice.** That takes a new press of `confirm`, once `up` or `down` has put
   the cursor on an option.
 - **A `@goto`, an answer or `start` leads to the beginning of the scene that it names,** or closes the
@@ -292,7 +294,8 @@ with scenes cut short at random, and comparing every line's pixels with a slow m
 - That a question stays above its options, and that the tags and turns between them act at its end.
 - That a scene stops for the player no more often than it has to, and scrolls no sooner.
 - Which option `up` and `down` move to, and that `cursor_row` is on that option's first line.
-- How long letters, pauses and scrolling take, the portrait, the blips, `Screen` and `Beeper`.
+- How long letters, pauses and scrolling take, the portrait's speaker, mood and mouth, the blips,
+  `Screen` and `Beeper`.
 
 Parsing, `Unit.new`, changing names, `warnings` and `measure` aren't proved free of panics. Their
 indexes and sums are checked at run time, as is the row that you pass to `map_row`.

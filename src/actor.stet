@@ -35,9 +35,11 @@ pub fn note_of(char: Char) -> Note? {
 
 pub fn Actor.new() -> Actor { Actor {} }
 
-// The last speaker falls silent, but their blip still holds off the next one.
+pub fn Actor.begin_scene(edit self) { @since_blink = 0 }
+
+// The last speaker falls silent, but their blip still holds off the next one, and blinks keep time.
 pub fn Actor.begin_turn(edit self, speaker: u32?, mood: u32) {
-  self = Actor { speaker, mood, since_blip: @since_blip }
+  self = Actor { ..self, speaker, mood, hertz: none }
 }
 
 pub fn Actor.pass_time(edit self, frames: Size) {

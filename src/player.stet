@@ -140,6 +140,8 @@ pub fn Player.step(edit self, tape: Tape, buttons: Buttons) {
   }
 
   if @at == 0 {
+    @actor.begin_scene()
+
     // A scene with no pages leaves the portrait as it is, so the last track has to stay.
     if tape.track_of(@scene).ops[0] is :goto(scene) {
       @start(scene)
