@@ -22,7 +22,7 @@
 11. A refused change of names leaves everything as it was.
 12. A hyphen is only ever added at the end of a line, where the text has a soft hyphen.
 13. Text with no soft hyphen is shown, timed and warned of exactly as before they were accepted, except
-    for what comes between a question and its options, and tags that stand alone.
+    for what comes between a question and its options, tags that stand alone, blinks, and CR alone.
 14. As much of a question stays above its options as there's room for, unless someone else takes a turn
     or a page with `[br]` or a name comes between.
 15. A tag that stands alone just before a word never acts until the page is turned to that word.

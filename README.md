@@ -100,7 +100,8 @@ The window says "That's 120 gold." The program prints `paid 120 gold`, and then
 ## Scripts
 
 Lines of text run together into a page, and a blank line starts the next. A page that's too long for
-the window scrolls, and stops for the player first. demo/ferry.txt is a sample.
+the window scrolls, and stops for the player first. demo/ferry.txt is a sample. In a script or a font
+sheet, a line ends with LF or with CR alone. Any CRs just before an LF are part of that one line's end.
 
 | Line | Meaning |
 |-|-|

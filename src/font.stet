@@ -1,6 +1,7 @@
 // A proportional bitmap font, and the text format that one can be drawn in.
 
 import ./glyph { Glyph, Width, max_glyph_size, stamp_is_within, tile_size, tiles_touched }
+import ./text_file { lines_of }
 
 pub type Height = Int where 1 <= it <= max_glyph_size
 pub type Spacing = Int where 0 <= it <= max_glyph_size
@@ -158,7 +159,7 @@ pub fn Font.tiles_per_letter(self) -> Int {
 //   .#. . #.
 //   .#. # ##
 pub fn Font.parse(sheet: Str) -> Font fails FontError {
-  lines = sheet.trim_prefix("\u{feff}").lines()
+  lines = lines_of(sheet)
   header_at = lines.find_where(line => not line.is_blank()) else 0
   var font = parse_header(lines.get(header_at) else "")
     else fail FontError { line: header_at + 1, problem: :bad_header }

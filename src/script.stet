@@ -1,6 +1,7 @@
 // A script, as the writer gave it: the cast, and scenes made of pages. README.md has the format.
 
 import ./markup { Piece }
+import ./text_file { lines_of }
 
 // The pitch of a speaker's blips, in hertz.
 pub type Pitch = Int where 20 <= it <= 10_000
@@ -77,7 +78,7 @@ pub const end_target = "end"
 
 pub fn Script.parse(source: Str) -> Script fails ScriptError {
   var reader = Reader {}
-  for index, line in source.trim_prefix("\u{feff}").lines() {
+  for index, line in lines_of(source) {
     invariant reader.is_sound()
 
     reader.line = index + 1
