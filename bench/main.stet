@@ -22,6 +22,10 @@ fn main() {
   time("soft hyphens", "@scene s0\n" + "Mi\u{ad}".repeat(2_000_000))
   time("one late soft hyphen", "@scene s0\n" + "Mi".repeat(2_500_000) + "\u{ad}Mi")
   time("soft hyphens in a row", "@scene s0\nMi" + "\u{ad}[cue x]".repeat(800_000) + "Mi".repeat(20))
+  time("compounds", "@scene s0\n" + "Mi-\u{ad}".repeat(1_500_000))
+  time("tags alone", "@scene s0\n" + "Mi {"[cue x] ".repeat(400_000)}".repeat(2) + "Mi".repeat(20))
+  time("lines that end in CR", game.replace("\n", "\r"))
+  time_question("@scene s0\nMi?\n" + "@narrate\n[pause 1]\n".repeat(400_000) + "@option end Mi")
 
   last = linked_scenes - 1
   time_links("a chain", scene => if scene < last { "s{scene + 1}" } else { "end" })
@@ -34,6 +38,14 @@ fn main() {
     scene => "s{linked_scenes / 2 + (scene + 1) % (linked_scenes / 2)}",
   )
   time_links("a loop each", scene => "s{scene}")
+}
+
+// Checks a script whose options come long after their question.
+fn time_question(source: Str) {
+  started = Clock.monotonic()
+  length = Unit.new(Script.parse(source), dialogue.pocket_font()).measure("s0")
+  Log.line("{source.size} bytes: measured in {Clock.monotonic() - started}")
+  Console.print("a question and its tags: {length.frames} frames, {length.pages} pages")
 }
 
 const linked_scenes = 100_000

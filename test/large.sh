@@ -15,6 +15,10 @@ joined words: 0 cues, 3 warnings, at most 4 uploads
 soft hyphens: 0 cues, 2 warnings, at most 4 uploads
 one late soft hyphen: 0 cues, 3 warnings, at most 4 uploads
 soft hyphens in a row: 800000 cues, 2 warnings, at most 4 uploads
+compounds: 0 cues, 2 warnings, at most 4 uploads
+tags alone: 800000 cues, 2 warnings, at most 4 uploads
+lines that end in CR: 40000 cues, 0 warnings, at most 4 uploads
+a question and its tags: 400008 frames, 1 pages
 a chain: 0 warnings, from []
 a ring: 1 warnings, from [line 1: scene `s0` is in a loop of @gotos that never ends]
 a ring in reverse: 1 warnings, from [line 1: scene `s0` is in a loop of @gotos that never ends]
