@@ -304,6 +304,8 @@ fn Typesetter.end_word(edit self, edit galley: Galley) {
 
     invariant placed == letter_count(word.ops[..at])
     invariant word.widths.is_empty() or galley.loose_tags == 0
+
+    // Each of the galley's methods needs this, and keeps it.
     invariant galley.ruler == old galley.ruler and galley.fits(@font)
     invariant if word.spots.get(placed) is some(next) {
       wrap.is_after(next, galley.paragraph.lines.size, galley.x)
@@ -342,6 +344,8 @@ fn Typesetter.end_word(edit self, edit galley: Galley) {
 
     prove galley.fits(@font)
     prove if word.hyphens.get(placed + 1) is some(some(later)) { at < later.at }
+
+    // The line can only end at a soft hyphen here. Saying so shortens the prover's search.
     prove if hyphen?.at == at { op is :letter(letter) and letter.is_soft }
     prove if hyphen is some(split) and at < split.at {
       letter_count(word.ops[..at + 1]) <= letter_count(word.ops[..split.at])
