@@ -288,7 +288,8 @@ with scenes cut short at random, and comparing every line's pixels with a slow m
 - Where each word goes: the spaces between words, which line they're on, how a word that's too wide
   is split, and the warnings of such words and of joined ones.
 - That a long word is split at the last soft hyphen that fits, how long its hyphen takes, and that text
-  with no soft hyphen wraps, is timed and is warned of just as in earlier versions.
+  with no soft hyphen wraps, is timed and is warned of just as in earlier versions, apart from the
+  exceptions in NOTES.md.
 - That `measure` and the warnings start counting at a scene's very first frame.
 - The order of the warnings, their text, and that the search for loops ends and is quick.
 - That a tag which stands alone waits for the next word's page, and that any other stays with its word.
