@@ -145,6 +145,11 @@ As much of a question stays above its options as there's room for. Between the t
 - If someone else takes a turn, or a page has `[br]` or a name, the question leaves first. Each turn and
   page then empties the window, as it does anywhere else.
 
+A page with a name and no letters of its own is the question only if its speaker has had no letters or
+names since anyone else's turn. Otherwise it counts as a page that comes between, so a `@say` or a page
+of tags after it leaves the options alone in the window. To keep such a page above them, give it any
+character of its own, as in `[name hero]?`.
+
 ### Long words
 
 A word that's wider than a line is cut where the line is full, with a warning. To choose better places,
@@ -161,7 +166,7 @@ so here `~` stands for one. In a window 16 tiles wide, `Donau~dampf~schiff~fahrt
   before or after it.
 - Where the letter before a soft hyphen is `-` or one of U+2010 to U+2015, even with tags between them, a
   split adds no hyphen, and needs no room or time for one. So `Donaudampfschiff-~Kapitänsmütze` is split
-  at its own hyphen. A hyphen with no soft hyphen after it is no place to split.
+  at its own hyphen. A hyphen or a dash with no soft hyphen after it is no place to split.
 - Any other soft hyphen takes no room and no time. One at either end of a word does nothing, and
   several in a row count as one.
 - Where a whole line has no such place, the word is still cut with no hyphen. Only then is it warned
