@@ -1,4 +1,5 @@
 import ./src/helpers { block_font, block_letter }
+import ./tests/helpers as played { film, pocket_unit }
 
 // A line holds six ordinary letters.
 const small = Window { columns: 3, lines: 2 }
@@ -188,6 +189,12 @@ test "a blip starts with a spoken letter, and the mouth moves with it" {
   expect listen(edit unit, 25) == ".c84...c84.........c84..."
 }
 
+test "a digit blips, and dots don't" {
+  tones = film(pocket_unit("7")).map(shot => shot.tone.map(tone => (tone.hertz, tone.volume)))
+  expect tones == [none, (300, 12), (300, 8), (300, 4), none, none]
+  expect film(pocket_unit("...")).all(shot => shot.tone is none)
+}
+
 test "hurried blips are no closer together" {
   var unit = playing("@say al\n{"m".repeat(40)}", Window { uploads: 2 })
   expect listen(edit unit, 14, Buttons { hurry: true }) == ".c84...c84...c"
@@ -286,6 +293,11 @@ test "a script may start with a byte order mark" {
 test "a scene's own limits come first" {
   scenes = "@scene long frames 9000\na[pause 5000]\n@scene short pages 1\na\n\nb"
   expect warnings_of(scenes) == ["line 6: scene `short` takes 2 pages, and its limit is 1"]
+}
+
+test "a chain of @gotos isn't added up" {
+  unit = pocket_unit("[pause 1700]\n@goto t\n@scene t\n[pause 1700]")
+  expect unit.warnings().is_empty() and unit.measure("s") == Length { frames: 1701, pages: 0 }
 }
 
 test "a split word is reported at its line, in order with the other warnings" {

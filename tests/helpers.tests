@@ -113,6 +113,15 @@ pub fn stops_of(unit: Unit) -> List<Shot> {
   film(unit).filter(shot => shot.status is :prompting | :choosing)
 }
 
+// What a page in the pocket font shows at its first stop.
+pub fn ink_of(page: Str) -> List<[u8; 8]> { stops_of(pocket_unit(page))[0].ink }
+
+// The frames and pages of the scene `s`.
+pub fn length_of(unit: Unit) -> (Int, Int) {
+  length = unit.measure("s")
+  (length.frames, length.pages)
+}
+
 pub fn expect_played_as(unit: Unit, other: Unit) {
   expect unit.measure("s") == other.measure("s")
   for pace in paces { expect film(unit, pace) == film(other, pace) }

@@ -1,16 +1,11 @@
 // Puts turns and pages of tags between a question and its options.
 
 import dialogue { Unit }
-import ./helpers { expect_played_as, film, paces, pocket_unit, stops_of }
+import ./helpers { expect_played_as, film, ink_of, length_of, paces, pocket_unit, stops_of }
 
 const options = "@option end Yes\n@option end No"
 
 fn asking(question: Str, lines: Int = 3) -> Unit { pocket_unit("{question}\n{options}", lines) }
-
-fn length_of(unit: Unit) -> (Int, Int) {
-  length = unit.measure("s")
-  (length.frames, length.pages)
-}
 
 test "a @say of the question's own speaker only sets the mood" {
   unit = asking("Will you row?\n@say p sad")
@@ -30,7 +25,7 @@ test "pages of tags act at the question's end, at every pace" {
   unit = asking("Will you row?\n@say p sad\n[pause 30]\n\n[cue music]")
   expect length_of(unit) == (56, 1)
   expect_played_as(unit, asking("Will you row?[mood sad][pause 30][cue music]"))
-  question = stops_of(pocket_unit("Will you row?"))[0].ink
+  question = ink_of("Will you row?")
   for pace in paces {
     expect film(unit, pace).filter(shot => shot.cue == "music").map(shot => shot.ink) == [question]
   }
@@ -106,11 +101,28 @@ test "whatever a speaker does without words, their question stays as if it ended
 test "someone else's turn, or a page with [br] or a name, leaves each turn to empty the window" {
   between = each("@say q", "@narrate", "@say q\n[cue x]", "[br]", "[name nobody]", "[name hero]")
   stops = stops_of(asking("Row?\n\n{between}\n@say p sad"))
-  expect stops[0].ink == stops_of(pocket_unit("Row?"))[0].ink
+  expect stops[0].ink == ink_of("Row?")
   expect stops.last()?.ink == stops_of(asking(""))[0].ink
 }
 
 test "with no question or no options, each turn and each page still takes its frame" {
   expect length_of(asking("[cue x]\n@say p sad")).0 == length_of(asking("[cue x]")).0 + 1
   expect length_of(pocket_unit("Row?\n\n[cue x]")).0 == length_of(pocket_unit("Row?[cue x]")).0 + 1
+}
+
+test "after its speaker's other words, a page needs more than a name to be the question" {
+  bare = asking("Hello.\n\n[name hero]\n@say p sad")
+  expect length_of(bare) == (25, 3)
+  expect stops_of(bare).map(shot => shot.ink)
+    == [ink_of("Hello."), ink_of("Zoé"), stops_of(asking(""))[0].ink]
+
+  marked = asking("Hello.\n\n[name hero]?\n@say p sad")
+  expect length_of(marked) == (25, 2)
+  expect stops_of(marked).map(shot => shot.ink)
+    == [ink_of("Hello."), stops_of(asking("Zoé?"))[0].ink]
+}
+
+test "an option whose text shows nothing is offered as an empty line" {
+  unit = pocket_unit("Row?\n@option end {each("\u{ad}", "\u{a0}")}\n@option end No")
+  expect stops_of(unit).map(shot => shot.ink) == [ink_of("Row?[br][br]\n@option end No")]
 }
