@@ -100,13 +100,13 @@ pub fn Typesetter.set(edit self, pieces: [Piece], width: LineWidth, delivery: De
       :speed(length) => galley.delivery.frames = length
       :line_break => {
         @end_group(edit galley)
-        galley.break_line(@font)
+        galley.end_line_keeping_tags(@font)
       }
     }
   }
 
   @end_group(edit galley)
-  galley.start_line(@font)
+  galley.end_line_unless_empty(@font)
   galley.paragraph
 }
 
@@ -218,7 +218,7 @@ fn Typesetter.break_group(edit self, edit galley: Galley) {
 
   group = replace(edit @word, Word {})
   @too_wide.push(TooWide { line: group.line, text: group.spelling, is_joined: true })
-  galley.start_line(@font)
+  galley.end_line_unless_empty(@font)
 
   var spelling = group.spelling[..]
   for at, op in group.ops {
@@ -278,7 +278,7 @@ fn Typesetter.end_word(edit self, edit galley: Galley) {
   if not word.widths.is_empty() {
     pen = Spot { line: galley.paragraph.lines.size, x: galley.x }
     wrap.place_word(galley.ruler, pen, word.widths, word.hyphens, edit word.spots)
-    if word.spots[0].line > pen.line { galley.start_line(@font) }
+    if word.spots[0].line > pen.line { galley.end_line_unless_empty(@font) }
     galley.take_loose_tags(@font)
   }
 
@@ -339,7 +339,7 @@ fn Typesetter.end_word(edit self, edit galley: Galley) {
     // A line that ends at a soft hyphen stays open until then, for any tags that come first.
     if is_at_break and hyphen is none {
       is_cut = true
-      galley.break_line(@font)
+      galley.end_line_keeping_tags(@font)
     }
 
     prove galley.fits(@font)
@@ -353,7 +353,11 @@ fn Typesetter.end_word(edit self, edit galley: Galley) {
 
     match op {
       :letter(letter) if letter.is_soft => if hyphen is some(split) and split.at == at {
-        if split.width is none { galley.break_line(@font) } else { galley.hyphenate(@font, letter) }
+        if split.width is none {
+          galley.end_line_keeping_tags(@font)
+        } else {
+          galley.end_line_with_hyphen(@font, letter)
+        }
       }
       :letter(letter) => {
         prove hyphen is none
@@ -399,8 +403,7 @@ fn Galley.take_loose_tags(edit self, font: Font) {
   @loose_tags = 0
 }
 
-// Ends the line with a hyphen.
-fn Galley.hyphenate(edit self, font: Font, hyphen: Letter) {
+fn Galley.end_line_with_hyphen(edit self, font: Font, hyphen: Letter) {
   proved require @loose_tags == 0, not @ends_in_dash(font)
   proved require @fits(font), @has_pen_at(font, @x + font.gap), hyphen.row == 0
   proved require font.glyphs.get(hyphen.glyph) is some(glyph)
@@ -409,7 +412,7 @@ fn Galley.hyphenate(edit self, font: Font, hyphen: Letter) {
   claim @fits(font)
 
   @add_letter(font, Letter { ..hyphen, x: u16(@x + @ruler.gap), is_tied: proof_only(true) })
-  @end_line()
+  @push_line()
 }
 
 fn Galley.add_letter(edit self, font: Font, letter: Letter) {
@@ -434,26 +437,27 @@ fn Galley.add_tag(edit self, font: Font, tag: Op, is_loose: Bool) {
   @loose_tags = if is_loose { @loose_tags + 1 } else { 0 }
 }
 
-// Ends the unfinished line, if it has any letters.
-fn Galley.start_line(edit self, font: Font) {
+// Ends the unfinished line if it has any letters. Its loose tags can still go with the next word.
+fn Galley.end_line_unless_empty(edit self, font: Font) {
   proved require @fits(font)
 
   claim @x == 0 and @fits(font)
 
-  if @x > 0 { @end_line() }
+  if @x > 0 { @push_line() }
 }
 
-// Ends the unfinished line, with any tags that stand alone on it.
-fn Galley.break_line(edit self, font: Font) {
+// Ends the unfinished line even if it's empty, as [br] does. Its loose tags stay on it.
+fn Galley.end_line_keeping_tags(edit self, font: Font) {
   proved require @fits(font)
 
   claim @fits(font)
 
   @loose_tags = 0
-  @end_line()
+  @push_line()
 }
 
-fn Galley.end_line(edit self) {
+// Records the unfinished line, which is the last step of each way to end one.
+fn Galley.push_line(edit self) {
   @paragraph.lines.push(Line { end: @paragraph.ops.size, width: @x })
   @x = 0
 }
