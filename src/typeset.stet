@@ -9,7 +9,7 @@ import ./wording {
   Mark, goes_on_as, is_hyphen, last_word, marks, pen_after, reads_as, spelled, text_of, tied,
   ties_hold, unjoined, whole_groups, whole_words,
 }
-import ./wrap { LineWidth, Ruler, SoftHyphen, SoftHyphens, Spot }
+import ./wrap { Break, LineWidth, Ruler, SoftHyphen, SoftHyphens, Spot }
 
 // A line is the ops up to `end`. Any that follow the last line have no letters.
 pub data Line { end: Size, width: Size }
@@ -217,7 +217,7 @@ fn Typesetter.break_group(edit self, edit galley: Galley) {
   )
 
   group = replace(edit @word, Word {})
-  @too_wide.push(TooWide { line: group.line, text: group.spelling, is_joined: true })
+  @too_wide.push(group.too_wide(is_joined: true))
   galley.end_line_unless_empty(@font)
 
   var spelling = group.spelling[..]
@@ -262,8 +262,7 @@ fn is_joint(op: Op) -> Bool {
   op is :letter(letter) and not letter.is_soft and letter.glyph == space_glyph
 }
 
-// Moves the word into the paragraph. A tag goes on the same line as the next letter or hyphen that
-// shows, so a cue at the start of a word waits for any scrolling that the word needs.
+// Moves the word into the paragraph, and warns of it if it had to be cut.
 fn Typesetter.end_word(edit self, edit galley: Galley) {
   proved require galley.fits(@font), @has_labels_of(galley)
 
@@ -273,122 +272,92 @@ fn Typesetter.end_word(edit self, edit galley: Galley) {
   claim @has_labels_of(galley) and @is_idle() and identical(@names, old @names)
   claim galley.has_added(old galley, @labels, tied(marks(@labels, old @word.ops), fits))
 
-  edit word = @word
-  word.spots.clear()
-  if not word.widths.is_empty() {
-    pen = Spot { line: galley.paragraph.lines.size, x: galley.x }
-    wrap.place_word(galley.ruler, pen, word.widths, word.hyphens, edit word.spots)
-    if word.spots[0].line > pen.line { galley.end_line_unless_empty(@font) }
-    galley.take_loose_tags(@font)
+  if @word.has_letters() {
+    @word.place(galley.ruler, galley.x)
+    galley.begin_word(@font, @word.spots[0])
   }
 
-  var placed = 0, is_cut = false
-  for at, op in word.ops {
-    invariant are_labeled(galley.paragraph.ops, @labels.size)
-    invariant galley.has_added(old galley, @labels, tied(marks(@labels, word.ops[..at]), fits))
-    invariant if fits and 0 < placed < word.spots.size {
-      word.spots[placed].line == galley.paragraph.lines.size
-        and galley.has_pen_at(@font, word.spots[placed].x)
-    }
+  @set_word(edit galley)
+  if @word.is_cut() { @too_wide.push(@word.too_wide(is_joined: false)) }
+  @word.clear()
+}
 
-    invariant if 0 < placed < word.spots.size
-        and word.spots[placed].line > galley.paragraph.lines.size {
-      galley.has_pen_at(@font, galley.x + @font.gap)
-    }
+// Gives the galley a word that has been placed. A tag goes on the same line as the next letter or
+// hyphen that shows, so a cue at the start of a word waits for any scrolling that the word needs.
+fn Typesetter.set_word(self, edit galley: Galley) {
+  proved require galley.fits(@font), @has_labels_of(galley), @is_ready_for(0, galley)
+  proved require if @word.has_letters() {
+    galley.ruler.allows(0, @word.widths, @word.hyphens, @word.spots)
+  }
 
-    invariant if 0 < placed < word.spots.size
-        and word.spots[placed].line > galley.paragraph.lines.size
-        and galley.ends_in_dash(@font) {
-      ends_in_dash(@font, word.ops[..at])
-    }
+  spec fits = wrap.span(@word.widths, @font.gap) <= old galley.ruler.width
 
-    invariant placed == letter_count(word.ops[..at])
-    invariant word.widths.is_empty() or galley.loose_tags == 0
+  claim galley.ruler == old galley.ruler and galley.fits(@font) and @has_labels_of(galley)
+  claim galley.has_added(old galley, @labels, tied(marks(@labels, @word.ops), fits))
 
-    // Each of the galley's methods needs this, and keeps it.
-    invariant galley.ruler == old galley.ruler and galley.fits(@font)
-    invariant if word.spots.get(placed) is some(next) {
-      wrap.is_after(next, galley.paragraph.lines.size, galley.x)
-    }
-
-    invariant if word.spots.get(placed) is some(next)
-        and next.line > galley.paragraph.lines.size
-        and galley.ruler.hyphen_before(word.hyphens, placed, galley.x) is some(hyphen) {
-      at <= hyphen.at
-    }
-
-    spec before = galley
-    spec text = marks(@labels, word.ops[..at])
-    spec next_text = wording.tie(marks(@labels, [op]), fits, placed > 0)
-    prove tied(marks(@labels, word.ops[..at + 1]), fits) == tied(text, fits) + next_text
-
-    prove last_glyph(word.ops[..at + 1])
-      == if op is :letter(letter) and not letter.is_soft {
-        letter.glyph
-      } else {
-        last_glyph(word.ops[..at])
-      }
-
-    is_at_break = word.spots.get(placed) is some(next) and next.line > galley.paragraph.lines.size
-    hyphen = if is_at_break {
-      galley.ruler.hyphen_before(word.hyphens, placed, galley.x)
-    } else {
-      none
-    }
-
-    // A line that ends at a soft hyphen stays open until then, for any tags that come first.
-    if is_at_break and hyphen is none {
-      is_cut = true
-      galley.end_line_keeping_tags(@font)
-    }
-
-    prove galley.fits(@font)
-    prove if word.hyphens.get(placed + 1) is some(some(later)) { at < later.at }
-
-    // The line can only end at a soft hyphen here. Saying so shortens the prover's search.
-    prove if hyphen?.at == at { op is :letter(letter) and letter.is_soft }
-    prove if hyphen is some(split) and at < split.at {
-      letter_count(word.ops[..at + 1]) <= letter_count(word.ops[..split.at])
-    }
+  var placed = 0
+  for at, op in @word.ops {
+    invariant galley.ruler == old galley.ruler and galley.fits(@font) and @has_labels_of(galley)
+    invariant galley.has_added(old galley, @labels, tied(marks(@labels, @word.ops[..at]), fits))
+    invariant placed == letter_count(@word.ops[..at]) and @is_ready_for(at, galley)
 
     match op {
-      :letter(letter) if letter.is_soft => if hyphen is some(split) and split.at == at {
-        if split.width is none {
-          galley.end_line_keeping_tags(@font)
-        } else {
-          galley.end_line_with_hyphen(@font, letter)
-        }
+      :letter(hyphen) if hyphen.is_soft => match @word.break_at_hyphen(at, placed) {
+        some(:hyphen) => galley.end_line_with_hyphen(@font, hyphen)
+        some(:dash) => galley.end_line_keeping_tags(@font)
+        else => {}
       }
       :letter(letter) => {
-        prove hyphen is none
         spec is_tied = fits and placed > 0
-        galley.add_letter(@font, Letter {
-          ..letter,
-          x: u16(word.spots[placed].x),
-          is_tied: proof_only(is_tied),
-        })
-
+        x = @word.spots[placed].x
+        galley.add_letter(@font, Letter { ..letter, x, is_tied: proof_only(is_tied) })
         placed += 1
+        if @word.break_before(placed) == :cut { galley.end_line_keeping_tags(@font) }
       }
-      else => galley.add_tag(@font, op, is_loose: word.widths.is_empty())
-    }
-
-    prove galley.has_added(before, @labels, next_text) by {
-      prove reads_as(next_text, next_text)
-      prove marks(@labels, galley.paragraph.ops) == marks(@labels, before.paragraph.ops) + next_text
-        or (galley.paragraph.ops == before.paragraph.ops and reads_as([], next_text))
+      else => galley.add_tag(@font, op, is_loose: not @word.has_letters())
     }
   }
+}
 
-  if is_cut {
-    @too_wide.push(TooWide { line: word.line, text: word.spelling, is_joined: false })
-  }
+fn Word.has_letters(self) -> Bool { not @widths.is_empty() }
 
-  word.spelling.clear()
-  word.ops.clear()
-  word.widths.clear()
-  word.last_glyph = none
-  word.hyphens.clear()
+// Decides where each letter goes, on a line that's full up to `pen`.
+fn Word.place(edit self, ruler: Ruler, pen: Size) {
+  wrap.place_word(ruler, pen, @widths, @hyphens, edit @spots)
+}
+
+fn Word.break_before(self, letter: Size) -> Break? { (try @spots.get(letter)).after }
+
+// The break that follows the soft hyphen at `at`, if that's the last one before `next_letter`.
+fn Word.break_at_hyphen(self, at: Size, next_letter: Size) -> Break? {
+  last = try try @hyphens.get(next_letter)
+  if last.at == at { @break_before(next_letter) } else { none }
+}
+
+fn Word.is_cut(self) -> Bool { @spots.any(spot => spot.after == :cut) }
+
+fn Word.too_wide(self, is_joined: Bool) -> TooWide {
+  TooWide { line: @line, text: @spelling, is_joined }
+}
+
+// Unlike a new word, this keeps its lists' memory, so that most words allocate nothing.
+fn Word.clear(edit self) {
+  @spelling.clear()
+  @ops.clear()
+  @widths.clear()
+  @last_glyph = none
+  @hyphens.clear()
+  @spots.clear()
+}
+
+// Goes to the line that a word's first letter is on.
+fn Galley.begin_word(edit self, font: Font, first: Spot) {
+  proved require @fits(font)
+
+  claim @fits(font) and @loose_tags == 0 and @x == if first.after is none { old @x } else { 0 }
+
+  if first.after is not none { @end_line_unless_empty(font) }
+  @take_loose_tags(font)
 }
 
 // A word is about to start on the unfinished line, so the tags that stand alone before it move
@@ -514,6 +483,32 @@ spec fn Typesetter.has_text_of(self, galley: Galley) -> Bool {
 spec fn Typesetter.has_word(self, word: [Mark]) -> Bool {
   marks(@labels, @word.ops) == word
     and @word.widths.sum() == word.sum(mark => wording.width_of(@font, mark))
+}
+
+// The galley has had the word's ops before `at`, and its pen is where the rest need it.
+spec fn Typesetter.is_ready_for(self, at: Int, galley: Galley) -> Bool {
+  if not (0 <= at <= @word.ops.size) { return false }
+  if @word.widths.is_empty() { return true }
+
+  next = letter_count(@word.ops[..at])
+  galley.loose_tags == 0
+    and if 0 <= next < min(@word.spots.size, @word.widths.size) {
+      if next == 0 or @word.has_broken_before(next, at) {
+        galley.x <= @word.spots[next].x
+      } else {
+        galley.x == @word.spots[next - 1].x + @word.widths[next - 1]
+          and galley.has_pen_at(@font, galley.x + @font.gap)
+          and galley.ends_in_dash(@font) == ends_in_dash(@font, @word.ops[..at])
+      }
+    }
+}
+
+// The line before this letter ends among the ops before `at`. One that ends at a soft hyphen stays
+// open until then, for any tags that come first.
+spec fn Word.has_broken_before(self, letter: Int, at: Int) -> Bool {
+  @spots.get(letter) is some(spot)
+    and spot.after is some(kind)
+    and (kind is :cut or (@hyphens.get(letter) is some(some(hyphen)) and hyphen.at < at))
 }
 
 spec fn Galley.has_added(self, before: Galley, labels: [Text], text: [Mark]) -> Bool {

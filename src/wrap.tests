@@ -1,16 +1,27 @@
-// Places a word on lines of 20 pixels, where words are 4 apart. It has a soft hyphen of 2 pixels
-// before each of the letters in `soft`.
-fn placed(pen_x: Size, widths: [Width], soft: List<Int> = []) -> List<(Int, Int)> {
+// Places a word on lines of 20 pixels, where words are 4 apart. It has a soft hyphen before each
+// of the letters in `soft`.
+fn spots_of(pen: Size, widths: [Width], soft: List<Int>, hyphen_width: Width? = 2) -> List<Spot> {
   var hyphens = SoftHyphens()
   for letter in soft {
     hyphens.grow_to(letter, none)
-    hyphens.push(SoftHyphen { at: 0, width: 2 })
+    hyphens.push(SoftHyphen { at: 0, width: hyphen_width })
   }
 
   ruler = Ruler { width: 20, gap: 1, space: 2 }
   var spots = List<Spot>()
-  place_word(ruler, Spot { line: 0, x: pen_x }, widths, hyphens, edit spots)
-  spots.map(spot => (Int(spot.line), Int(spot.x)))
+  place_word(ruler, pen, widths, hyphens, edit spots)
+  spots
+}
+
+// Each letter's line and left edge.
+fn placed(pen: Size, widths: [Width], soft: List<Int> = []) -> List<(Int, Int)> {
+  var places = List<(Int, Int)>(), line = 0
+  for spot in spots_of(pen, widths, soft) {
+    line += Int(spot.after is not none)
+    places.push((line, Int(spot.x)))
+  }
+
+  places
 }
 
 test "a word stays on the line if its last pixel does" {
@@ -49,4 +60,10 @@ test "the rest of a word is whole once it fits" {
 test "a soft hyphen needs one of its word's letters before it on the line" {
   expect placed(1, [10, 10], [0, 2]) == [(1, 0), (2, 0)]
   expect placed(0, [4, 10, 10], [1]) == [(0, 0), (1, 0), (2, 0)]
+}
+
+test "each letter that starts a line says how the last one ended" {
+  expect spots_of(4, [10, 4, 10, 10], [2]).map(spot => spot.after) == [:wrap, none, :hyphen, :cut]
+  expect spots_of(0, [10, 9, 10], [2], hyphen_width: none).map(spot => spot.after)
+    == [none, none, :dash]
 }
