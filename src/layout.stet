@@ -3,6 +3,7 @@
 
 import ./canvas { map_size }
 import ./font { Font }
+import ./galley { Delivery, Line, Paragraph, ends_by }
 import ./glyph { tile_size }
 import ./picture { is_read }
 import ./plan { Plan }
@@ -11,7 +12,7 @@ import ./tape {
   Answer, LayoutError, Letter, Op, Tape, Track, Voice, Window, are_labeled, are_linked, ends_as,
   is_ending, leads_to,
 }
-import ./typeset { Delivery, Paragraph, Typesetter, ends_by }
+import ./typeset { Typesetter }
 import ./wording {
   Mark, goes_on_as, hyphens_end_lines, is_hyphen, marks, pen_after, reads_as, row_below_hyphen,
   ties_hold,
@@ -367,7 +368,7 @@ fn Layout.add_choice(edit self, options: [Option]) fails LayoutError {
     invariant every label in labels { label.fits(@font, @line_width() - option_indent, 0) }
 
     var label = @typesetter.set(option.label, @line_width() - option_indent, at_once)
-    if label.lines.is_empty() { label.lines.push(typeset.Line { end: 0, width: 0 }) }
+    if label.lines.is_empty() { label.lines.push(Line { end: 0, width: 0 }) }
     lines += label.lines.size
     tiles += tiles_of(@font, label)
     labels.push(label)

@@ -5,11 +5,12 @@
 import ./actor { Note }
 import ./canvas { TileCount, UploadCount, max_columns }
 import ./font { Font }
+import ./galley { Paragraph }
 import ./glyph { tile_size, tiles_touched }
 import ./picture { keeps_rules }
 import ./script { Ending, Link, Pitch, Scene, Script, end_target }
+import ./word { TooWide }
 import ./wording { Mark, hyphens_end_lines, marks, reads_as, ties_hold }
-import ./typeset { Paragraph, TooWide }
 
 // The narrowest window holds the widest letter beside a choice's cursor.
 pub type Columns = Int where 3 <= it <= max_columns

@@ -1,3 +1,4 @@
+import ./galley { Line }
 import ./helpers { block_font, block_letter }
 import ./markup
 
