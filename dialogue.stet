@@ -223,13 +223,13 @@ pub fn Unit.step(edit self, buttons: Buttons = Buttons {}) {
 
   // A frame has a cue just if it passed one, and it never passes two.
   claim @frame().cue
-    == if not has_jumped and from < @player.at and ops[@player.at - 1] is :cue(label) {
+    == if not has_jumped and from < @player.at and ops[@player.at - 1] is :tag(:cue(label)) {
       track.labels[label][..]
     } else {
       none
     }
 
-  claim has_jumped or every at in from..@player.at - 1 { ops[at] is not :cue(_) }
+  claim has_jumped or every at in from..@player.at - 1 { ops[at] is not :tag(:cue(_)) }
 
   // Any portrait blinks for the last 6 of every 150 frames, counted from the scene's first step.
   spec frames_on = if from == 0 { 0 } else { (old @player.actor.since_blink + 1) % 150 }

@@ -1,7 +1,7 @@
 // A paragraph's lines, and the galley in which they're built a letter at a time.
 
 import ./font { Font }
-import ./tape { Letter, Op }
+import ./tape { Letter, Op, Tag }
 import ./wording { Mark, goes_on_as, is_hyphen, marks, pen_after, ties_hold }
 import ./wrap { LineWidth, Ruler, Spot }
 
@@ -57,7 +57,13 @@ pub fn Galley.end_line_with_hyphen(edit self, font: Font, hyphen: Letter) {
 
   claim @fits(font)
 
-  @add_letter(font, Letter { ..hyphen, x: u16(@x + @ruler.gap), is_tied: proof_only(true) })
+  @add_letter(font, Letter {
+    ..hyphen,
+    x: u16(@x + @ruler.gap),
+    is_soft: true,
+    is_tied: proof_only(true),
+  })
+
   @push_line()
 }
 
@@ -73,13 +79,13 @@ pub fn Galley.add_letter(edit self, font: Font, letter: Letter) {
   @x = letter.x + font.glyphs[letter.glyph].width
 }
 
-pub fn Galley.add_tag(edit self, font: Font, tag: Op, is_loose: Bool) {
-  proved require @fits(font), tag is :pause(_) | :cue(_) | :mood(_)
+pub fn Galley.add_tag(edit self, font: Font, tag: Tag, is_loose: Bool) {
+  proved require @fits(font)
 
   claim @fits(font)
   claim pen_after(font, @paragraph.last_line()) == pen_after(font, (old @paragraph).last_line())
 
-  @paragraph.ops.push(tag)
+  @paragraph.ops.push(:tag(tag))
   @loose_tags = if is_loose { @loose_tags + 1 } else { 0 }
 }
 
@@ -138,7 +144,7 @@ pub spec fn ends_by(font: Font, op: Op, right: Int) -> Bool {
       and letter.x + font.glyphs[letter.glyph].width <= right
       and letter.row == 0
   } else {
-    op is :pause(_) | :cue(_) | :mood(_)
+    op is :tag(_)
   }
 }
 
@@ -170,7 +176,5 @@ spec fn Galley.has_sound_lines(self, font: Font) -> Bool {
 spec fn Galley.counts_loose_tags(self) -> Bool {
   first = @paragraph.ops.size - @loose_tags
   @paragraph.start_of(@paragraph.lines.size - Int(@x == 0)) <= first
-    and every at in first..@paragraph.ops.size {
-      @paragraph.ops[at] is :pause(_) | :cue(_) | :mood(_)
-    }
+    and every at in first..@paragraph.ops.size { @paragraph.ops[at] is :tag(_) }
 }

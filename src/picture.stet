@@ -18,8 +18,7 @@ pub spec fn ink_after(font: Font, ops: [Op], place: Int) -> Pattern {
     :turn(_, _) => 0
     :clear => if is_title { ink_after(font, before, place) } else { 0 }
     :scroll => ink_after(font, before, if is_title { place } else { place + line_size(font) })
-    :pause(_) | :cue(_) | :mood(_) | :prompt | :choice | :goto(_) | :stop =>
-      ink_after(font, before, place)
+    :tag(_) | :prompt | :choice | :goto(_) | :stop => ink_after(font, before, place)
   }
 }
 
@@ -32,7 +31,7 @@ pub spec fn is_unread(font: Font, ops: [Op], place: Int) -> Bool {
     :letter(letter) => is_unread(font, before, place) or letter_ink(font, letter, place) != 0
     :prompt | :choice | :turn(_, _) | :clear => false
     :scroll => is_unread(font, before, place + line_size(font))
-    :pause(_) | :cue(_) | :mood(_) | :goto(_) | :stop => is_unread(font, before, place)
+    :tag(_) | :goto(_) | :stop => is_unread(font, before, place)
   }
 }
 
@@ -64,7 +63,7 @@ pub spec fn may_follow(font: Font, window: Window, before: [Op], op: Op) -> Bool
       and letter.row * max_columns <= window.lines * line_size(font)
     :scroll => is_read(font, before, 2 * line_size(font))
     :turn(_, _) | :clear | :goto(_) | :stop => is_read(font, before, map_size)
-    :pause(_) | :cue(_) | :mood(_) | :prompt | :choice => true
+    :tag(_) | :prompt | :choice => true
   }
 }
 

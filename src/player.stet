@@ -66,7 +66,7 @@ pub fn Player.status(self) -> Status {
     :prompt => :prompting
     :choice => :choosing
     :stop => :done
-    :letter(_) | :pause(_) | :cue(_) | :mood(_) | :turn(_, _) | :clear | :goto(_) => :typing
+    :letter(_) | :tag(_) | :turn(_, _) | :clear | :goto(_) => :typing
   }
 }
 
@@ -115,7 +115,7 @@ pub fn Player.step(edit self, tape: Tape, buttons: Buttons) {
 
   // A cue only fires in the frame that passes it.
   claim if @cue is some(label) {
-    old @at < @at <= @track.ops.size and @track.ops[@at - 1] == :cue(label)
+    old @at < @at <= @track.ops.size and @track.ops[@at - 1] == :tag(:cue(label))
   }
 
   // It takes a new press of confirm to answer a choice, and up or down to put the cursor on one.
@@ -153,7 +153,7 @@ pub fn Player.step(edit self, tape: Tape, buttons: Buttons) {
 
   tile_rows = tape.font.tile_rows()
   match @track.ops[@at] {
-    :letter(_) | :pause(_) | :cue(_) | :mood(_) => @type_text(tape, is_hurried)
+    :letter(_) | :tag(_) => @type_text(tape, is_hurried)
     :turn(speaker, mood) => {
       @actor.begin_turn(speaker, mood)
       @remove_rows(0, max_rows)
@@ -203,15 +203,12 @@ fn Player.type_text(edit self, tape: Tape, is_hurried: Bool) {
   claim never panics
   claim terminates
   claim @is_on(tape) and @shows_track(tape)
-  claim if old @canvas.queued == 0
-      and @track.ops[old @at] is :letter(_) | :pause(_) | :cue(_) | :mood(_) {
-    @at > old @at
-  }
+  claim if old @canvas.queued == 0 and @track.ops[old @at] is :letter(_) | :tag(_) { @at > old @at }
 
   claim @canvas.adds_to(old @canvas)
   claim old @at <= @at <= @track.ops.size
   claim every at in old @at..@at { @has_played(tape, at, false) }
-  claim if @cue is some(label) { old @at < @at and @track.ops[@at - 1] == :cue(label) }
+  claim if @cue is some(label) { old @at < @at and @track.ops[@at - 1] == :tag(:cue(label)) }
 
   loop {
     invariant @canvas.adds_to(old @canvas) and @cue is none
@@ -227,10 +224,10 @@ fn Player.type_text(edit self, tape: Tape, is_hurried: Bool) {
         @speak(tape, letter)
         frames = letter.frames
       }
-      :pause(length) => frames = length
-      :mood(mood) => @actor.mood = mood
+      :tag(:pause(length)) => frames = length
+      :tag(:mood(mood)) => @actor.mood = mood
       // A cue ends its frame, so it fires with the same letters showing at any speed.
-      :cue(label) => {
+      :tag(:cue(label)) => {
         @cue = label
         @at += 1
         return
@@ -413,9 +410,9 @@ pub spec fn Player.has_played(self, tape: Tape, at: Int, may_turn_page: Bool) ->
         corner_of(letter),
         tape.font.glyphs[letter.glyph].stamp(Int(letter.x) % tile_size),
       )
-    :cue(label) => @cue == label and at == @at - 1
+    :tag(:cue(label)) => @cue == label and at == @at - 1
     :prompt => may_turn_page
     :choice | :goto(_) | :stop => false
-    :pause(_) | :mood(_) | :turn(_, _) | :clear | :scroll => true
+    :tag(:pause(_) | :mood(_)) | :turn(_, _) | :clear | :scroll => true
   }
 }

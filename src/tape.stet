@@ -40,11 +40,13 @@ pub data Letter {
   is_tied: ProofOnly<Bool> = proof_only(false),  // It has to be beside the letter before it.
 }
 
+// What can come among letters and takes no room. A cue or a mood is a position in its track's
+// `labels`. A [speed] needs no op, since it's in each letter's `frames`.
+pub type Tag = pause(u16) | cue(u32) | mood(u32)
+
 pub type Op =
   | letter(Letter)
-  | pause(u16)
-  | cue(u32)  // A position in its track's `labels`, as a mood is.
-  | mood(u32)
+  | tag(Tag)
   | turn(speaker: u32?, mood: u32)  // Empties the whole window, and changes the portrait.
   | clear                           // Empties all but the speaker's name.
   | scroll
@@ -177,7 +179,7 @@ pub spec fn Track.is_playable(
 pub spec fn are_labeled(ops: [Op], labels: Int) -> Bool {
   every op in ops {
     match op {
-      :cue(label) | :mood(label) | :turn(some(_), label) => label < labels
+      :tag(:cue(label)) | :tag(:mood(label)) | :turn(some(_), label) => label < labels
       else => true
     }
   }

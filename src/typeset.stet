@@ -5,9 +5,10 @@ import ./font { Font, soft_hyphen }
 import ./galley { Delivery, Galley, Paragraph }
 import ./markup { Piece }
 import ./tape { LayoutError, Letter, Op, are_labeled }
-import ./word { TooWide, Word, ends_in_dash, is_joint, letter_count }
+import ./word { TooWide, Word, are_parts_labeled, ends_in_dash, letter_count }
 import ./wording {
-  Mark, last_word, marks, reads_as, spelled, text_of, tied, unjoined, whole_groups, whole_words,
+  Mark, last_word, marks, of_parts, reads_as, spelled, text_of, tied, unjoined, whole_groups,
+  whole_words,
 }
 import ./wrap { LineWidth }
 
@@ -18,7 +19,7 @@ pub type Typesetter {
   pub too_wide: List<TooWide> = [],
   word: Word = Word.new(),
 }
-  claim @word.is_measured(@font) and @word.locates_hyphens(@font)
+  claim @word.is_sound(@font)
 
 pub fn Typesetter.new(font: Font, names: Map<Text, Text>) -> Typesetter {
   Typesetter { font, names }
@@ -102,13 +103,7 @@ fn Typesetter.add_text(edit self, text: Str, line: Int, edit galley: Galley) fai
 
     if char == soft_hyphen {
       glyph = @font.find('-') else fail :missing_glyph(line, '-')
-      @word.add_soft_hyphen(@font, Letter {
-        glyph,
-        frames: galley.delivery.frames,
-        note: none,
-        is_soft: true,
-      })
-
+      @word.add_soft_hyphen(@font, Letter { glyph, frames: galley.delivery.frames, note: none })
       galley.text = proof_only(galley.text + [:hyphen(glyph)])
       continue
     }
@@ -129,7 +124,7 @@ fn Typesetter.end_group(edit self, edit galley: Galley) {
   claim @has_text_of(galley) and galley.text == old galley.text + [:blank]
 
   prove wording.span(@font, last_word(galley.text)) == wrap.span(@word.widths, @font.gap)
-  if @word.ops.any(op => is_joint(op)) and not galley.ruler.holds(@word.widths) {
+  if @word.has_joint() and not galley.ruler.holds(@word.widths) {
     @break_group(edit galley)
   } else {
     @end_word(edit galley)
@@ -154,7 +149,7 @@ fn Typesetter.break_group(edit self, edit galley: Galley) {
   claim galley.has_added(
     old galley,
     @labels,
-    whole_words(@font, unjoined(marks(@labels, old @word.ops)) + [:blank], galley.ruler.width),
+    whole_words(@font, unjoined(of_parts(@labels, old @word.parts)) + [:blank], galley.ruler.width),
   )
 
   group = replace(edit @word, Word.new())
@@ -162,41 +157,41 @@ fn Typesetter.break_group(edit self, edit galley: Galley) {
   galley.end_line_unless_empty(@font)
 
   var spelling = group.spelling[..]
-  for at, op in group.ops {
+  for at, part in group.parts {
     invariant identical(@font, old @font)
       and galley.ruler == old galley.ruler
       and galley.fits(@font)
     invariant @has_labels_of(galley) and identical(@names, old @names)
-    invariant @has_word(last_word(unjoined(marks(@labels, group.ops[..at]))))
+    invariant @has_word(last_word(unjoined(of_parts(@labels, group.parts[..at]))))
     invariant galley.has_added(
       old galley,
       @labels,
-      whole_words(@font, unjoined(marks(@labels, group.ops[..at])), galley.ruler.width),
+      whole_words(@font, unjoined(of_parts(@labels, group.parts[..at])), galley.ruler.width),
     )
 
-    spec done = unjoined(marks(@labels, group.ops[..at]))
+    spec done = unjoined(of_parts(@labels, group.parts[..at]))
     prove wording.span(@font, last_word(done)) == wrap.span(@word.widths, @font.gap)
-    prove if is_joint(op) {
-      unjoined(marks(@labels, group.ops[..at + 1])) == done + [:blank]
+    prove if part.is_joint() {
+      unjoined(of_parts(@labels, group.parts[..at + 1])) == done + [:blank]
     }
 
     // Only an unbreakable space ends a word. Saying so shortens the prover's search.
     spec width = galley.ruler.width
     spec word = tied(last_word(done), wording.span(@font, last_word(done)) <= width)
-    prove whole_words(@font, unjoined(marks(@labels, group.ops[..at + 1])), width)
-      == whole_words(@font, done, width) + if is_joint(op) { word } else { [] }
+    prove whole_words(@font, unjoined(of_parts(@labels, group.parts[..at + 1])), width)
+      == whole_words(@font, done, width) + if part.is_joint() { word } else { [] }
 
-    match op {
-      :letter(hyphen) if hyphen.is_soft => @word.add_soft_hyphen(@font, hyphen)
+    match part {
+      :soft_hyphen(hyphen) => @word.add_soft_hyphen(@font, hyphen)
       :letter(letter) => {
         char = spelling.next_char() else panic("a word's spelling has each of its letters")
-        if is_joint(op) {
+        if part.is_joint() {
           @end_word(edit galley)
         } else {
           @word.add_letter(@font, char, letter, group.line)
         }
       }
-      else => @word.add_tag(op)
+      :tag(tag) => @word.add_tag(tag)
     }
   }
 
@@ -211,7 +206,7 @@ fn Typesetter.end_word(edit self, edit galley: Galley) {
 
   claim identical(@font, old @font) and galley.ruler == old galley.ruler and galley.fits(@font)
   claim @has_labels_of(galley) and @is_idle() and identical(@names, old @names)
-  claim galley.has_added(old galley, @labels, tied(marks(@labels, old @word.ops), fits))
+  claim galley.has_added(old galley, @labels, tied(of_parts(@labels, old @word.parts), fits))
 
   if @word.has_letters() {
     @word.place(galley.ruler, galley.x)
@@ -234,16 +229,20 @@ fn Typesetter.set_word(self, edit galley: Galley) {
   spec fits = wrap.span(@word.widths, @font.gap) <= old galley.ruler.width
 
   claim galley.ruler == old galley.ruler and galley.fits(@font) and @has_labels_of(galley)
-  claim galley.has_added(old galley, @labels, tied(marks(@labels, @word.ops), fits))
+  claim galley.has_added(old galley, @labels, tied(of_parts(@labels, @word.parts), fits))
 
   var placed = 0
-  for at, op in @word.ops {
+  for at, part in @word.parts {
     invariant galley.ruler == old galley.ruler and galley.fits(@font) and @has_labels_of(galley)
-    invariant galley.has_added(old galley, @labels, tied(marks(@labels, @word.ops[..at]), fits))
-    invariant placed == letter_count(@word.ops[..at]) and @is_ready_for(at, galley)
+    invariant galley.has_added(
+      old galley,
+      @labels,
+      tied(of_parts(@labels, @word.parts[..at]), fits),
+    )
+    invariant placed == letter_count(@word.parts[..at]) and @is_ready_for(at, galley)
 
-    match op {
-      :letter(hyphen) if hyphen.is_soft => match @word.break_at_hyphen(at, placed) {
+    match part {
+      :soft_hyphen(hyphen) => match @word.break_at_hyphen(at, placed) {
         some(:hyphen) => galley.end_line_with_hyphen(@font, hyphen)
         some(:dash) => galley.end_line_keeping_tags(@font)
         else => {}
@@ -255,16 +254,16 @@ fn Typesetter.set_word(self, edit galley: Galley) {
         placed += 1
         if @word.break_before(placed) == :cut { galley.end_line_keeping_tags(@font) }
       }
-      else => galley.add_tag(@font, op, is_loose: not @word.has_letters())
+      :tag(tag) => galley.add_tag(@font, tag, is_loose: not @word.has_letters())
     }
   }
 }
 
 // No word is part way through.
-pub spec fn Typesetter.is_idle(self) -> Bool { @word.ops.is_empty() }
+pub spec fn Typesetter.is_idle(self) -> Bool { @word.parts.is_empty() }
 
 spec fn Typesetter.has_labels_of(self, galley: Galley) -> Bool {
-  are_labeled(galley.paragraph.ops, @labels.size) and are_labeled(@word.ops, @labels.size)
+  are_labeled(galley.paragraph.ops, @labels.size) and are_parts_labeled(@word.parts, @labels.size)
 }
 
 // The galley's text is in its paragraph, but for the word that's still being collected.
@@ -276,16 +275,16 @@ spec fn Typesetter.has_text_of(self, galley: Galley) -> Bool {
 }
 
 spec fn Typesetter.has_word(self, word: [Mark]) -> Bool {
-  marks(@labels, @word.ops) == word
+  of_parts(@labels, @word.parts) == word
     and @word.widths.sum() == word.sum(mark => wording.width_of(@font, mark))
 }
 
-// The galley has had the word's ops before `at`, and its pen is where the rest need it.
+// The galley has had the word's parts before `at`, and its pen is where the rest need it.
 spec fn Typesetter.is_ready_for(self, at: Int, galley: Galley) -> Bool {
-  if not (0 <= at <= @word.ops.size) { return false }
+  if not (0 <= at <= @word.parts.size) { return false }
   if @word.widths.is_empty() { return true }
 
-  next = letter_count(@word.ops[..at])
+  next = letter_count(@word.parts[..at])
   galley.loose_tags == 0
     and if 0 <= next < min(@word.spots.size, @word.widths.size) {
       if next == 0 or @word.has_broken_before(next, at) {
@@ -293,7 +292,7 @@ spec fn Typesetter.is_ready_for(self, at: Int, galley: Galley) -> Bool {
       } else {
         galley.x == @word.spots[next - 1].x + @word.widths[next - 1]
           and galley.has_pen_at(@font, galley.x + @font.gap)
-          and galley.ends_in_dash(@font) == ends_in_dash(@font, @word.ops[..at])
+          and galley.ends_in_dash(@font) == ends_in_dash(@font, @word.parts[..at])
       }
     }
 }

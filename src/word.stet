@@ -2,16 +2,19 @@
 
 import ./font { Font, space_glyph }
 import ./glyph { Width }
-import ./tape { Letter, Op }
+import ./tape { Letter, Tag }
 import ./wrap { Break, Ruler, SoftHyphen, SoftHyphens, Spot }
 
-// A tag doesn't end a word, so it has ops besides its letters. An unbreakable space is one of its
-// letters, until the typesetter finds that it has to give way. A soft hyphen is one of its ops, but
-// has no part in `spelling`, `widths` or `spots`.
+// A soft hyphen is a place where the word may be split, and holds the `-` that would then be added.
+// An unbreakable space is a letter, until the typesetter finds that it has to give way.
+pub type Part = letter(Letter) | soft_hyphen(Letter) | tag(Tag)
+
+// `spelling` and `widths` have just its letters, and so has `spots` once the word has been placed.
+// `line` is a line of the script.
 pub type Word {
   pub readonly line: Int = 0,
   pub readonly spelling: Text = "",
-  pub readonly ops: List<Op> = [],
+  pub readonly parts: List<Part> = [],
   pub readonly widths: List<Width> = [],
   pub readonly hyphens: SoftHyphens = [],
   pub readonly spots: List<Spot> = [],
@@ -26,38 +29,40 @@ pub fn Word.new() -> Word { Word {} }
 
 // A call for each letter would add a tenth to the layout's time.
 pub inline fn Word.add_letter(edit self, font: Font, char: Char, letter: Letter, line: Int) {
-  proved require letter.glyph < font.glyphs.size, letter.row == 0, not letter.is_soft
+  proved require letter.glyph < font.glyphs.size, letter.row == 0
 
-  claim @ops == old @ops + [:letter(letter)]
+  claim @parts == old @parts + [:letter(letter)]
   claim @widths == old @widths + [font.glyphs[letter.glyph].width]
 
   @line = line
   @spelling.push_char(char)
   @widths.push(font.glyphs[letter.glyph].width)
   @last_glyph = letter.glyph
-  @ops.push(:letter(letter))
+  @parts.push(:letter(letter))
 }
 
 // Of several between the same two letters, only the last can show.
 pub fn Word.add_soft_hyphen(edit self, font: Font, hyphen: Letter) {
-  proved require hyphen.glyph < font.glyphs.size, hyphen.row == 0, hyphen.is_soft
+  proved require hyphen.glyph < font.glyphs.size, hyphen.row == 0
 
-  claim @ops == old @ops + [:letter(hyphen)] and @widths == old @widths
+  claim @parts == old @parts + [:soft_hyphen(hyphen)] and @widths == old @widths
 
   next_letter = @widths.size
   is_after_dash = @last_glyph is some(glyph) and font.is_dash(glyph)
   @hyphens.grow_to(next_letter + 1, none)
   @hyphens[next_letter] = SoftHyphen {
-    at: @ops.size,
+    at: @parts.size,
     width: if is_after_dash { none } else { font.glyphs[hyphen.glyph].width },
   }
 
-  @ops.push(:letter(hyphen))
+  @parts.push(:soft_hyphen(hyphen))
 }
 
-pub fn Word.add_tag(edit self, tag: Op) { @ops.push(tag) }
+pub fn Word.add_tag(edit self, tag: Tag) { @parts.push(:tag(tag)) }
 
 pub fn Word.has_letters(self) -> Bool { not @widths.is_empty() }
+
+pub fn Word.has_joint(self) -> Bool { @parts.any(part => part.is_joint()) }
 
 // Decides where each letter goes, on a line that's full up to `pen`.
 pub fn Word.place(edit self, ruler: Ruler, pen: Size) {
@@ -81,69 +86,73 @@ pub fn Word.too_wide(self, is_joined: Bool) -> TooWide {
 // Unlike a new word, this keeps its lists' memory, so that most words allocate nothing.
 pub fn Word.clear(edit self) {
   @spelling.clear()
-  @ops.clear()
+  @parts.clear()
   @widths.clear()
   @last_glyph = none
   @hyphens.clear()
   @spots.clear()
 }
 
-pub fn is_joint(op: Op) -> Bool {
-  op is :letter(letter) and not letter.is_soft and letter.glyph == space_glyph
-}
+// Whether it's an unbreakable space.
+pub fn Part.is_joint(self) -> Bool { self is :letter(letter) and letter.glyph == space_glyph }
 
-// The line before this letter ends among the ops before `at`. One that ends at a soft hyphen stays
-// open until then, for any tags that come first.
+// The line before this letter ends among the parts before `at`. One that ends at a soft hyphen
+// stays open until then, for any tags that come first.
 pub spec fn Word.has_broken_before(self, letter: Int, at: Int) -> Bool {
   @spots.get(letter) is some(spot)
     and spot.after is some(kind)
     and (kind is :cut or (@hyphens.get(letter) is some(some(hyphen)) and hyphen.at < at))
 }
 
-// `widths` has the width of each letter in `ops`.
-pub spec fn Word.is_measured(self, font: Font) -> Bool {
-  @last_glyph == last_glyph(@ops) and @widths.size == letter_count(@ops) and every at, op in @ops {
-    if op is :letter(letter) {
-      letter.glyph < font.glyphs.size
-        and (letter.is_soft
-          or @widths.get(letter_count(@ops[..at])) == font.glyphs[letter.glyph].width)
-        and letter.row == 0
-    } else {
-      op is :pause(_) | :cue(_) | :mood(_)
+// Its other fields agree with its parts.
+pub spec fn Word.is_sound(self, font: Font) -> Bool {
+  @has_widths_of_letters(font)
+    and @locates_hyphens(font)
+    and @last_glyph == last_glyph(@parts)
+    and every part in @parts {
+      if part is :letter(letter) | :soft_hyphen(letter) {
+        letter.glyph < font.glyphs.size and letter.row == 0
+      }
+    }
+}
+
+spec fn Word.has_widths_of_letters(self, font: Font) -> Bool {
+  @widths.size == letter_count(@parts) and every at, part in @parts {
+    if part is :letter(letter) {
+      @widths.get(letter_count(@parts[..at])) == font.glyphs.get(letter.glyph)?.width
     }
   }
 }
 
-// Each of `hyphens` is a soft hyphen in `ops`, which comes just before its letter.
-pub spec fn Word.locates_hyphens(self, font: Font) -> Bool {
+// Each of `hyphens` is a soft hyphen in `parts`, which comes just before its letter.
+spec fn Word.locates_hyphens(self, font: Font) -> Bool {
   every next_letter, entry in @hyphens {
     if entry is some(hyphen) {
-      @ops.get(hyphen.at) is some(:letter(letter))
-        and letter.is_soft
+      @parts.get(hyphen.at) is some(:soft_hyphen(letter))
         and hyphen.width
-          == if ends_in_dash(font, @ops[..hyphen.at]) {
+          == if ends_in_dash(font, @parts[..hyphen.at]) {
             none
           } else {
             font.glyphs.get(letter.glyph)?.width
           }
-        and letter_count(@ops[..hyphen.at]) == next_letter
+        and letter_count(@parts[..hyphen.at]) == next_letter
     }
   }
 }
 
-pub spec fn ends_in_dash(font: Font, ops: [Op]) -> Bool {
-  last_glyph(ops) is some(glyph) and font.draws_dash(glyph)
+pub spec fn ends_in_dash(font: Font, parts: [Part]) -> Bool {
+  last_glyph(parts) is some(glyph) and font.draws_dash(glyph)
 }
 
-spec fn last_glyph(ops: [Op]) -> u32? {
-  op = try ops.last()
-  if op is :letter(letter) and not letter.is_soft {
-    letter.glyph
-  } else {
-    last_glyph(ops[..ops.size - 1])
+spec fn last_glyph(parts: [Part]) -> u32? {
+  part = try parts.last()
+  if part is :letter(letter) { letter.glyph } else { last_glyph(parts[..parts.size - 1]) }
+}
+
+pub spec fn letter_count(parts: [Part]) -> Int { parts.count(part => part is :letter(_)) }
+
+pub spec fn are_parts_labeled(parts: [Part], labels: Int) -> Bool {
+  every part in parts {
+    if part is :tag(:cue(label) | :mood(label)) { label < labels }
   }
-}
-
-pub spec fn letter_count(ops: [Op]) -> Int {
-  ops.count(op => op is :letter(letter) and not letter.is_soft)
 }

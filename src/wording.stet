@@ -11,6 +11,7 @@ import ./glyph { tile_size }
 import ./markup { Piece, has_name }
 import ./script { Option, Page, Scene, Script }
 import ./tape { Op, are_labeled }
+import ./word { Part, are_parts_labeled }
 
 // A letter that the font lacks is `missing`, and so is a name that the game didn't give. No op has
 // that mark, so no tape says the same as such a script.
@@ -173,16 +174,27 @@ pub spec fn tie(next: [Mark], fits: Bool, follows_letter: Bool) -> [Mark] {
 
 // The letters and cues among some ops.
 pub spec fn marks(labels: [Text], ops: [Op]) -> [Mark] {
-  claim letter_count(result) == ops.count(op => op is :letter(letter) and not letter.is_soft)
-  claim result.any(mark => is_joint(mark))
-    == ops.any(op => op is :letter(letter) and not letter.is_soft and letter.glyph == space_glyph)
-
   op = ops.last() else return []
   marks(labels, ops[..ops.size - 1]) + match op {
     :letter(letter) if letter.is_soft => [:hyphen(letter.glyph)]
     :letter(letter) => [:letter(letter.glyph, letter.is_tied)]
-    :cue(label) => if label < labels.size { [:cue(labels[label])] } else { [] }
+    :tag(:cue(label)) => if label < labels.size { [:cue(labels[label])] } else { [] }
     else => []
+  }
+}
+
+// The letters, soft hyphens and cues among a word's parts.
+pub spec fn of_parts(labels: [Text], parts: [Part]) -> [Mark] {
+  claim letter_count(result) == parts.count(part => part is :letter(_))
+  claim result.any(mark => is_joint(mark))
+    == parts.any(part => part is :letter(letter) and letter.glyph == space_glyph)
+
+  part = parts.last() else return []
+  of_parts(labels, parts[..parts.size - 1]) + match part {
+    :letter(letter) => [:letter(letter.glyph, letter.is_tied)]
+    :soft_hyphen(hyphen) => [:hyphen(hyphen.glyph)]
+    :tag(:cue(label)) => if label < labels.size { [:cue(labels[label])] } else { [] }
+    :tag(_) => []
   }
 }
 
@@ -210,7 +222,7 @@ pub spec fn pen_after(font: Font, ops: [Op]) -> Pen? {
       x: letter.x + (try font.glyphs.get(letter.glyph)).width + font.gap,
       is_after_dash: font.draws_dash(letter.glyph),
     }
-    :pause(_) | :cue(_) | :mood(_) => pen_after(font, ops[..ops.size - 1])
+    :tag(_) => pen_after(font, ops[..ops.size - 1])
     :turn(_, _) | :clear | :scroll | :prompt | :choice | :goto(_) | :stop => none
   }
 }
@@ -304,6 +316,15 @@ pub proof fn more_labels(labels: [Text], more: [Text], ops: [Op]) {
   if ops.size > 0 { more_labels(labels, more, ops[..ops.size - 1]) }
 }
 
+pub proof fn more_labels_in_word(labels: [Text], more: [Text], parts: [Part]) {
+  about of_parts(labels, parts), of_parts(more, parts)
+  claim if labels.is_prefix_of(more) and are_parts_labeled(parts, labels.size) {
+    of_parts(more, parts) == of_parts(labels, parts)
+  }
+
+  if parts.size > 0 { more_labels_in_word(labels, more, parts[..parts.size - 1]) }
+}
+
 pub proof fn joined(font: Font, labels: [Text], first: [Op], second: [Op]) {
   claim marks(labels, first + second) == marks(labels, first) + marks(labels, second)
   claim if pen_after(font, second) is not none {
@@ -354,11 +375,7 @@ pub proof fn go_on(first: [Mark], second: [Mark], third: [Mark], text: [Mark], m
 pub proof fn after_line(font: Font, ops: [Op], line: [Op]) {
   require hyphens_end_lines(font, ops), every at in 0..line.size - 1 { not is_hyphen(line[at]) }
   require every op in line {
-    if op is :letter(letter) {
-      letter.row >= row_below_hyphen(font, ops)
-    } else {
-      op is :pause(_) | :cue(_) | :mood(_)
-    }
+    if op is :letter(letter) { letter.row >= row_below_hyphen(font, ops) } else { op is :tag(_) }
   }
 
   claim hyphens_end_lines(font, ops + line)

@@ -26,8 +26,8 @@ pub data Spot { x: u16, after: Break? }
 // A break at the soft hyphen before this letter of a word.
 data Split { letter: Size, kind: Break }
 
-// `at` is its position among its word's ops, and `width` is that of the hyphen which a split there
-// adds. After a hyphen or a dash, it adds none.
+// `at` is its position among its word's parts, and `width` is that of the hyphen which a split
+// there adds. After a hyphen or a dash, it adds none.
 pub data SoftHyphen { at: Size, width: Width? }
 
 // The soft hyphen before each letter of a word. The list stops at the last one, so it costs nothing
