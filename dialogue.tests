@@ -352,7 +352,7 @@ fn unit_of(scene: Str) -> Unit {
 
 // Each letter's glyph, row and x.
 fn placed_letters(unit: Unit) -> List<(u32, u8, u16)> {
-  unit.tape.tracks[0].ops.filter_map(op => if op is :letter(it) {
+  unit.tape.tracks[0].ops.filter_map(op => if op is :letter(it) | :hyphen(it) {
     (it.glyph, it.row, it.x)
   } else {
     none

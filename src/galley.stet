@@ -2,7 +2,7 @@
 
 import ./font { Font }
 import ./tape { Letter, Op, Tag }
-import ./wording { Mark, goes_on_as, is_hyphen, marks, pen_after, ties_hold }
+import ./wording { Mark, goes_on_as, marks, pen_after, ties_hold }
 import ./wrap { LineWidth, Ruler, Spot }
 
 // A line is the ops up to `end`. Any that follow the last line have no letters.
@@ -49,30 +49,11 @@ fn Galley.take_loose_tags(edit self, font: Font) {
   @loose_tags = 0
 }
 
-pub fn Galley.end_line_with_hyphen(edit self, font: Font, hyphen: Letter) {
-  proved require @loose_tags == 0, not @ends_in_dash(font)
-  proved require @fits(font), @has_pen_at(font, @x + font.gap), hyphen.row == 0
-  proved require font.glyphs.get(hyphen.glyph) is some(glyph)
-    and @x + font.gap + glyph.width <= @ruler.width
-
-  claim @fits(font)
-
-  @add_letter(font, Letter {
-    ..hyphen,
-    x: u16(@x + @ruler.gap),
-    is_soft: true,
-    is_tied: proof_only(true),
-  })
-
-  @push_line()
-}
-
 pub fn Galley.add_letter(edit self, font: Font, letter: Letter) {
   proved require @fits(font), @x <= letter.x, ends_by(font, :letter(letter), @ruler.width)
   proved require @loose_tags == 0, if letter.is_tied { @has_pen_at(font, letter.x) }
-  proved require if letter.is_soft { letter.is_tied and not @ends_in_dash(font) }
 
-  claim (letter.is_soft or @fits(font)) and @has_pen_at(font, @x + font.gap)
+  claim @fits(font) and @has_pen_at(font, @x + font.gap)
   claim @ends_in_dash(font) == font.draws_dash(letter.glyph)
 
   @paragraph.ops.push(:letter(letter))
@@ -108,6 +89,20 @@ pub fn Galley.end_line_keeping_tags(edit self, font: Font) {
   @push_line()
 }
 
+pub fn Galley.end_line_with_hyphen(edit self, font: Font, hyphen: Letter) {
+  proved require @loose_tags == 0, not @ends_in_dash(font)
+  proved require @fits(font), @has_pen_at(font, @x + font.gap), hyphen.row == 0
+  proved require font.glyphs.get(hyphen.glyph) is some(glyph)
+    and @x + font.gap + glyph.width <= @ruler.width
+
+  claim @fits(font)
+
+  x = u16(@x + font.gap)
+  @paragraph.ops.push(:hyphen(Letter { ..hyphen, x }))
+  @x = x + font.glyphs[hyphen.glyph].width
+  @push_line()
+}
+
 // Records the unfinished line, which is the last step of each way to end one.
 fn Galley.push_line(edit self) {
   @paragraph.lines.push(Line { end: @paragraph.ops.size, width: @x })
@@ -121,12 +116,12 @@ pub spec fn Paragraph.fits(self, font: Font, width: Int, unfinished: Int) -> Boo
     @start_of(number) <= line.end <= @ops.size
       and line.width <= width
       and ties_hold(font, @ops[@start_of(number)..line.end])
-      and (every at in @start_of(number)..line.end - 1 { not is_hyphen(@ops[at]) })
+      and (every at in @start_of(number)..line.end - 1 { @ops[at] is not :hyphen(_) })
       and every at in @start_of(number)..line.end { ends_by(font, @ops[at], line.width) }
   })
     and ties_hold(font, @last_line())
     and every at in @start_of(@lines.size)..@ops.size {
-      ends_by(font, @ops[at], unfinished) and not is_hyphen(@ops[at])
+      ends_by(font, @ops[at], unfinished) and @ops[at] is not :hyphen(_)
     }
 }
 
@@ -137,9 +132,9 @@ pub spec fn Paragraph.start_of(self, line: Int) -> Int {
 // The ops after the last line that has ended.
 pub spec fn Paragraph.last_line(self) -> [Op] { @ops[min(@start_of(@lines.size), @ops.size)..] }
 
-// The op is a tag, or a letter that's left of `right` and hasn't been given a row.
+// The op is a tag, or a letter or a hyphen that's left of `right` and hasn't been given a row.
 pub spec fn ends_by(font: Font, op: Op, right: Int) -> Bool {
-  if op is :letter(letter) {
+  if op is :letter(letter) | :hyphen(letter) {
     letter.glyph < font.glyphs.size
       and letter.x + font.glyphs[letter.glyph].width <= right
       and letter.row == 0

@@ -14,8 +14,7 @@ import ./tape {
 }
 import ./typeset { Typesetter }
 import ./wording {
-  Mark, goes_on_as, hyphens_end_lines, is_hyphen, marks, pen_after, reads_as, row_below_hyphen,
-  ties_hold,
+  Mark, goes_on_as, hyphens_end_lines, marks, pen_after, reads_as, row_below_hyphen, ties_hold,
 }
 
 // An option starts one tile in, to leave room for the cursor.
@@ -443,7 +442,7 @@ fn Layout.add_line(edit self, ops: [Op], width: Size, indent: u16) {
   proved require @is_sound(), indent % tile_size == 0, indent + width <= @line_width()
   proved require every op in ops { ends_by(@font, op, width) }
   proved require are_labeled(ops, @typesetter.labels.size), ties_hold(@font, ops)
-  proved require every at in 0..ops.size - 1 { not is_hyphen(ops[at]) }
+  proved require every at in 0..ops.size - 1 { ops[at] is not :hyphen(_) }
 
   claim @is_sound() and @continues(old self)
   claim @said() == (old self).said() + marks(@typesetter.labels, ops)
@@ -470,10 +469,10 @@ fn Layout.add_line(edit self, ops: [Op], width: Size, indent: u16) {
     }
 
     proof wording.ties_hold_up_to(@font, ops, at + 1)
-    placed: Op = if op is :letter(letter) {
-      :letter(Letter { ..letter, x: letter.x + indent, row })
-    } else {
-      op
+    placed: Op = match op {
+      :letter(letter) => :letter(Letter { ..letter, x: letter.x + indent, row })
+      :hyphen(hyphen) => :hyphen(Letter { ..hyphen, x: hyphen.x + indent, row })
+      else => op
     }
 
     proof plan.after_op(@plan(), @font, @window, @ops, placed)

@@ -14,7 +14,8 @@ pub spec fn ink_after(font: Font, ops: [Op], place: Int) -> Pattern {
   before = ops[..ops.size - 1]
   is_title = place < line_size(font)
   match op {
-    :letter(letter) => ink_after(font, before, place) | letter_ink(font, letter, place)
+    :letter(letter) | :hyphen(letter) =>
+      ink_after(font, before, place) | letter_ink(font, letter, place)
     :turn(_, _) => 0
     :clear => if is_title { ink_after(font, before, place) } else { 0 }
     :scroll => ink_after(font, before, if is_title { place } else { place + line_size(font) })
@@ -28,7 +29,8 @@ pub spec fn is_unread(font: Font, ops: [Op], place: Int) -> Bool {
   if place < line_size(font) or place >= map_size { return false }
   before = ops[..ops.size - 1]
   match op {
-    :letter(letter) => is_unread(font, before, place) or letter_ink(font, letter, place) != 0
+    :letter(letter) | :hyphen(letter) =>
+      is_unread(font, before, place) or letter_ink(font, letter, place) != 0
     :prompt | :choice | :turn(_, _) | :clear => false
     :scroll => is_unread(font, before, place + line_size(font))
     :tag(_) | :goto(_) | :stop => is_unread(font, before, place)
@@ -58,7 +60,7 @@ pub spec fn keeps_rules(font: Font, window: Window, ops: [Op]) -> Bool {
 // No letter sticks out of the window, and nothing that's unread leaves it.
 pub spec fn may_follow(font: Font, window: Window, before: [Op], op: Op) -> Bool {
   match op {
-    :letter(letter) => letter.glyph < font.glyphs.size
+    :letter(letter) | :hyphen(letter) => letter.glyph < font.glyphs.size
       and letter.x + font.glyphs[letter.glyph].width <= window.columns * tile_size
       and letter.row * max_columns <= window.lines * line_size(font)
     :scroll => is_read(font, before, 2 * line_size(font))

@@ -58,7 +58,7 @@ pub spec fn columns_of(font: Font, tiles: Int) -> Int {
 
 // The op is a tag, or a letter within the tiles of the plan's last line, which counts as unread.
 pub spec fn Plan.has_room_for(self, font: Font, window: Window, op: Op) -> Bool {
-  :letter(letter) = op else return op is :tag(_)
+  (:letter(letter) | :hyphen(letter)) = op else return op is :tag(_)
   line = @tiles.size - 1
   if line < 0 or line >= @indents.size or letter.glyph >= font.glyphs.size { return false }
   right = letter.x + font.glyphs[letter.glyph].width
@@ -86,7 +86,7 @@ pub proof fn after_op(plan: Plan, font: Font, window: Window, ops: [Op], op: Op)
 
   claim plan.describes(font, window, ops + [op])
 
-  if op is :letter(letter) {
+  if op is :letter(letter) | :hyphen(letter) {
     prove every place in 0..map_size {
       letter_ink(font, letter, place) == 0
         or (line_of(font, place) == plan.tiles.size - 1

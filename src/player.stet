@@ -66,7 +66,7 @@ pub fn Player.status(self) -> Status {
     :prompt => :prompting
     :choice => :choosing
     :stop => :done
-    :letter(_) | :tag(_) | :turn(_, _) | :clear | :goto(_) => :typing
+    :letter(_) | :hyphen(_) | :tag(_) | :turn(_, _) | :clear | :goto(_) => :typing
   }
 }
 
@@ -153,7 +153,7 @@ pub fn Player.step(edit self, tape: Tape, buttons: Buttons) {
 
   tile_rows = tape.font.tile_rows()
   match @track.ops[@at] {
-    :letter(_) | :tag(_) => @type_text(tape, is_hurried)
+    :letter(_) | :hyphen(_) | :tag(_) => @type_text(tape, is_hurried)
     :turn(speaker, mood) => {
       @actor.begin_turn(speaker, mood)
       @remove_rows(0, max_rows)
@@ -203,7 +203,9 @@ fn Player.type_text(edit self, tape: Tape, is_hurried: Bool) {
   claim never panics
   claim terminates
   claim @is_on(tape) and @shows_track(tape)
-  claim if old @canvas.queued == 0 and @track.ops[old @at] is :letter(_) | :tag(_) { @at > old @at }
+  claim if old @canvas.queued == 0 and @track.ops[old @at] is :letter(_) | :hyphen(_) | :tag(_) {
+    @at > old @at
+  }
 
   claim @canvas.adds_to(old @canvas)
   claim old @at <= @at <= @track.ops.size
@@ -219,7 +221,7 @@ fn Player.type_text(edit self, tape: Tape, is_hurried: Bool) {
 
     var frames: Size = 0
     match @track.ops[@at] {
-      :letter(letter) => {
+      :letter(letter) | :hyphen(letter) => {
         if not @draw(tape, letter) { return }
         @speak(tape, letter)
         frames = letter.frames
@@ -247,7 +249,7 @@ fn Player.draw(edit self, tape: Tape, letter: Letter) -> Bool {
   proved require tape.is_playable(),
     @is_on(tape),
     @shows_track(tape),
-    @track.ops[@at] == :letter(letter)
+    @track.ops[@at] == :letter(letter) or @track.ops[@at] == :hyphen(letter)
 
   claim never panics
   claim @canvas.adds_to(old @canvas) and stays_in_window(@canvas, tape)
@@ -405,7 +407,7 @@ pub spec fn Player.is_ahead_of(self, before: Player) -> Bool {
 // Whether this frame shows the effect of the op at `at`, which it has passed.
 pub spec fn Player.has_played(self, tape: Tape, at: Int, may_turn_page: Bool) -> Bool {
   0 <= at < @track.ops.size and match @track.ops[at] {
-    :letter(letter) => letter.glyph < tape.font.glyphs.size
+    :letter(letter) | :hyphen(letter) => letter.glyph < tape.font.glyphs.size
       and @canvas.shows(
         corner_of(letter),
         tape.font.glyphs[letter.glyph].stamp(Int(letter.x) % tile_size),

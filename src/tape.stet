@@ -36,7 +36,6 @@ pub data Letter {
   note: Note?,
   x: u16 = 0,
   row: u8 = 0,
-  is_soft: Bool = false,                         // It's the `-` for a soft hyphen.
   is_tied: ProofOnly<Bool> = proof_only(false),  // It has to be beside the letter before it.
 }
 
@@ -46,6 +45,7 @@ pub type Tag = pause(u16) | cue(u32) | mood(u32)
 
 pub type Op =
   | letter(Letter)
+  | hyphen(Letter)  // Added where a word is split, and typed as a letter is.
   | tag(Tag)
   | turn(speaker: u32?, mood: u32)  // Empties the whole window, and changes the portrait.
   | clear                           // Empties all but the speaker's name.

@@ -10,7 +10,7 @@ import ./font { Font, soft_hyphen, space_glyph }
 import ./glyph { tile_size }
 import ./markup { Piece, has_name }
 import ./script { Option, Page, Scene, Script }
-import ./tape { Op, are_labeled }
+import ./tape { Letter, Op, are_labeled }
 import ./word { Part, are_parts_labeled }
 
 // A letter that the font lacks is `missing`, and so is a name that the game didn't give. No op has
@@ -172,11 +172,11 @@ pub spec fn tie(next: [Mark], fits: Bool, follows_letter: Bool) -> [Mark] {
   }
 }
 
-// The letters and cues among some ops.
+// The letters, added hyphens and cues among some ops.
 pub spec fn marks(labels: [Text], ops: [Op]) -> [Mark] {
   op = ops.last() else return []
   marks(labels, ops[..ops.size - 1]) + match op {
-    :letter(letter) if letter.is_soft => [:hyphen(letter.glyph)]
+    :hyphen(hyphen) => [:hyphen(hyphen.glyph)]
     :letter(letter) => [:letter(letter.glyph, letter.is_tied)]
     :tag(:cue(label)) => if label < labels.size { [:cue(labels[label])] } else { [] }
     else => []
@@ -203,21 +203,22 @@ pub spec fn of_parts(labels: [Text], parts: [Part]) -> [Mark] {
 pub spec fn ties_hold(font: Font, ops: [Op]) -> Bool {
   op = ops.last() else return true
   before = ops[..ops.size - 1]
-  ties_hold(font, before)
-    and if op is :letter(letter) and (letter.is_tied or letter.is_soft) {
-      pen_after(font, before) is some(pen)
-        and pen.row == letter.row
-        and pen.x == letter.x
-        and not (letter.is_soft and pen.is_after_dash)
-    }
+  ties_hold(font, before) and match op {
+    :letter(letter) if letter.is_tied => pen_after(font, before) is some(pen) and pen.is_at(letter)
+    :hyphen(hyphen) =>
+      pen_after(font, before) is some(pen) and pen.is_at(hyphen) and not pen.is_after_dash
+    else => true
+  }
 }
 
 pub spec data Pen { row: Int, x: Int, is_after_dash: Bool }
 
+spec fn Pen.is_at(self, letter: Letter) -> Bool { @row == letter.row and @x == letter.x }
+
 // Where the next letter of the same word would go.
 pub spec fn pen_after(font: Font, ops: [Op]) -> Pen? {
   match try ops.last() {
-    :letter(letter) => Pen {
+    :letter(letter) | :hyphen(letter) => Pen {
       row: letter.row,
       x: letter.x + (try font.glyphs.get(letter.glyph)).width + font.gap,
       is_after_dash: font.draws_dash(letter.glyph),
@@ -232,7 +233,7 @@ pub spec fn hyphens_end_lines(font: Font, ops: [Op]) -> Bool {
   op = ops.last() else return true
   before = ops[..ops.size - 1]
   hyphens_end_lines(font, before)
-    and if op is :letter(letter) { letter.row >= row_below_hyphen(font, before) }
+    and if op is :letter(letter) | :hyphen(letter) { letter.row >= row_below_hyphen(font, before) }
 }
 
 // Where the line after the last hyphen now starts. It's at most 0 if the window has been emptied
@@ -241,14 +242,12 @@ pub spec fn row_below_hyphen(font: Font, ops: [Op]) -> Int {
   op = ops.last() else return 0
   row = row_below_hyphen(font, ops[..ops.size - 1])
   match op {
-    :letter(letter) if letter.is_soft => letter.row + font.tile_rows()
+    :hyphen(hyphen) => hyphen.row + font.tile_rows()
     :scroll => row - font.tile_rows()
     :turn(_, _) | :clear => 0
     else => row
   }
 }
-
-pub spec fn is_hyphen(op: Op) -> Bool { op is :letter(letter) and letter.is_soft }
 
 // A scene's words depend only on the names that it and the titles use.
 pub proof fn same_scene(
@@ -373,15 +372,19 @@ pub proof fn go_on(first: [Mark], second: [Mark], third: [Mark], text: [Mark], m
 }
 
 pub proof fn after_line(font: Font, ops: [Op], line: [Op]) {
-  require hyphens_end_lines(font, ops), every at in 0..line.size - 1 { not is_hyphen(line[at]) }
+  require hyphens_end_lines(font, ops), every at in 0..line.size - 1 { line[at] is not :hyphen(_) }
   require every op in line {
-    if op is :letter(letter) { letter.row >= row_below_hyphen(font, ops) } else { op is :tag(_) }
+    if op is :letter(letter) | :hyphen(letter) {
+      letter.row >= row_below_hyphen(font, ops)
+    } else {
+      op is :tag(_)
+    }
   }
 
   claim hyphens_end_lines(font, ops + line)
   claim row_below_hyphen(font, ops + line)
-    == if line.last() is some(:letter(letter)) and letter.is_soft {
-      letter.row + font.tile_rows()
+    == if line.last() is some(:hyphen(hyphen)) {
+      hyphen.row + font.tile_rows()
     } else {
       row_below_hyphen(font, ops)
     }
