@@ -50,7 +50,7 @@ pub FontError is Shown {
   fn text(self) -> Text {
     message: Text = match @problem {
       :bad_header => "a font starts with `height 1-16 gap 0-16 space 1-16`"
-      :not_one_character(label) => "`{label}` isn't one character"
+      :not_one_character(heading) => "`{heading}` isn't one character"
       :missing_row => "the font ends before the last row of these letters"
       :wrong_count => "this row doesn't have one drawing for each letter above it"
       :bad_row(letter) => "the rows of `{letter}` must be equally wide, with 1 to 16 of # and ."
@@ -189,18 +189,18 @@ fn parse_header(line: Str) -> Font? {
 
 // Adds the letters that are named on `lines[at]` and drawn below it.
 fn Font.add_strip(edit self, lines: [Str], at: Size) fails FontError {
-  labels = lines[at].words().list()
+  headings = lines[at].words().list()
   art = lines.slice(at + 1, at + 1 + @height)
     else fail FontError { line: at + 1, problem: :missing_row }
 
   drawings = art.map(line => line.words().list())
-  if drawings.find_where(row => row.size != labels.size) is some(y) {
+  if drawings.find_where(row => row.size != headings.size) is some(y) {
     fail FontError { line: at + 2 + y, problem: :wrong_count }
   }
 
-  for column, label in labels {
-    [letter] = label.char_list()
-      else fail FontError { line: at + 1, problem: :not_one_character(label) }
+  for column, heading in headings {
+    [letter] = heading.char_list()
+      else fail FontError { line: at + 1, problem: :not_one_character(heading) }
 
     width = Width.of(drawings[0][column].size)
       else fail FontError { line: at + 2, problem: :bad_row(letter) }

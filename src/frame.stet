@@ -14,8 +14,8 @@ pub type Frame {
   pub readonly status: Status,
   pub readonly uploads: [u8],  // The tiles whose patterns have to be sent to the console.
 
-  // The size of the tile map. Its first `title_rows` hold the speaker's name, and stand still. The
-  // rest are shown `scroll` pixels higher than they are, and go out of sight behind the name.
+  // The size of the tile map. Its first `title_rows` hold the speaker's title, and stand still. The
+  // rest are shown `scroll` pixels higher than they are, and go out of sight behind the title.
   pub readonly columns: Size,
   pub readonly rows: Size,
   pub readonly title_rows: Size,

@@ -2,7 +2,7 @@
 
 import ./font { Font }
 import ./tape { Letter, Op, Tag }
-import ./wording { Mark, goes_on_as, marks, pen_after, ties_hold }
+import ./wording { Mark, goes_on_as, marks, pen_after, keeps_tie_and_dash_rules }
 import ./wrap { LineWidth, Ruler, Spot }
 
 // A line is the ops up to `end`. Any that follow the last line have no letters.
@@ -29,9 +29,9 @@ pub fn Galley.new(font: Font, width: LineWidth, delivery: Delivery) -> Galley {
 
 // Goes to the line that a word's first letter is on.
 pub fn Galley.begin_word(edit self, font: Font, first: Spot) {
-  proved require @fits(font)
+  proved require @is_sound(font)
 
-  claim @fits(font) and @loose_tags == 0 and @x == if first.after is none { old @x } else { 0 }
+  claim @is_sound(font) and @loose_tags == 0 and @x == if first.after is none { old @x } else { 0 }
 
   if first.after is not none { @end_line_unless_empty(font) }
   @take_loose_tags(font)
@@ -40,9 +40,9 @@ pub fn Galley.begin_word(edit self, font: Font, first: Spot) {
 // A word is about to start on the unfinished line, so the tags that stand alone before it move
 // there.
 fn Galley.take_loose_tags(edit self, font: Font) {
-  proved require @fits(font)
+  proved require @is_sound(font)
 
-  claim @fits(font) and @loose_tags == 0 and @paragraph.lines.size == old @paragraph.lines.size
+  claim @is_sound(font) and @loose_tags == 0 and @paragraph.lines.size == old @paragraph.lines.size
 
   first = @paragraph.ops.size - @loose_tags
   if edit @paragraph.lines.last() is some(line) { line.end = min(line.end, first) }
@@ -50,10 +50,10 @@ fn Galley.take_loose_tags(edit self, font: Font) {
 }
 
 pub fn Galley.add_letter(edit self, font: Font, letter: Letter) {
-  proved require @fits(font), @x <= letter.x, ends_by(font, :letter(letter), @ruler.width)
+  proved require @is_sound(font), @x <= letter.x, ends_by(font, :letter(letter), @ruler.width)
   proved require @loose_tags == 0, if letter.is_tied { @has_pen_at(font, letter.x) }
 
-  claim @fits(font) and @has_pen_at(font, @x + font.gap)
+  claim @is_sound(font) and @has_pen_at(font, @x + font.gap)
   claim @ends_in_dash(font) == font.draws_dash(letter.glyph)
 
   @paragraph.ops.push(:letter(letter))
@@ -61,9 +61,9 @@ pub fn Galley.add_letter(edit self, font: Font, letter: Letter) {
 }
 
 pub fn Galley.add_tag(edit self, font: Font, tag: Tag, is_loose: Bool) {
-  proved require @fits(font)
+  proved require @is_sound(font)
 
-  claim @fits(font)
+  claim @is_sound(font)
   claim pen_after(font, @paragraph.last_line()) == pen_after(font, (old @paragraph).last_line())
 
   @paragraph.ops.push(:tag(tag))
@@ -72,18 +72,18 @@ pub fn Galley.add_tag(edit self, font: Font, tag: Tag, is_loose: Bool) {
 
 // Ends the unfinished line if it has any letters. Its loose tags can still go with the next word.
 pub fn Galley.end_line_unless_empty(edit self, font: Font) {
-  proved require @fits(font)
+  proved require @is_sound(font)
 
-  claim @x == 0 and @fits(font)
+  claim @x == 0 and @is_sound(font)
 
   if @x > 0 { @push_line() }
 }
 
 // Ends the unfinished line even if it's empty, as [br] does. Its loose tags stay on it.
 pub fn Galley.end_line_keeping_tags(edit self, font: Font) {
-  proved require @fits(font)
+  proved require @is_sound(font)
 
-  claim @fits(font)
+  claim @is_sound(font)
 
   @loose_tags = 0
   @push_line()
@@ -91,11 +91,11 @@ pub fn Galley.end_line_keeping_tags(edit self, font: Font) {
 
 pub fn Galley.end_line_with_hyphen(edit self, font: Font, hyphen: Letter) {
   proved require @loose_tags == 0, not @ends_in_dash(font)
-  proved require @fits(font), @has_pen_at(font, @x + font.gap), hyphen.row == 0
+  proved require @is_sound(font), @has_pen_at(font, @x + font.gap), hyphen.row == 0
   proved require font.glyphs.get(hyphen.glyph) is some(glyph)
     and @x + font.gap + glyph.width <= @ruler.width
 
-  claim @fits(font)
+  claim @is_sound(font)
 
   x = u16(@x + font.gap)
   @paragraph.ops.push(:hyphen(Letter { ..hyphen, x }))
@@ -110,16 +110,17 @@ fn Galley.push_line(edit self) {
 }
 
 // No letter goes past the width of its line, and no line is wider than `width`. The ops after the
-// last line keep within `unfinished`. A hyphen is the last op of a line that has ended.
-pub spec fn Paragraph.fits(self, font: Font, width: Int, unfinished: Int) -> Bool {
+// last line keep within `unfinished`. Each line keeps the rules of ties and dashes, and a hyphen is
+// the last op of a line that has ended.
+pub spec fn Paragraph.is_well_set(self, font: Font, width: Int, unfinished: Int) -> Bool {
   (every number, line in @lines {
     @start_of(number) <= line.end <= @ops.size
       and line.width <= width
-      and ties_hold(font, @ops[@start_of(number)..line.end])
+      and keeps_tie_and_dash_rules(font, @ops[@start_of(number)..line.end])
       and (every at in @start_of(number)..line.end - 1 { @ops[at] is not :hyphen(_) })
       and every at in @start_of(number)..line.end { ends_by(font, @ops[at], line.width) }
   })
-    and ties_hold(font, @last_line())
+    and keeps_tie_and_dash_rules(font, @last_line())
     and every at in @start_of(@lines.size)..@ops.size {
       ends_by(font, @ops[at], unfinished) and @ops[at] is not :hyphen(_)
     }
@@ -156,14 +157,16 @@ pub spec fn Galley.ends_in_dash(self, font: Font) -> Bool {
   pen_after(font, @paragraph.last_line()) is some(pen) and pen.is_after_dash
 }
 
-pub spec fn Galley.fits(self, font: Font) -> Bool {
+// What each of its methods needs and keeps: the paragraph so far is well set for this font, and the
+// count of loose tags is right.
+pub spec fn Galley.is_sound(self, font: Font) -> Bool {
   @ruler.gap == font.gap and @x <= @ruler.width and @has_sound_lines(font)
 }
 
 spec fn Galley.has_sound_lines(self, font: Font) -> Bool {
   opaque
 
-  @paragraph.fits(font, @ruler.width, @x) and @counts_loose_tags()
+  @paragraph.is_well_set(font, @ruler.width, @x) and @counts_loose_tags()
 }
 
 // None is a letter. They're all on the unfinished line, unless that's empty, and then they can

@@ -14,13 +14,14 @@ import ./tape {
 }
 import ./typeset { Typesetter }
 import ./wording {
-  Mark, goes_on_as, hyphens_end_lines, marks, pen_after, reads_as, row_below_hyphen, ties_hold,
+  Mark, goes_on_as, hyphens_end_lines, marks, pen_after, reads_as, row_below_hyphen,
+  keeps_tie_and_dash_rules,
 }
 
 // An option starts one tile in, to leave room for the cursor.
 const option_indent = tile_size
 
-// Titles and options are labels, which nobody says.
+// Nobody says a title or an option.
 const at_once = Delivery { frames: 0, is_spoken: false }
 
 // One scene that's being laid out.
@@ -150,7 +151,7 @@ fn set_titles(
     }
 
     most_tiles = max(most_tiles, tiles_of(font, title))
-    proof wording.joined(font, [], title.ops[..title.start_of(1)], title.last_line())
+    proof wording.concatenated(font, [], title.ops[..title.start_of(1)], title.last_line())
     titles.push(title)
   }
 
@@ -294,7 +295,7 @@ fn Layout.add_turn(edit self, turn: Turn?) {
   proof plan.after_turn(@plan(), @font, @window, @ops, op)
   @ops.push(op)
   proof plan.after_text(@plan(), @font, @window, @ops, @titles[speaker].ops)
-  proof wording.joined(@font, @typesetter.labels, @ops, @titles[speaker].ops)
+  proof wording.concatenated(@font, @typesetter.labels, @ops, @titles[speaker].ops)
   proof {
     title = @titles[speaker]
     wording.after_line(@font, @ops, title.ops[..title.start_of(1)])
@@ -356,21 +357,23 @@ fn Layout.add_choice(edit self, options: [Option]) fails LayoutError {
       and every at, option in options { leads_to(@script, option.link, @answers[at].scene) }
   }
 
-  var labels = List<Paragraph>(), lines = 0, tiles = 0
+  var paragraphs = List<Paragraph>(), lines = 0, tiles = 0
   for number, option in options {
-    invariant @is_sound() and labels.size == number and @has_names_of(old self)
-    invariant every at, label in labels {
-      reads_as(marks(@typesetter.labels, label.ops), @wording_of_label(options[at]))
+    invariant @is_sound() and paragraphs.size == number and @has_names_of(old self)
+    invariant every at, paragraph in paragraphs {
+      reads_as(marks(@typesetter.labels, paragraph.ops), @wording_of_option(options[at]))
     }
 
-    invariant every label in labels { are_labeled(label.ops, @typesetter.labels.size) }
-    invariant every label in labels { label.fits(@font, @line_width() - option_indent, 0) }
+    invariant every paragraph in paragraphs { are_labeled(paragraph.ops, @typesetter.labels.size) }
+    invariant every paragraph in paragraphs {
+      paragraph.is_well_set(@font, @line_width() - option_indent, 0)
+    }
 
-    var label = @typesetter.set(option.label, @line_width() - option_indent, at_once)
-    if label.lines.is_empty() { label.lines.push(Line { end: 0, width: 0 }) }
-    lines += label.lines.size
-    tiles += tiles_of(@font, label)
-    labels.push(label)
+    var paragraph = @typesetter.set(option.text, @line_width() - option_indent, at_once)
+    if paragraph.lines.is_empty() { paragraph.lines.push(Line { end: 0, width: 0 }) }
+    lines += paragraph.lines.size
+    tiles += tiles_of(@font, paragraph)
+    paragraphs.push(paragraph)
   }
 
   if lines > @window.lines or @title_tiles + tiles > @window.tiles {
@@ -379,7 +382,7 @@ fn Layout.add_choice(edit self, options: [Option]) fails LayoutError {
 
   @make_room(lines, tiles)
   var answers = List<Answer>()
-  for number, label in labels {
+  for number, paragraph in paragraphs {
     invariant @is_sound() and @continues(old self) and answers.size == number
     invariant goes_on_as(
       @said(),
@@ -391,13 +394,13 @@ fn Layout.add_choice(edit self, options: [Option]) fails LayoutError {
     answers.push(Answer { row: @next_row(), scene: @target(options[number].link) })
     spec before = @said()
     spec done = wording.of_options(@font, @typesetter.names, options[..number], @line_width())
-    @add_paragraph(label, option_indent)
+    @add_paragraph(paragraph, option_indent)
     proof wording.go_on(
       (old self).said(),
       before,
       @said(),
       done,
-      @wording_of_label(options[number]),
+      @wording_of_option(options[number]),
     )
   }
 
@@ -410,7 +413,7 @@ fn Layout.add_choice(edit self, options: [Option]) fails LayoutError {
 // `indent` is a whole number of tiles, in pixels.
 fn Layout.add_paragraph(edit self, paragraph: Paragraph, indent: u16) {
   proved require @is_sound(), indent % tile_size == 0
-  proved require paragraph.fits(@font, @line_width() - indent, 0)
+  proved require paragraph.is_well_set(@font, @line_width() - indent, 0)
   proved require are_labeled(paragraph.ops, @typesetter.labels.size)
 
   claim @is_sound() and @continues(old self)
@@ -421,7 +424,7 @@ fn Layout.add_paragraph(edit self, paragraph: Paragraph, indent: u16) {
     invariant @is_sound() and @continues(old self) and start == paragraph.start_of(number)
     invariant @said() == (old self).said() + marks(@typesetter.labels, paragraph.ops[..start])
 
-    proof wording.joined(
+    proof wording.concatenated(
       @font,
       @typesetter.labels,
       paragraph.ops[..start],
@@ -432,8 +435,13 @@ fn Layout.add_paragraph(edit self, paragraph: Paragraph, indent: u16) {
   }
 
   proof plan.after_text(@plan(), @font, @window, @ops, paragraph.ops[start..])
-  proof wording.joined(@font, @typesetter.labels, paragraph.ops[..start], paragraph.ops[start..])
-  proof wording.joined(@font, @typesetter.labels, @ops, paragraph.ops[start..])
+  proof wording.concatenated(
+    @font,
+    @typesetter.labels,
+    paragraph.ops[..start],
+    paragraph.ops[start..],
+  )
+  proof wording.concatenated(@font, @typesetter.labels, @ops, paragraph.ops[start..])
   proof wording.after_line(@font, @ops, paragraph.ops[start..])
   @ops.extend(paragraph.ops[start..])
 }
@@ -441,7 +449,7 @@ fn Layout.add_paragraph(edit self, paragraph: Paragraph, indent: u16) {
 fn Layout.add_line(edit self, ops: [Op], width: Size, indent: u16) {
   proved require @is_sound(), indent % tile_size == 0, indent + width <= @line_width()
   proved require every op in ops { ends_by(@font, op, width) }
-  proved require are_labeled(ops, @typesetter.labels.size), ties_hold(@font, ops)
+  proved require are_labeled(ops, @typesetter.labels.size), keeps_tie_and_dash_rules(@font, ops)
   proved require every at in 0..ops.size - 1 { ops[at] is not :hyphen(_) }
 
   claim @is_sound() and @continues(old self)
@@ -468,7 +476,7 @@ fn Layout.add_line(edit self, ops: [Op], width: Size, indent: u16) {
       pen_after(@font, @ops) == wording.Pen { ..pen, row, x: pen.x + indent }
     }
 
-    proof wording.ties_hold_up_to(@font, ops, at + 1)
+    proof wording.tie_and_dash_rules_up_to(@font, ops, at + 1)
     placed: Op = match op {
       :letter(letter) => :letter(Letter { ..letter, x: letter.x + indent, row })
       :hyphen(hyphen) => :hyphen(Letter { ..hyphen, x: hyphen.x + indent, row })
@@ -529,7 +537,7 @@ spec fn Layout.is_sound(self) -> Bool {
     and @typesetter.is_idle()
     and are_titles(@titles, @script.cast, @font, @window, @typesetter.names)
     and @plan().describes(@font, @window, @ops)
-    and ties_hold(@font, @ops)
+    and keeps_tie_and_dash_rules(@font, @ops)
     and hyphens_end_lines(@font, @ops)
     and row_below_hyphen(@font, @ops) <= plan.row_of(@font, 1 + @line_tiles.size)
     and are_labeled(@ops, @typesetter.labels.size)
@@ -554,8 +562,8 @@ spec fn Layout.wording_of(self, pages: [Page]) -> [Mark] {
   pages.flat_map(page => wording.of_page(@font, @typesetter.names, @script, page, @line_width()))
 }
 
-spec fn Layout.wording_of_label(self, option: Option) -> [Mark] {
-  wording.of_paragraph(@font, @typesetter.names, option.label, @line_width() - option_indent)
+spec fn Layout.wording_of_option(self, option: Option) -> [Mark] {
+  wording.of_paragraph(@font, @typesetter.names, option.text, @line_width() - option_indent)
 }
 
 spec fn continues(ops: [Op], before: [Op]) -> Bool {
@@ -598,7 +606,7 @@ spec fn are_titles(
     and every number, title in titles { is_title(title, cast[number], font, window, names) }
 }
 
-// It has no labels, so any track can use it.
+// It has no cues or moods, so any track can use it.
 spec fn is_title(
   title: Paragraph,
   speaker: Speaker,
@@ -606,13 +614,13 @@ spec fn is_title(
   window: Window,
   names: Map<Text, Text>,
 ) -> Bool {
-  ties_hold(font, title.ops)
+  keeps_tie_and_dash_rules(font, title.ops)
     and reads_as(
       marks([], title.ops),
       wording.of_paragraph(font, names, speaker.title, window.line_width()),
     )
     and title.lines.size <= 1
-    and title.fits(font, window.line_width(), 0)
+    and title.is_well_set(font, window.line_width(), 0)
     and are_labeled(title.ops, 0)
 }
 

@@ -37,7 +37,7 @@ pub fn parse(text: Str, line: Int, edit pieces: List<Piece>) fails ScriptProblem
 }
 
 // Reads an option or a speaker's title. Those appear at once, so only a name makes sense as a tag.
-pub fn parse_label(text: Str, line: Int) -> List<Piece> fails ScriptProblem {
+pub fn parse_title_or_option(text: Str, line: Int) -> List<Piece> fails ScriptProblem {
   var pieces = List<Piece>()
   parse(text, line, edit pieces)
   if pieces.any(piece => piece.item is not (:text(_) | :name(_))) { fail :tag_in_label }

@@ -16,7 +16,7 @@ pub data Page { turn: Turn?, starts_turn: Bool, pieces: List<Piece> }
 
 // The scene that an option or a @goto leads to, or `end`.
 pub data Link { target: Text, line: Int }
-pub data Option { label: List<Piece>, link: Link }
+pub data Option { text: List<Piece>, link: Link }
 pub type Ending = stop | goto(Link) | choice(List<Option>)
 
 pub data Scene {
@@ -51,7 +51,7 @@ pub type ScriptProblem =
   | bad_tag(Text)
   | unclosed_tag
   | lone_backslash
-  | tag_in_label
+  | tag_in_label  // In a title or an option. Games match on this name, so it stays.
 
 pub ScriptError is Shown {
   fn text(self) -> Text {
@@ -183,7 +183,7 @@ fn Reader.read_cast(edit self, arguments: Str) fails ScriptProblem {
   if pitch is none and voice != "silent" { fail :usage("@cast ID 20-10000|silent [TITLE]") }
   if @speaker_numbers.has(id) { fail :name_taken(id) }
   @speaker_numbers[id] = @cast.size
-  @cast.push(Speaker { id, title: markup.parse_label(title, @line), pitch, line: @line })
+  @cast.push(Speaker { id, title: markup.parse_title_or_option(title, @line), pitch, line: @line })
 }
 
 fn Reader.read_scene(edit self, arguments: Str) fails ScriptProblem {
@@ -231,7 +231,10 @@ fn Reader.read_option(edit self, arguments: Str) fails ScriptProblem {
 
   (target, text) = first_word(arguments)
   if text.is_empty() { fail :usage("@option SCENE TEXT") }
-  option = Option { label: markup.parse_label(text, @line), link: Link { target, line: @line } }
+  option = Option {
+    text: markup.parse_title_or_option(text, @line),
+    link: Link { target, line: @line },
+  }
 
   edit scene = @scenes.last() else fail :outside_scene
   if edit scene.ending is :choice(options) {
@@ -305,7 +308,7 @@ pub spec fn Scene.is_complete(self) -> Bool {
 // Its speakers' titles don't count.
 pub spec fn Scene.has_name(self, id: Text) -> Bool {
   (any page in @pages { markup.has_name(page.pieces, id) })
-    or (@ending is :choice(options) and any option in options { markup.has_name(option.label, id) })
+    or (@ending is :choice(options) and any option in options { markup.has_name(option.text, id) })
 }
 
 pub spec fn Script.has_name_in_title(self, id: Text) -> Bool {

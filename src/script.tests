@@ -40,7 +40,7 @@ test "a script is read into speakers, scenes and pages" {
 test "a comment takes a whole line" {
   scene = Script.parse("@scene a\nHi // there\n@option end Yes // or no").scenes[0]
   expect words(scene.pages[0].pieces) == "Hi // there "
-  expect scene.ending is :choice(options) and words(options[0].label) == "Yes // or no"
+  expect scene.ending is :choice(options) and words(options[0].text) == "Yes // or no"
 }
 
 test "a script that was saved on Windows reads the same" {

@@ -55,10 +55,10 @@ fn note_scene(edit users: Uses, scene: Scene, number: Size) {
   spec after_pages = users
   for at, option in options {
     invariant adds_to(users, after_pages) and every done in options[..at] {
-      every id: Text { lists(users, id, number) or not has_name(done.label, id) }
+      every id: Text { lists(users, id, number) or not has_name(done.text, id) }
     }
 
-    note_uses(edit users, option.label, number)
+    note_uses(edit users, option.text, number)
   }
 }
 

@@ -10,13 +10,13 @@ import ./glyph { tile_size, tiles_touched }
 import ./picture { keeps_rules }
 import ./script { Ending, Link, Pitch, Scene, Script, end_target }
 import ./word { TooWide }
-import ./wording { Mark, hyphens_end_lines, marks, reads_as, ties_hold }
+import ./wording { Mark, hyphens_end_lines, marks, reads_as, keeps_tie_and_dash_rules }
 
 // The narrowest window holds the widest letter beside a choice's cursor.
 pub type Columns = Int where 3 <= it <= max_columns
 pub type Lines = Int where 1 <= it <= 8
 
-// The window has one more line above its `lines`, for the speaker's name.
+// The window has one more line above its `lines`, for the speaker's title.
 pub data Window {
   columns: Columns = 18,  // Its width in tiles.
   lines: Lines = 3,
@@ -48,7 +48,7 @@ pub type Op =
   | hyphen(Letter)  // Added where a word is split, and typed as a letter is.
   | tag(Tag)
   | turn(speaker: u32?, mood: u32)  // Empties the whole window, and changes the portrait.
-  | clear                           // Empties all but the speaker's name.
+  | clear                           // Empties all but the speaker's title.
   | scroll
   | prompt
   | choice
@@ -67,7 +67,7 @@ pub data Track {
   max_frames: Size? = none,
   max_pages: Size? = none,
   ops: List<Op>,
-  labels: List<Text> = [],
+  labels: List<Text> = [],     // The IDs of its cues and moods.
   answers: List<Answer> = [],  // One for each option of its choice.
   too_wide: List<TooWide> = [],
 }
@@ -223,7 +223,9 @@ pub spec fn Tape.has_wording_of(self, script: Script, names: Map<Text, Text>) ->
 // It has these letters and cues in order, and splits no word that fits on a line. It only adds a
 // hyphen at the end of a line, where they have a soft one.
 pub spec fn Track.says(self, font: Font, words: [Mark]) -> Bool {
-  ties_hold(font, @ops) and hyphens_end_lines(font, @ops) and reads_as(marks(@labels, @ops), words)
+  keeps_tie_and_dash_rules(font, @ops)
+    and hyphens_end_lines(font, @ops)
+    and reads_as(marks(@labels, @ops), words)
 }
 
 pub spec fn Track.is_of(self, script: Script, scene: Scene) -> Bool {

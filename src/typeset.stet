@@ -15,7 +15,7 @@ import ./wrap { LineWidth }
 pub type Typesetter {
   pub readonly font: read Font,
   pub readonly names: read Map<Text, Text>,
-  pub labels: List<Text> = [],  // The names of cues and moods, which ops refer to by position.
+  pub labels: List<Text> = [],  // The IDs of cues and moods, which ops refer to by position.
   pub too_wide: List<TooWide> = [],
   word: Word = Word.new(),
 }
@@ -33,7 +33,7 @@ pub fn Typesetter.set(edit self, pieces: [Piece], width: LineWidth, delivery: De
     and identical(@names, old @names)
     and (old @labels).is_prefix_of(@labels)
   claim if succeeds {
-    @is_idle() and result.fits(@font, width, 0) and are_labeled(result.ops, @labels.size)
+    @is_idle() and result.is_well_set(@font, width, 0) and are_labeled(result.ops, @labels.size)
   }
 
   // It has the pieces' letters and cues, and a word that fits on a line is never split.
@@ -45,7 +45,7 @@ pub fn Typesetter.set(edit self, pieces: [Piece], width: LineWidth, delivery: De
   for at, piece in pieces {
     invariant identical(@names, old @names) and galley.text == text_of(@font, @names, pieces[..at])
     invariant @has_text_of(galley)
-    invariant identical(@font, old @font) and galley.ruler.width == width and galley.fits(@font)
+    invariant identical(@font, old @font) and galley.ruler.width == width and galley.is_sound(@font)
     invariant (old @labels).is_prefix_of(@labels) and @has_labels_of(galley)
 
     match piece.item {
@@ -54,13 +54,13 @@ pub fn Typesetter.set(edit self, pieces: [Piece], width: LineWidth, delivery: De
         name = @names.get(id) else fail :missing_name(piece.line, id)
         @add_text(name, piece.line, edit galley)
       }
-      :cue(name) => {
-        label = @add_label(name)
+      :cue(id) => {
+        label = @add_label(id)
         @word.add_tag(:cue(label))
-        galley.text = proof_only(galley.text + [:cue(name)])
+        galley.text = proof_only(galley.text + [:cue(id)])
       }
-      :mood(name) => {
-        label = @add_label(name)
+      :mood(id) => {
+        label = @add_label(id)
         @word.add_tag(:mood(label))
       }
       :pause(length) => if length > 0 { @word.add_tag(:pause(length)) }
@@ -77,15 +77,15 @@ pub fn Typesetter.set(edit self, pieces: [Piece], width: LineWidth, delivery: De
   galley.paragraph
 }
 
-pub fn Typesetter.add_label(edit self, name: Str) -> u32 {
-  @labels.push(name)
+pub fn Typesetter.add_label(edit self, id: Str) -> u32 {
+  @labels.push(id)
   u32(@labels.size - 1)
 }
 
 fn Typesetter.add_text(edit self, text: Str, line: Int, edit galley: Galley) fails LayoutError {
-  proved require galley.fits(@font), @has_labels_of(galley), @has_text_of(galley)
+  proved require galley.is_sound(@font), @has_labels_of(galley), @has_text_of(galley)
 
-  claim identical(@font, old @font) and galley.ruler == old galley.ruler and galley.fits(@font)
+  claim identical(@font, old @font) and galley.ruler == old galley.ruler and galley.is_sound(@font)
   claim @has_labels_of(galley) and @has_text_of(galley) and identical(@names, old @names)
   claim if succeeds {
     galley.text == old galley.text + spelled(@font, text.chars.remaining())
@@ -117,9 +117,9 @@ fn Typesetter.add_text(edit self, text: Str, line: Int, edit galley: Galley) fai
 
 // Moves all that has come since the last ordinary space into the paragraph.
 fn Typesetter.end_group(edit self, edit galley: Galley) {
-  proved require galley.fits(@font), @has_labels_of(galley), @has_text_of(galley)
+  proved require galley.is_sound(@font), @has_labels_of(galley), @has_text_of(galley)
 
-  claim identical(@font, old @font) and galley.ruler == old galley.ruler and galley.fits(@font)
+  claim identical(@font, old @font) and galley.ruler == old galley.ruler and galley.is_sound(@font)
   claim @has_labels_of(galley) and @is_idle() and identical(@names, old @names)
   claim @has_text_of(galley) and galley.text == old galley.text + [:blank]
 
@@ -142,9 +142,9 @@ fn Typesetter.end_group(edit self, edit galley: Galley) {
 
 // Starts a new line for joined words, and sets them as if their spaces were ordinary ones.
 fn Typesetter.break_group(edit self, edit galley: Galley) {
-  proved require galley.fits(@font), @has_labels_of(galley)
+  proved require galley.is_sound(@font), @has_labels_of(galley)
 
-  claim identical(@font, old @font) and galley.ruler == old galley.ruler and galley.fits(@font)
+  claim identical(@font, old @font) and galley.ruler == old galley.ruler and galley.is_sound(@font)
   claim @has_labels_of(galley) and @is_idle() and identical(@names, old @names)
   claim galley.has_added(
     old galley,
@@ -160,7 +160,7 @@ fn Typesetter.break_group(edit self, edit galley: Galley) {
   for at, part in group.parts {
     invariant identical(@font, old @font)
       and galley.ruler == old galley.ruler
-      and galley.fits(@font)
+      and galley.is_sound(@font)
     invariant @has_labels_of(galley) and identical(@names, old @names)
     invariant @has_word(last_word(unjoined(of_parts(@labels, group.parts[..at]))))
     invariant galley.has_added(
@@ -200,11 +200,11 @@ fn Typesetter.break_group(edit self, edit galley: Galley) {
 
 // Moves the word into the paragraph, and warns of it if it had to be cut.
 fn Typesetter.end_word(edit self, edit galley: Galley) {
-  proved require galley.fits(@font), @has_labels_of(galley)
+  proved require galley.is_sound(@font), @has_labels_of(galley)
 
   spec fits = wrap.span(old @word.widths, old @font.gap) <= old galley.ruler.width
 
-  claim identical(@font, old @font) and galley.ruler == old galley.ruler and galley.fits(@font)
+  claim identical(@font, old @font) and galley.ruler == old galley.ruler and galley.is_sound(@font)
   claim @has_labels_of(galley) and @is_idle() and identical(@names, old @names)
   claim galley.has_added(old galley, @labels, tied(of_parts(@labels, old @word.parts), fits))
 
@@ -221,19 +221,19 @@ fn Typesetter.end_word(edit self, edit galley: Galley) {
 // Gives the galley a word that has been placed. A tag goes on the same line as the next letter or
 // hyphen that shows, so a cue at the start of a word waits for any scrolling that the word needs.
 fn Typesetter.set_word(self, edit galley: Galley) {
-  proved require galley.fits(@font), @has_labels_of(galley), @is_ready_for(0, galley)
+  proved require galley.is_sound(@font), @has_labels_of(galley), @is_ready_for(0, galley)
   proved require if @word.has_letters() {
     galley.ruler.allows(0, @word.widths, @word.hyphens, @word.spots)
   }
 
   spec fits = wrap.span(@word.widths, @font.gap) <= old galley.ruler.width
 
-  claim galley.ruler == old galley.ruler and galley.fits(@font) and @has_labels_of(galley)
+  claim galley.ruler == old galley.ruler and galley.is_sound(@font) and @has_labels_of(galley)
   claim galley.has_added(old galley, @labels, tied(of_parts(@labels, @word.parts), fits))
 
   var placed = 0
   for at, part in @word.parts {
-    invariant galley.ruler == old galley.ruler and galley.fits(@font) and @has_labels_of(galley)
+    invariant galley.ruler == old galley.ruler and galley.is_sound(@font) and @has_labels_of(galley)
     invariant galley.has_added(
       old galley,
       @labels,

@@ -69,7 +69,7 @@ pub spec fn of_options(
   options: [Option],
   width: Int,
 ) -> [Mark] {
-  options.flat_map(option => of_paragraph(font, names, option.label, width - tile_size))
+  options.flat_map(option => of_paragraph(font, names, option.text, width - tile_size))
 }
 
 // A paragraph's letters and cues, for lines of this width.
@@ -91,7 +91,7 @@ pub spec fn text_of(font: Font, names: Map<Text, Text>, pieces: [Piece]) -> [Mar
     } else {
       [:missing]
     }
-    :cue(name) => [:cue(name)]
+    :cue(id) => [:cue(id)]
     :line_break => [:blank]
     :mood(_) | :pause(_) | :speed(_) => []
   })
@@ -200,10 +200,10 @@ pub spec fn of_parts(labels: [Text], parts: [Part]) -> [Mark] {
 
 // Each tied letter and each added hyphen is just a gap to the right of the letter before it, on the
 // same row. Only tags come between them, and no scroll or prompt. No hyphen is added after a dash.
-pub spec fn ties_hold(font: Font, ops: [Op]) -> Bool {
+pub spec fn keeps_tie_and_dash_rules(font: Font, ops: [Op]) -> Bool {
   op = ops.last() else return true
   before = ops[..ops.size - 1]
-  ties_hold(font, before) and match op {
+  keeps_tie_and_dash_rules(font, before) and match op {
     :letter(letter) if letter.is_tied => pen_after(font, before) is some(pen) and pen.is_at(letter)
     :hyphen(hyphen) =>
       pen_after(font, before) is some(pen) and pen.is_at(hyphen) and not pen.is_after_dash
@@ -278,16 +278,16 @@ pub proof fn same_scene(
 
   if scene.ending is :choice(options) {
     prove every option in options {
-      text_of(font, names, option.label) == text_of(font, before, option.label)
+      text_of(font, names, option.text) == text_of(font, before, option.text)
     } by {
-      same_text(font, before, names, option.label)
+      same_text(font, before, names, option.text)
     }
 
     flat_map_same(
       options,
-      option => of_paragraph(font, names, option.label, width - tile_size),
+      option => of_paragraph(font, names, option.text, width - tile_size),
       options,
-      option => of_paragraph(font, before, option.label, width - tile_size),
+      option => of_paragraph(font, before, option.text, width - tile_size),
     )
   }
 }
@@ -324,18 +324,22 @@ pub proof fn more_labels_in_word(labels: [Text], more: [Text], parts: [Part]) {
   if parts.size > 0 { more_labels_in_word(labels, more, parts[..parts.size - 1]) }
 }
 
-pub proof fn joined(font: Font, labels: [Text], first: [Op], second: [Op]) {
+pub proof fn concatenated(font: Font, labels: [Text], first: [Op], second: [Op]) {
   claim marks(labels, first + second) == marks(labels, first) + marks(labels, second)
   claim if pen_after(font, second) is not none {
     pen_after(font, first + second) == pen_after(font, second)
   }
 
-  claim if ties_hold(font, first) and ties_hold(font, second) { ties_hold(font, first + second) }
+  claim if keeps_tie_and_dash_rules(font, first) and keeps_tie_and_dash_rules(font, second) {
+    keeps_tie_and_dash_rules(font, first + second)
+  }
 
-  if second.size > 0 { joined(font, labels, first, second[..second.size - 1]) }
+  if second.size > 0 { concatenated(font, labels, first, second[..second.size - 1]) }
 }
 
-// No letter or cue is lost or added, and text with no soft hyphen gains no hyphen.
+// No letter or cue is lost or added, and text with no soft hyphen gains no hyphen. No other proof
+// needs this. It's here to show that `reads_as` means what README.md promises, so it would stop
+// holding if that were loosened.
 pub proof fn only_hyphens_differ(shown: [Mark], text: [Mark]) {
   require reads_as(shown, text)
   decreases text.size
@@ -392,11 +396,11 @@ pub proof fn after_line(font: Font, ops: [Op], line: [Op]) {
   if line.size > 0 { after_line(font, ops, line[..line.size - 1]) }
 }
 
-pub proof fn ties_hold_up_to(font: Font, ops: [Op], end: Int) {
-  require ties_hold(font, ops), 0 <= end <= ops.size
+pub proof fn tie_and_dash_rules_up_to(font: Font, ops: [Op], end: Int) {
+  require keeps_tie_and_dash_rules(font, ops), 0 <= end <= ops.size
   decreases ops.size
 
-  claim ties_hold(font, ops[..end])
+  claim keeps_tie_and_dash_rules(font, ops[..end])
 
-  if end < ops.size { ties_hold_up_to(font, ops[..ops.size - 1], end) }
+  if end < ops.size { tie_and_dash_rules_up_to(font, ops[..ops.size - 1], end) }
 }

@@ -170,18 +170,18 @@ fn random_name(edit rng: Rng) -> Phrase {
 }
 
 // A title or an option, which can have no tags but names.
-fn random_label(edit rng: Rng) -> Phrase {
-  var label = List<Token>()
+fn random_title_or_option(edit rng: Rng) -> Phrase {
+  var phrase = List<Token>()
   for word in 0..1 + rng.below(3) {
-    if word > 0 { label.push(:blank(" ")) }
+    if word > 0 { phrase.push(:blank(" ")) }
     for _ in 0..1 + rng.below(4) {
-      label.push(
+      phrase.push(
         if rng.below(6) == 0 { :name(rng.below(3)) } else { :letter(rng.below(alphabet.size)) }
       )
     }
   }
 
-  label
+  phrase
 }
 
 // A third of them have no soft hyphens of their own.
@@ -236,7 +236,7 @@ fn spelling(phrase: Phrase, is_script: Bool = true) -> Text {
 }
 
 fn Story.write_speaker(edit self, edit rng: Rng) {
-  var title = random_label(edit rng)
+  var title = random_title_or_option(edit rng)
   while @set(title, indent: 0).lines.size > 1 or not @set(title, indent: 0).too_wide.is_empty() {
     _ = title.pop()
   }
@@ -310,8 +310,8 @@ fn Story.write_scene(edit self, number: Int, edit rng: Rng) -> Scene {
     })
   }
 
-  labels = @options_that_fit(@titles.get(last_speech(steps).0) else [], edit rng)
-  played = if labels.is_empty() { steps } else { before_options(steps) }
+  options = @options_that_fit(@titles.get(last_speech(steps).0) else [], edit rng)
+  played = if options.is_empty() { steps } else { before_options(steps) }
   var scene = Scene {}, title = List<Int>(), next_title: Line? = List<Int>()
   var unread = List<Line>()
   for step in played {
@@ -324,23 +324,23 @@ fn Story.write_scene(edit self, number: Int, edit rng: Rng) -> Scene {
     unread = screenfuls[screenfuls.size - 1]
   }
 
-  if not labels.is_empty() {
+  if not options.is_empty() {
     // Options share a stop with the end of their question, if they fit below it.
-    lines = unread + labels.flat_map(label => @option_lines(label))
+    lines = unread + options.flat_map(phrase => @option_lines(phrase))
     is_shared = next_title is none and not unread.is_empty() and @fits(title, lines)
     scene.stops += Int(not is_shared)
     @change_title(edit title, next_title, edit scene.expected)
   }
 
-  for label in labels {
+  for phrase in options {
     target = random_target(@scenes.size, edit rng)
-    @source.add("@option {name_of(target)} {spelling(label)}\n")
-    first_line = @ink_of(@set(label, indent: 8).lines.first() else [], indent: 8)
+    @source.add("@option {name_of(target)} {spelling(phrase)}\n")
+    first_line = @ink_of(@set(phrase, indent: 8).lines.first() else [], indent: 8)
     scene.options.push(Option { first_line, target })
-    @expect_phrase(label, 8, edit scene.expected)
+    @expect_phrase(phrase, 8, edit scene.expected)
   }
 
-  if labels.is_empty() and rng.below(4) > 0 {
+  if options.is_empty() and rng.below(4) > 0 {
     scene.goto = random_target(number, edit rng)
     @source.add("@goto {name_of(scene.goto)}\n")
   }
@@ -358,20 +358,20 @@ pub fn name_of(target: Int?) -> Text {
 }
 
 fn Story.options_that_fit(self, title: Line, edit rng: Rng) -> List<Phrase> {
-  var labels = List<Phrase>(), lines = List<Line>()
+  var options = List<Phrase>(), lines = List<Line>()
   for _ in 0..rng.below(2) * (1 + rng.below(5)) {
-    label = random_label(edit rng)
-    if not @fits(title, lines + @option_lines(label)) { continue }
-    lines.append(@option_lines(label))
-    labels.push(label)
+    phrase = random_title_or_option(edit rng)
+    if not @fits(title, lines + @option_lines(phrase)) { continue }
+    lines.append(@option_lines(phrase))
+    options.push(phrase)
   }
 
-  labels
+  options
 }
 
 // An option with no letters still has a line.
-fn Story.option_lines(self, label: Phrase) -> List<Line> {
-  lines = @set(label, indent: 8).lines
+fn Story.option_lines(self, phrase: Phrase) -> List<Line> {
+  lines = @set(phrase, indent: 8).lines
   if lines.is_empty() { [List<Int>()] } else { lines }
 }
 
