@@ -1,6 +1,7 @@
 // A script, as the writer gave it: the cast, and scenes made of pages. README.md has the format.
 
 import ./markup { Piece }
+import ./speech { Speech }
 import ./text_file { lines_of }
 
 // The pitch of a speaker's blips, in hertz.
@@ -85,6 +86,7 @@ pub fn Script.parse(source: Str) -> Script fails ScriptError {
     reader.read(line.trim()) catch problem { fail ScriptError { line: index + 1, problem } }
   }
 
+  reader.end_scene()
   for scene in reader.scenes { reader.check_links(scene.ending) }
   Script {
     cast: take reader.cast,
@@ -102,10 +104,8 @@ type Reader {
   scene_numbers: Map<Text, Size> = Map(),
   speaker_numbers: Map<Text, Size> = Map(),
   line: Int = 0,
-  turn: Turn? = none,
-  starts_turn: Bool = true,  // Whether the next page is the first since a @scene, @say or @narrate.
+  speech: Speech = Speech.new(),
   is_in_page: Bool = false,
-  speech_start: Size = 0,  // The scene's first page since anyone else had a turn.
 }
 
 fn Reader.check_links(self, ending: Ending) fails ScriptError {
@@ -143,8 +143,7 @@ fn Reader.read_text(edit self, line: Str) fails ScriptProblem {
 
   edit scene = @open_scene()
   if not @is_in_page {
-    scene.pages.push(Page { turn: @turn, starts_turn: @starts_turn, pieces: [] })
-    @starts_turn = false
+    @speech.start_page(edit scene.pages)
     @is_in_page = true
   }
 
@@ -192,10 +191,10 @@ fn Reader.read_scene(edit self, arguments: Str) fails ScriptProblem {
   scene = parse_scene(arguments, @line) else fail :usage("@scene NAME [frames N] [pages N]")
   if scene.name == end_target or @scene_numbers.has(scene.name) { fail :name_taken(scene.name) }
 
+  @end_scene()
   @scene_numbers[scene.name] = @scenes.size
   @scenes.push(scene)
-  @speech_start = 0
-  @start_turn(none)
+  @speech = Speech.new()
 }
 
 fn parse_scene(arguments: Str, line: Int) -> Scene? {
@@ -220,10 +219,8 @@ fn Reader.say(edit self, id: Str, mood: Str) fails ScriptProblem {
 }
 
 fn Reader.start_turn(edit self, take turn: Turn?) fails ScriptProblem {
-  pages = @open_scene().pages.size
-  if turn?.speaker != @turn?.speaker { @speech_start = pages }
-  @turn = turn
-  @starts_turn = true
+  next_page = @open_scene().pages.size
+  @speech.start_turn(turn, next_page)
 }
 
 fn Reader.read_option(edit self, arguments: Str) fails ScriptProblem {
@@ -237,45 +234,22 @@ fn Reader.read_option(edit self, arguments: Str) fails ScriptProblem {
   }
 
   edit scene = @scenes.last() else fail :outside_scene
-  if edit scene.ending is :choice(options) {
-    options.push(option)
-    return
+  match edit scene.ending {
+    :stop => scene.ending = :choice([option])
+    :choice(options) => options.push(option)
+    :goto(_) => fail :after_ending
   }
-
-  if scene.ending is :goto(_) { fail :after_ending }
-
-  // The options go below the last page. If whoever offers them has said nothing, it's an empty one.
-  if @starts_turn {
-    scene.pages.push(Page { turn: @turn, starts_turn: true, pieces: [] })
-  }
-
-  if find_question(scene.pages[@speech_start..]) is some(question) {
-    scene.join_pages(@speech_start + question, @line)
-  }
-
-  scene.ending = :choice([option])
 }
 
-// Returns which of one speaker's pages asks the question, if nothing after it takes any room.
-// That's their last with letters. If none has any, the game may be giving the question as a name.
-fn find_question(pages: [Page]) -> Size? {
-  question = try (pages.find_last_where(page => page.pieces.any(piece => piece.has_letters()))
-    else pages.find_where(page => page.pieces.any(piece => piece.item is :name(_))))
+// Finishes the last scene, once all of its lines have been read.
+fn Reader.end_scene(edit self) {
+  claim if (old self).is_sound() {
+    is_index(@scene_numbers, @scenes) and every scene in @scenes { scene.is_complete() }
+  }
 
-  later = pages[question + 1..]
-  if later.any(page => page.pieces.any(piece => piece.may_take_room())) { none } else { question }
-}
-
-// Adds the pages after `first` to its end, so that they don't empty the window. A turn among them
-// only sets the mood.
-fn Scene.join_pages(edit self, first: Size, line: Int) {
-  for page in take @pages.split_off(first + 1) {
-    edit pieces = @pages[first].pieces
-    if page.starts_turn and page.turn is some(turn) {
-      pieces.push(Piece { line, item: :mood(turn.mood) })
-    }
-
-    pieces.append(take page.pieces)
+  edit scene = @scenes.last() else return
+  if scene.ending is :choice(options) {
+    @speech.lead_into_options(edit scene.pages, options[0].link.line)
   }
 }
 
@@ -331,8 +305,12 @@ pub spec fn Link.leads_within(self, numbers: Map<Text, Size>) -> Bool {
   @target == end_target or numbers.has(@target)
 }
 
+// Each scene is complete, except that the last one's options may still need their page.
 spec fn Reader.is_sound(self) -> Bool {
   is_index(@scene_numbers, @scenes)
-    and (every scene in @scenes { scene.is_complete() })
-    and if @scenes.last() is some(scene) { @starts_turn or not scene.pages.is_empty() }
+    and (every number in 0..@scenes.size - 1 { @scenes[number].is_complete() })
+    and if @scenes.last() is some(scene) {
+      (if scene.pages.first() is some(page) { page.starts_turn } else { not @speech.turn_has_page })
+        and if scene.ending is :choice(options) { not options.is_empty() }
+    }
 }
