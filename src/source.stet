@@ -3,40 +3,45 @@
 
 import ./layout { is_tape_of }
 import ./markup { Piece, has_name }
-import ./script { Scene, Script }
+import ./script { Scene, Script, Speaker }
 import ./tape { LayoutError, Tape }
 
 pub type Source {
   pub readonly script: Script,
   pub readonly names: Map<Text, Text>,
-  speakers_using: Uses,  // In their titles.
-  scenes_using: Uses,    // In their pages or options.
+  title_names: Set<Text>,  // Those that any speaker's title uses.
+  scenes_using: Uses,      // In their pages or options.
 }
-  claim every id: Text { @speakers_using.has(id) or not @script.has_name_in_title(id) }
+  claim every id: Text { @title_names.has(id) or not @script.has_name_in_title(id) }
   claim every number, scene in @script.scenes {
     every id: Text { lists(@scenes_using, id, number) or not scene.has_name(id) }
   }
 
-// For each name, the numbers of the speakers or the scenes that use it.
+// For each name, the numbers of the scenes that use it.
 type Uses = Map<Text, List<Size>>
 
 pub fn Source.new(take script: Script, take names: Map<Text, Text>) -> Source {
   claim identical(result.script, script) and identical(result.names, names)
 
-  var speakers_using = Uses(), scenes_using = Uses()
-  for number, speaker in script.cast {
-    invariant every done in 0..number {
-      every id: Text {
-        lists(speakers_using, id, done) or not has_name(script.cast[done].title, id)
-      }
-    }
+  var scenes_using = Uses()
+  for number, scene in script.scenes { note_scene(edit scenes_using, scene, number) }
+  title_names = names_in_titles(script.cast)
+  Source { script, names, title_names, scenes_using }
+}
 
-    note_uses(edit speakers_using, speaker.title, number)
+fn names_in_titles(cast: [Speaker]) -> Set<Text> {
+  claim every speaker in cast {
+    every id: Text { result.has(id) or not has_name(speaker.title, id) }
   }
 
-  for number, scene in script.scenes { note_scene(edit scenes_using, scene, number) }
+  var ids = Set<Text>()
+  for speaker in cast {
+    for piece in speaker.title {
+      if piece.item is :name(id) { ids.add(id) }
+    }
+  }
 
-  Source { script, names, speakers_using, scenes_using }
+  ids
 }
 
 fn note_scene(edit users: Uses, scene: Scene, number: Size) {
@@ -97,7 +102,7 @@ pub fn Source.set_names(edit self, changes: Map<Text, Text>, edit tape: Tape) fa
 
     invariant every other, _ in replaced { not _rest.has(other) }
 
-    is_used = @speakers_using.has(id) or @scenes_using.has(id)
+    is_used = @title_names.has(id) or @scenes_using.has(id)
     if is_used and @names[id] != text { replaced[id] = replace(edit @names[id], text) }
   }
 
@@ -126,7 +131,7 @@ fn Source.update(self, edit tape: Tape, before: ProofOnly<Map<Text, Text>>, chan
   claim if succeeds { is_tape_of(tape, @script, @names) } else { identical(tape, old tape) }
   claim identical(tape.font, old tape.font) and tape.window == old tape.window
 
-  if changed.any(id => @speakers_using.has(id)) {
+  if changed.any(id => @title_names.has(id)) {
     tape = layout.lay_out(@script, tape.font, tape.window, @names)
     return
   }
