@@ -1,5 +1,6 @@
 // Plays a tape, a frame at a time. Its state has a fixed size.
 
+import hint
 import ./actor { Actor }
 import ./canvas { Canvas, map_size, max_columns, max_rows, stamp_ink }
 import ./glyph { stamp_is_within, tile_size }
@@ -259,6 +260,9 @@ fn Player.draw(edit self, tape: Tape, letter: Letter) -> Bool {
   } else {
     identical(@canvas, old @canvas)
   }
+
+  // Inlined, this makes a frame that draws nothing a third slower.
+  hint.no_inline()
 
   proof rules_at(tape.font, tape.window, @track.ops, @at)
   proof stamp_is_within(
