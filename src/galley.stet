@@ -27,7 +27,8 @@ pub fn Galley.new(font: Font, width: LineWidth, delivery: Delivery) -> Galley {
   Galley { ruler: Ruler { width, gap: font.gap, space: font.space }, delivery }
 }
 
-// Goes to the line that a word's first letter is on.
+// Goes to the line of a word's first letter before any of its tags are added, so that a cue at the
+// start of a word waits for any scrolling that the word needs.
 pub fn Galley.begin_word(edit self, font: Font, first: Spot) {
   proved require @is_sound(font)
 

@@ -265,6 +265,9 @@ fn Player.draw(edit self, tape: Tape, letter: Letter) -> Bool {
   hint.no_inline()
 
   proof rules_at(tape.font, tape.window, @track.ops, @at)
+
+  // A hyphen keeps a letter's rules. Without this step, `audit.time_left` isn't proved to end.
+  prove picture.may_follow(tape.font, tape.window, @track.ops[..@at], :letter(letter))
   proof stamp_is_within(
     tape.font.glyphs[letter.glyph],
     tape.font.tile_rows(),

@@ -56,14 +56,14 @@ pub fn Typesetter.set(edit self, pieces: [Piece], width: LineWidth, delivery: De
       }
       :cue(id) => {
         label = @add_label(id)
-        @word.add_tag(:cue(label))
+        @word.add_tag(@font, :cue(label))
         galley.text = proof_only(galley.text + [:cue(id)])
       }
       :mood(id) => {
         label = @add_label(id)
-        @word.add_tag(:mood(label))
+        @word.add_tag(@font, :mood(label))
       }
-      :pause(length) => if length > 0 { @word.add_tag(:pause(length)) }
+      :pause(length) => if length > 0 { @word.add_tag(@font, :pause(length)) }
       :speed(length) => galley.delivery.frames = length
       :line_break => {
         @end_group(edit galley)
@@ -124,18 +124,21 @@ fn Typesetter.end_group(edit self, edit galley: Galley) {
   claim @has_text_of(galley) and galley.text == old galley.text + [:blank]
 
   prove wording.span(@font, last_word(galley.text)) == wrap.span(@word.widths, @font.gap)
+  prove last_word(galley.text).any(mark => wording.is_joint(mark)) == @word.has_joint()
   if @word.has_joint() and not galley.ruler.holds(@word.widths) {
     @break_group(edit galley)
   } else {
     @end_word(edit galley)
   }
 
+  spec group = wording.of_group(@font, last_word(galley.text), galley.ruler.width)
+  prove galley.has_added(old galley, @labels, group)
   proof wording.go_on(
     [],
     marks(@labels, old galley.paragraph.ops),
     marks(@labels, galley.paragraph.ops),
     whole_groups(@font, galley.text, galley.ruler.width),
-    wording.of_group(@font, last_word(galley.text), galley.ruler.width),
+    group,
   )
   galley.text = proof_only(galley.text + [:blank])
 }
@@ -169,18 +172,7 @@ fn Typesetter.break_group(edit self, edit galley: Galley) {
       whole_words(@font, unjoined(of_parts(@labels, group.parts[..at])), galley.ruler.width),
     )
 
-    spec done = unjoined(of_parts(@labels, group.parts[..at]))
-    prove wording.span(@font, last_word(done)) == wrap.span(@word.widths, @font.gap)
-    prove if part.is_joint() {
-      unjoined(of_parts(@labels, group.parts[..at + 1])) == done + [:blank]
-    }
-
-    // Only an unbreakable space ends a word. Saying so shortens the prover's search.
-    spec width = galley.ruler.width
-    spec word = tied(last_word(done), wording.span(@font, last_word(done)) <= width)
-    prove whole_words(@font, unjoined(of_parts(@labels, group.parts[..at + 1])), width)
-      == whole_words(@font, done, width) + if part.is_joint() { word } else { [] }
-
+    proof wording.unjoined_up_to(@font, @labels, group.parts, at, galley.ruler.width)
     match part {
       :soft_hyphen(hyphen) => @word.add_soft_hyphen(@font, hyphen)
       :letter(letter) => {
@@ -191,7 +183,7 @@ fn Typesetter.break_group(edit self, edit galley: Galley) {
           @word.add_letter(@font, char, letter, group.line)
         }
       }
-      :tag(tag) => @word.add_tag(tag)
+      :tag(tag) => @word.add_tag(@font, tag)
     }
   }
 
@@ -218,13 +210,10 @@ fn Typesetter.end_word(edit self, edit galley: Galley) {
   @word.clear()
 }
 
-// Gives the galley a word that has been placed. A tag goes on the same line as the next letter or
-// hyphen that shows, so a cue at the start of a word waits for any scrolling that the word needs.
+// Gives the galley each part of a word that has been placed.
 fn Typesetter.set_word(self, edit galley: Galley) {
-  proved require galley.is_sound(@font), @has_labels_of(galley), @is_ready_for(0, galley)
-  proved require if @word.has_letters() {
-    galley.ruler.allows(0, @word.widths, @word.hyphens, @word.spots)
-  }
+  proved require galley.is_sound(@font), @has_labels_of(galley)
+  proved require @word.is_placed(galley.ruler), @is_ready_for(0, galley)
 
   spec fits = wrap.span(@word.widths, @font.gap) <= old galley.ruler.width
 
@@ -241,21 +230,45 @@ fn Typesetter.set_word(self, edit galley: Galley) {
     )
     invariant placed == letter_count(@word.parts[..at]) and @is_ready_for(at, galley)
 
-    match part {
-      :soft_hyphen(hyphen) => match @word.break_at_hyphen(at, placed) {
-        some(:hyphen) => galley.end_line_with_hyphen(@font, hyphen)
-        some(:dash) => galley.end_line_keeping_tags(@font)
-        else => {}
-      }
-      :letter(letter) => {
-        spec is_tied = fits and placed > 0
-        x = @word.spots[placed].x
-        galley.add_letter(@font, Letter { ..letter, x, is_tied: proof_only(is_tied) })
-        placed += 1
-        if @word.break_before(placed) == :cut { galley.end_line_keeping_tags(@font) }
-      }
-      :tag(tag) => galley.add_tag(@font, tag, is_loose: not @word.has_letters())
+    proof wording.tied_up_to(@labels, @word.parts, at, fits)
+    @set_part(at, placed, edit galley)
+    if part is :letter(_) { placed += 1 }
+  }
+}
+
+// Gives the galley the part at `at`, which has `placed` letters before it. A tag goes on the same
+// line as the next letter or hyphen that shows, so a cut comes straight after its line's last
+// letter.
+fn Typesetter.set_part(self, at: Size, placed: Size, edit galley: Galley) {
+  proved require at < @word.parts.size, placed == letter_count(@word.parts[..at])
+  proved require galley.is_sound(@font), @has_labels_of(galley)
+  proved require @word.is_placed(galley.ruler), @is_ready_for(at, galley)
+
+  spec fits = wrap.span(@word.widths, @font.gap) <= old galley.ruler.width
+  spec text = wording.tie(wording.of_part(@labels, @word.parts[at]), fits, placed > 0)
+
+  claim galley.ruler == old galley.ruler and galley.is_sound(@font) and @has_labels_of(galley)
+  claim @is_ready_for(at + 1, galley)
+  claim galley.has_added(old galley, @labels, text) by {
+    prove reads_as(text, text)
+    prove marks(@labels, galley.paragraph.ops) == marks(@labels, old galley.paragraph.ops) + text
+      or (galley.paragraph.ops == old galley.paragraph.ops and reads_as([], text))
+  }
+
+  proof word.sound_at(@word, @font, at)
+  match @word.parts[at] {
+    :letter(letter) => {
+      spec is_tied = fits and placed > 0
+      x = @word.spots[placed].x
+      galley.add_letter(@font, Letter { ..letter, x, is_tied: proof_only(is_tied) })
+      if @word.break_before(placed + 1) == :cut { galley.end_line_keeping_tags(@font) }
     }
+    :soft_hyphen(hyphen) => match @word.break_at_hyphen(at, placed) {
+      some(:hyphen) => galley.end_line_with_hyphen(@font, hyphen)
+      some(:dash) => galley.end_line_keeping_tags(@font)
+      some(:wrap | :cut) | none => {}
+    }
+    :tag(tag) => galley.add_tag(@font, tag, is_loose: not @word.has_letters())
   }
 }
 
@@ -276,11 +289,14 @@ spec fn Typesetter.has_text_of(self, galley: Galley) -> Bool {
 
 spec fn Typesetter.has_word(self, word: [Mark]) -> Bool {
   of_parts(@labels, @word.parts) == word
+    and @word.widths.size == wording.letter_count(word)
     and @word.widths.sum() == word.sum(mark => wording.width_of(@font, mark))
 }
 
 // The galley has had the word's parts before `at`, and its pen is where the rest need it.
 spec fn Typesetter.is_ready_for(self, at: Int, galley: Galley) -> Bool {
+  opaque
+
   if not (0 <= at <= @word.parts.size) { return false }
   if @word.widths.is_empty() { return true }
 

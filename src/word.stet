@@ -29,9 +29,9 @@ pub fn Word.new() -> Word { Word {} }
 
 // A call for each letter would add a tenth to the layout's time.
 pub inline fn Word.add_letter(edit self, font: Font, char: Char, letter: Letter, line: Int) {
-  proved require letter.glyph < font.glyphs.size, letter.row == 0
+  proved require @is_sound(font), letter.glyph < font.glyphs.size, letter.row == 0
 
-  claim @parts == old @parts + [:letter(letter)]
+  claim @is_sound(font) and @parts == old @parts + [:letter(letter)]
   claim @widths == old @widths + [font.glyphs[letter.glyph].width]
 
   @line = line
@@ -43,9 +43,9 @@ pub inline fn Word.add_letter(edit self, font: Font, char: Char, letter: Letter,
 
 // Of several between the same two letters, only the last can show.
 pub fn Word.add_soft_hyphen(edit self, font: Font, hyphen: Letter) {
-  proved require hyphen.glyph < font.glyphs.size, hyphen.row == 0
+  proved require @is_sound(font), hyphen.glyph < font.glyphs.size, hyphen.row == 0
 
-  claim @parts == old @parts + [:soft_hyphen(hyphen)] and @widths == old @widths
+  claim @is_sound(font) and @parts == old @parts + [:soft_hyphen(hyphen)] and @widths == old @widths
 
   next_letter = @widths.size
   is_after_dash = @last_glyph is some(glyph) and font.is_dash(glyph)
@@ -58,7 +58,13 @@ pub fn Word.add_soft_hyphen(edit self, font: Font, hyphen: Letter) {
   @parts.push(:soft_hyphen(hyphen))
 }
 
-pub fn Word.add_tag(edit self, tag: Tag) { @parts.push(:tag(tag)) }
+pub fn Word.add_tag(edit self, font: Font, tag: Tag) {
+  proved require @is_sound(font)
+
+  claim @is_sound(font)
+
+  @parts.push(:tag(tag))
+}
 
 pub fn Word.has_letters(self) -> Bool { not @widths.is_empty() }
 
@@ -96,6 +102,10 @@ pub fn Word.clear(edit self) {
 // Whether it's an unbreakable space.
 pub fn Part.is_joint(self) -> Bool { self is :letter(letter) and letter.glyph == space_glyph }
 
+pub spec fn Word.is_placed(self, ruler: Ruler) -> Bool {
+  @widths.is_empty() or ruler.allows(0, @widths, @hyphens, @spots)
+}
+
 // The line before this letter ends among the parts before `at`. One that ends at a soft hyphen
 // stays open until then, for any tags that come first.
 pub spec fn Word.has_broken_before(self, letter: Int, at: Int) -> Bool {
@@ -106,7 +116,9 @@ pub spec fn Word.has_broken_before(self, letter: Int, at: Int) -> Bool {
 
 // Its other fields agree with its parts.
 pub spec fn Word.is_sound(self, font: Font) -> Bool {
-  @has_widths_of_letters(font)
+  @widths.size == letter_count(@parts)
+    and @spots.size <= @widths.size
+    and @has_widths_of_letters(font)
     and @locates_hyphens(font)
     and @last_glyph == last_glyph(@parts)
     and every part in @parts {
@@ -117,7 +129,9 @@ pub spec fn Word.is_sound(self, font: Font) -> Bool {
 }
 
 spec fn Word.has_widths_of_letters(self, font: Font) -> Bool {
-  @widths.size == letter_count(@parts) and every at, part in @parts {
+  opaque
+
+  every at, part in @parts {
     if part is :letter(letter) {
       @widths.get(letter_count(@parts[..at])) == font.glyphs.get(letter.glyph)?.width
     }
@@ -126,6 +140,8 @@ spec fn Word.has_widths_of_letters(self, font: Font) -> Bool {
 
 // Each of `hyphens` is a soft hyphen in `parts`, which comes just before its letter.
 spec fn Word.locates_hyphens(self, font: Font) -> Bool {
+  opaque
+
   every next_letter, entry in @hyphens {
     if entry is some(hyphen) {
       @parts.get(hyphen.at) is some(:soft_hyphen(letter))
@@ -154,5 +170,33 @@ pub spec fn letter_count(parts: [Part]) -> Int { parts.count(part => part is :le
 pub spec fn are_parts_labeled(parts: [Part], labels: Int) -> Bool {
   every part in parts {
     if part is :tag(:cue(label) | :mood(label)) { label < labels }
+  }
+}
+
+// What follows for one of a word's parts.
+pub proof fn sound_at(word: Word, font: Font, at: Int) {
+  require word.is_sound(font), 0 <= at < word.parts.size
+
+  spec part = word.parts[at]
+  spec placed = letter_count(word.parts[..at])
+  spec is_after_dash = ends_in_dash(font, word.parts[..at])
+
+  claim letter_count(word.parts[..at + 1]) == placed + Int(part is :letter(_))
+  claim if part is :letter(letter) { word.widths.get(placed) == font.glyphs[letter.glyph].width }
+  claim ends_in_dash(font, word.parts[..at + 1])
+    == if part is :letter(letter) { font.draws_dash(letter.glyph) } else { is_after_dash }
+
+  claim if word.hyphens.get(placed + 1) is some(some(later)) { at < later.at }
+  claim if word.hyphens.get(placed) is some(some(hyphen)) and part is :letter(_) {
+    hyphen.at < at
+  } by {
+    prove if word.hyphens.get(placed) is some(some(next)) and at < next.at {
+      letter_count(word.parts[..at + 1]) <= letter_count(word.parts[..next.at])
+    }
+  }
+
+  claim if word.hyphens.get(placed) is some(some(hyphen)) and hyphen.at == at {
+    part is :soft_hyphen(letter)
+      and hyphen.width == if is_after_dash { none } else { font.glyphs[letter.glyph].width }
   }
 }

@@ -185,12 +185,16 @@ pub spec fn marks(labels: [Text], ops: [Op]) -> [Mark] {
 
 // The letters, soft hyphens and cues among a word's parts.
 pub spec fn of_parts(labels: [Text], parts: [Part]) -> [Mark] {
-  claim letter_count(result) == parts.count(part => part is :letter(_))
+  claim letter_count(result) == word.letter_count(parts)
   claim result.any(mark => is_joint(mark))
     == parts.any(part => part is :letter(letter) and letter.glyph == space_glyph)
 
   part = parts.last() else return []
-  of_parts(labels, parts[..parts.size - 1]) + match part {
+  of_parts(labels, parts[..parts.size - 1]) + of_part(labels, part)
+}
+
+pub spec fn of_part(labels: [Text], part: Part) -> [Mark] {
+  match part {
     :letter(letter) => [:letter(letter.glyph, letter.is_tied)]
     :soft_hyphen(hyphen) => [:hyphen(hyphen.glyph)]
     :tag(:cue(label)) => if label < labels.size { [:cue(labels[label])] } else { [] }
@@ -322,6 +326,35 @@ pub proof fn more_labels_in_word(labels: [Text], more: [Text], parts: [Part]) {
   }
 
   if parts.size > 0 { more_labels_in_word(labels, more, parts[..parts.size - 1]) }
+}
+
+pub proof fn tied_up_to(labels: [Text], parts: [Part], at: Int, fits: Bool) {
+  require 0 <= at < parts.size
+
+  claim tied(of_parts(labels, parts[..at + 1]), fits)
+    == tied(of_parts(labels, parts[..at]), fits)
+      + tie(of_part(labels, parts[at]), fits, word.letter_count(parts[..at]) > 0)
+}
+
+// Among joined words, only an unbreakable space ends one.
+pub proof fn unjoined_up_to(font: Font, labels: [Text], parts: [Part], at: Int, width: Int) {
+  require 0 <= at < parts.size
+
+  spec before = unjoined(of_parts(labels, parts[..at]))
+  spec after = unjoined(of_parts(labels, parts[..at + 1]))
+  spec last = last_word(before)
+
+  claim if parts[at].is_joint() {
+    last_word(after) == []
+      and whole_words(font, after, width)
+        == whole_words(font, before, width) + tied(last, span(font, last) <= width)
+  } else {
+    last_word(after) == last + of_part(labels, parts[at])
+      and whole_words(font, after, width) == whole_words(font, before, width)
+  }
+
+  prove after
+    == before + if parts[at].is_joint() { [Mark.blank] } else { of_part(labels, parts[at]) }
 }
 
 pub proof fn concatenated(font: Font, labels: [Text], first: [Op], second: [Op]) {
