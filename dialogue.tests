@@ -1,26 +1,5 @@
-import ./src/helpers { block_font, block_letter }
-import ./tests/helpers as played { film, pocket_unit }
-
-// A line holds six ordinary letters.
-const small = Window { columns: 3, lines: 2 }
-
-fn playing(scene: Str, window: Window = small) -> Unit {
-  source = "@cast al 400 al\n@cast sign silent\n@scene first\n{scene}"
-  var unit = Unit.new(Script.parse(source), block_font(), window)
-  unit.start("first")
-  unit
-}
-
-// Runs some frames, and gives each a letter: the first of its status, or u if it uploads a tile.
-fn run(edit unit: Unit, frames: Int, buttons: Buttons = Buttons {}) -> Text {
-  var out = ""
-  for _ in 0..frames {
-    unit.step(buttons)
-    shown = unit.frame()
-    out.add(shown.cue else if shown.uploads.is_empty() { shown.status.name[..1] } else { "u" })
-  }
-
-  out
+import ./tests/helpers {
+  block_font, block_letter, film, length_of, playing, pocket_unit, run, small, two_lines,
 }
 
 test "a unit is idle until it's given a scene that it has" {
@@ -35,7 +14,7 @@ test "letters come at their speed, and pauses and cues in their places" {
 }
 
 test "the window sets a letter's usual speed, and a pause can be a single frame" {
-  var unit = playing("ab[pause 1]c", Window { ..small, letter_frames: 3 })
+  var unit = playing("ab[pause 1]c", Window { ..two_lines, letter_frames: 3 })
   expect run(edit unit, 11) == "tuttutttutp"
 }
 
@@ -49,7 +28,7 @@ test "a narrow letter shares a tile, and a wide one is split between two" {
 }
 
 test "a page waits for a new press, and then scrolls and recycles its tiles" {
-  var unit = playing("[speed 0]aaaaaa bbbbbb cccccc", Window { ..small, tiles: 6, uploads: 3 })
+  var unit = playing("[speed 0]aaaaaa bbbbbb cccccc", Window { ..two_lines, tiles: 6, uploads: 3 })
   expect run(edit unit, 6, Buttons { confirm: true }) == "tuuppp"
   expect run(edit unit, 1) + run(edit unit, 1, Buttons { confirm: true }) == "ps"
   for scroll in [2, 4, 6] {
@@ -136,23 +115,23 @@ test "the cursor moves once for each press, wraps around, and leads to its optio
 test "starting a scene forgets the cursor, and a button that's still down isn't a new press" {
   var unit = playing(fork)
   expect run(edit unit, 3) + run(edit unit, 1, Buttons { down: true }) == "tucc"
-  unit.start("first")
+  unit.start("s")
   expect run(edit unit, 4, Buttons { down: true, confirm: true }) == "tucc"
   expect unit.frame().cursor_row is none
 }
 
 test "a scene that goes to itself takes a frame each time" {
-  var empty = playing("@goto first"), ringing = playing("[cue !]\n@goto first")
+  var empty = playing("@goto s"), ringing = playing("[cue !]\n@goto s")
   expect run(edit empty, 6, Buttons { skip: true }) == "tttttt"
   expect run(edit ringing, 6, Buttons { skip: true }) == "t!tt!t"
   for unit in [empty, ringing] {
     expect unit.warnings().map(warning => "{warning}")
-      == ["line 3: scene `first` is in a loop of @gotos that never ends"]
+      == ["line 3: scene `s` is in a loop of @gotos that never ends"]
   }
 }
 
 test "starting `end` closes the window, even in a loop of gotos" {
-  var unit = playing("@say al\na\n@goto first")
+  var unit = playing("@say al\na\n@goto s")
   expect run(edit unit, 3) == "tup"
   unit.start("end")
   expect run(edit unit, 2) == "dd"
@@ -165,7 +144,7 @@ test "a scene can be started in the middle of a scroll" {
   while unit.frame().status != :scrolling { unit.step(Buttons { skip: true }) }
   unit.step()
   expect unit.frame().scroll == 2
-  unit.start("first")
+  unit.start("s")
   unit.step()
   shown = unit.frame()
   expect shown.scroll == 0 and shown.uploads.is_empty() and shown.map_row(2) == [0, 0, 0]
@@ -252,19 +231,13 @@ test "the portrait blinks while it waits" {
   expect blinking == [144, 145, 146, 147, 148, 149]
 }
 
-fn length_of(scene: Str) -> (Int, Int) {
-  length = playing(scene).measure("first")
-  (length.frames, length.pages)
-}
-
-// A page takes a frame to open and one to turn, and a scroll takes four.
-test length_of {
-  ""                   => (0, 0)
-  "abc"                => (8, 1)
-  "abc[pause 65535]"   => (65543, 1)
-  "aaaa bbbb cccc"     => (31, 2)
-  "a\n@goto first"     => (4, 1)
-  "a\n@option first b" => (4, 1)
+test "a page takes a frame to open and one to turn, and a scroll takes four" {
+  expect length_of(playing("")) == (0, 0)
+  expect length_of(playing("abc")) == (8, 1)
+  expect length_of(playing("abc[pause 65535]")) == (65543, 1)
+  expect length_of(playing("aaaa bbbb cccc")) == (31, 2)
+  expect length_of(playing("a\n@goto s")) == (4, 1)
+  expect length_of(playing("a\n@option s b")) == (4, 1)
 }
 
 fn warnings_of(scene: Str, limits: Limits = Limits {}) -> List<Text> {
@@ -274,15 +247,14 @@ fn warnings_of(scene: Str, limits: Limits = Limits {}) -> List<Text> {
 test "a scene may reach its limits, but not pass them" {
   expect warnings_of("abc", Limits { frames: 8, pages: 1 }).is_empty()
   expect warnings_of("abc", Limits { frames: 7, pages: 0 }) == [
-    "line 3: scene `first` takes 8 frames, and its limit is 7",
-    "line 3: scene `first` takes 1 page, and its limit is 0",
+    "line 3: scene `s` takes 8 frames, and its limit is 7",
+    "line 3: scene `s` takes 1 page, and its limit is 0",
   ]
 }
 
 test "by default a scene may have 8 pages" {
   expect warnings_of("a\n\n".repeat(8)).is_empty()
-  expect warnings_of("a\n\n".repeat(9))
-    == ["line 3: scene `first` takes 9 pages, and its limit is 8"]
+  expect warnings_of("a\n\n".repeat(9)) == ["line 3: scene `s` takes 9 pages, and its limit is 8"]
 }
 
 test "a script may start with a byte order mark" {
@@ -302,7 +274,7 @@ test "a chain of @gotos isn't added up" {
 
 test "a split word is reported at its line, in order with the other warnings" {
   expect warnings_of("a\nb abc[pause 1800]defg\n@option end abcde", Limits { pages: 9 }) == [
-    "line 3: scene `first` takes 1,834 frames, and its limit is 1,800",
+    "line 3: scene `s` takes 1,834 frames, and its limit is 1,800",
     "line 5: `abcdefg` is wider than a line, so it's split",
     "line 6: `abcde` is wider than a line, so it's split",
   ]
@@ -342,12 +314,9 @@ test "the pocket font sets accented text in the default window" {
   expect unit.warnings().is_empty() and unit.measure("a").pages == 1
 }
 
-// Four lines of six ordinary letters, or four in an option.
-const tall = Window { columns: 3, lines: 4 }
-
 fn unit_of(scene: Str) -> Unit {
   names = Map<Text, Text>.of_pairs([("n", "aaaa\u{a0}bbbb")])
-  Unit.new(Script.parse("@scene first\n{scene}"), block_font(), tall, names)
+  Unit.new(Script.parse("@scene s\n{scene}"), block_font(), small, names)
 }
 
 // Each letter's glyph, row and x.
@@ -404,10 +373,10 @@ test "a space that gives way plays as an ordinary one, at any pace" {
   text = each(`aaaa\ [cue x]bbbb`, `aaaa[cue x]\ bbbb`, `aaaa\ [cue x]\ [speed 5]bbbb`)
   buttons = each(Buttons {}, Buttons { hurry: true }, Buttons { skip: true })
   var unit = unit_of(text), plain = unit_of(text.replace("\\ ", " "))
-  expect unit.measure("first") == plain.measure("first")
+  expect unit.measure("s") == plain.measure("s")
 
-  unit.start("first")
-  plain.start("first")
+  unit.start("s")
+  plain.start("s")
   var maps_at_cues = List<List<u8>>()
   for _ in 0..40 {
     expect run(edit unit, 1, buttons) == run(edit plain, 1, buttons)

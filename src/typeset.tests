@@ -1,5 +1,5 @@
+import ../tests/helpers { block_font, block_letter }
 import ./galley { Line }
-import ./helpers { block_font, block_letter }
 import ./markup
 
 // Sets text on lines of 23 pixels, which hold six ordinary letters. The result has a | after each

@@ -1,7 +1,47 @@
-// A small font and window, whose text a test can read back from the frames, and recordings of
-// scenes in any font.
+// The fonts, windows and units that tests share, and the ways to play and read them.
 
 import dialogue { Buttons, Font, Frame, Script, Status, Tone, Unit, Window }
+
+// In the block font or the sheet's, a line holds six characters, and an option's line four.
+pub const small = Window { columns: 3, lines: 4, tiles: 32, uploads: 4 }
+pub const two_lines = Window { columns: 3, lines: 2 }
+
+// A font of solid blocks, in which a letter is 3 pixels wide, except that i is 1 and m is 7. With
+// the gap, most letters take half a tile.
+pub fn block_font() -> Font {
+  var font = Font.new(8, 1, 3)
+  for letter in "abcdefghijklmnopqrstuvwxyz!?[]".chars {
+    width = if letter == 'i' { 1 } else if letter == 'm' { 7 } else { 3 }
+    font.add(letter, width, List.filled(8, u16(0xffff) <<% (16 - width))) catch _ {
+      panic("the letters are all different")
+    }
+  }
+
+  font
+}
+
+// Returns the letter of block_font that has this position.
+pub fn block_letter(glyph: u32) -> Char { "_abcdefghijklmnopqrstuvwxyz!?[]".char_list()[glyph] }
+
+// Starts a scene in the block font. Its `@scene s` is line 3 of the script.
+pub fn playing(scene: Str, window: Window = two_lines) -> Unit {
+  source = "@cast al 400 al\n@cast sign silent\n@scene s\n{scene}"
+  var unit = Unit.new(Script.parse(source), block_font(), window)
+  unit.start("s")
+  unit
+}
+
+// Runs some frames, and gives each a letter: the first of its status, or u if it uploads a tile.
+pub fn run(edit unit: Unit, frames: Int, buttons: Buttons = Buttons {}) -> Text {
+  var out = ""
+  for _ in 0..frames {
+    unit.step(buttons)
+    shown = unit.frame()
+    out.add(shown.cue else if shown.uploads.is_empty() { shown.status.name[..1] } else { "u" })
+  }
+
+  out
+}
 
 // Each letter takes half a tile, and can be told by its top row.
 pub const sheet = """
@@ -11,9 +51,6 @@ pub const sheet = """
   ### ### ### ###
   ### ### ### ###
   """
-
-// A line holds six characters, and an option's line four.
-pub const small = Window { columns: 3, lines: 4, tiles: 32, uploads: 4 }
 
 // Takes a script with commas between its lines.
 pub fn unit_of(script: Str, names: List<(Text, Text)>, window: Window = small) -> Unit {

@@ -2,7 +2,7 @@
 
 import dialogue { Buttons, Frame, LayoutError, Limits, Screen, Unit, Window }
 import random { Rng }
-import ./helpers { ink_in }
+import ./helpers { ink_in, refusal }
 import ./model { Ink, Names, Option, Story, Transcript, name_of, random_changes, random_target }
 
 // It knows only what frames have told it, and its tile memory starts full of rubbish.
@@ -379,7 +379,7 @@ fn change_names(edit unit: Unit, edit names: Names, story: Story, edit rng: Rng)
   for id, text in changes { resulting[id] = text }
 
   new_unit = story.unit_with(resulting) catch LayoutError(reason) {
-    expect refusal(edit unit, changes) == reason
+    expect refusal(edit unit, changes.map((id, text) => (copy id, copy text))) == "{reason}"
     return
   }
 
@@ -389,11 +389,6 @@ fn change_names(edit unit: Unit, edit names: Names, story: Story, edit rng: Rng)
   // With no time allowed, the warnings give every scene's length.
   limits = Limits { frames: 0, pages: 0 }
   expect unit.warnings(limits) == new_unit.warnings(limits)
-}
-
-fn refusal(edit unit: Unit, changes: Names) -> LayoutError? {
-  unit.set_names(changes) catch reason { return reason }
-  none
 }
 
 test "a unit that comes to the model's names by way of others shows the model's lines" (seed: u64) {
