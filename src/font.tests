@@ -59,18 +59,21 @@ test "a letter that doesn't match its size is refused" {
   expect font.add('a', 16, [0xffff, 1]) succeeds
 }
 
+// It's the same with a gap or without, and whether or not the letter has ink.
 fn tiles_per_letter(width: Width, height: Height) -> Int {
-  var font = Font.new(height, 1, 16)
-  font.add('a', width, List.filled(height, u16(0x8000)))
+  var font = Font.new(height, each(0, 1), 16)
+  font.add('a', width, List.filled(height, u16(each(0, 0x8000))))
   font.tiles_per_letter()
 }
 
+// It's proved to be enough. These show that it's no more than a letter can need.
 test tiles_per_letter {
   1, 8   => 1
   2, 8   => 2
   9, 8   => 2
   10, 8  => 3
   8, 9   => 4
+  9, 9   => 4
   16, 16 => 6
 }
 
@@ -78,20 +81,4 @@ test "a drawing of a space is refused, since it would never be shown" {
   space: Char = each(' ', no_break_space)
   var font = Font.new(1, 1, 2)
   expect font.add(space, 5, [0]) fails :drawn_twice(_)
-}
-
-fn tiles_for(width: Width, height: Height) -> Int {
-  var font = Font.new(height, 0, 16)
-  font.add('a', width, List.filled(height, u16(0)))
-  font.tiles_per_letter()
-}
-
-// It's proved to be enough. These show that it's no more than a letter can need.
-test tiles_for {
-  1, 8   => 1
-  2, 8   => 2
-  9, 8   => 2
-  10, 8  => 3
-  9, 9   => 4
-  16, 16 => 6
 }

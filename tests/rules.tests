@@ -158,6 +158,10 @@ fn moved(cursor: Int?, options: Int, held: Buttons, buttons: Buttons) -> Int? {
 // Someone at the console. The buttons that they hold carry over when the game starts a scene.
 type Session { unit: Unit, console: StrictConsole, habit: Habit, held: Buttons = Buttons {} }
 
+fn Session.new(story: Story, habit: Habit) -> Session {
+  Session { unit: story.unit(), console: StrictConsole { window: story.window }, habit }
+}
+
 fn Session.start(edit self, scene: Int?) {
   @unit.start(name_of(scene))
   @console.dropped = Set.of(@console.places.keys())
@@ -241,11 +245,7 @@ test "at any pace, the player sees the model's lines and cues, and no rule is br
   var rng = random.new(seed)
   story = Story.new(edit rng)
   for habit in Habit.all {
-    var session = Session {
-      unit: story.unit(),
-      console: StrictConsole { window: story.window },
-      habit,
-    }
+    var session = Session.new(story, habit)
 
     session.play(story, story.scenes.size - 1, enough_frames, edit rng)
   }
@@ -255,11 +255,7 @@ test "a scene that's started during another plays as it would by itself" (seed: 
   set_time_limit(120s)
   var rng = random.new(seed)
   story = Story.new(edit rng)
-  var session = Session {
-    unit: story.unit(),
-    console: StrictConsole { window: story.window },
-    habit: :mashing,
-  }
+  var session = Session.new(story, :mashing)
 
   for _ in 0..16 {
     session.habit = Habit.all[rng.below(Habit.all.size)]
@@ -396,11 +392,7 @@ test "a unit that comes to the model's names by way of others shows the model's 
   var rng = random.new(seed)
   story = Story.new(edit rng)
   var names = story.own_names()
-  var session = Session {
-    unit: story.unit(),
-    console: StrictConsole { window: story.window },
-    habit: :mashing,
-  }
+  var session = Session.new(story, :mashing)
 
   for _ in 0..4 { change_names(edit session.unit, edit names, story, edit rng) }
   session.unit.set_names(story.own_names())
@@ -464,11 +456,7 @@ test "whenever names change, a scene plays as in a new unit with those of its fi
   var rng = random.new(seed)
   story = Story.new(edit rng)
   var names = story.own_names(), next: Int? = none
-  var session = Session {
-    unit: story.unit(),
-    console: StrictConsole { window: story.window },
-    habit: :mashing,
-  }
+  var session = Session.new(story, :mashing)
 
   for _ in 0..6 {
     scene = next else rng.below(story.scenes.size)
