@@ -57,13 +57,23 @@ pub fn unit_of(script: Str, names: List<(Text, Text)>, window: Window = small) -
   Unit.new(Script.parse(script.replace(", ", "\n")), Font.parse(sheet), window, Map.of_pairs(names))
 }
 
-// The window's lines with a / between them, after any title and a colon.
-pub fn text_of(frame: Frame) -> Text {
+// Turns each ~ into a soft hyphen, and each _ into an unbreakable space.
+pub fn with_invisibles(text: Str) -> Text { text.replace("~", "\u{ad}").replace("_", "\u{a0}") }
+
+// One of p's pages in the sheet's font, which may use ~ and _. It's on line 4 of the script.
+pub fn small_unit(page: Str, lines: Int = 4) -> Unit {
+  script = "@cast p 300, @scene s, @say p, {with_invisibles(page)}"
+  unit_of(script, [("nobody", "")], Window { ..small, lines })
+}
+
+// Reads the sheet's letters in a small window. It gives the lines with a / between them, after any
+// title and a colon.
+pub fn text_of(ink: Ink) -> Text {
   var lines = List<Text>()
-  for row in 0..frame.rows {
+  for row in ink.chunks(small.columns) {
     var line = ""
-    for tile in frame.map_row(row) {
-      top = frame.pattern(tile)[0]
+    for pattern in row {
+      top = pattern[0]
       for letter in [top >> 5, (top >> 1) & 7] { line.push(" abc-"[letter]) }
     }
 
@@ -77,7 +87,7 @@ pub fn text_of(frame: Frame) -> Text {
 // Plays on until the unit stops for the player, and reads the window.
 pub fn next_page(edit unit: Unit, buttons: Buttons = Buttons {}) -> Text {
   while unit.frame().status is :typing | :scrolling { unit.step(buttons) }
-  text_of(unit.frame())
+  text_of(ink_in(unit.frame()))
 }
 
 pub fn first_page(edit unit: Unit) -> Text {
@@ -92,9 +102,9 @@ pub fn refusal(edit unit: Unit, changes: List<(Text, Text)>) -> Text {
 
 pub const paces = [Buttons {}, Buttons { hurry: true }, Buttons { skip: true }]
 
-// A scene in the pocket font, which starts with p's turn and has no warnings.
+// A scene in the pocket font, which starts with p's turn and has no warnings. It may use ~ and _.
 pub fn pocket_unit(scene: Str, lines: Int = 3) -> Unit {
-  script = Script.parse("@cast p 300\n@cast q 200\n@scene s\n@say p\n{scene}")
+  script = Script.parse("@cast p 300\n@cast q 200\n@scene s\n@say p\n{with_invisibles(scene)}")
   names = Map<Text, Text>.of_pairs([("hero", "Zoé"), ("nobody", "")])
   unit = Unit.new(script, dialogue.pocket_font(), Window { columns: 16, lines }, names)
   expect unit.warnings().is_empty()
@@ -102,8 +112,10 @@ pub fn pocket_unit(scene: Str, lines: Int = 3) -> Unit {
 }
 
 // What a frame shows, whichever tiles it uses.
-pub fn ink_in(frame: Frame) -> List<[u8; 8]> {
-  var patterns = List<[u8; 8]>()
+pub type Ink = List<[u8; 8]>
+
+pub fn ink_in(frame: Frame) -> Ink {
+  var patterns = Ink()
   for row in 0..frame.rows {
     for tile in frame.map_row(row) { patterns.push(frame.pattern(tile)) }
   }
@@ -120,7 +132,7 @@ pub data Shot {
   speaker: Text?,
   mood: Text?,
   tone: Tone?,
-  ink: List<[u8; 8]>,
+  ink: Ink,
 }
 
 // Records the scene `s` up to its end or its choice, and turns each page at once.
@@ -151,7 +163,7 @@ pub fn stops_of(unit: Unit) -> List<Shot> {
 }
 
 // What a page in the pocket font shows at its first stop.
-pub fn ink_of(page: Str) -> List<[u8; 8]> { stops_of(pocket_unit(page))[0].ink }
+pub fn ink_of(page: Str) -> Ink { stops_of(pocket_unit(page))[0].ink }
 
 // The frames and pages of the scene `s`.
 pub fn length_of(unit: Unit) -> (Int, Int) {

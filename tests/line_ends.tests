@@ -1,7 +1,7 @@
 // Reads scripts and font sheets whose lines end in LF, CR or both.
 
 import dialogue { Font, Limits, Script, ScriptError, Unit, Window }
-import ./helpers { first_page, pocket_unit, sheet, small, stops_of }
+import ./helpers { first_page, ink_of, sheet, small, stops_of }
 
 const ends = ["\n", "\r", "\r\n", "\r\r\n"]
 const script = "// hi\n@scene s\nHello\n\nthere"
@@ -12,8 +12,7 @@ test "a script has the same pages however its lines end" {
   })
 
   expect unit.measure("s").frames == 24 and unit.warnings().is_empty()
-  expect stops_of(unit).map(shot => shot.ink)
-    == ["Hello", "there"].map(page => stops_of(pocket_unit(page))[0].ink)
+  expect stops_of(unit).map(shot => shot.ink) == ["Hello", "there"].map(page => ink_of(page))
 }
 
 test "each kind of line's end counts once in line numbers" {

@@ -1,7 +1,7 @@
 // Changes names as a game would, and reads the window back from the frames.
 
 import dialogue { Buttons, Window }
-import ./helpers { first_page, next_page, refusal, small, text_of, unit_of }
+import ./helpers { first_page, ink_in, next_page, paces, refusal, small, text_of, unit_of }
 
 test "a scene that's started again wraps the new name" {
   var unit = unit_of("@scene s, c [name n]c", [("n", "aa")])
@@ -20,13 +20,13 @@ test "a scene takes the names as they stand at its first step" {
 }
 
 test "a name that's set at a cue shows in the next scene, at every pace" {
-  pace = each(Buttons {}, Buttons { hurry: true }, Buttons { skip: true })
+  pace = each(paces)
   script = "@scene s, [name n][cue x] [name n], @goto t, @scene t, [name n]"
   var unit = unit_of(script, [("n", "aa")]), seen = List<Text>()
   unit.start("s")
   while unit.frame().status is not :done {
     is_prompting = unit.frame().status is :prompting
-    if is_prompting { seen.push(text_of(unit.frame())) }
+    if is_prompting { seen.push(text_of(ink_in(unit.frame()))) }
     unit.step(Buttons { ..pace, confirm: is_prompting })
     if unit.frame().cue is not none { unit.set_name("n", "bbb") }
     if unit.frame().cue is some(cue) { seen.push(cue) }
@@ -44,7 +44,7 @@ test "a choice keeps its names and its cursor, and takes new names when it leads
   unit.set_name("n", "bb")
   for _ in 0..3 {
     frame = unit.frame()
-    expect text_of(frame) == "a/a/c" and frame.cursor_row == 2 and frame.uploads.is_empty()
+    expect text_of(ink_in(frame)) == "a/a/c" and frame.cursor_row == 2 and frame.uploads.is_empty()
     unit.step(Buttons { down: true })
   }
 
@@ -129,5 +129,5 @@ test "a game can set a name to the text of the cue that it's reading" {
     if unit.frame().cue is some(cue) { unit.set_name("n", cue) }
   }
 
-  expect text_of(unit.frame()) == "abc"
+  expect text_of(ink_in(unit.frame())) == "abc"
 }

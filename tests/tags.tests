@@ -1,7 +1,8 @@
-// Checks which side of a page's end each tag acts on.
+// Checks which side of a page's end each tag acts on. Here ~ is a soft hyphen, and _ is an
+// unbreakable space.
 
-import dialogue { Unit, Window }
-import ./helpers { expect_played_as, film, paces, pocket_unit, small, stops_of, unit_of }
+import dialogue { Unit }
+import ./helpers { expect_played_as, film, paces, pocket_unit, small_unit, stops_of }
 
 const calm = "The ferry left an hour ago."
 
@@ -34,18 +35,12 @@ test "tags between two words are parted at the page's end, and the last on a pag
   expect film(unit).first_where(shot => shot.cue == "c")?.ink == stops_of(unit)[1].ink
 }
 
-// Here ~ is a soft hyphen, and _ is an unbreakable space. A line holds six letters.
-fn in_small_font(page: Str, lines: Int = 1) -> Unit {
-  text = page.replace("~", "\u{ad}").replace("_", "\u{a0}")
-  unit_of("@cast p 300, @scene s, @say p, {text}", [("nobody", "")], Window { ..small, lines })
-}
-
 test "an unbreakable space counts as a letter that a tag can touch, unless it gives way" {
-  expect cues_and_stops(in_small_font("aaaa_[cue x] bbbb")) == "x//"
-  expect cues_and_stops(in_small_font("aaaaaa_[cue x] bbbb")) == "/x/"
-  expect cues_and_stops(in_small_font("aaaa_[cue x]_bbbb")) == "/x/"
-  expect cues_and_stops(in_small_font("a [cue x] _______ b")) == "/x/"
-  expect cues_and_stops(in_small_font("a [cue x] _______[br]b")) == "x//"
+  expect cues_and_stops(small_unit("aaaa_[cue x] bbbb", lines: 1)) == "x//"
+  expect cues_and_stops(small_unit("aaaaaa_[cue x] bbbb", lines: 1)) == "/x/"
+  expect cues_and_stops(small_unit("aaaa_[cue x]_bbbb", lines: 1)) == "/x/"
+  expect cues_and_stops(small_unit("a [cue x] _______ b", lines: 1)) == "/x/"
+  expect cues_and_stops(small_unit("a [cue x] _______[br]b", lines: 1)) == "x//"
 }
 
 const words = ["a", "bbb", "cccccc", "aaaaaaa", "aaa~bbbb", "~bb", "aa_bb", "aaaa_bbbb", "_cccccc"]
@@ -76,8 +71,8 @@ test "wherever a page stops, tags that stand alone act with the next word, or el
     together.add(if is_last { "{word}{alone.join("")}{end}" } else { "{word} {alone.join("")}" })
   }
 
-  unit = in_small_font(apart, lines)
-  expect_played_as(unit, in_small_font(together, lines))
+  unit = small_unit(apart, lines)
+  expect_played_as(unit, small_unit(together, lines))
   for pace in paces {
     var events = ""
     for shot in film(unit, pace) {
