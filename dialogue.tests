@@ -1,5 +1,7 @@
+// Typing, pages, choices, blips, portraits and lengths. Each other feature has a file in tests/.
+
 import ./tests/helpers {
-  block_font, block_letter, film, length_of, playing, pocket_unit, run, small, two_lines,
+  block_font, film, length_of, playing, pocket_unit, run, two_lines, warnings_of,
 }
 
 test "a unit is idle until it's given a scene that it has" {
@@ -120,25 +122,6 @@ test "starting a scene forgets the cursor, and a button that's still down isn't 
   expect unit.frame().cursor_row is none
 }
 
-test "a scene that goes to itself takes a frame each time" {
-  var empty = playing("@goto s"), ringing = playing("[cue !]\n@goto s")
-  expect run(edit empty, 6, Buttons { skip: true }) == "tttttt"
-  expect run(edit ringing, 6, Buttons { skip: true }) == "t!tt!t"
-  for unit in [empty, ringing] {
-    expect unit.warnings().map(warning => "{warning}")
-      == ["line 3: scene `s` is in a loop of @gotos that never ends"]
-  }
-}
-
-test "starting `end` closes the window, even in a loop of gotos" {
-  var unit = playing("@say al\na\n@goto s")
-  expect run(edit unit, 3) == "tup"
-  unit.start("end")
-  expect run(edit unit, 2) == "dd"
-  closed = unit.frame()
-  expect closed.portrait is none and closed.map_row(0) + closed.map_row(1) == [0; 6]
-}
-
 test "a scene can be started in the middle of a scroll" {
   var unit = playing("aaaa bbbb cccc")
   while unit.frame().status != :scrolling { unit.step(Buttons { skip: true }) }
@@ -221,16 +204,6 @@ test "the cue and the portrait outlast their scene, and the portrait any empty o
   expect unit.frame().portrait?.mood == ""
 }
 
-test "the portrait blinks while it waits" {
-  var unit = playing("@say al\na"), blinking = List<Int>()
-  for number in 0..200 {
-    unit.step()
-    if (try unit.frame().portrait).is_blinking { blinking.push(number) }
-  }
-
-  expect blinking == [144, 145, 146, 147, 148, 149]
-}
-
 test "a page takes a frame to open and one to turn, and a scroll takes four" {
   expect length_of(playing("")) == (0, 0)
   expect length_of(playing("abc")) == (8, 1)
@@ -240,21 +213,18 @@ test "a page takes a frame to open and one to turn, and a scroll takes four" {
   expect length_of(playing("a\n@option s b")) == (4, 1)
 }
 
-fn warnings_of(scene: Str, limits: Limits = Limits {}) -> List<Text> {
-  playing(scene).warnings(limits).map(warning => "{warning}")
-}
-
 test "a scene may reach its limits, but not pass them" {
-  expect warnings_of("abc", Limits { frames: 8, pages: 1 }).is_empty()
-  expect warnings_of("abc", Limits { frames: 7, pages: 0 }) == [
+  expect warnings_of(playing("abc"), Limits { frames: 8, pages: 1 }).is_empty()
+  expect warnings_of(playing("abc"), Limits { frames: 7, pages: 0 }) == [
     "line 3: scene `s` takes 8 frames, and its limit is 7",
     "line 3: scene `s` takes 1 page, and its limit is 0",
   ]
 }
 
 test "by default a scene may have 8 pages" {
-  expect warnings_of("a\n\n".repeat(8)).is_empty()
-  expect warnings_of("a\n\n".repeat(9)) == ["line 3: scene `s` takes 9 pages, and its limit is 8"]
+  expect warnings_of(playing("a\n\n".repeat(8))).is_empty()
+  expect warnings_of(playing("a\n\n".repeat(9)))
+    == ["line 3: scene `s` takes 9 pages, and its limit is 8"]
 }
 
 test "a script may start with a byte order mark" {
@@ -264,7 +234,7 @@ test "a script may start with a byte order mark" {
 
 test "a scene's own limits come first" {
   scenes = "@scene long frames 9000\na[pause 5000]\n@scene short pages 1\na\n\nb"
-  expect warnings_of(scenes) == ["line 6: scene `short` takes 2 pages, and its limit is 1"]
+  expect warnings_of(playing(scenes)) == ["line 6: scene `short` takes 2 pages, and its limit is 1"]
 }
 
 test "a chain of @gotos isn't added up" {
@@ -273,124 +243,16 @@ test "a chain of @gotos isn't added up" {
 }
 
 test "a split word is reported at its line, in order with the other warnings" {
-  expect warnings_of("a\nb abc[pause 1800]defg\n@option end abcde", Limits { pages: 9 }) == [
-    "line 3: scene `s` takes 1,834 frames, and its limit is 1,800",
-    "line 5: `abcdefg` is wider than a line, so it's split",
-    "line 6: `abcde` is wider than a line, so it's split",
-  ]
-}
-
-// Takes a script with a / between its lines.
-fn loops_in(script: Str, limits: Limits = Limits {}) -> Text {
-  unit = Unit.new(Script.parse(script.replace("/", "\n")), pocket_font())
-  unit.warnings(limits)
-    .map(warning => "{warning}")
-    .join("; ")
-    .replace("is in a loop of @gotos that never ends", "loops")
-}
-
-test loops_in {
-  "@scene a/Hi/@goto a"               => "line 1: scene `a` loops"
-  "@scene a/@goto a"                  => "line 1: scene `a` loops"
-  "@scene a/@goto b/@scene c/@goto b/@scene b/@goto c/@scene d/@goto d" => "line 3: scene `c` loops; line 7: scene `d` loops"
-  "@scene shop/@option buy Buy/@option end Leave/@scene buy/Thanks./@goto shop" => ""
-  "@scene a/@option a Again"          => ""
-  "@scene a/@goto a/@scene b/@goto a" => "line 1: scene `a` loops"
-}
-
-test "a loop is warned of whatever the limits are, after its scene's other warnings" {
-  script = "@scene a/Hi/@goto a"
-  expect loops_in(script, Limits { frames: 1 << 56, pages: 1 << 56 }) == "line 1: scene `a` loops"
-  expect loops_in(script, Limits { frames: 0, pages: 0 }).split_text("; ").list() == [
-    "line 1: scene `a` takes 6 frames, and its limit is 0",
-    "line 1: scene `a` takes 1 page, and its limit is 0",
-    "line 1: scene `a` loops",
-  ]
+  expect warnings_of(playing("a\nb abc[pause 1800]defg\n@option end abcde"), Limits { pages: 9 })
+    == [
+      "line 3: scene `s` takes 1,834 frames, and its limit is 1,800",
+      "line 5: `abcdefg` is wider than a line, so it's split",
+      "line 6: `abcde` is wider than a line, so it's split",
+    ]
 }
 
 test "the pocket font sets accented text in the default window" {
   line = each(`« Où est l’œuf, Éloïse\ ? »`, "„Grüße, Jäger!“", "¿Mañana? ¡Sí!", "Não, coração…")
   unit = Unit.new(Script.parse("@scene a\n{line}"), pocket_font())
   expect unit.warnings().is_empty() and unit.measure("a").pages == 1
-}
-
-fn unit_of(scene: Str) -> Unit {
-  names = Map<Text, Text>.of_pairs([("n", "aaaa\u{a0}bbbb")])
-  Unit.new(Script.parse("@scene s\n{scene}"), block_font(), small, names)
-}
-
-// Each letter's glyph, row and x.
-fn placed_letters(unit: Unit) -> List<(u32, u8, u16)> {
-  unit.tape.tracks[0].ops.filter_map(op => if op is :letter(it) | :hyphen(it) {
-    (it.glyph, it.row, it.x)
-  } else {
-    none
-  })
-}
-
-// Gives each line as it's placed, with / between lines and _ for an unbreakable space. Then come
-// the warnings, without the words that they all share.
-fn typeset_as(scene: Str) -> Text {
-  unit = unit_of(scene)
-  var lines = List<Text>()
-  for (glyph, row, x) in placed_letters(unit) {
-    lines.grow_to(row, "")
-    lines[row - 1] = "{lines[row - 1].pad_end(x / 4)}{block_letter(glyph)}"
-  }
-
-  var out = lines.join("/")
-  for warning in unit.warnings() { out.add("; {warning}") }
-  out.replace("\u{a0}", "_").replace("is wider than a line, so it's ", "")
-}
-
-test typeset_as {
-  `c aa\ bbb`          => "c/aa_bbb"
-  `c aa\ bb\ cc c`     => "c/aa bb/cc c; line 2: `aa_bb_cc` broken at a space"
-  `aaaaaa\ b`          => "aaaaaa/b; line 2: `aaaaaa_b` broken at a space"
-  `c\ aaaaaaa`         => "c/aaaaaa/a; line 2: `c_aaaaaaa` broken at a space; line 2: `aaaaaaa` split"
-  `aaaa\ [cue x]bbbb`  => "aaaa/bbbb; line 2: `aaaa_bbbb` broken at a space"
-  "aaaa\u{a0}bbbb"     => "aaaa/bbbb; line 2: `aaaa_bbbb` broken at a space"
-  "c\n[name n]"        => "c/aaaa/bbbb; line 3: `aaaa_bbbb` broken at a space"
-  `@option end aa\ bb` => "  aa/  bb; line 2: `aa_bb` broken at a space"
-  "@option end aaaaa"  => "  aaaa/  a; line 2: `aaaaa` split"
-  `c aaa\ \ \ bb`      => "c/aaa bb; line 2: `aaa___bb` broken at a space"
-  `c \ aaaaaa\  b`     => "c/aaaaaa/b; line 2: `_aaaaaa_` broken at a space"
-  `c \ \ \ \ \ \ \  b` => "c/b; line 2: `_______` broken at a space"
-}
-
-test "a rank and a name that don't fit on a line together are each whole" {
-  window = Window { columns: 16 }
-  source = "@scene a\nKapitänleutnant\\ Schwarzenberger"
-  unit = Unit.new(Script.parse(source), pocket_font(), window)
-  by_hand = Unit.new(Script.parse(source.replace("\\ ", "[br]")), pocket_font(), window)
-  expect placed_letters(unit) == placed_letters(by_hand)
-  expect unit.warnings().map(warning => "{warning}") == [
-    "line 2: `Kapitänleutnant\u{a0}Schwarzenberger` is wider than a line, so it's broken at a space",
-  ]
-}
-
-test "a space that gives way plays as an ordinary one, at any pace" {
-  text = each(`aaaa\ [cue x]bbbb`, `aaaa[cue x]\ bbbb`, `aaaa\ [cue x]\ [speed 5]bbbb`)
-  buttons = each(Buttons {}, Buttons { hurry: true }, Buttons { skip: true })
-  var unit = unit_of(text), plain = unit_of(text.replace("\\ ", " "))
-  expect unit.measure("s") == plain.measure("s")
-
-  unit.start("s")
-  plain.start("s")
-  var maps_at_cues = List<List<u8>>()
-  for _ in 0..40 {
-    expect run(edit unit, 1, buttons) == run(edit plain, 1, buttons)
-    shown = unit.frame()
-    if shown.cue is none { continue }
-    expect shown.pattern(2) == [0b1110_1110; 8]
-    maps_at_cues.push(shown.map_row(1) + shown.map_row(2))
-  }
-
-  // It fires once, after the last `a` and before the first `b`.
-  expect maps_at_cues == [[1, 2, 0, 0, 0, 0]]
-}
-
-test "a title that's too wide is refused, even if ordinary spaces would make it fit" {
-  title = each(`aaaa\ bbbb`, `aaa\ \ \ bb`, "aaaaaa\u{a0}")
-  expect unit_of("@cast al 200 {title}") fails :title_too_wide(2)
 }

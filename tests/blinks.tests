@@ -1,7 +1,7 @@
 // Watches the portrait's eyes while turns and scenes change.
 
 import dialogue { Buttons, Unit }
-import ./helpers { pocket_unit }
+import ./helpers { playing, pocket_unit }
 
 // The steps after which the portrait is blinking, counting from 1. Every 60th presses confirm.
 fn blinks(edit unit: Unit, steps: Int) -> List<Int> {
@@ -16,6 +16,16 @@ fn blinks(edit unit: Unit, steps: Int) -> List<Int> {
 
 fn six_up_to(ends: [Int]) -> List<Int> {
   ends.flat_map(end => List.filled_by(6, at => end - 5 + at))
+}
+
+test "the portrait blinks while it waits" {
+  var unit = playing("@say al\na"), blinking = List<Int>()
+  for number in 0..200 {
+    unit.step()
+    if (try unit.frame().portrait).is_blinking { blinking.push(number) }
+  }
+
+  expect blinking == [144, 145, 146, 147, 148, 149]
 }
 
 const hello = "Hello there, friend.\n"

@@ -1,6 +1,6 @@
 // The fonts, windows and units that tests share, and the ways to play and read them.
 
-import dialogue { Buttons, Font, Frame, Script, Status, Tone, Unit, Window }
+import dialogue { Buttons, Font, Frame, Limits, Script, Status, Tone, Unit, Window }
 
 // In the block font or the sheet's, a line holds six characters, and an option's line four.
 pub const small = Window { columns: 3, lines: 4, tiles: 32, uploads: 4 }
@@ -169,6 +169,10 @@ pub fn ink_of(page: Str) -> Ink { stops_of(pocket_unit(page))[0].ink }
 pub fn length_of(unit: Unit) -> (Int, Int) {
   length = unit.measure("s")
   (length.frames, length.pages)
+}
+
+pub fn warnings_of(unit: Unit, limits: Limits = Limits {}) -> List<Text> {
+  unit.warnings(limits).map(warning => "{warning}")
 }
 
 pub fn expect_played_as(unit: Unit, other: Unit) {

@@ -1,7 +1,9 @@
 // Changes names as a game would, and reads the window back from the frames.
 
 import dialogue { Buttons, Window }
-import ./helpers { first_page, ink_in, next_page, paces, refusal, small, text_of, unit_of }
+import ./helpers {
+  first_page, ink_in, next_page, paces, refusal, small, text_of, unit_of, warnings_of,
+}
 
 test "a scene that's started again wraps the new name" {
   var unit = unit_of("@scene s, c [name n]c", [("n", "aa")])
@@ -106,7 +108,7 @@ test "warnings and lengths follow a name at once, even for the scene that's play
   if each(false, true) { expect first_page(edit unit) == "a" }
   expect unit.warnings().is_empty()
   unit.set_name("n", "a".repeat(25))
-  expect unit.warnings().map(warning => "{warning}") == [
+  expect warnings_of(unit) == [
     "line 1: scene `s` takes 2 pages, and its limit is 1",
     "line 2: `{"a".repeat(25)}` is wider than a line, so it's split",
   ]
