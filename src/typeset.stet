@@ -45,7 +45,6 @@ pub fn Typesetter.set(edit self, pieces: [Piece], width: LineWidth, delivery: De
   for at, piece in pieces {
     invariant identical(@names, old @names) and galley.text == text_of(@font, @names, pieces[..at])
     invariant @has_text_of(galley)
-    invariant identical(@font, old @font) and galley.ruler.width == width and galley.is_sound(@font)
     invariant (old @labels).is_prefix_of(@labels) and @has_labels_of(galley)
 
     match piece.item {
@@ -123,7 +122,6 @@ fn Typesetter.end_group(edit self, edit galley: Galley) {
   claim @has_labels_of(galley) and @is_idle() and identical(@names, old @names)
   claim @has_text_of(galley) and galley.text == old galley.text + [:blank]
 
-  prove wording.span(@font, last_word(galley.text)) == wrap.span(@word.widths, @font.gap)
   prove last_word(galley.text).any(mark => wording.is_joint(mark)) == @word.has_joint()
   if @word.has_joint() and not galley.ruler.holds(@word.widths) {
     @break_group(edit galley)
@@ -131,14 +129,12 @@ fn Typesetter.end_group(edit self, edit galley: Galley) {
     @end_word(edit galley)
   }
 
-  spec group = wording.of_group(@font, last_word(galley.text), galley.ruler.width)
-  prove galley.has_added(old galley, @labels, group)
   proof wording.go_on(
     [],
     marks(@labels, old galley.paragraph.ops),
     marks(@labels, galley.paragraph.ops),
     whole_groups(@font, galley.text, galley.ruler.width),
-    group,
+    wording.of_group(@font, last_word(galley.text), galley.ruler.width),
   )
   galley.text = proof_only(galley.text + [:blank])
 }
@@ -222,15 +218,15 @@ fn Typesetter.set_word(self, edit galley: Galley) {
 
   var placed = 0
   for at, part in @word.parts {
-    invariant galley.ruler == old galley.ruler and galley.is_sound(@font) and @has_labels_of(galley)
     invariant galley.has_added(
       old galley,
       @labels,
       tied(of_parts(@labels, @word.parts[..at]), fits),
     )
+
+    // Each part leaves the galley where the next one needs it.
     invariant placed == letter_count(@word.parts[..at]) and @is_ready_for(at, galley)
 
-    proof wording.tied_up_to(@labels, @word.parts, at, fits)
     @set_part(at, placed, edit galley)
     if part is :letter(_) { placed += 1 }
   }

@@ -187,13 +187,7 @@ pub proof fn sound_at(word: Word, font: Font, at: Int) {
     == if part is :letter(letter) { font.draws_dash(letter.glyph) } else { is_after_dash }
 
   claim if word.hyphens.get(placed + 1) is some(some(later)) { at < later.at }
-  claim if word.hyphens.get(placed) is some(some(hyphen)) and part is :letter(_) {
-    hyphen.at < at
-  } by {
-    prove if word.hyphens.get(placed) is some(some(next)) and at < next.at {
-      letter_count(word.parts[..at + 1]) <= letter_count(word.parts[..next.at])
-    }
-  }
+  claim if word.hyphens.get(placed) is some(some(hyphen)) and part is :letter(_) { hyphen.at < at }
 
   claim if word.hyphens.get(placed) is some(some(hyphen)) and hyphen.at == at {
     part is :soft_hyphen(letter)

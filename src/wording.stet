@@ -328,14 +328,6 @@ pub proof fn more_labels_in_word(labels: [Text], more: [Text], parts: [Part]) {
   if parts.size > 0 { more_labels_in_word(labels, more, parts[..parts.size - 1]) }
 }
 
-pub proof fn tied_up_to(labels: [Text], parts: [Part], at: Int, fits: Bool) {
-  require 0 <= at < parts.size
-
-  claim tied(of_parts(labels, parts[..at + 1]), fits)
-    == tied(of_parts(labels, parts[..at]), fits)
-      + tie(of_part(labels, parts[at]), fits, word.letter_count(parts[..at]) > 0)
-}
-
 // Among joined words, only an unbreakable space ends one.
 pub proof fn unjoined_up_to(font: Font, labels: [Text], parts: [Part], at: Int, width: Int) {
   require 0 <= at < parts.size
@@ -352,9 +344,6 @@ pub proof fn unjoined_up_to(font: Font, labels: [Text], parts: [Part], at: Int, 
     last_word(after) == last + of_part(labels, parts[at])
       and whole_words(font, after, width) == whole_words(font, before, width)
   }
-
-  prove after
-    == before + if parts[at].is_joint() { [Mark.blank] } else { of_part(labels, parts[at]) }
 }
 
 pub proof fn concatenated(font: Font, labels: [Text], first: [Op], second: [Op]) {

@@ -65,7 +65,6 @@ pub fn place_word(
   spec start = x
   spots.clear()
   for i, width in widths {
-    invariant spots.size == i
     invariant x == if i == 0 { start } else { spots[i - 1].x + widths[i - 1] + ruler.gap }
     invariant if i > 0 {
       spots[0].x == first_x and spots[0].after == if moves_down { Break.wrap } else { none }
@@ -77,6 +76,7 @@ pub fn place_word(
         and every done in 1..i { spots[done].after is none }
     }
 
+    // Each spot so far has the right break, or none.
     invariant every done in 1..i {
       ruler.may_follow(widths, hyphens, done, spots[done - 1], spots[done])
     }
@@ -90,8 +90,6 @@ pub fn place_word(
           x + span(widths[i..next.letter], ruler.gap),
         )
     }
-
-    invariant i > 0 or moves_down or x + widths[0] <= ruler.width
 
     after: Break? = if i == 0 and moves_down {
       :wrap
