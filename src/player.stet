@@ -1,11 +1,10 @@
 // Plays a tape, a frame at a time. Its state has a fixed size.
 
-import hint
 import ./actor { Actor }
 import ./canvas { Canvas, map_size, max_columns, max_rows, stamp_ink }
 import ./glyph { stamp_is_within, tile_size }
 import ./picture { ink_after, is_in_window, is_read, line_size, rules_at }
-import ./tape { Letter, Tape, Track, is_scene, stopped_at }
+import ./tape { Letter, Tag, Tape, Track, is_scene, stopped_at }
 
 // In pixels for each frame.
 const scroll_speed = 2
@@ -198,7 +197,7 @@ fn newly_pressed(before: Buttons, now: Buttons) -> Buttons {
 
 // Plays ops until one takes time, or needs a frame of its own, or there are too few uploads left.
 fn Player.type_text(edit self, tape: Tape, is_hurried: Bool) {
-  require @at <= @track.ops.size, @cue is none
+  proved require @at <= @track.ops.size, @cue is none
   proved require tape.is_playable(), @is_on(tape), @shows_track(tape), @cursor is none, @scroll == 0
 
   claim never panics
@@ -227,14 +226,7 @@ fn Player.type_text(edit self, tape: Tape, is_hurried: Bool) {
         @speak(tape, letter)
         frames = letter.frames
       }
-      :tag(:pause(length)) => frames = length
-      :tag(:mood(mood)) => @actor.mood = mood
-      // A cue ends its frame, so it fires with the same letters showing at any speed.
-      :tag(:cue(label)) => {
-        @cue = label
-        @at += 1
-        return
-      }
+      :tag(tag) => frames = @act_on(tag)
       :turn(_, _) | :clear | :scroll | :prompt | :choice | :goto(_) | :stop => return
     }
 
@@ -243,7 +235,21 @@ fn Player.type_text(edit self, tape: Tape, is_hurried: Bool) {
       @wait = frames - 1
       return
     }
+
+    // A cue ends its frame, so it fires with the same letters showing at any speed.
+    if @cue is not none { return }
   }
+}
+
+// Returns the frames that the tag takes.
+fn Player.act_on(edit self, tag: Tag) -> Size {
+  match tag {
+    :pause(length) => return length
+    :mood(mood) => @actor.mood = mood
+    :cue(label) => @cue = label
+  }
+
+  0
 }
 
 fn Player.draw(edit self, tape: Tape, letter: Letter) -> Bool {
@@ -260,9 +266,6 @@ fn Player.draw(edit self, tape: Tape, letter: Letter) -> Bool {
   } else {
     identical(@canvas, old @canvas)
   }
-
-  // Inlined, this makes a frame that draws nothing a third slower.
-  hint.no_inline()
 
   proof rules_at(tape.font, tape.window, @track.ops, @at)
 
