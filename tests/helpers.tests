@@ -68,7 +68,7 @@ pub fn small_unit(page: Str, lines: Int = 4) -> Unit {
 
 // Reads the sheet's letters in a small window. It gives the lines with a / between them, after any
 // title and a colon.
-pub fn text_of(ink: Ink) -> Text {
+pub fn text_of(ink: Patterns) -> Text {
   var lines = List<Text>()
   for row in ink.chunks(small.columns) {
     var line = ""
@@ -112,10 +112,10 @@ pub fn pocket_unit(scene: Str, lines: Int = 3) -> Unit {
 }
 
 // What a frame shows, whichever tiles it uses.
-pub type Ink = List<[u8; 8]>
+pub type Patterns = List<[u8; 8]>
 
-pub fn ink_in(frame: Frame) -> Ink {
-  var patterns = Ink()
+pub fn ink_in(frame: Frame) -> Patterns {
+  var patterns = Patterns()
   for row in 0..frame.rows {
     for tile in frame.map_row(row) { patterns.push(frame.pattern(tile)) }
   }
@@ -132,7 +132,7 @@ pub data Shot {
   speaker: Text?,
   mood: Text?,
   tone: Tone?,
-  ink: Ink,
+  ink: Patterns,
 }
 
 // Records the scene `s` up to its end or its choice, and turns each page at once.
@@ -163,7 +163,7 @@ pub fn stops_of(unit: Unit) -> List<Shot> {
 }
 
 // What a page in the pocket font shows at its first stop.
-pub fn ink_of(page: Str) -> Ink { stops_of(pocket_unit(page))[0].ink }
+pub fn ink_of(page: Str) -> Patterns { stops_of(pocket_unit(page))[0].ink }
 
 // The frames and pages of the scene `s`.
 pub fn length_of(unit: Unit) -> (Int, Int) {
