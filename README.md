@@ -134,8 +134,8 @@ Where a page stops depends on the language, so each cue, mood, pause and speed g
 
 ### Questions
 
-A question is the last page with letters before a scene's options, and as much of it stays above them
-as there's room for. These things can come between the two:
+The question is usually the last page with letters before a scene's options, and as much of it stays
+above them as there's room for. These things can come between the two:
 
 - A page of only cues, moods, pauses and speeds acts just as those tags would at the question's end.
 - A `@say` of the question's own speaker only sets the mood, or clears it if it gives none. After a
@@ -145,8 +145,8 @@ as there's room for. These things can come between the two:
 
 A page with a name and no letters of its own is the question only if its speaker has had no letters or
 names since anyone else's turn. Otherwise it counts as a page that comes between, so a `@say` or a page
-of tags after it leaves the options alone in the window. To keep such a page above them, give it any
-character of its own, as in `[name hero]?`.
+of tags after it leaves the options alone in the window. To keep such a page above them, give it a
+letter or a punctuation mark of its own, as in `[name hero]?`.
 
 ### Long words
 
